@@ -1,0 +1,36 @@
+// Exact counts and sums over a fleece's measured fibers.
+import ./units { Nanometers }
+
+// Counting in 32 bits fits twice as many fibers in a vector as counting in an Int does.
+const block_size = 1 << 16
+
+// Counts the fibers that are wider than the limit.
+pub simd fn count_coarse(widths: [Nanometers], limit: Nanometers) -> Size {
+  claim result == widths.count(width => width > limit)
+
+  var coarse: Size = 0, at: Size = 0
+  while at < widths.size {
+    invariant at <= widths.size and coarse == widths[..at].count(width => width > limit)
+
+    end = min(at + block_size, widths.size)
+    coarse += count_block(widths[at..end], limit)
+    at = end
+  }
+
+  coarse
+}
+
+inline fn count_block(block: [Nanometers], limit: Nanometers) -> u32 {
+  require block.size <= block_size
+  claim result == block.count(width => width > limit)
+
+  var coarse: u32 = 0
+  for at, width in block {
+    invariant coarse <= at
+    invariant coarse == block[..at].count(each => each > limit)
+
+    coarse += if width > limit { 1 } else { 0 }
+  }
+
+  coarse
+}

@@ -1,0 +1,22 @@
+fn plain_count_coarse(widths: [Nanometers], limit: Nanometers) -> Int {
+  var coarse = 0
+  for width in widths {
+    if width > limit { coarse += 1 }
+  }
+
+  coarse
+}
+
+test "a fiber exactly at the limit isn't coarse" {
+  expect count_coarse([29_999, 30_000, 30_001], 30_000) == 1
+  expect count_coarse([], 30_000) == 0
+}
+
+test "the count matches a plain loop" (widths: List<Nanometers>, limit: Nanometers) {
+  expect count_coarse(widths, limit) == plain_count_coarse(widths, limit)
+}
+
+test "the count matches a plain loop around the end of a block" {
+  widths = List.filled_by(block_size + each(-1, 0, 1), at => u32(30_002 - at % 3))
+  expect count_coarse(widths, 30_000) == plain_count_coarse(widths, 30_000)
+}

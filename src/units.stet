@@ -1,0 +1,23 @@
+// The units of measurements and limits. All are exact, so no limit is ever compared with a float.
+
+// A measured fiber's width. It's narrow so that a vector holds many of them.
+pub type Nanometers = u32
+
+// A width as people type and read it.
+pub type Microns = Decimal(2)
+
+pub type Kilograms = Decimal(3)
+pub type Weight = Kilograms where it > 0, "must be above 0"
+
+type Hundredths = Decimal(2)
+pub type Percent = Hundredths where 0 <= it <= 100, "must be from 0 to 100"
+
+// The upper end is the most that fits in Nanometers.
+pub type WidthLimit = Microns where 0 <= it <= 4_294_967.29, "must be from 0 to 4294967.29"
+
+pub const nanometers_per_micron = 1000
+
+pub fn to_nanometers(limit: WidthLimit) -> Nanometers { u32(limit.units * 10) }
+
+expect to_nanometers(30.25) == 30_250
+expect to_nanometers(4_294_967.29) == 4_294_967_290
