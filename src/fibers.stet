@@ -34,3 +34,12 @@ inline fn count_block(block: [Nanometers], limit: Nanometers) -> u32 {
 
   coarse
 }
+
+// Adds up the widths, in nanometers.
+pub simd fn total_width(widths: [Nanometers]) -> Int {
+  claim result == widths.sum()
+
+  var total = 0
+  for width in widths { total += width }
+  total
+}

@@ -20,3 +20,7 @@ test "the count matches a plain loop around the end of a block" {
   widths = List.filled_by(block_size + each(-1, 0, 1), at => u32(30_002 - at % 3))
   expect count_coarse(widths, 30_000) == plain_count_coarse(widths, 30_000)
 }
+
+test "the total can exceed the widest fiber that there can be" {
+  expect total_width([u32.max_value(), 2]) == 4_294_967_297
+}
