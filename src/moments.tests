@@ -1,0 +1,36 @@
+import ./curve { Curve }
+import ./made_up { bell, icelandic, sample }
+
+fn height(curve: Curve, width: F64) -> F64 {
+  curve.share / curve.spread * (-0.5 * ((width - curve.mean) / curve.spread).powi(2)).exp()
+}
+
+// One curve's moments, a bin at a time, in 64 bits.
+fn plain_moments(bins: [Bin], curve: Curve, other: Curve) -> Moments {
+  var sums = Moments { fibers: 0.0, distance: 0.0, squared_distance: 0.0 }
+  for bin in bins {
+    own = height(curve, bin.width)
+    fibers = F64(bin.fibers) * own / (own + height(other, bin.width))
+    sums.fibers += fibers
+    sums.distance += fibers * (bin.width - curve.mean)
+    sums.squared_distance += fibers * (bin.width - curve.mean).powi(2)
+  }
+
+  sums
+}
+
+test "the moments match a plain version's, with any amount of padding" (seed: u16, size: u8) {
+  bins = histogram.gather(sample(seed, size, icelandic))
+  curves = each(icelandic, [bell(0.01, 70.0, 0.5), bell(0.99, 30.0, 15.0)])
+  for at, found in accumulate(to_blocks(bins), curves) {
+    plain = plain_moments(bins, curves[at], curves[1 - at])
+    expect (found.fibers - plain.fibers).abs() <= 1e-6 * F64(size)
+    expect (found.distance - plain.distance).abs() <= 1e-5 * F64(size)
+    expect (found.squared_distance - plain.squared_distance).abs() <= 1e-3 * F64(size)
+  }
+}
+
+test "a fiber that's very far from both curves goes whole to the broader one" {
+  [fine, coarse] = accumulate(to_blocks([Bin { width: 4e6, fibers: 1 }]), icelandic)
+  expect fine.fibers < 1e-9 and (coarse.fibers - 1.0).abs() < 1e-6
+}
