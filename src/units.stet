@@ -9,8 +9,8 @@ pub type Microns = Decimal(2)
 pub type Kilograms = Decimal(3)
 pub type Weight = Kilograms where it > 0, "must be above 0"
 
-type Hundredths = Decimal(2)
-pub type Percent = Hundredths where 0 <= it <= 100, "must be from 0 to 100"
+pub type PercentPoints = Decimal(2)
+pub type Percent = PercentPoints where 0 <= it <= 100, "must be from 0 to 100"
 
 // The upper end is the most that fits in Nanometers.
 pub type WidthLimit = Microns where 0 <= it <= 4_294_967.29, "must be from 0 to 4294967.29"
