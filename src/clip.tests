@@ -1,0 +1,57 @@
+fn read_batches(batches: [Str]) -> List<Fleece> {
+  var clip = Clip.new()
+  for text in batches { clip.add(grade_batch(text, 30)) }
+  clip.fleeces
+}
+
+test "a line is a name, a weight and widths" {
+  expect read_batches(["Móra,2.15,20,30,40.5"]) == [
+    Fleece {
+      name: "Móra",
+      weight: 2.15,
+      fibers: 3,
+      coarse_fibers: 1,
+      total_width: 90_500,
+      coats: :no_split(:small_sample),
+    },
+  ]
+}
+
+test "a spreadsheet's heading, padding and line endings change nothing" {
+  expect read_batches(["\u{feff}Fleece,kg,widths,\r\na , 1 , 20,,\r\n,,,\r\n\r\n#2,2,20,40\r\n"])
+    == read_batches(["a,1,20\n#2,2,20,40\n"])
+}
+
+const mistakes: List<(Text, Problem)> = [
+  ("b", :too_few_cells),
+  ("b,2,,", :too_few_cells),
+  ("b;2;20", :too_few_cells),
+  (" ,2,20", :bad_name),
+  ("\"b,2\",2,20", :bad_name),
+  ("b\u{1b}[2J,2,20", :bad_name),
+  ("b,0,20", :bad_weight),
+  ("b,-1,20", :bad_weight),
+  ("b,1.0005,20", :bad_weight),
+  ("b,,20", :bad_weight),
+  ("b,2,20,,21", :bad_width(2)),
+  ("b,2,20\rc,2,20", :bad_width(1)),
+  (" MÓRA,2,20", :repeated_name(1)),
+]
+
+test "a mistake is refused, with its line counted across batches" {
+  (line, problem) = mistakes[each(0..mistakes.size)]
+  _ = read_batches(["Móra,1,20\n\n", "\n", "z,1,20\n{line}\nworse\n"]) catch bad {
+    expect bad == BadLine { line: 5, problem }
+    return
+  }
+
+  panic("the line was accepted")
+}
+
+test "a damaged file is refused, or else has all of its fleeces" (position: u8, byte: u8) {
+  var text = copy "a,1.5,20.5,31\nb,2,19,44.25\n".bytes
+  text[Int(position) % text.size] = byte
+  var clip = Clip.new()
+  clip.add(grade_batch(text, 30)) catch _ { return }
+  expect clip.fleeces.size == 2
+}

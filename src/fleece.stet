@@ -1,0 +1,44 @@
+// A graded fleece: all that's kept of it once its fibers have been counted and fitted.
+import ./coats { Coats }
+import ./fibers
+import ./units { Microns, Nanometers, Percent, PercentPoints, Weight, WidthLimit }
+
+pub data Fleece {
+  name: Text,
+  weight: Weight,
+  fibers: Size,
+  coarse_fibers: Size,
+  total_width: Int,  // This is in nanometers.
+  coats: Coats,
+} where fibers > 0, coarse_fibers <= fibers
+
+pub fn grade(name: Str, weight: Weight, widths: [Nanometers], coarse_limit: WidthLimit) -> Fleece {
+  require not widths.is_empty()
+  claim result.fibers == widths.size and result.total_width == widths.sum()
+  claim result.coarse_fibers == widths.count(width => width > coarse_limit.units * 10)
+
+  Fleece {
+    name,
+    weight,
+    fibers: widths.size,
+    coarse_fibers: fibers.count_coarse(widths, units.to_nanometers(coarse_limit)),
+    total_width: fibers.total_width(widths),
+    coats: coats.separate(widths),
+  }
+}
+
+pub fn Fleece.rounded_mean(self) -> Microns {
+  Microns.from_ratio(@total_width, @fibers * units.nanometers_per_micron, :half_up)
+    else panic("a mean is no more than the widest fiber")
+}
+
+pub fn Fleece.rounded_coarse_share(self) -> Percent {
+  PercentPoints.from_ratio(100 * @coarse_fibers, @fibers, :half_up)
+    else panic("a share is at most 100%")
+}
+
+test "a fleece's figures are rounded to the nearest hundredth" {
+  graded = grade("Móra", 2.1, [20_000, 30_010, 45_010], 30)
+  expect graded.coarse_fibers == 2 and graded.coats == :no_split(:small_sample)
+  expect graded.rounded_mean() == 31.67 and graded.rounded_coarse_share() == 66.67
+}
