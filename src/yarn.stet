@@ -1,0 +1,126 @@
+// A spinner's targets for one yarn, and the file that lists them.
+import csv
+import unicode
+import ./fleece { Fleece }
+import ./units { Percent, Weight, WidthLimit }
+
+pub type YarnName = Text where not it.is_empty(), "can't be blank"
+
+// The weights limit a whole lot, and the rest limit each fleece in it. All include their ends.
+pub data Yarn {
+  name: YarnName,
+  min_kg: Weight,
+  max_kg: Weight,
+  max_lots: Size? = none,
+  min_mean: WidthLimit? = none,
+  max_mean: WidthLimit? = none,
+  max_coarse: Percent? = none,
+  min_undercoat: Percent? = none,
+  max_undercoat: Percent? = none,
+}
+
+Yarn is csv.Csv { name as "yarn" }
+
+pub fn Yarn.suits(self, fleece: Fleece) -> Bool {
+  claim result == is_within_limits(fleece, self)
+
+  @allows_mean(fleece) and @allows_coarse(fleece) and @allows_coats(fleece)
+}
+
+// What the limits mean. A limit's `units` are hundredths of a micron or of a percent.
+pub spec fn is_within_limits(fleece: Fleece, yarn: Yarn) -> Bool {
+  (if yarn.min_mean is some(mean) { fleece.total_width >= fleece.fibers * mean.units * 10 })
+    and (if yarn.max_mean is some(mean) { fleece.total_width <= fleece.fibers * mean.units * 10 })
+    and (if yarn.max_coarse is some(share) {
+      fleece.coarse_fibers * 10_000 <= fleece.fibers * share.units
+    })
+    and (if yarn.min_undercoat is some(share) {
+      fleece.coats is :split(split) and split.undercoat.share >= share
+    })
+    and (if yarn.max_undercoat is some(share) {
+      fleece.coats is :split(split) and split.undercoat.share <= share
+    })
+}
+
+fn Yarn.allows_mean(self, fleece: Fleece) -> Bool {
+  if @min_mean is some(mean) and fleece.total_width < total_at(mean, fleece.fibers) { return false }
+  if @max_mean is some(mean) and fleece.total_width > total_at(mean, fleece.fibers) { return false }
+  true
+}
+
+fn total_at(mean: WidthLimit, fibers: Size) -> i128 { i128(units.to_nanometers(mean)) * fibers }
+
+fn Yarn.allows_coarse(self, fleece: Fleece) -> Bool {
+  share = @max_coarse else return true
+  i128(fleece.coarse_fibers) * 10_000 <= i128(fleece.fibers) * share.units
+}
+
+// A fleece with no split has no known share of undercoat, so it meets no limit on one.
+fn Yarn.allows_coats(self, fleece: Fleece) -> Bool {
+  match fleece.coats {
+    :split(split) => (@min_undercoat else 0) <= split.undercoat.share <= (@max_undercoat else 100)
+    :no_split(_) => @min_undercoat is none and @max_undercoat is none
+  }
+}
+
+pub data BadYarns { message: Text }
+
+const optional_columns: [Str] = [
+  "max_lots", "min_mean", "max_mean", "max_coarse", "min_undercoat", "max_undercoat",
+]
+
+pub fn parse(file: [u8]) -> List<Yarn> {
+  text = file.utf8() else fail BadYarns { message: "the file isn't UTF-8" }
+  read_rows(text) catch failure {
+    match failure {
+      BadYarns(bad) => fail bad
+      csv.ParseError(e) => fail BadYarns { message: "{e}" }
+      csv.RecordError(e) => fail BadYarns { message: "{e}" }
+    }
+  }
+}
+
+fn read_rows(text: Str) -> List<Yarn> {
+  var rows = csv.named_reader(text, ','), yarns = List<Yarn>(), names = Set<Text>()
+  check_columns(rows.names)
+  while rows.next() {
+    if rows.row.all(cell => cell.is_blank()) { continue }
+
+    yarn =
+      rows.decode<Yarn>(csv.RecordOptions { allow_missing: optional_columns, trim_cells: true })
+    if yarn.backward_range() is some(range) {
+      fail BadYarns { message: "min_{range} is above max_{range}, on line {rows.line}" }
+    }
+
+    if not names.add(unicode.name_key(yarn.name)) {
+      fail BadYarns { message: "an earlier yarn has the same name, on line {rows.line}" }
+    }
+
+    yarns.push(yarn)
+  }
+
+  yarns
+}
+
+// Most columns are optional, so a misspelled one would otherwise drop its limit without a word.
+fn check_columns(headings: [Text]) {
+  known = csv.column_names<Yarn>()
+  for heading in headings {
+    if not known.has(heading.trim()) {
+      fail BadYarns { message: "the column \"{heading}\" isn't one of {known.join(", ")}" }
+    }
+  }
+
+  for column in known {
+    if not optional_columns.has(column) and not headings.any(heading => heading.trim() == column) {
+      fail BadYarns { message: "the column \"{column}\" is missing" }
+    }
+  }
+}
+
+fn Yarn.backward_range(self) -> Str? {
+  if @min_kg > @max_kg { return "kg" }
+  if @min_mean is some(low) and @max_mean is some(high) and low > high { return "mean" }
+  if (@min_undercoat else 0) > (@max_undercoat else 100) { return "undercoat" }
+  none
+}

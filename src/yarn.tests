@@ -1,0 +1,63 @@
+import ./units { Nanometers }
+
+const any_wool = Yarn { name: "lopi", min_kg: 1, max_kg: 2 }
+
+fn measured(widths: [Nanometers]) -> Fleece { fleece.grade("a", 1, widths, 30) }
+
+test "the mean is compared exactly, and not as it's printed" {
+  exactly_25 = Yarn { ..any_wool, min_mean: 25, max_mean: 25 }
+  expect exactly_25.suits(measured([20_000, 30_000]))
+  expect not exactly_25.suits(measured([20_000, each(29_999, 30_001)]))
+}
+
+test "the coarse share is compared exactly, and not as it's printed" {
+  expect Yarn { ..any_wool, max_coarse: 50 }.suits(measured([20_000, 40_000]))
+  expect not Yarn { ..any_wool, max_coarse: 33.33 }.suits(measured([20_000, 20_000, 40_000]))
+}
+
+test "a limit on the undercoat includes its ends, and takes a split" {
+  split = measured(List.filled(300, u32(20_000)) + List.filled(100, u32(60_000)))
+  expect Yarn { ..any_wool, min_undercoat: 75, max_undercoat: 75 }.suits(split)
+  expect not Yarn { ..any_wool, min_undercoat: 75.01 }.suits(split)
+  expect not Yarn { ..any_wool, max_undercoat: 74.99 }.suits(split)
+
+  unsplit = measured([20_000])
+  expect any_wool.suits(unsplit)
+  expect not Yarn { ..any_wool, min_undercoat: 0 }.suits(unsplit)
+  expect not Yarn { ..any_wool, max_undercoat: 100 }.suits(unsplit)
+}
+
+test "columns come in any order, and a blank or missing one sets no limit" {
+  expect parse("\u{feff}max_kg, yarn,min_kg,max_mean\r\n2, lopi,1,\r\n,,,\r\n9,\"a, b\",9,24.5\r\n")
+    == [any_wool, Yarn { name: "a, b", min_kg: 9, max_kg: 9, max_mean: 24.5 }]
+}
+
+fn complaint(file: [u8]) -> Text {
+  _ = parse(file) catch bad { return bad.message }
+  "accepted"
+}
+
+test "a wrong heading is refused" {
+  expect complaint("") == "the column \"yarn\" is missing"
+  expect complaint("yarn,min_kg\n") == "the column \"max_kg\" is missing"
+  expect complaint("yarn,min_kg,max_kg,max_corse\n").starts_with("the column \"max_corse\" isn't")
+  expect complaint([0xff]) == "the file isn't UTF-8"
+}
+
+const mistakes = [
+  ("a,2,1,,,,", "min_kg is above max_kg, on line 2"),
+  ("a,1,2,30,20,,", "min_mean is above max_mean, on line 2"),
+  ("a,1,2,,,80,70", "min_undercoat is above max_undercoat, on line 2"),
+  ("a,1,2,,,,\nA,1,2,,,,", "an earlier yarn has the same name, on line 3"),
+  ("a,0,2,,,,", "min_kg: must be above 0, on line 2"),
+  ("a,1,2,,,101,", "min_undercoat: must be from 0 to 100, on line 2"),
+  ("a,1,2,,24.005,,", "max_mean: must be a number with at most 2 decimal places, on line 2"),
+  (",1,2,,,,", "yarn: can't be blank, on line 2"),
+  ("a,1,2", "a row has a different number of cells than the header, on line 2"),
+]
+
+test "a wrong row is refused" {
+  (row, message) = mistakes[each(0..mistakes.size)]
+  expect complaint("yarn,min_kg,max_kg,min_mean,max_mean,min_undercoat,max_undercoat\n{row}")
+    == message
+}
