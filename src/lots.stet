@@ -1,0 +1,161 @@
+// Sorts fleeces into lots. Fleeces and yarns are known here by their positions in their lists.
+import ./fleece { Fleece }
+import ./packing
+import ./units { Kilograms }
+import ./yarn { Yarn, is_within_limits }
+
+pub data Lot { yarn: Size, members: List<Size> }
+pub data Plan { lots: List<Lot>, left_over: List<Size> }
+
+pub spec fn times_in(ids: [Size], id: Int) -> Int { ids.count(each => each == id) }
+
+pub spec fn times_placed(lots: [Lot], id: Int) -> Int { lots.sum(lot => times_in(lot.members, id)) }
+
+pub spec fn all_suit(ids: [Size], fleeces: [Fleece], yarn: Yarn) -> Bool {
+  every id in ids { id < fleeces.size and is_within_limits(fleeces[id], yarn) }
+}
+
+pub spec fn grams_of(ids: [Size], fleeces: [Fleece]) -> Int {
+  ids.sum(id => if id < fleeces.size { fleeces[id].weight.units } else { 0 })
+}
+
+pub spec fn meets_limits(members: [Size], fleeces: [Fleece], yarn: Yarn) -> Bool {
+  all_suit(members, fleeces, yarn)
+    and yarn.min_kg.units <= grams_of(members, fleeces) <= yarn.max_kg.units
+}
+
+// Yarns are served in order, and each takes lots until it has enough or no more can be made.
+pub fn sort_into_lots(fleeces: [Fleece], yarns: [Yarn]) -> Plan {
+  // Every fleece is in exactly one place: in one lot, or left over.
+  claim every id in 0..fleeces.size {
+    times_placed(result.lots, id) + times_in(result.left_over, id) == 1
+  }
+
+  claim every lot in result.lots {
+    lot.yarn < yarns.size and meets_limits(lot.members, fleeces, yarns[lot.yarn])
+  }
+
+  var lots = List<Lot>(), free = all_ids(fleeces.size)
+  for at, yarn in yarns {
+    invariant every id in 0..fleeces.size { times_placed(lots, id) + times_in(free, id) == 1 }
+    invariant every lot in lots {
+      lot.yarn < at and meets_limits(lot.members, fleeces, yarns[lot.yarn])
+    }
+
+    var pool = take_suitable(edit free, fleeces, yarn)
+    put_least_wanted_last(edit pool, fleeces, yarns[at + 1..])
+    lots.append(fill_lots(edit pool, fleeces, yarn, at))
+    free.append(pool)
+  }
+
+  free.sort()
+  Plan { lots, left_over: free }
+}
+
+fn all_ids(count: Size) -> List<Size> {
+  claim every id in 0..count { times_in(result, id) == 1 }
+
+  var ids = List<Size>()
+  for next in 0..count {
+    invariant every id in 0..count {
+      times_in(ids, id) == if id < next { 1 } else { 0 }
+    }
+
+    ids.push(next)
+  }
+
+  ids
+}
+
+fn take_suitable(edit free: List<Size>, fleeces: [Fleece], yarn: Yarn) -> List<Size> {
+  claim every id: Int {
+    times_in(result, id) + times_in(free, id) == times_in(old free, id)
+  }
+
+  claim all_suit(result, fleeces, yarn)
+
+  var suitable = List<Size>(), others = List<Size>()
+  for at, next in free {
+    invariant every id: Int {
+      times_in(suitable, id) + times_in(others, id) == times_in(free[..at], id)
+    }
+
+    invariant all_suit(suitable, fleeces, yarn)
+
+    if can_go_in(fleeces[next], yarn) { suitable.push(next) } else { others.push(next) }
+  }
+
+  free = others
+  suitable
+}
+
+pub fn can_go_in(fleece: Fleece, yarn: Yarn) -> Bool {
+  fleece.weight <= yarn.max_kg and yarn.suits(fleece)
+}
+
+// Lots are filled from the end of the pool, so this saves the fleeces that later yarns could use.
+// Among equals, the one that's first in the file is used first.
+fn put_least_wanted_last(edit pool: List<Size>, fleeces: [Fleece], later_yarns: [Yarn]) {
+  claim is_permutation(pool, old pool)
+
+  wanted_by = fleeces.map(fleece => later_yarns.count(yarn => can_go_in(fleece, yarn)))
+  pool.sort_by(id => (-wanted_by[id], -id))
+}
+
+fn fill_lots(edit pool: List<Size>, fleeces: [Fleece], yarn: Yarn, yarn_id: Size) -> List<Lot> {
+  proved require all_suit(pool, fleeces, yarn)
+  claim every id: Int {
+    times_placed(result, id) + times_in(pool, id) == times_in(old pool, id)
+  }
+
+  claim every lot in result {
+    lot.yarn == yarn_id and meets_limits(lot.members, fleeces, yarn)
+  }
+
+  claim if yarn.max_lots is some(most) { result.size <= most }
+
+  var lots = List<Lot>()
+  while yarn.max_lots != lots.size {
+    invariant all_suit(pool, fleeces, yarn)
+    invariant every id: Int {
+      times_placed(lots, id) + times_in(pool, id) == times_in(old pool, id)
+    }
+
+    invariant every lot in lots {
+      lot.yarn == yarn_id and meets_limits(lot.members, fleeces, yarn)
+    }
+
+    invariant if yarn.max_lots is some(most) { lots.size <= most }
+
+    (low, high) = (yarn.min_kg.units, yarn.max_kg.units)
+    positions = packing.choose(pool, id => fleeces[id].weight.units, low, high) else break
+    members = take_positions(edit pool, positions)
+
+    // The search isn't proved, so its answer is weighed.
+    if not low <= weigh(members, fleeces).units <= high { panic("a lot's weight is out of range") }
+    lots.push(Lot { yarn: yarn_id, members })
+  }
+
+  lots
+}
+
+// The positions should fall, so that a removal doesn't move the ones to come.
+fn take_positions(edit pool: List<Size>, positions: [Size]) -> List<Size> {
+  claim is_permutation(result + pool, old pool)
+
+  var taken = List<Size>()
+  for at in positions {
+    invariant is_permutation(taken + pool, old pool)
+
+    taken.push(pool.remove(at))
+  }
+
+  taken.sort()
+  taken
+}
+
+pub fn weigh(members: [Size], fleeces: [Fleece]) -> Kilograms {
+  claim result.units == grams_of(members, fleeces)
+
+  members.sum(id => fleeces[id].weight)
+}

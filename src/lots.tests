@@ -1,0 +1,76 @@
+import random
+import ./units { Nanometers, Weight, WidthLimit }
+
+fn wool(weight: Weight, width: Nanometers) -> Fleece { fleece.grade("a", weight, [width], 30) }
+
+const lopi = Yarn { name: "lopi", min_kg: 4, max_kg: 5 }
+const lace = Yarn { name: "lace", min_kg: 4, max_kg: 5, max_mean: 22 }
+
+test "earlier yarns are served first, and what's short of a lot is left over" {
+  expect sort_into_lots(List.filled(5, wool(2, 20_000)), [lopi, lace]) == Plan {
+    lots: [Lot { yarn: 0, members: [0, 1] }, Lot { yarn: 0, members: [2, 3] }],
+    left_over: [4],
+  }
+}
+
+test "a yarn that takes any wool leaves the fine fleeces for one that needs them" {
+  fleeces = [wool(2, 20_000), wool(2, 35_000), wool(2, 21_000), wool(2, 36_000)]
+  expect sort_into_lots(fleeces, [Yarn { ..lopi, max_lots: 1 }, lace]) == Plan {
+    lots: [Lot { yarn: 0, members: [1, 3] }, Lot { yarn: 1, members: [0, 2] }],
+    left_over: [],
+  }
+}
+
+test "there are no lots without fleeces, yarns or demand" {
+  expect sort_into_lots([], [lopi]) == Plan { lots: [], left_over: [] }
+  expect sort_into_lots([wool(4, 20_000)], []) == Plan { lots: [], left_over: [0] }
+  expect sort_into_lots([wool(4, 20_000)], [Yarn { ..lopi, max_lots: 0 }]).lots.is_empty()
+}
+
+fn random_yarn(edit rng: random.Rng) -> Yarn {
+  grams = 100 * (1 + rng.below(60))
+  Yarn {
+    name: "lopi",
+    min_kg: Weight.units(grams),
+    max_kg: Weight.units(grams + 100 * rng.below(6)),
+    max_lots: if rng.chance(0.5) { rng.below(3) } else { none },
+    max_mean: WidthLimit.units(100 * (20 + rng.below(4))),
+  }
+}
+
+// These fleeces have one fiber each.
+fn is_fine_enough(fleece: Fleece, yarn: Yarn) -> Bool {
+  yarn.max_mean is some(mean) and fleece.total_width <= mean.units * 10
+}
+
+// Tries every subset.
+fn could_fill_a_lot(fleeces: [Fleece], yarn: Yarn, weight: Kilograms = 0) -> Bool {
+  first = fleeces.first() else return yarn.min_kg <= weight <= yarn.max_kg
+  could_fill_a_lot(fleeces[1..], yarn, weight)
+    or (is_fine_enough(first, yarn) and could_fill_a_lot(fleeces[1..], yarn, weight + first.weight))
+}
+
+test "lots keep the rules, and no wanted lot can be made from what's left" (seed: u32) {
+  var rng = random.new(seed)
+  fleeces = List.filled_by(rng.below(11), _ => {
+    wool(Weight.units(100 * (5 + rng.below(25))), u32(1000 * (20 + rng.below(4))))
+  })
+
+  yarns = List.filled_by(rng.below(4), _ => random_yarn(edit rng))
+  plan = sort_into_lots(fleeces, yarns)
+
+  listed = plan.lots.flat_map(lot => lot.members) + plan.left_over
+  expect listed.sorted() == List.filled_by(fleeces.size, id => Size(id))
+  for lot in plan.lots {
+    yarn = yarns[lot.yarn]
+    expect lot.members.all(id => is_fine_enough(fleeces[id], yarn))
+    expect yarn.min_kg <= lot.members.sum(id => fleeces[id].weight) <= yarn.max_kg
+  }
+
+  left = plan.left_over.map(id => fleeces[id])
+  for at, yarn in yarns {
+    made = plan.lots.count(lot => lot.yarn == at)
+    expect made <= (yarn.max_lots else made)
+    expect yarn.max_lots == made or not could_fill_a_lot(left, yarn)
+  }
+}
