@@ -19,11 +19,11 @@ pub fn BadLine.message(self) -> Text {
     :too_few_cells => "expected a name, a weight and some widths, with commas between them"
     :bad_name => "a name must be UTF-8 text, with no double quotes or control characters"
     :bad_weight => "the weight must be a number of kilograms above 0, with at most 3 decimals"
-    :bad_width(position) => "width {position} must be a number of microns above 0, such as 21.5"
-    :repeated_name(first_line) => "this fleece is already on line {first_line}"
+    :bad_width(position) => "width {position} must be a number of microns above 0 (such as 21.5)"
+    :repeated_name(first_line) => "the name from line {first_line} is repeated"
   }
 
-  "line {@line}: {reason}"
+  "{reason}, on line {@line}"
 }
 
 type Line = fleece(Fleece) | skipped | bad(Problem)

@@ -37,6 +37,10 @@ pub fn Fleece.rounded_coarse_share(self) -> Percent {
     else panic("a share is at most 100%")
 }
 
+pub fn Fleece.undercoat_share(self) -> Percent? {
+  if @coats is :split(split) { split.undercoat.share } else { none }
+}
+
 test "a fleece's figures are rounded to the nearest hundredth" {
   graded = grade("Móra", 2.1, [20_000, 30_010, 45_010], 30)
   expect graded.coarse_fibers == 2 and graded.coats == :no_split(:small_sample)

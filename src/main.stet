@@ -5,17 +5,22 @@ import io
 import streams
 import system
 import ./clip { Clip }
+import ./lots
 import ./report
 import ./units { WidthLimit }
+import ./yarn
 
 // Grades two-coated fleeces. Each line of FILE, or of standard input, is a fleece's name, its
 // weight in kilograms and its fibers' widths in microns, with commas between them.
 data Options {
   file: cli.FileOrDash?,
   coarse: WidthLimit = 30,  // count the fibers that are wider than this as coarse
+  yarns: cli.File?,         // propose lots for the yarns in this file
 }
 
-Options is cli.Cli { file as "FILE", coarse as "-c --coarse MICRONS" }
+Options is cli.Cli {
+  file as "FILE", coarse as "-c --coarse MICRONS", yarns as "-y --yarns CSV"
+}
 
 type Input { reader: io.Reader, lines: streams.LineReader }
 
@@ -43,15 +48,22 @@ fn complain(exit_code: u8, message: Str) -> u8 {
 }
 
 fn run(options: Options) -> Text {
+  // The yarns come first, so that a mistake in them is found before the long work.
+  yarns = if options.yarns is some(file) { yarn.parse(io.read(file.path())) } else { none }
   graded = read_clip(options.file?.path(), options.coarse)
-  report.grades(graded.fleeces, options.coarse)
+  grades = report.grades(graded.fleeces, options.coarse)
+  targets = yarns else return grades
+
+  plan = lots.sort_into_lots(graded.fleeces, targets)
+  grades + report.proposal(plan, graded.fleeces, targets)
 }
 
 fn main() -> u8 {
   options = cli.read<Options>("fleece-grader") catch e { return cli.report(e) }
   output = run(options) catch failure {
     return match failure {
-      clip.BadLine(bad) => complain(1, "fleeces, {bad.message()}")
+      clip.BadLine(bad) => complain(1, "fleeces: {bad.message()}")
+      yarn.BadYarns(bad) => complain(1, "yarns: {bad.message}")
       io.Error(e) => complain(2, "{e}")
       streams.LineTooLong(_) => panic("lines have no limit")
     }

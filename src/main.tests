@@ -1,5 +1,5 @@
 // These tests run the real main on a simulated machine.
-import server/scenarios { CommandResult, run_command, start_command }
+import server/scenarios { CommandResult, run_command, start_command, write_file }
 
 // Each repeat of these adds 16 fibers, with a mean of 20 ± 1 µm or 60 ± 4 µm.
 const undercoat = ",18,19,19,19,19,20,20,20,20,20,20,21,21,21,21,22"
@@ -12,8 +12,15 @@ const fleeces = """
   Scrap,0.25,21,35.5
   """
 
+const yarns = """
+  yarn,min_kg,max_kg,max_lots,min_mean,max_mean,max_coarse,min_undercoat
+  léttlopi,2,3,2,,30,25,75
+  lace,5,6,,,29,,
+  lopi,2.5,2.8,,20,45,,
+  """
+
 fn with_tool(scene: fn()) {
-  scenarios.run(main, autostart: false, files: [("clip.csv", fleeces)], scene)
+  scenarios.run(main, autostart: false, files: [("clip.csv", fleeces), ("yarns.csv", yarns)], scene)
 }
 
 const grades = """
@@ -36,6 +43,40 @@ test "grades a file or standard input" with scenarios {
   })
 }
 
+const proposal = """
+
+  léttlopi: 1 lot of 2 wanted
+  lot     kg              mean µm        coarse %       undercoat %     fleeces
+  limits  2.000 to 3.000  at most 30.00  at most 25.00  at least 75.00
+  1       2.100           28.00          20.00          80.00           Móra
+
+  lace: 0 lots
+  lot     kg              mean µm        coarse %  undercoat %  fleeces
+  limits  5.000 to 6.000  at most 29.00  any       any
+
+  lopi: 1 lot
+  lot     kg              mean µm         coarse %       undercoat %        fleeces
+  limits  2.500 to 2.800  20.00 to 45.00  any            any
+  2       2.700           20.00 to 40.00  0.00 to 50.00  50.00 or no split  Surtla, Lamb
+
+  1 fleece left over
+  Scrap  suits lace, lopi
+
+  """
+
+test "proposes lots under each yarn's limits, and lists what's left" with scenarios {
+  with_tool(() => {
+    expect run_command("clip.csv --yarns yarns.csv") == CommandResult { stdout: grades + proposal }
+    expect run_command("-y yarns.csv", input: "Kemp,1,90").stdout.ends_with("Kemp  suits no yarn\n")
+  })
+}
+
+test "a yarn's coarse share goes by the chosen limit" with scenarios {
+  with_tool(() => {
+    expect run_command("clip.csv -y yarns.csv -c 20").stdout.contains("léttlopi: 0 lots")
+  })
+}
+
 // Widths are 25 µm and some ten-thousandths, so many are within a rounding of the limit.
 test "the printed coarse count matches a plain count" (first: u8, rest: List<u8>) with scenarios {
   decimals = [first] + rest
@@ -52,8 +93,14 @@ fn refusal(exit_code: u8, message: Str) -> CommandResult {
 
 test "a mistake stops the run before anything is printed" with scenarios {
   with_tool(() => {
-    expect run_command("", input: "a,1,20\nb,1,20,x")
-      == refusal(1, "fleeces, line 2: width 2 must be a number of microns above 0, such as 21.5")
+    expect run_command("", input: "a,1,20\nb,1,20,x") == refusal(
+      1,
+      "fleeces: width 2 must be a number of microns above 0 (such as 21.5), on line 2",
+    )
+    write_file("bad.csv", "yarn,min_kg,max_kg\nlopi,2,1")
+    expect run_command("clip.csv -y bad.csv")
+      == refusal(1, "yarns: min_kg is above max_kg, on line 2")
+    expect run_command("clip.csv -y x") == refusal(2, "\"x\": no such file or folder")
     expect run_command("x") == refusal(2, "\"x\": no such file or folder")
     expect run_command("clip.csv --coarse=-1").exit_code == 2
     expect run_command("clip.csv --coarse 30.005").exit_code == 2

@@ -4,7 +4,11 @@ import unicode
 import ./fleece { Fleece }
 import ./units { Percent, Weight, WidthLimit }
 
-pub type YarnName = Text where not it.is_empty(), "can't be blank"
+pub type YarnName = Text where is_printable(it), "can't be blank or have control characters"
+
+fn is_printable(name: Str) -> Bool {
+  not name.is_empty() and not name.chars.any(c => c.is_unsafe_to_print())
+}
 
 // The weights limit a whole lot, and the rest limit each fleece in it. All include their ends.
 pub data Yarn {
@@ -57,10 +61,8 @@ fn Yarn.allows_coarse(self, fleece: Fleece) -> Bool {
 
 // A fleece with no split has no known share of undercoat, so it meets no limit on one.
 fn Yarn.allows_coats(self, fleece: Fleece) -> Bool {
-  match fleece.coats {
-    :split(split) => (@min_undercoat else 0) <= split.undercoat.share <= (@max_undercoat else 100)
-    :no_split(_) => @min_undercoat is none and @max_undercoat is none
-  }
+  share = fleece.undercoat_share() else return @min_undercoat is none and @max_undercoat is none
+  (@min_undercoat else 0) <= share <= (@max_undercoat else 100)
 }
 
 pub data BadYarns { message: Text }

@@ -52,7 +52,8 @@ const mistakes = [
   ("a,0,2,,,,", "min_kg: must be above 0, on line 2"),
   ("a,1,2,,,101,", "min_undercoat: must be from 0 to 100, on line 2"),
   ("a,1,2,,24.005,,", "max_mean: must be a number with at most 2 decimal places, on line 2"),
-  (",1,2,,,,", "yarn: can't be blank, on line 2"),
+  (",1,2,,,,", "yarn: can't be blank or have control characters, on line 2"),
+  ("a\u{1b}[2J,1,2,,,,", "yarn: can't be blank or have control characters, on line 2"),
   ("a,1,2", "a row has a different number of cells than the header, on line 2"),
 ]
 

@@ -23,7 +23,7 @@ expect_exit 0 "$PROGRAM" in
 expect_text out '1 fleece graded'
 
 printf 'a,1,20,wide\n' | expect_exit 1 "$PROGRAM"
-expect_text err 'line 1: width 2'
+expect_text err 'width 2 must be a number'
 
 expect_exit 2 "$PROGRAM" missing
 expect_text err 'no such file or folder'
