@@ -37,9 +37,16 @@ test "one lopsided population isn't split" {
   expect separate(widths) == :no_split(:one_population)
 }
 
-test "evenly spread widths aren't split" {
-  expect separate(draw(1, 5000, (edit rng) => 15.0 + 50.0 * rng.float()))
-    == :no_split(:one_population)
+test "evenly spread widths aren't split, however they were rounded" {
+  widths = draw(1, 5000, (edit rng) => 15.0 + 50.0 * rng.float())
+  expect separate(rounded(widths, each(1, 370, 1000, 1370, 5000))) == :no_split(:indistinct)
+}
+
+test "a triangular hump isn't split" {
+  even = draw(1, 5000, (edit rng) => 10.0 + 30.0 * (rng.float() + rng.float()))
+  sloping = draw(1, 5000, (edit rng) => 70.0 - 55.0 * rng.float().sqrt())
+  expect separate(even) == :no_split(:indistinct)
+  expect separate(sloping) == :no_split(:indistinct)
 }
 
 test "identical widths aren't split" {
@@ -48,7 +55,7 @@ test "identical widths aren't split" {
 
 test "a narrow and a broad curve on one mean aren't two coats" {
   expect separate(sample(1, 5000, [bell(0.6, 30.0, 2.0), bell(0.4, 30.0, 8.0)]))
-    == :no_split(:too_close)
+    == :no_split(:indistinct)
 }
 
 test "a few coarse hairs aren't a coat" {
