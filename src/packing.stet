@@ -1,10 +1,37 @@
 // Finds items whose weights add up to a total within a range. Taking items until the lot is full
 // would miss lots whenever the range is narrower than one fleece, so this searches the totals.
 
+// This many fleeces can nearly always be juggled to hit a weight to the gram.
+const flexible_items = 12
+
 // Returns the positions of the chosen items, from the last to the first, or none if no choice
-// weighs from `low` to `high`. It starts at the end of `items`, and goes no further back than it
-// must.
+// weighs from `low` to `high`. It prefers the items near the end. Weights have to be above 0.
 pub fn choose<T>(items: [T], weight_of: fn(T) -> Int, low: Int, high: Int) -> List<Size>? {
+  require 0 < low <= high
+
+  var first_needed = items.size, missing = low
+  while missing > 0 {
+    if first_needed == 0 { return none }
+    first_needed -= 1
+    missing -= weight_of(items[first_needed])
+  }
+
+  // A search's time grows with its target. So take most of a large lot outright and search for the
+  // remainder, and only search for the whole if that fails.
+  bulk_start = first_needed + flexible_items
+  if bulk_start < items.size {
+    bulk = items[bulk_start..].sum(item => weight_of(item))
+    if search_all(items[..bulk_start], weight_of, low - bulk, high - bulk) is some(remainder) {
+      return List.filled_by(items.size - bulk_start, back => Size(items.size - 1 - back))
+        + remainder
+    }
+  }
+
+  search_all(items, weight_of, low, high)
+}
+
+// Starts at the end of `items`, and goes no further back than it must.
+fn search_all<T>(items: [T], weight_of: fn(T) -> Int, low: Int, high: Int) -> List<Size>? {
   require low > 0
 
   var search = Search { range_width: high - low }

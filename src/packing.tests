@@ -31,3 +31,16 @@ test "a choice is found just when there is one, and as near the end as can be" (
     expect not can_reach(weights[chosen[chosen.size - 1] + 1..], low, high)
   }
 }
+
+test "a large lot is filled to the gram" (seed: u32) {
+  var rng = random.new(seed)
+  weights = List.filled_by(200, _ => 140 + rng.below(160))
+  chosen = choose(weights, weight => weight, 20_000, 20_000) else panic("no lot was found")
+  expect chosen.sum(at => weights[at]) == 20_000
+  for at in 1..chosen.size { expect chosen[at] < chosen[at - 1] }
+}
+
+test "a large lot is found even if the preferred item would block it" {
+  chosen = choose(List.filled(30, 10) + [7], weight => weight, 300, 300)
+  expect chosen == List.filled_by(30, back => Size(29 - back))
+}
