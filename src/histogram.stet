@@ -15,7 +15,7 @@ data Tally { fibers: Size = 0, total_width: Int = 0 }
 
 // Returns the bins that have any fibers, from the finest to the coarsest.
 pub simd fn gather(widths: [Nanometers]) -> List<Bin> {
-  tested claim result.sum(bin => bin.fibers) == widths.size
+  tested claim count_fibers(result) == widths.size
 
   if widths.is_empty() { return [] }
 

@@ -11,6 +11,8 @@ pub spec fn times_in(ids: [Size], id: Int) -> Int { ids.count(each => each == id
 
 pub spec fn times_placed(lots: [Lot], id: Int) -> Int { lots.sum(lot => times_in(lot.members, id)) }
 
+pub spec fn lots_for(lots: [Lot], yarn_id: Int) -> Int { lots.count(lot => lot.yarn == yarn_id) }
+
 pub spec fn all_suit(ids: [Size], fleeces: [Fleece], yarn: Yarn) -> Bool {
   every id in ids { id < fleeces.size and is_within_limits(fleeces[id], yarn) }
 }
@@ -35,11 +37,19 @@ pub fn sort_into_lots(fleeces: [Fleece], yarns: [Yarn]) -> Plan {
     lot.yarn < yarns.size and meets_limits(lot.members, fleeces, yarns[lot.yarn])
   }
 
+  claim every at, yarn in yarns {
+    if yarn.max_lots is some(most) { lots_for(result.lots, at) <= most }
+  }
+
   var lots = List<Lot>(), free = all_ids(fleeces.size)
   for at, yarn in yarns {
     invariant every id in 0..fleeces.size { times_placed(lots, id) + times_in(free, id) == 1 }
     invariant every lot in lots {
       lot.yarn < at and meets_limits(lot.members, fleeces, yarns[lot.yarn])
+    }
+
+    invariant every served in 0..at {
+      if yarns[served].max_lots is some(most) { lots_for(lots, served) <= most }
     }
 
     var pool = take_suitable(edit free, fleeces, yarn)
@@ -126,6 +136,7 @@ fn fill_lots(edit pool: List<Size>, fleeces: [Fleece], yarn: Yarn, yarn_id: Size
     }
 
     invariant if yarn.max_lots is some(most) { lots.size <= most }
+    decreases pool.size
 
     (low, high) = (yarn.min_kg.units, yarn.max_kg.units)
     positions = packing.choose(pool, id => fleeces[id].weight.units, low, high) else break
