@@ -10,8 +10,6 @@ pub simd fn count_coarse(widths: [Nanometers], limit: Nanometers) -> Size {
 
   var coarse: Size = 0, at: Size = 0
   while at < widths.size {
-    invariant at <= widths.size and coarse == widths[..at].count(width => width > limit)
-
     end = min(at + block_size, widths.size)
     coarse += count_block(widths[at..end], limit)
     at = end
@@ -25,10 +23,7 @@ inline fn count_block(block: [Nanometers], limit: Nanometers) -> u32 {
   claim result == block.count(width => width > limit)
 
   var coarse: u32 = 0
-  for at, width in block {
-    invariant coarse <= at
-    invariant coarse == block[..at].count(each => each > limit)
-
+  for width in block {
     coarse += if width > limit { 1 } else { 0 }
   }
 

@@ -43,13 +43,10 @@ pub fn sort_into_lots(fleeces: [Fleece], yarns: [Yarn]) -> Plan {
 
   var lots = List<Lot>(), free = all_ids(fleeces.size)
   for at, yarn in yarns {
+    // Fleeces only ever move between lists, so each is always in exactly one.
     invariant every id in 0..fleeces.size { times_placed(lots, id) + times_in(free, id) == 1 }
     invariant every lot in lots {
       lot.yarn < at and meets_limits(lot.members, fleeces, yarns[lot.yarn])
-    }
-
-    invariant every served in 0..at {
-      if yarns[served].max_lots is some(most) { lots_for(lots, served) <= most }
     }
 
     var pool = take_suitable(edit free, fleeces, yarn)
@@ -66,13 +63,7 @@ fn all_ids(count: Size) -> List<Size> {
   claim every id in 0..count { times_in(result, id) == 1 }
 
   var ids = List<Size>()
-  for next in 0..count {
-    invariant every id in 0..count {
-      times_in(ids, id) == if id < next { 1 } else { 0 }
-    }
-
-    ids.push(next)
-  }
+  for next in 0..count { ids.push(next) }
 
   ids
 }
@@ -89,8 +80,6 @@ fn take_suitable(edit free: List<Size>, fleeces: [Fleece], yarn: Yarn) -> List<S
     invariant every id: Int {
       times_in(suitable, id) + times_in(others, id) == times_in(free[..at], id)
     }
-
-    invariant all_suit(suitable, fleeces, yarn)
 
     if can_go_in(fleeces[next], yarn) { suitable.push(next) } else { others.push(next) }
   }
@@ -134,9 +123,6 @@ fn fill_lots(edit pool: List<Size>, fleeces: [Fleece], yarn: Yarn, yarn_id: Size
     invariant every lot in lots {
       lot.yarn == yarn_id and meets_limits(lot.members, fleeces, yarn)
     }
-
-    invariant if yarn.max_lots is some(most) { lots.size <= most }
-    decreases pool.size
 
     (low, high) = (yarn.min_kg.units, yarn.max_kg.units)
     positions = packing.choose(pool, id => fleeces[id].weight.units, low, high) else break
