@@ -19,7 +19,8 @@ pub fn BadLine.message(self) -> Text {
     :too_few_cells => "expected a name, a weight and some widths, with commas between them"
     :bad_name => "a name must be UTF-8 text, with no double quotes or control characters"
     :bad_weight => "the weight must be a number of kilograms above 0, with at most 3 decimals"
-    :bad_width(position) => "width {position} must be a number of microns above 0 (such as 21.5)"
+    :bad_width(position) =>
+      "width {position} must be a number of microns, above 0 and at most 4294967.295"
     :repeated_name(first_line) => "the name from line {first_line} is repeated"
   }
 

@@ -95,7 +95,7 @@ test "a mistake stops the run before anything is printed" with scenarios {
   with_tool(() => {
     expect run_command("", input: "a,1,20\nb,1,20,x") == refusal(
       1,
-      "fleeces: width 2 must be a number of microns above 0 (such as 21.5), on line 2",
+      "fleeces: width 2 must be a number of microns, above 0 and at most 4294967.295, on line 2",
     )
     write_file("bad.csv", "yarn,min_kg,max_kg\nlopi,2,1")
     expect run_command("clip.csv -y bad.csv")
