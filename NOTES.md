@@ -6,6 +6,11 @@
 - **May a fine fleece make up for a coarse one in the same lot?** No: each fleece has to meet the
   yarn's limits by itself, so the lot meets them however it's mixed. Blending would place more wool.
 - **What do the association's files look like?** The spec doesn't say, so README.md defines them.
+- **Should the bell curves be fitted to the widths' logarithms?** They're fitted to the widths, as
+  the spec reads. If both coats are lopsided and overlap heavily, that understates the undercoat: by
+  5 to 12 points in made-up samples. Real measurements should settle this, and the thresholds below.
+- **Is kemp a third population?** It isn't modeled. A little broadens the outer coat, and as much as
+  2% can leave a two-coated fleece without a split.
 
 ## Rules that must always hold
 1. A fleece's coarse count is exactly what I'd get by going through its fibers one at a time.
@@ -14,3 +19,26 @@
 4. Every proposed lot meets the limits that are stated for it.
 5. No fleece goes missing: each is in a lot or is listed as left over.
 6. A measurement or a limit that can't be read stops the run. It's never skipped or guessed at.
+
+## Other rules
+- A sample is split only if it passes all of these, and the report names the first that it fails:
+  - *too few fibers:* it has at least 100.
+  - *one population:* two curves beat one normal or log-normal curve by 10 on the Bayesian
+    information criterion.
+  - *second coat too small:* each coat has at least 20 fibers, and 2% of them all.
+  - *coats not distinct:* the means are two typical spreads apart (Ashman's D), and clearly fewer
+    fibers lie between them than a single hump would put there.
+- A width of more than twice the 99th percentile is left out of the fit and the coats' shares. It
+  still counts in the mean and the coarse count.
+- A coat's spread is never reported below 0.5 µm, or below 0.6 of the step that the widths were
+  rounded to, for steps of up to 5 µm.
+- A fiber exactly at the coarseness limit isn't coarse. A yarn's limits include their ends.
+- The mean and the coarse share are compared with limits exactly, so a mean that prints as 26.00 can
+  miss a limit of 26. The undercoat's share is compared as it's printed.
+- A fleece is judged on the fibers that were measured, however few.
+- A width may have any number of decimals, and is rounded up to 0.001 µm, which changes no coarse
+  count. Weights have at most 3 decimals, and other limits at most 2.
+- Names that differ only in case or in surrounding spaces are the same name.
+- An unknown column in the yarns' file is refused, since it may be a misspelled limit.
+- A yarn prefers the fleeces that the fewest later yarns could use, and then the earliest in the
+  file. Lots are filled one at a time, so another grouping might make more of them.
