@@ -9,17 +9,18 @@ fn height(curve: Curve, width: F64) -> F64 {
 fn plain_moments(bins: [Bin], curve: Curve, other: Curve) -> Moments {
   var sums = Moments { fibers: 0.0, distance: 0.0, squared_distance: 0.0 }
   for bin in bins {
-    own = height(curve, bin.width)
-    fibers = F64(bin.fibers) * own / (own + height(other, bin.width))
+    width = F64(F32(bin.width))  // This is the width that a Block holds.
+    own = height(curve, width)
+    fibers = F64(bin.fibers) * own / (own + height(other, width))
     sums.fibers += fibers
-    sums.distance += fibers * (bin.width - curve.mean)
-    sums.squared_distance += fibers * (bin.width - curve.mean).powi(2)
+    sums.distance += fibers * (width - curve.mean)
+    sums.squared_distance += fibers * (width - curve.mean).powi(2)
   }
 
   sums
 }
 
-test "the moments match a plain version's, with any amount of padding" (seed: u16, size: u8) {
+fn expect_same_as_plain(seed: Int, size: Size) {
   bins = histogram.gather(sample(seed, size, icelandic))
   curves = each(icelandic, [bell(0.01, 70.0, 0.5), bell(0.99, 30.0, 15.0)])
   for at, found in accumulate(to_blocks(bins), curves) {
@@ -28,6 +29,14 @@ test "the moments match a plain version's, with any amount of padding" (seed: u1
     expect (found.distance - plain.distance).abs() <= 1e-5 * F64(size)
     expect (found.squared_distance - plain.squared_distance).abs() <= 1e-3 * F64(size)
   }
+}
+
+test "the moments match a plain version's, with any amount of padding" (seed: u16, size: u8) {
+  expect_same_as_plain(seed, size)
+}
+
+test "the moments match for a fiber on a narrow curve's steep side" {
+  expect_same_as_plain(53_365, 3)
 }
 
 test "a fiber that's very far from both curves goes whole to the broader one" {
