@@ -1,5 +1,6 @@
 // Reads and grades a clip, which is a season's fleeces. Each line has a fleece's name, its weight
 // and its widths. Batches of lines are graded separately, and then added to the clip in order.
+import chip { Chip }
 import unicode
 import ./fleece { Fleece }
 import ./units { Kilograms, Weight, WidthLimit }
@@ -52,7 +53,10 @@ fn grade_line(line: [u8], coarse_limit: WidthLimit) -> Line {
 
   name = parse_name(name_cell) else fail Problem.bad_name
   weight = parse_weight(weight_cell) else fail Problem.bad_weight
-  sample = widths.parse(width_cells else fail Problem.too_few_cells) catch widths.BadWidth(bad) {
+  sample = widths.parse(
+    width_cells else fail Problem.too_few_cells,
+    Chip.vector_width(),
+  ) catch widths.BadWidth(bad) {
     fail Problem.bad_width(bad.position)
   }
 

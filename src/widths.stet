@@ -1,13 +1,35 @@
 // Reads fiber widths, which are written in microns with commas between them.
+import chip { VectorWidth }
 import masks
 import ./units { Nanometers, nanometers_per_micron }
+import ./wide_widths
 
 // `position` counts the widths from 1.
 pub data BadWidth { position: Int }
 
+pub fn parse(cells: [u8], vectors: VectorWidth) -> List<Nanometers> {
+  (first, after_first) = cells.cut(',')
+  var widths: List<Nanometers> = [parse_cell(first) else fail BadWidth { position: 1 }]
+  var rest = after_first else return widths
+  if vectors is :bytes64 {
+    reached = wide_widths.append_usual(edit widths, cells)
+    if find_zero(widths) is some(at) { fail BadWidth { position: at + 1 } }
+    rest = cells[reached..].cut(',').1 else panic("a comma ends each width that was read")
+  }
+
+  append_any(edit widths, rest)
+  widths
+}
+
+simd fn find_zero(widths: [Nanometers]) -> Int? {
+  var least = u32.max_value()
+  for width in widths { least = min(least, width) }
+  if least == 0 { widths.find(0) } else { none }
+}
+
 // Finds the commas 64 bytes at a time, so that no cell has to wait for the one before it.
-pub simd fn parse(cells: [u8]) -> List<Nanometers> {
-  var widths = List<Nanometers>(), start: Size = 0, block: Size = 0
+simd fn append_any(edit widths: List<Nanometers>, cells: [u8]) {
+  var start: Size = 0, block: Size = 0
 
   // The extra 8 bytes let a whole word be loaded from any cell that ends in the block.
   while block + 64 + 8 <= cells.size {
@@ -27,8 +49,6 @@ pub simd fn parse(cells: [u8]) -> List<Nanometers> {
   for cell in cells[start..].split(',') {
     widths.push(parse_cell(cell) else fail BadWidth { position: widths.size + 1 })
   }
-
-  widths
 }
 
 const each_byte: u64 = 0x0101_0101_0101_0101
