@@ -113,7 +113,8 @@ fn fill_lots(edit pool: List<Size>, fleeces: [Fleece], yarn: Yarn, yarn_id: Size
 
   claim if yarn.max_lots is some(most) { result.size <= most }
 
-  var lots = List<Lot>()
+  (low, high) = (yarn.min_kg.units, yarn.max_kg.units)
+  var lots = List<Lot>(), packer = packing.Packer.new(low, high)
   while yarn.max_lots != lots.size {
     invariant all_suit(pool, fleeces, yarn)
     invariant every id: Int {
@@ -124,8 +125,7 @@ fn fill_lots(edit pool: List<Size>, fleeces: [Fleece], yarn: Yarn, yarn_id: Size
       lot.yarn == yarn_id and meets_limits(lot.members, fleeces, yarn)
     }
 
-    (low, high) = (yarn.min_kg.units, yarn.max_kg.units)
-    positions = packing.choose(pool, id => fleeces[id].weight.units, low, high) else break
+    positions = packer.choose(pool, id => fleeces[id].weight.units) else break
     members = take_positions(edit pool, positions)
 
     // The search isn't proved, so its answer is weighed.
