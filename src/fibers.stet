@@ -1,4 +1,5 @@
 // Exact counts and sums over a fleece's measured fibers.
+import cpu/simd512
 import ./units { Nanometers }
 
 // Counting in 32 bits fits twice as many fibers in a vector as counting in an Int does.
@@ -8,6 +9,7 @@ const block_size = 1 << 16
 pub simd fn count_coarse(widths: [Nanometers], limit: Nanometers) -> Size {
   claim result == widths.count(width => width > limit)
 
+  simd512.enable()
   var coarse: Size = 0, at: Size = 0
   while at < widths.size {
     end = min(at + block_size, widths.size)
@@ -34,6 +36,7 @@ inline fn count_block(block: [Nanometers], limit: Nanometers) -> u32 {
 pub simd fn total_width(widths: [Nanometers]) -> Int {
   claim result == widths.sum()
 
+  simd512.enable()
   var total = 0
   for width in widths { total += width }
   total

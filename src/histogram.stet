@@ -1,5 +1,6 @@
 // Gathers fibers of nearly the same width, so that a round of the fit visits a few hundred bins
 // however many fibers were measured.
+import cpu/simd512
 import ./units { Nanometers, nanometers_per_micron }
 
 // `width` is the mean width of the bin's fibers, in microns.
@@ -13,35 +14,55 @@ inline fn bin_number(width: Nanometers) -> u16 { u16(F32(width).bits() >> droppe
 
 data Tally { fibers: Size = 0, total_width: Int = 0 }
 
+// A packed tally has its count above this many bits of total width, so a fiber takes one addition.
+const total_bits = 48
+
+// Neither part of a packed tally can overflow with this many fibers.
+const max_packed_fibers = (1 << 16) - 1
+
 // Returns the bins that have any fibers, from the finest to the coarsest.
 pub simd fn gather(widths: [Nanometers]) -> List<Bin> {
   tested claim count_fibers(result) == widths.size
 
+  simd512.enable()
   if widths.is_empty() { return [] }
 
-  var numbers = List.filled(widths.size, u16(0)), first = u16.max_value(), last = u16(0)
-  for at, width in widths {
-    number = bin_number(width)
-    numbers[at] = number
-    first = min(first, number)
-    last = max(last, number)
+  var finest = u32.max_value(), coarsest = u32(0)
+  for width in widths {
+    finest = min(finest, width)
+    coarsest = max(coarsest, width)
   }
 
-  var tallies = List.filled(Int(last - first) + 1, Tally {})
-  for at, width in widths {
-    edit tally = tallies[Int(numbers[at]) - first]
-    tally.fibers += 1
-    tally.total_width += width
-  }
+  first = bin_number(finest)
+  var tallies = List.filled(Int(bin_number(coarsest) - first) + 1, Tally {})
+  for part in widths.chunks(max_packed_fibers) { add_fibers(edit tallies, first, part) }
 
-  var bins = List<Bin>()
+  // An empty bin is written and then overwritten, since a branch would often be mispredicted.
+  var bins = List.filled(tallies.size, Bin { width: 0.0, fibers: 0 }), kept: Size = 0
   for tally in tallies {
-    if tally.fibers == 0 { continue }
     width = F64(tally.total_width) / (F64(tally.fibers) * F64(nanometers_per_micron))
-    bins.push(Bin { width, fibers: tally.fibers })
+    bins[kept] = Bin { width, fibers: tally.fibers }
+    kept += Int(tally.fibers > 0)
   }
 
+  bins.truncate(kept)
   bins
+}
+
+// `first` is the number of the first tally's bin.
+inline fn add_fibers(edit tallies: [Tally], first: u16, widths: [Nanometers]) {
+  require widths.size <= max_packed_fibers
+
+  var packed = List.filled(tallies.size, u64(0)), places = [u16(0); 512]
+  for part in widths.chunks(places.size) {
+    for at, width in part { places[at] = bin_number(width) - first }
+    for at, width in part { packed[Int(places[at])] += (1 << total_bits) + u64(width) }
+  }
+
+  for at, both in packed {
+    tallies[at].fibers += Int(both >> total_bits)
+    tallies[at].total_width += Int(both & ((1 << total_bits) - 1))
+  }
 }
 
 pub fn count_fibers(bins: [Bin]) -> Int { bins.sum(bin => bin.fibers) }

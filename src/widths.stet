@@ -1,6 +1,7 @@
 // Reads fiber widths, which are written in microns with commas between them.
 import chip { VectorWidth }
 import masks
+import cpu/simd512
 import ./units { Nanometers, nanometers_per_micron }
 import ./wide_widths
 
@@ -22,6 +23,7 @@ pub fn parse(cells: [u8], vectors: VectorWidth) -> List<Nanometers> {
 }
 
 simd fn find_zero(widths: [Nanometers]) -> Int? {
+  simd512.enable()
   var least = u32.max_value()
   for width in widths { least = min(least, width) }
   if least == 0 { widths.find(0) } else { none }
