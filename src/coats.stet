@@ -5,7 +5,7 @@ import ./curve { Curve }
 import ./fibers { count_coarse }
 import ./histogram { Bin, count_fibers }
 import ./mixture { Fit, sum_over_fibers }
-import ./units { Nanometers, Percent, nanometers_per_micron }
+import ./units { Nanometers, Percent, RoughMicrons, nanometers_per_micron }
 
 pub type Coats = split(Split) | no_split(Doubt)
 
@@ -13,8 +13,7 @@ pub type Coats = split(Split) | no_split(Doubt)
 pub type Split { pub readonly undercoat: Coat, pub readonly outer_coat: Coat }
   claim @undercoat.share + @outer_coat.share == 100
 
-// `mean` and `spread` are in microns.
-pub data Coat { share: Percent, mean: F64, spread: F64 }
+pub data Coat { share: Percent, mean: RoughMicrons, spread: RoughMicrons }
 
 pub table Doubt  | message: Str {
   small_sample   | "too few fibers"
@@ -139,8 +138,9 @@ fn Split.new(fit: Fit) -> Split {
   hundredths =
     (fit.fine.share * 10_000.0).round().to_int(0, 10_000) else panic("a share is a fraction")
   share = Percent.units(hundredths)
-  Split {
-    undercoat: Coat { share, mean: fit.fine.mean, spread: fit.fine.spread },
-    outer_coat: Coat { share: 100 - share, mean: fit.coarse.mean, spread: fit.coarse.spread },
-  }
+  Split { undercoat: Coat.new(share, fit.fine), outer_coat: Coat.new(100 - share, fit.coarse) }
+}
+
+fn Coat.new(share: Percent, curve: Curve) -> Coat {
+  Coat { share, mean: units.round_microns(curve.mean), spread: units.round_microns(curve.spread) }
 }

@@ -32,7 +32,7 @@ fn grade_row(graded: Fleece) -> List<Text> {
 }
 
 fn describe_coat(coat: Coat) -> Text {
-  "{coat.share.text().pad_start(5)}% at {coat.mean.to_fixed(1)} ± {coat.spread.to_fixed(1)} µm"
+  "{coat.share.text().pad_start(5)}% at {coat.mean} ± {coat.spread} µm"
 }
 
 // A table of lots for each yarn, under that yarn's limits, and then the fleeces that are left over.

@@ -6,6 +6,9 @@ pub type Nanometers = u32
 // A width as people type and read it.
 pub type Microns = Decimal(2)
 
+// A fitted width, as it's reported.
+pub type RoughMicrons = Decimal(1)
+
 pub type Kilograms = Decimal(3)
 pub type Weight = Kilograms where it > 0, "must be above 0"
 
@@ -21,3 +24,19 @@ pub fn to_nanometers(limit: WidthLimit) -> Nanometers { u32(limit.units * 10) }
 
 expect to_nanometers(30.25) == 30_250
 expect to_nanometers(4_294_967.29) == 4_294_967_290
+
+// Rounds to the nearest tenth, and a tie upward.
+pub fn round_microns(microns: F64) -> RoughMicrons {
+  var tenths = (microns * 10.0).round()
+
+  // The product was rounded too, which may have made a tie of a width that's just below one.
+  if microns.mul_add(10.0, 0.5 - tenths) < 0.0 { tenths -= 1.0 }
+  RoughMicrons.units(tenths.to_int() else panic("a fitted width is finite"))
+}
+
+test "a width is rounded as `to_fixed` does it, even beside a tie" (twentieths: u16) {
+  near = F64(twentieths) / 20.0
+  for microns in [near, near.nextafter(0.0), near.nextafter(1e9)] {
+    expect round_microns(microns).text() == microns.to_fixed(1)
+  }
+}
