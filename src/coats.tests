@@ -1,4 +1,5 @@
 import ./made_up { bell, draw, icelandic, sample }
+import ./sketch { Sketch }
 
 fn expect_undercoat_near(widths: [Nanometers], share: Percent, within: Percent) {
   expect separate(widths) is :split(split)
@@ -90,4 +91,11 @@ test "odd samples never give coats that can't be told apart" (heaps: List<(Nanom
   (fine, coarse) = (split.undercoat, split.outer_coat)
   expect fine.mean + fine.spread <= coarse.mean - coarse.spread
   expect fine.share >= 2 and coarse.share >= 2
+}
+
+test "a sketch scores one population nearly as the plain version does" {
+  bins = histogram.gather(sample(1, 1000, each(icelandic, [bell(0.5, 22.0, 4.0); 2])))
+  min_spread = each(0.5, 4.1)
+  plain = one_population_log_likelihood(bins, min_spread) / 1000.0
+  expect Sketch.new(bins).one_population_score(min_spread).is_near(plain, 1e-5)
 }
