@@ -10,13 +10,13 @@ pub data Fit { fine: Curve, coarse: Curve, log_likelihood: F64 }
 
 // The rounds only find the best fit near their start. So they're started with each of these shares
 // of the fibers in the fine curve.
-const starting_shares = [0.1, 0.5, 0.95]
+pub const starting_shares = [0.1, 0.5, 0.95]
 
 // Distinct coats settle in tens of rounds. Two curves on one population can drift for thousands.
-const max_rounds = 500
+pub const max_rounds = 500
 
 // Curves have settled when a round moves them by less than this many microns.
-const settled_movement = 1e-4
+pub const settled_movement = 1e-4
 
 // Returns none if the bins are too few to start two curves on.
 pub fn fit_two(bins: [Bin], min_spread: F64) -> Fit? {
@@ -49,7 +49,7 @@ pub fn sum_over_fibers(bins: [Bin], of_width: fn(F64) -> F64) -> F64 {
 }
 
 // Cuts the bins in two, with about `fine_share` of the fibers below the cut, and fits each side.
-fn starting_curves(bins: [Bin], fibers: Int, fine_share: F64, min_spread: F64) -> Pair {
+pub fn starting_curves(bins: [Bin], fibers: Int, fine_share: F64, min_spread: F64) -> Pair {
   require bins.size >= 2
 
   var cut = 1, below: Int = bins[0].fibers
@@ -65,7 +65,7 @@ fn starting_curves(bins: [Bin], fibers: Int, fine_share: F64, min_spread: F64) -
   ]
 }
 
-fn settle(blocks: [Block], start: Pair, min_spread: F64) -> Pair {
+pub fn settle(blocks: [Block], start: Pair, min_spread: F64) -> Pair {
   var curves = start
   for _ in 0..max_rounds {
     [a, b] = curves
@@ -89,7 +89,7 @@ fn refit(curve: Curve, sums: Moments, all_fibers: F64, min_spread: F64) -> Curve
 }
 
 // The most that a mean or a spread differs between two pairs, in microns.
-fn movement(from: Pair, to: Pair) -> F64 {
+pub fn movement(from: Pair, to: Pair) -> F64 {
   var most = 0.0
   for at in 0..2 {
     most = max(most, (to[at].mean - from[at].mean).abs())

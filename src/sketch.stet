@@ -1,4 +1,4 @@
-// A sample's bins, laid out for the quick, approximate sums that src/forecast.stet needs. Widths
+// A sample's bins, laid out for the quick, approximate sums that src/rehearsal.stet needs. Widths
 // are measured from the sample's mean, and counts are fractions of its fibers.
 import math { tau }
 import cpu/simd512
@@ -15,11 +15,7 @@ pub const zeros: Row = [0.0; lanes]
 // A lane that's only padding has no fibers, so it adds nothing.
 type Block { widths: Row = zeros, moments: [Row; 3] = [zeros; 3] }
 
-pub type Sketch {
-  pub readonly center: F64,
-  pub readonly moments: [F32; 3],  // These are the whole sample's.
-  blocks: List<Block>,
-}
+pub type Sketch { pub readonly center: F64, pub readonly variance: F32, blocks: List<Block> }
 
 pub simd fn Sketch.new(bins: [Bin]) -> Sketch {
   require not bins.is_empty()
@@ -38,7 +34,7 @@ pub simd fn Sketch.new(bins: [Bin]) -> Sketch {
     }
   }
 
-  Sketch { center, moments: [1.0, 0.0, F32(squares / fibers - center * center)], blocks }
+  Sketch { center, variance: F32(squares / fibers - center * center), blocks }
 }
 
 // The number of fibers, the sum of their widths, and the sum of the squares of those.
@@ -118,7 +114,7 @@ pub simd fn Sketch.score(self, curves: Pair) -> F64 {
 // The log-likelihood of one normal or log-normal curve, whichever is better, for each fiber.
 pub simd fn Sketch.one_population_score(self, min_spread: F64) -> F64 {
   simd512.enable()
-  variance = F64(@moments[2])
+  variance = F64(@variance)
   spread = max(variance.sqrt(), min_spread)
   as_bell = -(spread * tau.sqrt()).ln() - 0.5 * variance / (spread * spread)
 

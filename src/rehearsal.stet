@@ -1,0 +1,223 @@
+// Runs the same rounds as src/mixture.stet, from the same starts, in cheaper arithmetic. So the two
+// differ only in their rounding errors, and this keeps an estimate of how large those are.
+//
+// Many runs go side by side, one in each lane, so that moving their curves takes one pass.
+import masks
+import cpu/simd512
+import ./curve { Curve, Pair }
+import ./mixture { max_rounds, settled_movement }
+import ./sketch { Row, Sketch, lanes, zeros }
+
+// `sketch` is a position in a list of them.
+pub data Start { sketch: Size, curves: Pair, min_spread: F64 }
+
+pub data Ending {
+  earliest: Pair?,  // These are from the first round at which the real run might have settled.
+  latest: Pair,
+  has_settled: Bool,  // The real run would have settled by the latest round.
+  movement: F64,      // This is the latest round's, in microns.
+  drift: F64,         // This is all the rounds' rounding errors added up, in microns.
+}
+
+// Returns an ending for each start.
+pub simd fn run_all(sketches: [Sketch], starts: [Start]) -> List<Ending> {
+  simd512.enable()
+  var endings = starts.map(start => {
+    Ending { earliest: none, latest: start.curves, has_settled: false, movement: 0.0, drift: 0.0 }
+  })
+
+  // A sample with one coat has the fewest bins and takes the most rounds. Those go first, so that
+  // they don't end up running alone.
+  var waiting = List.filled_by(starts.size, run => Size(run))
+  waiting.sort_by(run => -sketches[starts[run].sketch].variance)
+
+  var runs = Runs {}, run_in = [Size(0); lanes], sketch_in = [Size(0); lanes], busy = u16(0)
+  var sums = [[zeros; lanes]; 3]
+  while busy != 0 or not waiting.is_empty() {
+    while ~busy != 0 and waiting.pop() is some(run) {
+      lane = masks.first_set_bit(~busy)
+      (run_in[lane], sketch_in[lane]) = (run, starts[run].sketch)
+      runs.begin(lane, sketches[sketch_in[lane]], starts[run])
+      busy |= 1 << lane
+    }
+
+    [constant, linear, quadratic] = runs.log_odds()
+    for_each_lane(busy, lane => {
+      rows = sketches[sketch_in[lane]].accumulate([constant[lane], linear[lane], quadratic[lane]])
+      for power in 0..3 { sums[power][lane] = rows[power] }
+    })
+
+    runs.refit([sum_each(sums[0]), sum_each(sums[1]), sum_each(sums[2])])
+    for_each_lane(busy & runs.take_nearly_settled(), lane => {
+      endings[run_in[lane]].earliest = runs.curves_in(lane, sketches[sketch_in[lane]])
+    })
+
+    settled = runs.settled()
+    ended = busy & (settled | masks.bitmask_x16(lane => runs.rounds[lane] == F32(max_rounds)))
+    for_each_lane(ended, lane => {
+      edit ending = endings[run_in[lane]]
+      ending.latest = runs.curves_in(lane, sketches[sketch_in[lane]])
+      ending.has_settled = ((settled >> lane) & 1) == 1
+      ending.movement = F64(runs.movement[lane])
+      ending.drift = F64(runs.drift[lane])
+    })
+
+    busy &= ~ended
+  }
+
+  endings
+}
+
+inline fn for_each_lane(mask: u16, visit: fn(masks.Lane16)) {
+  var left = u64(mask)
+  while left != 0 {
+    visit(masks.first_set_bit(left))
+    left = masks.clear_first_set_bit(left)
+  }
+}
+
+// Each row's sum.
+inline fn sum_each(rows: [Row; lanes]) -> Row {
+  var parts = [zeros; 8]
+  for at in 0..8 { parts[at] = add_neighbors(rows[2 * at], rows[2 * at + 1]) }
+  for at in 0..4 { parts[at] = add_neighbors(parts[2 * at], parts[2 * at + 1]) }
+  add_neighbors(add_neighbors(parts[0], parts[1]), add_neighbors(parts[2], parts[3]))
+}
+
+inline fn add_neighbors(first: Row, second: Row) -> Row {
+  var both = [F32(0); 2 * lanes], sums = zeros
+  for lane in 0..lanes { both[lane] = first[lane] }
+  for lane in 0..lanes { both[lanes + lane] = second[lane] }
+  for lane in 0..lanes { sums[lane] = both[2 * lane] + both[2 * lane + 1] }
+  sums
+}
+
+// One curve of each run. The means are measured from the sketches' centers.
+type Curves { share: Row = zeros, mean: Row = zeros, spread: Row = zeros }
+
+// Only the curve with the smaller share has its moments accumulated. The other gets what's left.
+type Runs {
+  smaller: Curves = Curves {},
+  larger: Curves = Curves {},
+  is_smaller_second: u16 = 0,  // These two have a bit for each lane.
+  was_nearly_settled: u16 = 0,
+  sample_variance: Row = zeros,
+  min_variance: Row = zeros,
+  rounds: Row = zeros,
+  movement: Row = zeros,
+  noise: Row = zeros,  // This is the latest round's rounding error, in microns.
+  drift: Row = zeros,
+  center: Row = zeros,
+}
+
+inline fn Runs.begin(edit self, lane: masks.Lane16, sketch: Sketch, start: Start) {
+  @smaller.set(lane, start.curves[0], sketch)
+  @larger.set(lane, start.curves[1], sketch)
+  @is_smaller_second &= ~(1 << lane)
+  @was_nearly_settled &= ~(1 << lane)
+  @center[lane] = F32(sketch.center)
+  @sample_variance[lane] = sketch.variance
+  @min_variance[lane] = F32(start.min_spread * start.min_spread)
+  (@rounds[lane], @drift[lane]) = (0.0, 0.0)
+}
+
+inline fn Curves.set(edit self, lane: masks.Lane16, curve: Curve, sketch: Sketch) {
+  @share[lane] = F32(curve.share)
+  @mean[lane] = F32(curve.mean - sketch.center)
+  @spread[lane] = F32(curve.spread)
+}
+
+inline fn Curves.get(self, lane: masks.Lane16, sketch: Sketch) -> Curve {
+  mean = F64(@mean[lane]) + sketch.center
+  Curve { share: F64(@share[lane]), mean, spread: F64(@spread[lane]) }
+}
+
+// The curves come in the order that they started in.
+inline fn Runs.curves_in(self, lane: masks.Lane16, sketch: Sketch) -> Pair {
+  (smaller, larger) = (@smaller.get(lane, sketch), @larger.get(lane, sketch))
+  if ((@is_smaller_second >> lane) & 1) == 1 { [larger, smaller] } else { [smaller, larger] }
+}
+
+const log2_e = F32(1.442_695)
+
+// The quadratic that `Sketch.accumulate` takes, for the curve that's now the smaller.
+inline fn Runs.log_odds(edit self) -> [Row; 3] {
+  overtaken = masks.bitmask_x16(lane => @smaller.share[lane] > @larger.share[lane])
+  if overtaken != 0 {
+    @is_smaller_second ^= overtaken
+    swap_lanes(edit @smaller.share, edit @larger.share, overtaken)
+    swap_lanes(edit @smaller.mean, edit @larger.mean, overtaken)
+    swap_lanes(edit @smaller.spread, edit @larger.spread, overtaken)
+  }
+
+  var terms = [zeros; 3]
+  for lane in 0..lanes {
+    (mean_a, mean_b) = (@smaller.mean[lane], @larger.mean[lane])
+    (spread_a, spread_b) = (@smaller.spread[lane], @larger.spread[lane])
+    falloff_a = 0.5 * log2_e / (spread_a * spread_a)
+    falloff_b = 0.5 * log2_e / (spread_b * spread_b)
+    peak_ratio = (@larger.share[lane] * spread_a) / (@smaller.share[lane] * spread_b)
+    terms[0][lane] =
+      log2_e * peak_ratio.ln() + (falloff_a * mean_a * mean_a - falloff_b * mean_b * mean_b)
+    terms[1][lane] = 2.0 * (falloff_b * mean_b - falloff_a * mean_a)
+    terms[2][lane] = falloff_a - falloff_b
+  }
+
+  terms
+}
+
+inline fn swap_lanes(edit first: Row, edit second: Row, mask: u16) {
+  for lane in 0..lanes {
+    (a, b, is_swapped) = (first[lane], second[lane], ((mask >> lane) & 1) == 1)
+    first[lane] = if is_swapped { b } else { a }
+    second[lane] = if is_swapped { a } else { b }
+  }
+}
+
+// `moments` are the smaller curves'.
+inline fn Runs.refit(edit self, moments: [Row; 3]) {
+  for lane in 0..lanes {
+    own = [moments[0][lane], moments[1][lane], moments[2][lane]]
+    rest = [1.0 - own[0], -own[1], @sample_variance[lane] - own[2]]
+    @movement[lane] = max(
+      @smaller.refit(lane, own, @min_variance[lane]),
+      @larger.refit(lane, rest, @min_variance[lane]),
+    )
+
+    // A spread loses precision when it's found as a small difference of large moments, and the real
+    // run rounds each mean to 32 bits.
+    scale = own[2] / (own[0] * @smaller.spread[lane])
+      + @sample_variance[lane] / (rest[0] * @larger.spread[lane])
+      + (@center[lane] + @smaller.mean[lane].abs())
+    @noise[lane] = 0.5 * F32.epsilon() * scale
+    @drift[lane] += @noise[lane]
+    @rounds[lane] += 1.0
+  }
+}
+
+// Returns how far the curve moved.
+inline fn Curves.refit(edit self, lane: masks.Lane16, moments: [F32; 3], min_variance: F32) -> F32 {
+  mean = moments[1] / moments[0]
+  spread = max(mean.mul_add(-mean, moments[2] / moments[0]), min_variance).sqrt()
+  movement = max((mean - @mean[lane]).abs(), (spread - @spread[lane]).abs())
+  (@share[lane], @mean[lane], @spread[lane]) = (moments[0], mean, spread)
+  movement
+}
+
+// A movement is a difference of two rounds, so it has the errors of both.
+const movement_errors = F32(2)
+
+inline fn Runs.settled(self) -> u16 {
+  masks.bitmask_x16(
+    lane => @movement[lane] + movement_errors * @noise[lane] < F32(settled_movement)
+  )
+}
+
+// The runs that have just moved little enough, for the first time, that the real one might stop.
+inline fn Runs.take_nearly_settled(edit self) -> u16 {
+  slow = masks.bitmask_x16(lane => {
+    @movement[lane] - movement_errors * @noise[lane] < F32(settled_movement)
+  })
+
+  slow & ~replace(edit @was_nearly_settled, @was_nearly_settled | slow)
+}
