@@ -3,6 +3,7 @@
 import chip { Chip }
 import unicode
 import ./fleece { Fleece }
+import ./sample { Sample }
 import ./units { Kilograms, Weight, WidthLimit }
 import ./widths
 
@@ -53,14 +54,14 @@ fn grade_line(line: [u8], coarse_limit: WidthLimit) -> Line {
 
   name = parse_name(name_cell) else fail Problem.bad_name
   weight = parse_weight(weight_cell) else fail Problem.bad_weight
-  sample = widths.parse(
+  measured = widths.parse(
     width_cells else fail Problem.too_few_cells,
     Chip.vector_width(),
   ) catch widths.BadWidth(bad) {
     fail Problem.bad_width(bad.position)
   }
 
-  :fleece(fleece.grade(name, weight, sample, coarse_limit))
+  :fleece(fleece.grade(name, weight, Sample.new(measured), coarse_limit))
 }
 
 // A spreadsheet starts a file with a byte-order mark, and pads its shorter rows with empty cells.

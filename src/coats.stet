@@ -1,10 +1,11 @@
 // Decides whether a sample supports two distinct coats. Two curves can be fitted to nearly
 // anything, so a fit alone is no reason to report a split.
 import math { tau }
-import ./curve { Curve }
+import ./curve { Curve, Pair, Range }
 import ./fibers { count_coarse }
 import ./histogram { Bin, count_fibers }
-import ./mixture { Fit, sum_over_fibers }
+import ./mixture { sum_over_fibers }
+import ./sample { Sample, min_fibers }
 import ./units { Nanometers, Percent, RoughMicrons, nanometers_per_micron }
 
 pub type Coats = split(Split) | no_split(Doubt)
@@ -22,13 +23,12 @@ pub table Doubt  | message: Str {
   indistinct     | "coats not distinct"
 }
 
-const min_sample_fibers = 100
 const min_coat_fibers = 20.0
 const min_coat_share = 0.02
 
 // How much the Bayesian information criterion has to favor two curves. 10 is "very strong
 // evidence".
-const min_evidence = 10.0
+pub const min_evidence = 10.0
 
 // Ashman's D, which is the gap between the means in typical spreads. 2 is the usual threshold.
 const min_separation = 2.0
@@ -37,35 +37,47 @@ const min_separation = 2.0
 const min_hollow_depth = 0.05
 const min_hollow_errors = 2.5
 
-pub fn separate(widths: [Nanometers]) -> Coats {
-  claim if widths.size < 100 { result is :no_split(_) }
+pub fn separate(sample: Sample) -> Coats {
+  claim if sample.widths.size < 100 { result is :no_split(_) }
 
-  if widths.size < min_sample_fibers { return :no_split(:small_sample) }
+  if sample.widths.size < min_fibers { return :no_split(:small_sample) }
 
-  all_bins = histogram.gather(widths)
-  bins = without_strays(all_bins)
-  step = rounding_step(bins)
+  fit = mixture.fit_two(sample.bins, sample.min_spread()) else return :no_split(:one_population)
+  gain = fit.log_likelihood - one_population_log_likelihood(sample.bins, sample.min_spread())
+  if not evidence(gain, sample.binned_fibers) >= min_evidence { return :no_split(:one_population) }
 
-  // A curve much narrower than a step could sit on one reading, and take the rounding for a coat.
-  min_spread = max(0.6 * step, 0.5)
-  fit = mixture.fit_two(bins, min_spread) else return :no_split(:one_population)
-  gain = fit.log_likelihood - one_population_log_likelihood(bins, min_spread)
-  if doubt(fit, count_fibers(bins), gain) is some(reason) { return :no_split(reason) }
-  if not has_hollow(widths, fit, step) { return :no_split(:indistinct) }
-
-  :split(Split.new(fit))
+  judge_exact(sample, [fit.fine, fit.coarse])
 }
 
-// The reason not to trust a fit, if there's any. `gain` is how much its log-likelihood exceeds that
-// of one population. Each test is worded so that a NaN fails it.
-fn doubt(fit: Fit, fibers: Int, gain: F64) -> Doubt? {
+// `gain` is how much the log-likelihood of two curves exceeds that of one population.
+pub fn evidence(gain: F64, fibers: Int) -> F64 {
   extra_parameters = 3.0
-  evidence = 2.0 * gain - extra_parameters * F64(fibers).ln()
-  if not evidence >= min_evidence { return :one_population }
+  2.0 * gain - extra_parameters * F64(fibers).ln()
+}
 
-  share = min(fit.fine.share, fit.coarse.share)
+fn judge_exact(sample: Sample, curves: Pair) -> Coats {
+  judge(sample, Range { low: curves, high: curves }) else panic("one fit has one verdict")
+}
+
+// The verdict on two curves that have enough evidence, with the fine one first. It's none if it
+// might depend on where in the range they are.
+fn judge(sample: Sample, range: Range) -> Coats? {
+  (closest, farthest) = (range.closest(), range.farthest())
+  reason = doubt(closest, sample.binned_fibers)
+  if reason != doubt(farthest, sample.binned_fibers) { return none }
+  if reason is some(sure) { return :no_split(sure) }
+  if not (try has_hollow(sample, range)) { return :no_split(:indistinct) }
+
+  split = Split.new(range.low)
+  if split == Split.new(range.high) { :split(split) } else { none }
+}
+
+// The reason not to trust a fit, if there's any. Each test is worded so that a NaN fails it.
+fn doubt(curves: Pair, fibers: Int) -> Doubt? {
+  [fine, coarse] = curves
+  share = min(fine.share, coarse.share)
   if not (share >= min_coat_share and share * F64(fibers) >= min_coat_fibers) { return :tiny_coat }
-  if not separation(fit.fine, fit.coarse) >= min_separation { return :indistinct }
+  if not separation(fine, coarse) >= min_separation { return :indistinct }
 
   none
 }
@@ -78,16 +90,37 @@ fn separation(fine: Curve, coarse: Curve) -> F64 {
 // also fit a single hump that's flat or triangular. It counts three equal bands side by side, with
 // a mean in each outer one. Under any log-concave hump, the middle band holds at least the
 // geometric mean of the other two.
-fn has_hollow(widths: [Nanometers], fit: Fit, step: F64) -> Bool {
+fn has_hollow(sample: Sample, range: Range) -> Bool? {
+  band = band_width(range.closest(), sample.step)
+  if band < band_width(range.farthest(), sample.step) { return none }
+
+  most_above = count_above_edges(sample.widths, range.low, band)
+  fewest_above = count_above_edges(sample.widths, range.high, band)
+  var fewest = [0.0; 3], most = [0.0; 3]
+  for at in 0..3 {
+    fewest[at] = max(fewest_above[at] - most_above[at + 1], 0.0)
+    most[at] = most_above[at] - fewest_above[at + 1]
+  }
+
+  surely = is_hollow(in_favor: fewest, against: most)
+  if surely == is_hollow(in_favor: most, against: fewest) { surely } else { none }
+}
+
+fn band_width(curves: Pair, step: F64) -> F64 {
   // Each band has to span the same number of steps. The usual small steps divide a micron.
   unit = if step > 0.5 { step } else { 1.0 }
-  band = max(((fit.coarse.mean - fit.fine.mean) / 2.0 / unit).round(), 1.0) * unit
-  center = (fit.fine.mean + fit.coarse.mean) / 2.0
-  above = [-1.5, -0.5, 0.5, 1.5].map(edge => F64(count_above(widths, center + edge * band)))
-  (fine, middle, coarse) = (above[0] - above[1], above[1] - above[2], above[2] - above[3])
+  max(((curves[1].mean - curves[0].mean) / 2.0 / unit).round(), 1.0) * unit
+}
 
-  shortfall = (1.0 - min_hollow_depth) * (fine * coarse).sqrt() - middle
-  standard_error = (middle + (fine + coarse) / 4.0).sqrt()
+fn count_above_edges(widths: [Nanometers], curves: Pair, band: F64) -> List<F64> {
+  center = (curves[0].mean + curves[1].mean) / 2.0
+  [-1.5, -0.5, 0.5, 1.5].map(edge => F64(count_above(widths, center + edge * band)))
+}
+
+// Takes the three bands' counts twice: for where more fibers favor a hollow, and where they don't.
+fn is_hollow(in_favor: [F64; 3], against: [F64; 3]) -> Bool {
+  shortfall = (1.0 - min_hollow_depth) * (in_favor[0] * in_favor[2]).sqrt() - against[1]
+  standard_error = (against[1] + (against[0] + against[2]) / 4.0).sqrt()
   shortfall > min_hollow_errors * standard_error
 }
 
@@ -97,28 +130,6 @@ fn count_above(widths: [Nanometers], microns: F64) -> Size {
     widths,
     u32((microns * F64(nanometers_per_micron)).to_int_clamped(0, u32.max_value())),
   )
-}
-
-// Leaves out widths that are more than twice the 99th percentile. One bit of straw in a scan would
-// otherwise take a curve for itself, and hide a real second coat.
-fn without_strays(bins: [Bin]) -> [Bin] {
-  require not bins.is_empty()
-
-  var at = bins.size - 1, to_pass = count_fibers(bins) / 100
-  while bins[at].fibers <= to_pass {
-    to_pass -= bins[at].fibers
-    at -= 1
-  }
-
-  widest = 2.0 * bins[at].width
-  bins[..bins.partition_point(bin => bin.width <= widest)]
-}
-
-// Estimates the step that the instrument rounded to, which may be as much as 5 microns.
-fn rounding_step(bins: [Bin]) -> F64 {
-  var step = 5.0
-  for at in 1..bins.size { step = min(step, bins[at].width - bins[at - 1].width) }
-  step
 }
 
 // How well one population can explain the sample. A single coat is often lopsided, and two curves
@@ -134,11 +145,11 @@ fn log_normal_log_likelihood(bins: [Bin]) -> F64 {
   -F64(count_fibers(bins)) * (logs.mean + (logs.spread * tau.sqrt()).ln() + 0.5)
 }
 
-fn Split.new(fit: Fit) -> Split {
-  hundredths =
-    (fit.fine.share * 10_000.0).round().to_int(0, 10_000) else panic("a share is a fraction")
+fn Split.new(curves: Pair) -> Split {
+  [fine, coarse] = curves
+  hundredths = (fine.share * 10_000.0).round().to_int(0, 10_000) else panic("a share is a fraction")
   share = Percent.units(hundredths)
-  Split { undercoat: Coat.new(share, fit.fine), outer_coat: Coat.new(100 - share, fit.coarse) }
+  Split { undercoat: Coat.new(share, fine), outer_coat: Coat.new(100 - share, coarse) }
 }
 
 fn Coat.new(share: Percent, curve: Curve) -> Coat {

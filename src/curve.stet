@@ -13,3 +13,15 @@ pub fn Curve.log_height(self, width: F64) -> F64 {
 }
 
 expect Curve { share: 0.5, mean: 20.0, spread: 2.0 }.log_height(22.0).exp().is_near(0.060493, 1e-6)
+
+// The least and the most that each figure of a fine curve and a coarse one can be.
+pub data Range { low: Pair, high: Pair }
+
+// These two are the pairs that overlap the most and the least. They have the extreme shares too.
+pub fn Range.closest(self) -> Pair {
+  [Curve { ..@high[0], share: @low[0].share }, Curve { ..@low[1], spread: @high[1].spread }]
+}
+
+pub fn Range.farthest(self) -> Pair {
+  [Curve { ..@low[0], share: @high[0].share }, Curve { ..@high[1], spread: @low[1].spread }]
+}

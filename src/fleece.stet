@@ -1,7 +1,8 @@
 // A graded fleece: all that's kept of it once its fibers have been counted and fitted.
 import ./coats { Coats }
 import ./fibers
-import ./units { Microns, Nanometers, Percent, PercentPoints, Weight, WidthLimit }
+import ./sample { Sample }
+import ./units { Microns, Percent, PercentPoints, Weight, WidthLimit }
 
 pub data Fleece {
   name: Text,
@@ -12,18 +13,18 @@ pub data Fleece {
   coats: Coats,
 } where fibers > 0, coarse_fibers <= fibers
 
-pub fn grade(name: Str, weight: Weight, widths: [Nanometers], coarse_limit: WidthLimit) -> Fleece {
-  require not widths.is_empty()
-  claim result.fibers == widths.size and result.total_width == widths.sum()
-  claim result.coarse_fibers == widths.count(width => width > coarse_limit.units * 10)
+pub fn grade(name: Str, weight: Weight, sample: Sample, coarse_limit: WidthLimit) -> Fleece {
+  require not sample.widths.is_empty()
+  claim result.fibers == sample.widths.size and result.total_width == sample.widths.sum()
+  claim result.coarse_fibers == sample.widths.count(width => width > coarse_limit.units * 10)
 
   Fleece {
     name,
     weight,
-    fibers: widths.size,
-    coarse_fibers: fibers.count_coarse(widths, units.to_nanometers(coarse_limit)),
-    total_width: fibers.total_width(widths),
-    coats: coats.separate(widths),
+    fibers: sample.widths.size,
+    coarse_fibers: fibers.count_coarse(sample.widths, units.to_nanometers(coarse_limit)),
+    total_width: fibers.total_width(sample.widths),
+    coats: coats.separate(sample),
   }
 }
 
@@ -42,7 +43,7 @@ pub fn Fleece.undercoat_share(self) -> Percent? {
 }
 
 test "a fleece's figures are rounded to the nearest hundredth" {
-  graded = grade("Móra", 2.1, [20_000, 30_010, 45_010], 30)
+  graded = grade("Móra", 2.1, Sample.new([20_000, 30_010, 45_010]), 30)
   expect graded.coarse_fibers == 2 and graded.coats == :no_split(:small_sample)
   expect graded.rounded_mean() == 31.67 and graded.rounded_coarse_share() == 66.67
 }

@@ -1,7 +1,10 @@
 import random
+import ./sample { Sample }
 import ./units { Nanometers, Weight, WidthLimit }
 
-fn wool(weight: Weight, width: Nanometers) -> Fleece { fleece.grade("a", weight, [width], 30) }
+fn wool(weight: Weight, width: Nanometers) -> Fleece {
+  fleece.grade("a", weight, Sample.new([width]), 30)
+}
 
 const lopi = Yarn { name: "lopi", min_kg: 4, max_kg: 5 }
 const lace = Yarn { name: "lace", min_kg: 4, max_kg: 5, max_mean: 22 }

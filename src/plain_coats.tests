@@ -1,0 +1,102 @@
+// The plain version of src/coats.stet, which fits from every start and judges one exact fit.
+import math { tau }
+import ./coats { Doubt }
+import ./curve { Curve }
+import ./fibers { count_coarse }
+import ./histogram { Bin, count_fibers }
+import ./mixture { Fit, sum_over_fibers }
+import ./units { Nanometers, nanometers_per_micron }
+
+pub type Verdict = split(Fit) | no_split(Doubt)
+
+const min_sample_fibers = 100
+const min_coat_fibers = 20.0
+const min_coat_share = 0.02
+
+const min_evidence = 10.0
+
+const min_separation = 2.0
+
+const min_hollow_depth = 0.05
+const min_hollow_errors = 2.5
+
+pub fn separate(widths: [Nanometers]) -> Verdict {
+  if widths.size < min_sample_fibers { return :no_split(:small_sample) }
+
+  all_bins = histogram.gather(widths)
+  bins = without_strays(all_bins)
+  step = rounding_step(bins)
+
+  min_spread = max(0.6 * step, 0.5)
+  fit = mixture.fit_two(bins, min_spread) else return :no_split(:one_population)
+  gain = fit.log_likelihood - one_population_log_likelihood(bins, min_spread)
+  if doubt(fit, count_fibers(bins), gain) is some(reason) { return :no_split(reason) }
+  if not has_hollow(widths, fit, step) { return :no_split(:indistinct) }
+
+  :split(fit)
+}
+
+fn doubt(fit: Fit, fibers: Int, gain: F64) -> Doubt? {
+  extra_parameters = 3.0
+  evidence = 2.0 * gain - extra_parameters * F64(fibers).ln()
+  if not evidence >= min_evidence { return :one_population }
+
+  share = min(fit.fine.share, fit.coarse.share)
+  if not (share >= min_coat_share and share * F64(fibers) >= min_coat_fibers) { return :tiny_coat }
+  if not separation(fit.fine, fit.coarse) >= min_separation { return :indistinct }
+
+  none
+}
+
+fn separation(fine: Curve, coarse: Curve) -> F64 {
+  (coarse.mean - fine.mean) / ((fine.spread.powi(2) + coarse.spread.powi(2)) / 2.0).sqrt()
+}
+
+fn has_hollow(widths: [Nanometers], fit: Fit, step: F64) -> Bool {
+  unit = if step > 0.5 { step } else { 1.0 }
+  band = max(((fit.coarse.mean - fit.fine.mean) / 2.0 / unit).round(), 1.0) * unit
+  center = (fit.fine.mean + fit.coarse.mean) / 2.0
+  above = [-1.5, -0.5, 0.5, 1.5].map(edge => F64(count_above(widths, center + edge * band)))
+  (fine, middle, coarse) = (above[0] - above[1], above[1] - above[2], above[2] - above[3])
+
+  shortfall = (1.0 - min_hollow_depth) * (fine * coarse).sqrt() - middle
+  standard_error = (middle + (fine + coarse) / 4.0).sqrt()
+  shortfall > min_hollow_errors * standard_error
+}
+
+fn count_above(widths: [Nanometers], microns: F64) -> Size {
+  count_coarse(
+    widths,
+    u32((microns * F64(nanometers_per_micron)).to_int_clamped(0, u32.max_value())),
+  )
+}
+
+fn without_strays(bins: [Bin]) -> [Bin] {
+  require not bins.is_empty()
+
+  var at = bins.size - 1, to_pass = count_fibers(bins) / 100
+  while bins[at].fibers <= to_pass {
+    to_pass -= bins[at].fibers
+    at -= 1
+  }
+
+  widest = 2.0 * bins[at].width
+  bins[..bins.partition_point(bin => bin.width <= widest)]
+}
+
+fn rounding_step(bins: [Bin]) -> F64 {
+  var step = 5.0
+  for at in 1..bins.size { step = min(step, bins[at].width - bins[at - 1].width) }
+  step
+}
+
+fn one_population_log_likelihood(bins: [Bin], min_spread: F64) -> F64 {
+  bell = mixture.fit_one(bins, min_spread)
+  as_bell = sum_over_fibers(bins, width => bell.log_height(width))
+  max(as_bell, log_normal_log_likelihood(bins))
+}
+
+fn log_normal_log_likelihood(bins: [Bin]) -> F64 {
+  logs = mixture.fit_one(bins.map(bin => Bin { ..bin, width: bin.width.ln() }), min_spread: 0.0)
+  -F64(count_fibers(bins)) * (logs.mean + (logs.spread * tau.sqrt()).ln() + 0.5)
+}
