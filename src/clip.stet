@@ -3,6 +3,7 @@
 import chip { Chip }
 import unicode
 import ./fleece { Fleece }
+import ./forecast
 import ./sample { Sample }
 import ./units { Kilograms, Weight, WidthLimit }
 import ./widths
@@ -29,22 +30,58 @@ pub fn BadLine.message(self) -> Text {
   "{reason}, on line {@line}"
 }
 
-type Line = fleece(Fleece) | skipped | bad(Problem)
+type Line<T> = fleece(T) | skipped | bad(Problem)
+
+// A fleece that's waiting to be graded. `sample` is a position in its batch's list of them.
+data Label { name: Text, weight: Weight, sample: Size }
 
 // A batch doesn't know where in the file it starts, so its problems wait to be given line numbers.
-pub type Batch { lines: List<Line> }
+pub type Batch { lines: List<Line<Fleece>> }
 
 // `text` has to be whole lines.
 pub fn grade_batch(text: [u8], coarse_limit: WidthLimit) -> Batch {
-  var lines = List<Line>()
-  for line in (text.strip_suffix("\n") else text).split('\n') {
-    lines.push(grade_line(line, coarse_limit) catch problem { Line.bad(problem) })
-  }
-
-  Batch { lines }
+  var grader = Grader.new(coarse_limit)
+  for line in (text.strip_suffix("\n") else text).split('\n') { grader.add_line(line) }
+  grader.finish()
 }
 
-fn grade_line(line: [u8], coarse_limit: WidthLimit) -> Line {
+// Fleeces are fitted side by side. More of them leave fewer lanes idle, but take more memory.
+const fleeces_at_once = 64
+
+// Makes a batch from its lines.
+pub type Grader {
+  coarse_limit: WidthLimit,
+  graded: List<Line<Fleece>> = [],
+  waiting: List<Line<Label>> = [],
+  samples: List<Sample> = [],
+}
+
+pub fn Grader.new(coarse_limit: WidthLimit) -> Grader { Grader { coarse_limit } }
+
+pub fn Grader.add_line(edit self, line: [u8]) {
+  @waiting.push(read_line(line, edit @samples) catch problem { Line<Label>.bad(problem) })
+  if @waiting.size == fleeces_at_once { @grade_waiting() }
+}
+
+pub fn Grader.finish(take self) -> Batch {
+  @grade_waiting()
+  Batch { lines: @graded }
+}
+
+fn Grader.grade_waiting(edit self) {
+  samples = @samples.take()
+  forecasts = forecast.forecast_all(samples)
+  for line in @waiting.take() {
+    @graded.push(match line {
+      :fleece(Label { name, weight, sample }) =>
+        :fleece(fleece.grade(name, weight, samples[sample], forecasts[sample], @coarse_limit))
+      :skipped => :skipped
+      :bad(problem) => :bad(problem)
+    })
+  }
+}
+
+fn read_line(line: [u8], edit samples: List<Sample>) -> Line<Label> {
   cells = without_padding(line)
   if cells.is_empty() { return :skipped }
 
@@ -61,7 +98,8 @@ fn grade_line(line: [u8], coarse_limit: WidthLimit) -> Line {
     fail Problem.bad_width(bad.position)
   }
 
-  :fleece(fleece.grade(name, weight, Sample.new(measured), coarse_limit))
+  samples.push(Sample.new(measured))
+  :fleece(Label { name, weight, sample: samples.size - 1 })
 }
 
 // A spreadsheet starts a file with a byte-order mark, and pads its shorter rows with empty cells.

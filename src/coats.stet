@@ -3,6 +3,7 @@
 import math { tau }
 import ./curve { Curve, Pair, Range }
 import ./fibers { count_coarse }
+import ./forecast { Forecast }
 import ./histogram { Bin, count_fibers }
 import ./mixture { sum_over_fibers }
 import ./sample { Sample, min_fibers }
@@ -37,11 +38,21 @@ const min_separation = 2.0
 const min_hollow_depth = 0.05
 const min_hollow_errors = 2.5
 
-pub fn separate(sample: Sample) -> Coats {
+// The sample's forecast only saves work. The verdict is the same with `:unknown`.
+pub fn separate(sample: Sample, forecast: Forecast) -> Coats {
   claim if sample.widths.size < 100 { result is :no_split(_) }
 
   if sample.widths.size < min_fibers { return :no_split(:small_sample) }
 
+  match forecast {
+    :one_population => :no_split(:one_population)
+    :first_start(range) => judge(sample, range)
+      else judge_exact(sample, mixture.fit_from_first_start(sample.bins, sample.min_spread()))
+    :unknown => fit_and_judge(sample)
+  }
+}
+
+fn fit_and_judge(sample: Sample) -> Coats {
   fit = mixture.fit_two(sample.bins, sample.min_spread()) else return :no_split(:one_population)
   gain = fit.log_likelihood - one_population_log_likelihood(sample.bins, sample.min_spread())
   if not evidence(gain, sample.binned_fibers) >= min_evidence { return :no_split(:one_population) }

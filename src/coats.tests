@@ -4,7 +4,8 @@ import ./sketch { Sketch }
 
 // Every verdict in these tests is compared with the plain version's too.
 fn verdict(widths: [Nanometers]) -> Coats {
-  found = separate(Sample.new(widths))
+  prepared = Sample.new(widths)
+  found = separate(prepared, forecast.forecast_all([prepared])[0])
   match plain_coats.separate(widths) {
     :split(fit) => expect found == :split(Split.new([fit.fine, fit.coarse]))
     :no_split(reason) => expect found == :no_split(reason)
@@ -110,4 +111,23 @@ test "a sketch scores one population nearly as the plain version does" {
   min_spread = each(0.5, 4.1)
   plain = one_population_log_likelihood(bins, min_spread) / 1000.0
   expect Sketch.new(bins).one_population_score(min_spread).is_near(plain, 1e-5)
+}
+
+test "samples of many shapes get the plain version's verdict" (seed: u32) {
+  _ = verdict(made_up.any_sample(seed, 2000.0))
+}
+
+test "a symmetrical sample, whose fit is tipped by rounding, gets the plain version's verdict" {
+  expect verdict(made_up.any_sample(12_749_830, 400.0)) == :no_split(:indistinct)
+}
+
+test "a range that leaves the verdict open is settled by the real fit" {
+  prepared = Sample.new(sample(1, 3000, icelandic))
+  range = Range {
+    low: [bell(0.7, 21.0, 4.0), bell(0.1, 50.0, 10.0)],
+    high: [bell(0.9, 23.0, 5.0), bell(0.3, 60.0, 14.0)],
+  }
+
+  expect judge(prepared, range) is none
+  expect separate(prepared, :first_start(range)) == verdict(prepared.widths)
 }

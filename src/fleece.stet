@@ -1,6 +1,7 @@
 // A graded fleece: all that's kept of it once its fibers have been counted and fitted.
 import ./coats { Coats }
 import ./fibers
+import ./forecast { Forecast }
 import ./sample { Sample }
 import ./units { Microns, Percent, PercentPoints, Weight, WidthLimit }
 
@@ -13,7 +14,13 @@ pub data Fleece {
   coats: Coats,
 } where fibers > 0, coarse_fibers <= fibers
 
-pub fn grade(name: Str, weight: Weight, sample: Sample, coarse_limit: WidthLimit) -> Fleece {
+pub fn grade(
+  name: Str,
+  weight: Weight,
+  sample: Sample,
+  forecast: Forecast,
+  coarse_limit: WidthLimit,
+) -> Fleece {
   require not sample.widths.is_empty()
   claim result.fibers == sample.widths.size and result.total_width == sample.widths.sum()
   claim result.coarse_fibers == sample.widths.count(width => width > coarse_limit.units * 10)
@@ -24,7 +31,7 @@ pub fn grade(name: Str, weight: Weight, sample: Sample, coarse_limit: WidthLimit
     fibers: sample.widths.size,
     coarse_fibers: fibers.count_coarse(sample.widths, units.to_nanometers(coarse_limit)),
     total_width: fibers.total_width(sample.widths),
-    coats: coats.separate(sample),
+    coats: coats.separate(sample, forecast),
   }
 }
 
@@ -43,7 +50,7 @@ pub fn Fleece.undercoat_share(self) -> Percent? {
 }
 
 test "a fleece's figures are rounded to the nearest hundredth" {
-  graded = grade("Móra", 2.1, Sample.new([20_000, 30_010, 45_010]), 30)
+  graded = grade("Móra", 2.1, Sample.new([20_000, 30_010, 45_010]), :unknown, 30)
   expect graded.coarse_fibers == 2 and graded.coats == :no_split(:small_sample)
   expect graded.rounded_mean() == 31.67 and graded.rounded_coarse_share() == 66.67
 }

@@ -28,3 +28,35 @@ pub fn sample(seed: Int, size: Size, curves: [Curve]) -> List<Nanometers> {
 
   widths
 }
+
+fn between(edit rng: random.Rng, low: F64, high: F64) -> F64 { low * (high / low).pow(rng.float()) }
+
+// One to four populations, of many shapes and sizes and often overlapping, rounded to some step.
+// Some samples are symmetrical, which leaves a fit with no reason to go one way or the other.
+pub fn any_sample(seed: Int, most_in_population: F64) -> List<Nanometers> {
+  var rng = random.new(seed), widths = List<Nanometers>()
+  scale = if rng.chance(0.8) { 22.0 } else { between(edit rng, 1.0, 500.0) }
+  for at in 0..[1, 2, 2, 2, 3, 3, 4][rng.below(7)] {
+    fewest = if at == 0 or rng.chance(0.7) { 100.0 } else { 1.0 }
+    size = between(edit rng, fewest, most_in_population).to_int_clamped(1, 1 << 30)
+    middle = if at == 0 { scale } else { scale * between(edit rng, 0.7, 5.0) }
+    (spread, shape) =
+      (between(edit rng, if rng.chance(0.8) { 0.1 } else { 0.005 }, 0.35), rng.below(6))
+    widths.append(
+      draw(
+        rng.below(1 << 40),
+        size,
+        (edit fiber) => middle * match shape {
+          0 => 1.0 + 3.0 * spread * (fiber.float() - 0.5)
+          1 | 2 => 1.0 + spread * fiber.normal()
+          else => (spread * fiber.normal()).exp()
+        },
+      )
+    )
+  }
+
+  step = u32([1, 10, 10, 100, 100, 500, 1000, 5000][rng.below(8)])
+  for edit width in widths { width = width.round_up(step) }
+  widest = widths.max() else panic("every population has fibers")
+  if rng.chance(0.1) { widths + widths.map(width => widest + 10_000 - width) } else { widths }
+}

@@ -34,6 +34,14 @@ pub fn fit_two(bins: [Bin], min_spread: F64) -> Fit? {
   fits.max_by(fit => fit.log_likelihood)
 }
 
+// Where the first start leads, with the curves in the order that they started in.
+pub fn fit_from_first_start(bins: [Bin], min_spread: F64) -> Pair {
+  require bins.size >= 2
+
+  start = starting_curves(bins, count_fibers(bins), starting_shares[0], min_spread)
+  settle(moments.to_blocks(bins), start, min_spread)
+}
+
 // The one curve that best fits all of the bins.
 pub fn fit_one(bins: [Bin], min_spread: F64) -> Curve {
   require not bins.is_empty()
@@ -100,7 +108,7 @@ pub fn movement(from: Pair, to: Pair) -> F64 {
 }
 
 // The starts usually end at one fit, and scoring it costs as much as tens of rounds.
-fn is_same_fit(a: Pair, b: Pair) -> Bool { movement(a, b) < 0.005 }
+pub fn is_same_fit(a: Pair, b: Pair) -> Bool { movement(a, b) < 0.005 }
 
 fn score(bins: [Bin], curves: Pair) -> Fit {
   [a, b] = curves

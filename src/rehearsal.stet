@@ -6,7 +6,7 @@ import masks
 import cpu/simd512
 import ./curve { Curve, Pair }
 import ./mixture { max_rounds, settled_movement }
-import ./sketch { Row, Sketch, lanes, zeros }
+import ./sketch { Row, Sketch, lanes, square, zeros }
 
 // `sketch` is a position in a list of them.
 pub data Start { sketch: Size, curves: Pair, min_spread: F64 }
@@ -18,6 +18,9 @@ pub data Ending {
   movement: F64,      // This is the latest round's, in microns.
   drift: F64,         // This is all the rounds' rounding errors added up, in microns.
 }
+
+// Errors average out over many rounds, but one round's can be this many times the usual size.
+const worst_round_errors = F32(10)
 
 // Returns an ending for each start.
 pub simd fn run_all(sketches: [Sketch], starts: [Start]) -> List<Ending> {
@@ -59,7 +62,7 @@ pub simd fn run_all(sketches: [Sketch], starts: [Start]) -> List<Ending> {
       ending.latest = runs.curves_in(lane, sketches[sketch_in[lane]])
       ending.has_settled = ((settled >> lane) & 1) == 1
       ending.movement = F64(runs.movement[lane])
-      ending.drift = F64(runs.drift[lane])
+      ending.drift = F64(runs.drift[lane] + worst_round_errors * runs.noise[lane])
     })
 
     busy &= ~ended
@@ -184,12 +187,15 @@ inline fn Runs.refit(edit self, moments: [Row; 3]) {
       @larger.refit(lane, rest, @min_variance[lane]),
     )
 
-    // A spread loses precision when it's found as a small difference of large moments, and the real
-    // run rounds each mean to 32 bits.
-    scale = own[2] / (own[0] * @smaller.spread[lane])
-      + @sample_variance[lane] / (rest[0] * @larger.spread[lane])
-      + (@center[lane] + @smaller.mean[lane].abs())
-    @noise[lane] = 0.5 * F32.epsilon() * scale
+    // Precision is lost where a spread or a logarithm of odds is a small difference of large terms,
+    // and where the real run rounds a mean to 32 bits.
+    (mean_a, per_spread_a) = (@smaller.mean[lane], 1.0 / @smaller.spread[lane])
+    (mean_b, per_spread_b) = (@larger.mean[lane], 1.0 / @larger.spread[lane])
+    in_spreads = own[2] / own[0] * per_spread_a + @sample_variance[lane] / rest[0] * per_spread_b
+    in_odds = 0.25 * (mean_a - mean_b).abs()
+      * (square(mean_a * per_spread_a) + square(mean_b * per_spread_b))
+    in_means = @center[lane] + mean_a.abs()
+    @noise[lane] = 0.5 * F32.epsilon() * (in_spreads + in_odds + in_means)
     @drift[lane] += @noise[lane]
     @rounds[lane] += 1.0
   }

@@ -97,6 +97,11 @@ inline fn Sketch.average(self, of_width: fn(F32) -> F32) -> F64 {
   F64(sums.sum())
 }
 
+pub simd fn Sketch.skewness(self) -> F64 {
+  simd512.enable()
+  @average(width => width * width * width) / F64(@variance * @variance.sqrt())
+}
+
 // The log-likelihood of two curves, for each fiber.
 pub simd fn Sketch.score(self, curves: Pair) -> F64 {
   simd512.enable()
@@ -124,4 +129,4 @@ pub simd fn Sketch.one_population_score(self, min_spread: F64) -> F64 {
   max(as_bell, -(log_mean + (@center * (log_variance * tau).sqrt()).ln() + 0.5))
 }
 
-inline fn square(number: F32) -> F32 { number * number }
+pub inline fn square(number: F32) -> F32 { number * number }

@@ -1,0 +1,124 @@
+// Says what fitting a sample would find, from a rehearsal of the fit. It says nothing that a
+// rounding error could change, and leaves those samples to the real fit.
+import ./coats { evidence, min_evidence }
+import ./curve { Curve, Pair, Range }
+import ./mixture { is_same_fit, starting_shares }
+import ./rehearsal { Ending, Start }
+import ./sample { Sample }
+import ./sketch { Sketch }
+
+pub type Forecast =
+  | one_population      // No start leads to enough evidence for two curves.
+  | first_start(Range)  // The first start's fit has enough, and the other starts end at it too.
+  | unknown
+
+// Returns a forecast for each sample. It's quickest with dozens of them.
+pub fn forecast_all(samples: [Sample]) -> List<Forecast> {
+  var rehearsed = List<Size>(), sketches = List<Sketch>(), starts = List<Start>()
+  for at, sample in samples {
+    if sample.bins.size < 2 { continue }
+
+    sketch = Sketch.new(sample.bins)
+    if not can_rehearse(sketch, sample) { continue }
+
+    for curves in starting_curves(sample) {
+      starts.push(Start { sketch: sketches.size, curves, min_spread: sample.min_spread() })
+    }
+
+    rehearsed.push(at)
+    sketches.push(sketch)
+  }
+
+  endings = rehearsal.run_all(sketches, starts)
+  var forecasts = List.filled(samples.size, Forecast.unknown)
+  for number, at in rehearsed {
+    forecasts[at] =
+      conclude(samples[at], sketches[number], endings.chunk(number, starting_shares.size))
+  }
+
+  forecasts
+}
+
+// A sketch's 32-bit logarithms would be too rough for widths that are nearly equal, or nearly 0.
+// And a symmetrical sample can leave a run balanced, for rounding errors alone to tip.
+fn can_rehearse(sketch: Sketch, sample: Sample) -> Bool {
+  F64(sketch.variance).sqrt() > 0.01 * sketch.center
+    and sample.bins[0].width > 0.001 * sketch.center
+    and sketch.skewness().abs() > 1e-3
+}
+
+fn starting_curves(sample: Sample) -> List<Pair> {
+  starting_shares.map(share => {
+    mixture.starting_curves(sample.bins, sample.binned_fibers, share, sample.min_spread())
+  })
+}
+
+// A run isn't trusted if it may have strayed this many microns from the real one, or if it was
+// still moving this far in a round when it ran out of them.
+const max_drift = 0.01
+const max_last_movement = 0.02
+
+fn conclude(sample: Sample, sketch: Sketch, endings: [Ending]) -> Forecast {
+  if not endings.all(ending => ending.drift < max_drift and ending.movement < max_last_movement) {
+    return :unknown
+  }
+
+  // No round lowers the likelihood, so a real run that stopped sooner would have less evidence.
+  (fibers, baseline) = (sample.binned_fibers, sketch.one_population_score(sample.min_spread()))
+  margin = 4.0 + 1e-4 * F64(fibers)
+  first = evidence(F64(fibers) * (sketch.score(endings[0].latest) - baseline), fibers)
+  if first > min_evidence + margin {
+    range = common_range(endings) else return :unknown
+    return :first_start(range)
+  }
+
+  var most = first
+  for ending in endings[1..] {
+    most = max(most, evidence(F64(fibers) * (sketch.score(ending.latest) - baseline), fibers))
+  }
+
+  if most < min_evidence - margin { :one_population } else { :unknown }
+}
+
+// Where the first run ends, with the fine curve first, if all the others count as the same fit.
+fn common_range(endings: [Ending]) -> Range? {
+  first = try settled_range(endings[0])
+  for ending in endings[1..] {
+    other = try settled_range(ending)
+    if not (is_same_fit(first.low, other.high) and is_same_fit(first.high, other.low)) {
+      return none
+    }
+  }
+
+  if first.high[0].mean < first.low[1].mean { first } else { none }
+}
+
+// Where the real run ends.
+fn settled_range(ending: Ending) -> Range? {
+  if not ending.has_settled { return none }
+
+  (earliest, latest) = (try ending.earliest, ending.latest)
+
+  // A small error in a narrow curve shifts fibers that are far out on a broad one.
+  (narrow, broad) =
+    (min(latest[0].spread, latest[1].spread), max(latest[0].spread, latest[1].spread))
+  drift = ending.drift * max(broad / (3.0 * narrow), 1.0)
+  share_drift = 0.15 * drift / broad + 1e-6
+  var range = Range { low: latest, high: latest }
+  for at in 0..2 {
+    (a, b) = (earliest[at], latest[at])
+    range.low[at] = Curve {
+      share: min(a.share, b.share) - share_drift,
+      mean: min(a.mean, b.mean) - drift,
+      spread: min(a.spread, b.spread) - drift,
+    }
+
+    range.high[at] = Curve {
+      share: max(a.share, b.share) + share_drift,
+      mean: max(a.mean, b.mean) + drift,
+      spread: max(a.spread, b.spread) + drift,
+    }
+  }
+
+  range
+}
