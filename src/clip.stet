@@ -46,7 +46,7 @@ pub fn grade_batch(text: [u8], coarse_limit: WidthLimit) -> Batch {
 }
 
 // Fleeces are fitted side by side. More of them leave fewer lanes idle, but take more memory.
-const fleeces_at_once = 64
+const fleeces_at_once = 128
 
 // Makes a batch from its lines.
 pub type Grader {

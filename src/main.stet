@@ -6,6 +6,7 @@ import streams
 import system
 import ./clip { Clip }
 import ./lots
+import ./pieces
 import ./report
 import ./units { WidthLimit }
 import ./yarn
@@ -28,11 +29,50 @@ fn Input.next_batch(edit self) -> List<u8>? {
   if @lines.next(() => @reader.next()) { @lines.take_line_with_ending() } else { none }
 }
 
-// Grades on every core as the input arrives, so only a few batches are in memory at once.
+// A core takes this much of the input at once. It reads a file in smaller parts, which stay in its
+// cache.
+const piece_bytes = 3 << 19
+const read_bytes = 1 << 17
+
+// Grades on every core as the input arrives, so only a few pieces are in memory at once.
 fn read_clip(path: Path?, coarse_limit: WidthLimit) -> Clip {
+  named = path else {
+    file = io.open_stdin() else return read_stream(io.stdin(), coarse_limit)
+    if file.size() > piece_bytes { return read_file(file, coarse_limit) }
+    return read_stream(file.into_reader(), coarse_limit)
+  }
+
+  reader = io.reader(named)
+  if (reader.size() else 0) > piece_bytes { return read_file(io.open(named), coarse_limit) }
+  read_stream(reader, coarse_limit)
+}
+
+// The cores read their pieces at the same time. Whatever the file gains meanwhile is left out.
+fn read_file(file: io.File, coarse_limit: WidthLimit) -> Clip {
+  size = file.size()
+  starts = List.filled_by(size.ceil_div(piece_bytes), number => Size(number * piece_bytes))
+  cores.fold(starts, :in_order, Clip.new(), start => {
+    var grader = clip.Grader.new(coarse_limit)
+    pieces.each_line(
+      start,
+      min(start + piece_bytes, size),
+      size,
+      read_bytes,
+      (at, edit buffer) => {
+        if file.read_at(at, edit buffer) < buffer.size { fail file.error(:busy) }
+      },
+      line => grader.add_line(line),
+    )
+
+    grader.finish()
+  }, Clip.add)
+}
+
+// The cores take turns to read.
+fn read_stream(take reader: io.Reader, coarse_limit: WidthLimit) -> Clip {
   lines = streams.LineReader.new_batching(system.no_limit)
   (graded, _) = cores.fold_stream(
-    Input { reader: io.reader_or_stdin(path), lines },
+    Input { reader, lines },
     Input.next_batch,
     :in_order,
     Clip.new(),

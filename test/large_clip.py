@@ -1,0 +1,39 @@
+#!/usr/bin/env python3
+"""Runs the built program on a clip of many pieces, as a file, as standard input and from a pipe."""
+import hashlib
+import os
+import subprocess
+import sys
+
+SAMPLES = os.path.join(os.path.dirname(__file__), "..", "samples")
+sys.dont_write_bytecode = True
+sys.path.append(SAMPLES)
+from make_large_clip import make_lines
+
+# This is of the report that the program printed before it was tuned.
+PLAIN_REPORT_SHA256 = "1ab425115038826db2b7fef1e57cd0c3158a0033f8e66a381a5391f9dd61d3b1"
+
+
+def run_each_way(clip):
+    with open("clip.csv", "wb") as file:
+        file.write(clip)
+    command = [os.environ["PROGRAM"], "--yarns", os.path.join(SAMPLES, "five_yarns.csv")]
+    yield subprocess.run(command + ["clip.csv"], capture_output=True)
+    with open("clip.csv", "rb") as file:
+        yield subprocess.run(command, stdin=file, capture_output=True)
+    yield subprocess.run(command, input=clip, capture_output=True)
+
+
+def main():
+    clip = "".join(make_lines(1500, 500)).encode()
+    for result in run_each_way(clip):
+        assert result.returncode == 0, result.stderr
+        assert hashlib.sha256(result.stdout).hexdigest() == PLAIN_REPORT_SHA256
+
+    longer_than_a_piece = b"long,2" + b",21.5" * 1_000_000 + b"\n"
+    for result in run_each_way(b"\n" + longer_than_a_piece + clip + b"\nis-000900,2,20\nworse"):
+        assert (result.returncode, result.stdout) == (1, b"")
+        assert b"the name from line 902 is repeated, on line 1504" in result.stderr
+
+
+main()
