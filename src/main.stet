@@ -87,29 +87,31 @@ fn complain(exit_code: u8, message: Str) -> u8 {
   io.report(exit_code, "fleece-grader: {system.unquoted_line(message)}")
 }
 
-fn run(options: Options) -> Text {
+fn run(options: Options) -> u8 {
   // The yarns come first, so that a mistake in them is found before the long work.
   yarns = if options.yarns is some(file) { yarn.parse(io.read(file.path())) } else { none }
   graded = read_clip(options.file?.path(), options.coarse)
-  grades = report.grades(graded.fleeces, options.coarse)
-  targets = yarns else return grades
+  plan = yarns.map(targets => lots.sort_into_lots(graded.fleeces, targets))
+  io.with_stdout(add => {
+    report.grades(graded.fleeces, options.coarse, add)
+    if plan is some(proposed) and yarns is some(targets) {
+      report.proposal(proposed, graded.fleeces, targets, add)
+    }
+  }) catch e {
+    return complain(3, "the output is incomplete: {e}")
+  }
 
-  plan = lots.sort_into_lots(graded.fleeces, targets)
-  grades + report.proposal(plan, graded.fleeces, targets)
+  0
 }
 
 fn main() -> u8 {
   options = cli.read<Options>("fleece-grader") catch e { return cli.report(e) }
-  output = run(options) catch failure {
-    return match failure {
+  run(options) catch failure {
+    match failure {
       clip.BadLine(bad) => complain(1, "fleeces: {bad.message()}")
       yarn.BadYarns(bad) => complain(1, "yarns: {bad.message}")
       io.Error(e) => complain(2, "{e}")
       streams.LineTooLong(_) => panic("lines have no limit")
     }
   }
-
-  io.with_stdout(add => add(output)) catch e { return complain(3, "the output is incomplete: {e}") }
-
-  0
 }

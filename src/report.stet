@@ -1,59 +1,89 @@
 // The text that the command prints.
-import unicode
+import io
 import ./coats { Coat }
+import ./columns { Sheet }
 import ./fleece { Fleece }
 import ./lots { Lot, Plan }
-import ./units { WidthLimit }
+import ./units { Kilograms, PercentPoints, WidthLimit }
 import ./yarn { Yarn }
 
-pub fn grades(fleeces: [Fleece], coarse_limit: WidthLimit) -> Text {
-  var rows: List<List<Text>> = [
-    ["fleece", "kg", "fibers", "mean µm", "coarse", "coarse %", "undercoat", "outer coat"],
-  ]
-  for graded in fleeces { rows.push(grade_row(graded)) }
-
-  "{count_fleeces(fleeces.size)} graded. Fibers above {coarse_limit} µm are coarse.\n\n"
-    + unicode.format_table(rows, [:left, :right, :right, :right, :right, :right])
+pub fn grades(fleeces: [Fleece], coarse_limit: WidthLimit, add: fn([u8]) fails io.Error) {
+  add("{count_fleeces(fleeces.size)} graded. Fibers above {coarse_limit} µm are coarse.\n\n")
+  columns.print(1 + fleeces.size, (edit sheet, row) => {
+    if row == 0 { grades_heading(edit sheet) } else { grade_row(edit sheet, fleeces[row - 1]) }
+  }, add)
 }
 
-fn grade_row(graded: Fleece) -> List<Text> {
-  figures: List<Text> = [
-    graded.name,
-    "{graded.weight}",
-    "{graded.fibers}",
-    "{graded.rounded_mean()}",
-    "{graded.coarse_fibers}",
-    "{graded.rounded_coarse_share()}",
-  ]
-  match graded.coats {
-    :split(split) => figures + [describe_coat(split.undercoat), describe_coat(split.outer_coat)]
-    :no_split(doubt) => figures + ["no split: {doubt.message}"]
+fn grades_heading(edit sheet: Sheet) {
+  sheet.add("fleece")
+  sheet.next_cell()
+  for heading in ["kg", "fibers", "mean µm", "coarse", "coarse %"] { sheet.right_cell(heading) }
+  text_cells(edit sheet, ["undercoat", "outer coat"])
+}
+
+fn text_cells(edit sheet: Sheet, cells: [Text]) {
+  for at, cell in cells {
+    if at > 0 { sheet.next_cell() }
+    sheet.add(cell)
   }
 }
 
-fn describe_coat(coat: Coat) -> Text {
-  "{coat.share.text().pad_start(5)}% at {coat.mean} ± {coat.spread} µm"
+fn grade_row(edit sheet: Sheet, graded: Fleece) {
+  sheet.add(graded.name)
+  sheet.next_cell()
+  sheet.decimal_cell<Kilograms>(graded.weight)
+  sheet.number_cell(graded.fibers, places: 0)
+  sheet.decimal_cell(graded.rounded_mean())
+  sheet.number_cell(graded.coarse_fibers, places: 0)
+  sheet.decimal_cell<PercentPoints>(graded.rounded_coarse_share())
+  match graded.coats {
+    :split(split) => {
+      describe_coat(edit sheet, split.undercoat)
+      sheet.next_cell()
+      describe_coat(edit sheet, split.outer_coat)
+    }
+    :no_split(doubt) => {
+      sheet.add_simple("no split: ")
+      sheet.add(doubt.message)
+    }
+  }
+}
+
+fn describe_coat(edit sheet: Sheet, coat: Coat) {
+  if coat.share < 10 { sheet.add_simple(" ") }
+  sheet.add_decimal<PercentPoints>(coat.share)
+  sheet.add_simple("% at ")
+  sheet.add_decimal(coat.mean)
+  sheet.add_simple(" ± ")
+  sheet.add_decimal(coat.spread)
+  sheet.add_simple(" µm")
 }
 
 // A table of lots for each yarn, under that yarn's limits, and then the fleeces that are left over.
-pub fn proposal(plan: Plan, fleeces: [Fleece], yarns: [Yarn]) -> Text {
-  var text = ""
+pub fn proposal(plan: Plan, fleeces: [Fleece], yarns: [Yarn], add: fn([u8]) fails io.Error) {
   for yarn_id, yarn in yarns {
-    var rows = List<List<Text>>()
+    var made = List<Size>()
     for at, lot in plan.lots {
-      if lot.yarn == yarn_id { rows.push(lot_row(at + 1, lot, fleeces)) }
+      if lot.yarn == yarn_id { made.push(at) }
     }
 
     wanted = yarn.max_lots.map(most => " of {most} wanted") else ""
-    text.add("\n{yarn.name}: {rows.size.with_noun("lot", "lots")}{wanted}\n")
-    heading: List<List<Text>> = [
-      ["lot", "kg", "mean µm", "coarse %", "undercoat %", "fleeces"],
-      limits_row(yarn),
-    ]
-    text.add(unicode.format_table(heading + rows, []))
+    add("\n{yarn.name}: {made.size.with_noun("lot", "lots")}{wanted}\n")
+    columns.print(
+      2 + made.size,
+      (edit sheet, row) => match row {
+        0 => text_cells(edit sheet, ["lot", "kg", "mean µm", "coarse %", "undercoat %", "fleeces"])
+        1 => text_cells(edit sheet, limits_row(yarn))
+        else => lot_row(edit sheet, made[row - 2] + 1, plan.lots[made[row - 2]], fleeces)
+      },
+      add,
+    )
   }
 
-  text + left_over(plan.left_over, fleeces, yarns)
+  add("\n{count_fleeces(plan.left_over.size)} left over\n")
+  columns.print(plan.left_over.size, (edit sheet, row) => {
+    left_over_row(edit sheet, fleeces[plan.left_over[row]], yarns)
+  }, add)
 }
 
 fn limits_row(yarn: Yarn) -> List<Text> {
@@ -75,42 +105,53 @@ fn describe_limits<T: Shown + Copy>(least: T?, most: T?) -> Text {
   }
 }
 
-fn lot_row(number: Int, lot: Lot, fleeces: [Fleece]) -> List<Text> {
-  members = lot.members.map(id => fleeces[id])
-  [
-    "{number}",
-    "{lots.weigh(lot.members, fleeces)}",
-    describe_range(members.map(member => member.rounded_mean())),
-    describe_range(members.map(member => member.rounded_coarse_share())),
-    describe_undercoats(members),
-    members.map(member => member.name).join(", "),
-  ]
-}
-
-fn describe_range<T: Shown + Ordered + Copy>(values: [T]) -> Text {
-  (some(low), some(high)) = (values.min(), values.max()) else panic("a lot is never empty")
-  if low < high { "{low} to {high}" } else { "{low}" }
-}
-
-fn describe_undercoats(members: [Fleece]) -> Text {
-  shares = members.filter_map(member => member.undercoat_share())
-  if shares.is_empty() { return "no split" }
-
-  range = describe_range(shares)
-  if shares.size < members.size { "{range} or no split" } else { range }
-}
-
-fn left_over(ids: [Size], fleeces: [Fleece], yarns: [Yarn]) -> Text {
-  var rows = List<List<Text>>()
-  for id in ids {
-    suited = yarns.filter(yarn => lots.can_go_in(fleeces[id], yarn)).map(yarn => yarn.name)
-    rows.push([
-      fleeces[id].name,
-      "suits {if suited.is_empty() { "no yarn" } else { suited.join(", ") }}",
-    ])
+fn lot_row(edit sheet: Sheet, number: Int, lot: Lot, fleeces: [Fleece]) {
+  sheet.add_number(number, places: 0)
+  sheet.next_cell()
+  sheet.add_decimal(lots.weigh(lot.members, fleeces))
+  sheet.next_cell()
+  describe_range(edit sheet, lot.members.map(id => fleeces[id].rounded_mean()))
+  sheet.next_cell()
+  describe_range<PercentPoints>(
+    edit sheet,
+    lot.members.map(id => fleeces[id].rounded_coarse_share()),
+  )
+  sheet.next_cell()
+  shares = lot.members.filter_map(id => fleeces[id].undercoat_share())
+  if not shares.is_empty() { describe_range<PercentPoints>(edit sheet, shares) }
+  if shares.size < lot.members.size {
+    sheet.add(if shares.is_empty() { "no split" } else { " or no split" })
   }
 
-  "\n{count_fleeces(ids.size)} left over\n" + unicode.format_table(rows, [])
+  sheet.next_cell()
+  for at, id in lot.members {
+    if at > 0 { sheet.add_simple(", ") }
+    sheet.add(fleeces[id].name)
+  }
+}
+
+fn describe_range<D: Decimal>(edit sheet: Sheet, values: [D]) {
+  (some(low), some(high)) = (values.min(), values.max()) else panic("a lot is never empty")
+  sheet.add_decimal(low)
+  if low < high {
+    sheet.add_simple(" to ")
+    sheet.add_decimal(high)
+  }
+}
+
+fn left_over_row(edit sheet: Sheet, graded: Fleece, yarns: [Yarn]) {
+  sheet.add(graded.name)
+  sheet.next_cell()
+  sheet.add_simple("suits ")
+  var suits_any = false
+  for yarn in yarns {
+    if not lots.can_go_in(graded, yarn) { continue }
+    if suits_any { sheet.add_simple(", ") }
+    sheet.add(yarn.name)
+    suits_any = true
+  }
+
+  if not suits_any { sheet.add_simple("no yarn") }
 }
 
 fn count_fleeces(count: Int) -> Text { count.with_noun("fleece", "fleeces") }

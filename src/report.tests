@@ -1,0 +1,34 @@
+import random
+import ./plain_report
+import ./sample { Sample }
+import ./units { Weight }
+
+const names: [Str] = ["a", "Móra", "羊毛", "e\u{301}", "❤\u{fe0f}", "a long name for a sheep"]
+
+const yarns: [Yarn] = [
+  Yarn { name: "léttlopi", min_kg: 2, max_kg: 3, max_lots: 2, min_undercoat: 50 },
+  Yarn { name: "lace", min_kg: 5, max_kg: 1000, max_mean: 29 },
+  Yarn { name: "rug", min_kg: 1, max_kg: 50_000, max_lots: 3, min_mean: 20, max_coarse: 90 },
+]
+
+fn random_fleece(edit rng: random.Rng) -> Fleece {
+  width = u32(1 + rng.below([40_000, 1_000_000_000][rng.below(2)]))
+  most = if rng.chance(0.2) { 300 } else { 3 }
+  widths = List.filled(1 + rng.below(most), width) + List.filled(rng.below(most), 3 * width)
+  weight = Weight.units(1 + rng.below(10.pow(rng.below(9))))
+  fleece.grade(names[rng.below(names.size)], weight, Sample.new(widths), :unknown, 30)
+}
+
+fn expect_same_as_plain(seed: Int, count: Size) {
+  var rng = random.new(seed), printed = List<u8>()
+  fleeces = List.filled_by(count, _ => random_fleece(edit rng))
+  plan = lots.sort_into_lots(fleeces, yarns)
+  grades(fleeces, 30, bytes => printed.extend(bytes))
+  proposal(plan, fleeces, yarns, bytes => printed.extend(bytes))
+  expect printed.utf8_lossy()
+    == plain_report.grades(fleeces, 30) + plain_report.proposal(plan, fleeces, yarns)
+}
+
+test "the report is the plain version's" (seed: u32) { expect_same_as_plain(seed, seed % 12) }
+
+test "columns line up across the parts of a long report" { expect_same_as_plain(1, 600) }
