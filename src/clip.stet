@@ -4,8 +4,9 @@ import chip { Chip }
 import unicode
 import ./fleece { Fleece }
 import ./forecast
+import ./names { Names, Register }
 import ./sample { Sample }
-import ./units { Kilograms, Weight, WidthLimit }
+import ./units { Kilograms, Nanometers, Weight, WidthLimit }
 import ./widths
 
 pub type Problem =
@@ -30,13 +31,14 @@ pub fn BadLine.message(self) -> Text {
   "{reason}, on line {@line}"
 }
 
-type Line<T> = fleece(T) | skipped | bad(Problem)
-
-// A fleece that's waiting to be graded. `sample` is a position in its batch's list of them.
-data Label { name: Text, weight: Weight, sample: Size }
-
-// A batch doesn't know where in the file it starts, so its problems wait to be given line numbers.
-pub type Batch { lines: List<Line<Fleece>> }
+// A batch doesn't know where in the file it starts, so it counts its own lines from 1.
+pub type Batch {
+  fleeces: List<Fleece> = [],
+  names: Names,
+  fleece_lines: List<Int> = [],
+  lines: Int = 0,
+  problem: Problem? = none,  // This is on its last line. Any lines after a problem are left out.
+}
 
 // `text` has to be whole lines.
 pub fn grade_batch(text: [u8], coarse_limit: WidthLimit) -> Batch {
@@ -48,46 +50,59 @@ pub fn grade_batch(text: [u8], coarse_limit: WidthLimit) -> Batch {
 // Fleeces are fitted side by side. More of them leave fewer lanes idle, but take more memory.
 const fleeces_at_once = 128
 
-// Makes a batch from its lines.
+// Makes a batch from its lines. The weights and samples are of the fleeces that wait to be graded.
 pub type Grader {
   coarse_limit: WidthLimit,
-  graded: List<Line<Fleece>> = [],
-  waiting: List<Line<Label>> = [],
+  batch: Batch,
+  weights: List<Weight> = [],
   samples: List<Sample> = [],
 }
 
-pub fn Grader.new(coarse_limit: WidthLimit) -> Grader { Grader { coarse_limit } }
+pub fn Grader.new(coarse_limit: WidthLimit) -> Grader {
+  Grader { coarse_limit, batch: Batch { names: Names.new() } }
+}
 
 pub fn Grader.add_line(edit self, line: [u8]) {
-  @waiting.push(read_line(line, edit @samples) catch problem { Line<Label>.bad(problem) })
-  if @waiting.size == fleeces_at_once { @grade_waiting() }
+  if @batch.problem is not none { return }
+
+  @batch.lines += 1
+  found = read_line(line) catch problem {
+    @batch.problem = problem
+    return
+  }
+
+  Entry { name, weight, measured } = take (found else return)
+  @batch.names.push(name)
+  @batch.fleece_lines.push(@batch.lines)
+  @weights.push(weight)
+  @samples.push(Sample.new(measured))
+  if @samples.size == fleeces_at_once { @grade_waiting() }
 }
 
 pub fn Grader.finish(take self) -> Batch {
   @grade_waiting()
-  Batch { lines: @graded }
+  @batch
 }
 
 fn Grader.grade_waiting(edit self) {
-  samples = @samples.take()
-  forecasts = forecast.forecast_all(samples)
-  for line in @waiting.take() {
-    @graded.push(match line {
-      :fleece(Label { name, weight, sample }) =>
-        :fleece(fleece.grade(name, weight, samples[sample], forecasts[sample], @coarse_limit))
-      :skipped => :skipped
-      :bad(problem) => :bad(problem)
-    })
+  for at, expected in forecast.forecast_all(@samples) {
+    @batch.fleeces.push(fleece.grade(@weights[at], @samples[at], expected, @coarse_limit))
   }
+
+  @weights.clear()
+  @samples.clear()
 }
 
-fn read_line(line: [u8], edit samples: List<Sample>) -> Line<Label> {
+data Entry { name: Str, weight: Weight, measured: List<Nanometers> }
+
+// Returns none for a line that's passed over.
+fn read_line(line: [u8]) -> Entry? {
   cells = without_padding(line)
-  if cells.is_empty() { return :skipped }
+  if cells.is_empty() { return none }
 
   (name_cell, some(after_name)) = cells.cut(',') else fail Problem.too_few_cells
   (weight_cell, width_cells) = after_name.cut(',')
-  if is_heading(name_cell, weight_cell) { return :skipped }
+  if is_heading(name_cell, weight_cell) { return none }
 
   name = parse_name(name_cell) else fail Problem.bad_name
   weight = parse_weight(weight_cell) else fail Problem.bad_weight
@@ -98,8 +113,7 @@ fn read_line(line: [u8], edit samples: List<Sample>) -> Line<Label> {
     fail Problem.bad_width(bad.position)
   }
 
-  samples.push(Sample.new(measured))
-  :fleece(Label { name, weight, sample: samples.size - 1 })
+  Entry { name, weight, measured }
 }
 
 // A spreadsheet starts a file with a byte-order mark, and pads its shorter rows with empty cells.
@@ -121,28 +135,50 @@ fn parse_name(cell: [u8]) -> Str? {
 
 fn parse_weight(cell: [u8]) -> Weight? { Weight.of(try Kilograms.read(try cell.trim().utf8())) }
 
-pub type Clip { pub readonly fleeces: List<Fleece>, line_by_name: Map<Text, Int>, lines: Int }
+// A fleece and its name have the same id, which is its position.
+pub data Clip { fleeces: List<Fleece>, names: Names }
 
-pub fn Clip.new() -> Clip { Clip { fleeces: [], line_by_name: Map(), lines: 0 } }
+// Makes a clip from its batches.
+pub type Collector {
+  fleeces: List<Fleece> = [],
+  register: Register,
+  lines: Int = 0,
+  stretches: List<Stretch> = [],
+}
 
-pub fn Clip.add(edit self, take batch: Batch) {
-  for line in take batch.lines {
-    @lines += 1
-    match take line {
-      :fleece(graded) => @add_fleece(graded)
-      :skipped => {}
-      :bad(problem) => fail BadLine { line: @lines, problem }
-    }
+// Fleeces on consecutive lines, from `first_id` on. Each one's line is its id plus `offset`.
+data Stretch { first_id: Size, offset: Int }
+
+pub fn Collector.new() -> Collector {
+  var salt = [u8(0); 16]
+  salt.copy_from(Random.bytes(16))
+  Collector { register: Register.new(salt) }
+}
+
+pub fn Collector.add(edit self, take batch: Batch) {
+  for at, graded in batch.fleeces {
+    @add_fleece(graded, batch.names.of(at), @lines + batch.fleece_lines[at])
   }
+
+  @lines += batch.lines
+  if batch.problem is some(problem) { fail BadLine { line: @lines, problem } }
 }
 
 // A fleece that was listed twice could be put in two lots, so a name may only be used once.
-fn Clip.add_fleece(edit self, take graded: Fleece) {
-  key = unicode.name_key(graded.name)
-  if @line_by_name.get(key) is some(first_line) {
-    fail BadLine { line: @lines, problem: :repeated_name(first_line) }
+fn Collector.add_fleece(edit self, graded: Fleece, name: Str, line: Int) {
+  if @register.add(name) is some(earlier) {
+    stretch = @stretches.last_where(each => each.first_id <= earlier) else panic("0 starts one")
+    fail BadLine { line, problem: :repeated_name(earlier + stretch.offset) }
   }
 
-  @line_by_name[key] = @lines
+  offset = line - @fleeces.size
+  if @stretches.last()?.offset != offset {
+    @stretches.push(Stretch { first_id: @fleeces.size, offset })
+  }
+
   @fleeces.push(graded)
+}
+
+pub fn Collector.finish(take self) -> Clip {
+  Clip { fleeces: @fleeces, names: @register.into_names() }
 }

@@ -1,13 +1,14 @@
-fn read_batches(batches: [Str]) -> List<Fleece> {
-  var clip = Clip.new()
+fn read_batches(batches: [Str]) -> Clip {
+  var clip = Collector.new()
   for text in batches { clip.add(grade_batch(text, 30)) }
-  clip.fleeces
+  clip.finish()
 }
 
 test "a line is a name, a weight and widths" {
-  expect read_batches(["Móra,2.15,20,30,40.5"]) == [
+  clip = read_batches(["Móra,2.15,20,30,40.5"])
+  expect clip.names.of(0) == "Móra"
+  expect clip.fleeces == [
     Fleece {
-      name: "Móra",
       weight: 2.15,
       fibers: 3,
       coarse_fibers: 1,
@@ -51,7 +52,23 @@ test "a mistake is refused, with its line counted across batches" {
 test "a damaged file is refused, or else has all of its fleeces" (position: u8, byte: u8) {
   var text = copy "a,1.5,20.5,31\nb,2,19,44.25\n".bytes
   text[Int(position) % text.size] = byte
-  var clip = Clip.new()
+  var clip = Collector.new()
   clip.add(grade_batch(text, 30)) catch _ { return }
   expect clip.fleeces.size == 2
+}
+
+test "a repeated name's first line is found among blank ones" {
+  expect read_batches(["a,1,20\n\nb,1,20\n", "c,1,20\n\nd,1,20\nC,1,20"]) fails BadLine {
+    line: 7,
+    problem: :repeated_name(4),
+  }
+}
+
+test "a batch may have more fleeces than are graded at once" {
+  lines = List.filled_by(fleeces_at_once + 2, id => "#{id},1,{id + 1}")
+  clip = read_batches([lines.join("\n")])
+  expect clip.fleeces.size == lines.size
+  for id, graded in clip.fleeces {
+    expect clip.names.of(id) == "#{id}" and graded.total_width == 1000 * (id + 1)
+  }
 }

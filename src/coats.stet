@@ -11,9 +11,9 @@ import ./units { Nanometers, Percent, RoughMicrons, nanometers_per_micron }
 
 pub type Coats = split(Split) | no_split(Doubt)
 
-// Only this module can make one.
-pub type Split { pub readonly undercoat: Coat, pub readonly outer_coat: Coat }
-  claim @undercoat.share + @outer_coat.share == 100
+// Only this module can make one. It's packed, since most fleeces have one. The share is the
+// undercoat's, in hundredths of a percent, and the rest are in tenths of a micron.
+pub type Split { share: u16 where it <= 10_000, means: [u32; 2], spreads: [u32; 2] }
 
 pub data Coat { share: Percent, mean: RoughMicrons, spread: RoughMicrons }
 
@@ -159,10 +159,30 @@ fn log_normal_log_likelihood(bins: [Bin]) -> F64 {
 fn Split.new(curves: Pair) -> Split {
   [fine, coarse] = curves
   hundredths = (fine.share * 10_000.0).round().to_int(0, 10_000) else panic("a share is a fraction")
-  share = Percent.units(hundredths)
-  Split { undercoat: Coat.new(share, fine), outer_coat: Coat.new(100 - share, coarse) }
+  Split {
+    share: u16(hundredths),
+    means: [to_tenths(fine.mean), to_tenths(coarse.mean)],
+    spreads: [to_tenths(fine.spread), to_tenths(coarse.spread)],
+  }
 }
 
-fn Coat.new(share: Percent, curve: Curve) -> Coat {
-  Coat { share, mean: units.round_microns(curve.mean), spread: units.round_microns(curve.spread) }
+// A width's nanometers fit in a u32, so its tenths of a micron do.
+fn to_tenths(microns: F64) -> u32 { u32(units.round_microns(microns).units) }
+
+pub fn Split.undercoat(self) -> Coat { Coat.new(@share, @means[0], @spreads[0]) }
+
+pub fn Split.outer_coat(self) -> Coat {
+  claim result.share + @undercoat().share == 100
+
+  Coat.new(10_000 - @share, @means[1], @spreads[1])
+}
+
+inline fn Coat.new(share: u16, mean: u32, spread: u32) -> Coat {
+  require share <= 10_000
+
+  Coat {
+    share: Percent.units(share),
+    mean: RoughMicrons.units(mean),
+    spread: RoughMicrons.units(spread),
+  }
 }

@@ -16,7 +16,7 @@ fn verdict(widths: [Nanometers]) -> Coats {
 
 fn expect_undercoat_near(widths: [Nanometers], share: Percent, within: Percent) {
   expect verdict(widths) is :split(split)
-    and share - within <= split.undercoat.share <= share + within
+    and share - within <= split.undercoat().share <= share + within
 }
 
 fn rounded(widths: [Nanometers], step: Nanometers) -> List<Nanometers> {
@@ -101,7 +101,7 @@ test "odd samples never give coats that can't be told apart" (heaps: List<(Nanom
   widths = heaps.flat_map(((width, count)) => List.filled(count, width))
   :split(split) = verdict(widths) else return
 
-  (fine, coarse) = (split.undercoat, split.outer_coat)
+  (fine, coarse) = (split.undercoat(), split.outer_coat())
   expect fine.mean + fine.spread <= coarse.mean - coarse.spread
   expect fine.share >= 2 and coarse.share >= 2
 }

@@ -1,4 +1,5 @@
-// A graded fleece: all that's kept of it once its fibers have been counted and fitted.
+// A graded fleece: all that's kept of it, apart from its name, once its fibers have been counted
+// and fitted.
 import ./coats { Coats }
 import ./fibers
 import ./forecast { Forecast }
@@ -6,7 +7,6 @@ import ./sample { Sample }
 import ./units { Microns, Percent, PercentPoints, Weight, WidthLimit }
 
 pub data Fleece {
-  name: Text,
   weight: Weight,
   fibers: Size,
   coarse_fibers: Size,
@@ -15,7 +15,6 @@ pub data Fleece {
 } where fibers > 0, coarse_fibers <= fibers
 
 pub fn grade(
-  name: Str,
   weight: Weight,
   sample: Sample,
   forecast: Forecast,
@@ -26,7 +25,6 @@ pub fn grade(
   claim result.coarse_fibers == sample.widths.count(width => width > coarse_limit.units * 10)
 
   Fleece {
-    name,
     weight,
     fibers: sample.widths.size,
     coarse_fibers: fibers.count_coarse(sample.widths, units.to_nanometers(coarse_limit)),
@@ -46,11 +44,11 @@ pub fn Fleece.rounded_coarse_share(self) -> Percent {
 }
 
 pub fn Fleece.undercoat_share(self) -> Percent? {
-  if @coats is :split(split) { split.undercoat.share } else { none }
+  if @coats is :split(split) { split.undercoat().share } else { none }
 }
 
 test "a fleece's figures are rounded to the nearest hundredth" {
-  graded = grade("Móra", 2.1, Sample.new([20_000, 30_010, 45_010]), :unknown, 30)
+  graded = grade(2.1, Sample.new([20_000, 30_010, 45_010]), :unknown, 30)
   expect graded.coarse_fibers == 2 and graded.coats == :no_split(:small_sample)
   expect graded.rounded_mean() == 31.67 and graded.rounded_coarse_share() == 66.67
 }

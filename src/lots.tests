@@ -3,7 +3,7 @@ import ./sample { Sample }
 import ./units { Nanometers, Weight, WidthLimit }
 
 fn wool(weight: Weight, width: Nanometers) -> Fleece {
-  fleece.grade("a", weight, Sample.new([width]), :unknown, 30)
+  fleece.grade(weight, Sample.new([width]), :unknown, 30)
 }
 
 const lopi = Yarn { name: "lopi", min_kg: 4, max_kg: 5 }

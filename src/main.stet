@@ -4,7 +4,7 @@ import cores
 import io
 import streams
 import system
-import ./clip { Clip }
+import ./clip { Clip, Collector }
 import ./lots
 import ./pieces
 import ./report
@@ -51,36 +51,38 @@ fn read_clip(path: Path?, coarse_limit: WidthLimit) -> Clip {
 fn read_file(file: io.File, coarse_limit: WidthLimit) -> Clip {
   size = file.size()
   starts = List.filled_by(size.ceil_div(piece_bytes), number => Size(number * piece_bytes))
-  cores.fold(starts, :in_order, Clip.new(), start => {
-    var grader = clip.Grader.new(coarse_limit)
-    pieces.each_line(
-      start,
-      min(start + piece_bytes, size),
-      size,
-      read_bytes,
-      (at, edit buffer) => {
-        if file.read_at(at, edit buffer) < buffer.size { fail file.error(:busy) }
-      },
-      line => grader.add_line(line),
-    )
+  cores
+    .fold(starts, :in_order, Collector.new(), start => {
+      var grader = clip.Grader.new(coarse_limit)
+      pieces.each_line(
+        start,
+        min(start + piece_bytes, size),
+        size,
+        read_bytes,
+        (at, edit buffer) => {
+          if file.read_at(at, edit buffer) < buffer.size { fail file.error(:busy) }
+        },
+        line => grader.add_line(line),
+      )
 
-    grader.finish()
-  }, Clip.add)
+      grader.finish()
+    }, Collector.add)
+    .finish()
 }
 
 // The cores take turns to read.
 fn read_stream(take reader: io.Reader, coarse_limit: WidthLimit) -> Clip {
   lines = streams.LineReader.new_batching(system.no_limit)
-  (graded, _) = cores.fold_stream(
+  (collected, _) = cores.fold_stream(
     Input { reader, lines },
     Input.next_batch,
     :in_order,
-    Clip.new(),
+    Collector.new(),
     text => clip.grade_batch(text, coarse_limit),
-    Clip.add,
+    Collector.add,
   )
 
-  graded
+  collected.finish()
 }
 
 fn complain(exit_code: u8, message: Str) -> u8 {
@@ -93,9 +95,9 @@ fn run(options: Options) -> u8 {
   graded = read_clip(options.file?.path(), options.coarse)
   plan = yarns.map(targets => lots.sort_into_lots(graded.fleeces, targets))
   io.with_stdout(add => {
-    report.grades(graded.fleeces, options.coarse, add)
+    report.grades(graded, options.coarse, add)
     if plan is some(proposed) and yarns is some(targets) {
-      report.proposal(proposed, graded.fleeces, targets, add)
+      report.proposal(proposed, graded, targets, add)
     }
   }) catch e {
     return complain(3, "the output is incomplete: {e}")

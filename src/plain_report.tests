@@ -3,22 +3,23 @@ import unicode
 import ./coats { Coat }
 import ./fleece { Fleece }
 import ./lots { Lot, Plan }
+import ./names { Names }
 import ./units { WidthLimit }
 import ./yarn { Yarn }
 
-pub fn grades(fleeces: [Fleece], coarse_limit: WidthLimit) -> Text {
+pub fn grades(fleeces: [Fleece], names: Names, coarse_limit: WidthLimit) -> Text {
   var rows: List<List<Text>> = [
     ["fleece", "kg", "fibers", "mean µm", "coarse", "coarse %", "undercoat", "outer coat"],
   ]
-  for graded in fleeces { rows.push(grade_row(graded)) }
+  for id, graded in fleeces { rows.push(grade_row(graded, names.of(id))) }
 
   "{count_fleeces(fleeces.size)} graded. Fibers above {coarse_limit} µm are coarse.\n\n"
     + unicode.format_table(rows, [:left, :right, :right, :right, :right, :right])
 }
 
-fn grade_row(graded: Fleece) -> List<Text> {
+fn grade_row(graded: Fleece, name: Str) -> List<Text> {
   figures: List<Text> = [
-    graded.name,
+    name,
     "{graded.weight}",
     "{graded.fibers}",
     "{graded.rounded_mean()}",
@@ -26,7 +27,7 @@ fn grade_row(graded: Fleece) -> List<Text> {
     "{graded.rounded_coarse_share()}",
   ]
   match graded.coats {
-    :split(split) => figures + [describe_coat(split.undercoat), describe_coat(split.outer_coat)]
+    :split(split) => figures + [describe_coat(split.undercoat()), describe_coat(split.outer_coat())]
     :no_split(doubt) => figures + ["no split: {doubt.message}"]
   }
 }
@@ -36,12 +37,12 @@ fn describe_coat(coat: Coat) -> Text {
 }
 
 // A table of lots for each yarn, under that yarn's limits, and then the fleeces that are left over.
-pub fn proposal(plan: Plan, fleeces: [Fleece], yarns: [Yarn]) -> Text {
+pub fn proposal(plan: Plan, fleeces: [Fleece], names: Names, yarns: [Yarn]) -> Text {
   var text = ""
   for yarn_id, yarn in yarns {
     var rows = List<List<Text>>()
     for at, lot in plan.lots {
-      if lot.yarn == yarn_id { rows.push(lot_row(at + 1, lot, fleeces)) }
+      if lot.yarn == yarn_id { rows.push(lot_row(at + 1, lot, fleeces, names)) }
     }
 
     wanted = yarn.max_lots.map(most => " of {most} wanted") else ""
@@ -53,7 +54,7 @@ pub fn proposal(plan: Plan, fleeces: [Fleece], yarns: [Yarn]) -> Text {
     text.add(unicode.format_table(heading + rows, []))
   }
 
-  text + left_over(plan.left_over, fleeces, yarns)
+  text + left_over(plan.left_over, fleeces, names, yarns)
 }
 
 fn limits_row(yarn: Yarn) -> List<Text> {
@@ -75,7 +76,7 @@ fn describe_limits<T: Shown + Copy>(least: T?, most: T?) -> Text {
   }
 }
 
-fn lot_row(number: Int, lot: Lot, fleeces: [Fleece]) -> List<Text> {
+fn lot_row(number: Int, lot: Lot, fleeces: [Fleece], names: Names) -> List<Text> {
   members = lot.members.map(id => fleeces[id])
   [
     "{number}",
@@ -83,7 +84,7 @@ fn lot_row(number: Int, lot: Lot, fleeces: [Fleece]) -> List<Text> {
     describe_range(members.map(member => member.rounded_mean())),
     describe_range(members.map(member => member.rounded_coarse_share())),
     describe_undercoats(members),
-    members.map(member => member.name).join(", "),
+    lot.members.map(id => names.of(id)).join(", "),
   ]
 }
 
@@ -100,12 +101,12 @@ fn describe_undercoats(members: [Fleece]) -> Text {
   if shares.size < members.size { "{range} or no split" } else { range }
 }
 
-fn left_over(ids: [Size], fleeces: [Fleece], yarns: [Yarn]) -> Text {
+fn left_over(ids: [Size], fleeces: [Fleece], names: Names, yarns: [Yarn]) -> Text {
   var rows = List<List<Text>>()
   for id in ids {
     suited = yarns.filter(yarn => lots.can_go_in(fleeces[id], yarn)).map(yarn => yarn.name)
     rows.push([
-      fleeces[id].name,
+      names.of(id),
       "suits {if suited.is_empty() { "no yarn" } else { suited.join(", ") }}",
     ])
   }

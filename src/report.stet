@@ -1,16 +1,16 @@
 // The text that the command prints.
 import io
+import ./clip { Clip }
 import ./coats { Coat }
 import ./columns { Sheet }
-import ./fleece { Fleece }
 import ./lots { Lot, Plan }
 import ./units { Kilograms, PercentPoints, WidthLimit }
 import ./yarn { Yarn }
 
-pub fn grades(fleeces: [Fleece], coarse_limit: WidthLimit, add: fn([u8]) fails io.Error) {
-  add("{count_fleeces(fleeces.size)} graded. Fibers above {coarse_limit} µm are coarse.\n\n")
-  columns.print(1 + fleeces.size, (edit sheet, row) => {
-    if row == 0 { grades_heading(edit sheet) } else { grade_row(edit sheet, fleeces[row - 1]) }
+pub fn grades(clip: Clip, coarse_limit: WidthLimit, add: fn([u8]) fails io.Error) {
+  add("{count_fleeces(clip.fleeces.size)} graded. Fibers above {coarse_limit} µm are coarse.\n\n")
+  columns.print(1 + clip.fleeces.size, (edit sheet, row) => {
+    if row == 0 { grades_heading(edit sheet) } else { grade_row(edit sheet, clip, row - 1) }
   }, add)
 }
 
@@ -28,8 +28,9 @@ fn text_cells(edit sheet: Sheet, cells: [Text]) {
   }
 }
 
-fn grade_row(edit sheet: Sheet, graded: Fleece) {
-  sheet.add(graded.name)
+fn grade_row(edit sheet: Sheet, clip: Clip, id: Size) {
+  graded = clip.fleeces[id]
+  sheet.add(clip.names.of(id))
   sheet.next_cell()
   sheet.decimal_cell<Kilograms>(graded.weight)
   sheet.number_cell(graded.fibers, places: 0)
@@ -38,9 +39,9 @@ fn grade_row(edit sheet: Sheet, graded: Fleece) {
   sheet.decimal_cell<PercentPoints>(graded.rounded_coarse_share())
   match graded.coats {
     :split(split) => {
-      describe_coat(edit sheet, split.undercoat)
+      describe_coat(edit sheet, split.undercoat())
       sheet.next_cell()
-      describe_coat(edit sheet, split.outer_coat)
+      describe_coat(edit sheet, split.outer_coat())
     }
     :no_split(doubt) => {
       sheet.add_simple("no split: ")
@@ -60,7 +61,7 @@ fn describe_coat(edit sheet: Sheet, coat: Coat) {
 }
 
 // A table of lots for each yarn, under that yarn's limits, and then the fleeces that are left over.
-pub fn proposal(plan: Plan, fleeces: [Fleece], yarns: [Yarn], add: fn([u8]) fails io.Error) {
+pub fn proposal(plan: Plan, clip: Clip, yarns: [Yarn], add: fn([u8]) fails io.Error) {
   for yarn_id, yarn in yarns {
     var made = List<Size>()
     for at, lot in plan.lots {
@@ -74,7 +75,7 @@ pub fn proposal(plan: Plan, fleeces: [Fleece], yarns: [Yarn], add: fn([u8]) fail
       (edit sheet, row) => match row {
         0 => text_cells(edit sheet, ["lot", "kg", "mean µm", "coarse %", "undercoat %", "fleeces"])
         1 => text_cells(edit sheet, limits_row(yarn))
-        else => lot_row(edit sheet, made[row - 2] + 1, plan.lots[made[row - 2]], fleeces)
+        else => lot_row(edit sheet, made[row - 2] + 1, plan.lots[made[row - 2]], clip)
       },
       add,
     )
@@ -82,7 +83,7 @@ pub fn proposal(plan: Plan, fleeces: [Fleece], yarns: [Yarn], add: fn([u8]) fail
 
   add("\n{count_fleeces(plan.left_over.size)} left over\n")
   columns.print(plan.left_over.size, (edit sheet, row) => {
-    left_over_row(edit sheet, fleeces[plan.left_over[row]], yarns)
+    left_over_row(edit sheet, clip, plan.left_over[row], yarns)
   }, add)
 }
 
@@ -105,19 +106,19 @@ fn describe_limits<T: Shown + Copy>(least: T?, most: T?) -> Text {
   }
 }
 
-fn lot_row(edit sheet: Sheet, number: Int, lot: Lot, fleeces: [Fleece]) {
+fn lot_row(edit sheet: Sheet, number: Int, lot: Lot, clip: Clip) {
   sheet.add_number(number, places: 0)
   sheet.next_cell()
-  sheet.add_decimal(lots.weigh(lot.members, fleeces))
+  sheet.add_decimal(lots.weigh(lot.members, clip.fleeces))
   sheet.next_cell()
-  describe_range(edit sheet, lot.members.map(id => fleeces[id].rounded_mean()))
+  describe_range(edit sheet, lot.members.map(id => clip.fleeces[id].rounded_mean()))
   sheet.next_cell()
   describe_range<PercentPoints>(
     edit sheet,
-    lot.members.map(id => fleeces[id].rounded_coarse_share()),
+    lot.members.map(id => clip.fleeces[id].rounded_coarse_share()),
   )
   sheet.next_cell()
-  shares = lot.members.filter_map(id => fleeces[id].undercoat_share())
+  shares = lot.members.filter_map(id => clip.fleeces[id].undercoat_share())
   if not shares.is_empty() { describe_range<PercentPoints>(edit sheet, shares) }
   if shares.size < lot.members.size {
     sheet.add(if shares.is_empty() { "no split" } else { " or no split" })
@@ -126,7 +127,7 @@ fn lot_row(edit sheet: Sheet, number: Int, lot: Lot, fleeces: [Fleece]) {
   sheet.next_cell()
   for at, id in lot.members {
     if at > 0 { sheet.add_simple(", ") }
-    sheet.add(fleeces[id].name)
+    sheet.add(clip.names.of(id))
   }
 }
 
@@ -139,8 +140,9 @@ fn describe_range<D: Decimal>(edit sheet: Sheet, values: [D]) {
   }
 }
 
-fn left_over_row(edit sheet: Sheet, graded: Fleece, yarns: [Yarn]) {
-  sheet.add(graded.name)
+fn left_over_row(edit sheet: Sheet, clip: Clip, id: Size, yarns: [Yarn]) {
+  graded = clip.fleeces[id]
+  sheet.add(clip.names.of(id))
   sheet.next_cell()
   sheet.add_simple("suits ")
   var suits_any = false

@@ -1,9 +1,11 @@
 import random
+import ./names { Names }
 import ./plain_report
 import ./sample { Sample }
 import ./units { Weight }
+import ./fleece { Fleece }
 
-const names: [Str] = ["a", "Móra", "羊毛", "e\u{301}", "❤\u{fe0f}", "a long name for a sheep"]
+const odd_names: [Str] = ["a", "Móra", "羊毛", "e\u{301}", "❤\u{fe0f}", "a long name for a sheep"]
 
 const yarns: [Yarn] = [
   Yarn { name: "léttlopi", min_kg: 2, max_kg: 3, max_lots: 2, min_undercoat: 50 },
@@ -16,17 +18,19 @@ fn random_fleece(edit rng: random.Rng) -> Fleece {
   most = if rng.chance(0.2) { 300 } else { 3 }
   widths = List.filled(1 + rng.below(most), width) + List.filled(rng.below(most), 3 * width)
   weight = Weight.units(1 + rng.below(10.pow(rng.below(9))))
-  fleece.grade(names[rng.below(names.size)], weight, Sample.new(widths), :unknown, 30)
+  fleece.grade(weight, Sample.new(widths), :unknown, 30)
 }
 
 fn expect_same_as_plain(seed: Int, count: Size) {
   var rng = random.new(seed), printed = List<u8>()
   fleeces = List.filled_by(count, _ => random_fleece(edit rng))
+  var names = Names.new()
+  for _ in fleeces { names.push(odd_names[rng.below(odd_names.size)]) }
   plan = lots.sort_into_lots(fleeces, yarns)
-  grades(fleeces, 30, bytes => printed.extend(bytes))
-  proposal(plan, fleeces, yarns, bytes => printed.extend(bytes))
+  grades(Clip { fleeces, names }, 30, bytes => printed.extend(bytes))
+  proposal(plan, Clip { fleeces, names }, yarns, bytes => printed.extend(bytes))
   expect printed.utf8_lossy()
-    == plain_report.grades(fleeces, 30) + plain_report.proposal(plan, fleeces, yarns)
+    == plain_report.grades(fleeces, names, 30) + plain_report.proposal(plan, fleeces, names, yarns)
 }
 
 test "the report is the plain version's" (seed: u32) { expect_same_as_plain(seed, seed % 12) }

@@ -39,10 +39,10 @@ pub spec fn is_within_limits(fleece: Fleece, yarn: Yarn) -> Bool {
       fleece.coarse_fibers * 10_000 <= fleece.fibers * share.units
     })
     and (if yarn.min_undercoat is some(share) {
-      fleece.coats is :split(split) and split.undercoat.share >= share
+      fleece.coats is :split(split) and split.undercoat().share >= share
     })
     and (if yarn.max_undercoat is some(share) {
-      fleece.coats is :split(split) and split.undercoat.share <= share
+      fleece.coats is :split(split) and split.undercoat().share <= share
     })
 }
 

@@ -3,9 +3,7 @@ import ./units { Nanometers }
 
 const any_wool = Yarn { name: "lopi", min_kg: 1, max_kg: 2 }
 
-fn measured(widths: [Nanometers]) -> Fleece {
-  fleece.grade("a", 1, Sample.new(widths), :unknown, 30)
-}
+fn measured(widths: [Nanometers]) -> Fleece { fleece.grade(1, Sample.new(widths), :unknown, 30) }
 
 test "the mean is compared exactly, and not as it's printed" {
   exactly_25 = Yarn { ..any_wool, min_mean: 25, max_mean: 25 }
