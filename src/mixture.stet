@@ -3,7 +3,7 @@
 import math
 import ./curve { Curve, Pair }
 import ./histogram { Bin, count_fibers }
-import ./moments { Block, Moments }
+import ./moments { Moments }
 
 // Of two fits to one sample, the one with the higher `log_likelihood` explains it better.
 pub data Fit { fine: Curve, coarse: Curve, log_likelihood: F64 }
@@ -22,11 +22,10 @@ pub const settled_movement = 1e-4
 pub fn fit_two(bins: [Bin], min_spread: F64) -> Fit? {
   if bins.size < 2 { return none }
 
-  blocks = moments.to_blocks(bins)
   fibers = count_fibers(bins)
   var found = List<Pair>()
   for share in starting_shares {
-    curves = settle(blocks, starting_curves(bins, fibers, share, min_spread), min_spread)
+    curves = settle(bins, starting_curves(bins, fibers, share, min_spread), min_spread)
     if not found.any(earlier => is_same_fit(earlier, curves)) { found.push(curves) }
   }
 
@@ -39,7 +38,7 @@ pub fn fit_from_first_start(bins: [Bin], min_spread: F64) -> Pair {
   require bins.size >= 2
 
   start = starting_curves(bins, count_fibers(bins), starting_shares[0], min_spread)
-  settle(moments.to_blocks(bins), start, min_spread)
+  settle(bins, start, min_spread)
 }
 
 // The one curve that best fits all of the bins.
@@ -73,11 +72,11 @@ pub fn starting_curves(bins: [Bin], fibers: Int, fine_share: F64, min_spread: F6
   ]
 }
 
-pub fn settle(blocks: [Block], start: Pair, min_spread: F64) -> Pair {
-  var curves = start
+pub fn settle(bins: [Bin], start: Pair, min_spread: F64) -> Pair {
+  var blocks = moments.to_blocks(bins), curves = start
   for _ in 0..max_rounds {
     [a, b] = curves
-    [sums_a, sums_b] = moments.accumulate(blocks, curves)
+    [sums_a, sums_b] = moments.accumulate(edit blocks, curves)
     fibers = sums_a.fibers + sums_b.fibers
     curves = [refit(a, sums_a, fibers, min_spread), refit(b, sums_b, fibers, min_spread)]
     if movement([a, b], curves) < settled_movement { break }

@@ -1,5 +1,11 @@
 import ./curve { Curve }
 import ./made_up { bell, icelandic, sample }
+import ./one_pass_moments
+
+fn moments_of(bins: [Bin], curves: Pair) -> [Moments; 2] {
+  var blocks = to_blocks(bins)
+  accumulate(edit blocks, curves)
+}
 
 fn height(curve: Curve, width: F64) -> F64 {
   curve.share / curve.spread * (-0.5 * ((width - curve.mean) / curve.spread).powi(2)).exp()
@@ -23,7 +29,7 @@ fn plain_moments(bins: [Bin], curve: Curve, other: Curve) -> Moments {
 fn expect_same_as_plain(seed: Int, size: Size) {
   bins = histogram.gather(sample(seed, size, icelandic))
   curves = each(icelandic, [bell(0.01, 70.0, 0.5), bell(0.99, 30.0, 15.0)])
-  for at, found in accumulate(to_blocks(bins), curves) {
+  for at, found in moments_of(bins, curves) {
     plain = plain_moments(bins, curves[at], curves[1 - at])
     expect (found.fibers - plain.fibers).abs() <= 1e-6 * F64(size)
     expect (found.distance - plain.distance).abs() <= 1e-5 * F64(size)
@@ -40,6 +46,15 @@ test "the moments match for a fiber on a narrow curve's steep side" {
 }
 
 test "a fiber that's very far from both curves goes whole to the broader one" {
-  [fine, coarse] = accumulate(to_blocks([Bin { width: 4e6, fibers: 1 }]), icelandic)
+  [fine, coarse] = moments_of([Bin { width: 4e6, fibers: 1 }], icelandic)
   expect fine.fibers < 1e-9 and (coarse.fibers - 1.0).abs() < 1e-6
+}
+
+test "the moments are exactly those of one pass" (seed: u16, size: u8) {
+  bins = histogram.gather(sample(seed, size, icelandic))
+  expected = one_pass_moments.accumulate(one_pass_moments.to_blocks(bins), icelandic)
+  for at, found in moments_of(bins, icelandic) {
+    expect found.fibers == expected[at].fibers and found.distance == expected[at].distance
+    expect found.squared_distance == expected[at].squared_distance
+  }
 }

@@ -1,7 +1,6 @@
 import ./made_up { bell, icelandic, sample }
 import ./histogram
 import ./mixture { movement }
-import ./moments
 
 const fleeces = [
   icelandic,
@@ -17,7 +16,7 @@ test "each run ends where the real one does, with fewer runs than lanes or more"
     for share in mixture.starting_shares {
       curves = mixture.starting_curves(bins, 1000, share, 0.5)
       starts.push(Start { sketch: at, curves, min_spread: 0.5 })
-      real.push(mixture.settle(moments.to_blocks(bins), curves, 0.5))
+      real.push(mixture.settle(bins, curves, 0.5))
     }
   }
 
