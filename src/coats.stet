@@ -2,7 +2,7 @@
 // anything, so a fit alone is no reason to report a split.
 import math { tau }
 import ./curve { Curve, Pair, Range }
-import ./fibers { count_coarse }
+import ./fibers { count_above_each }
 import ./forecast { Forecast }
 import ./histogram { Bin, count_fibers }
 import ./mixture { sum_over_fibers }
@@ -105,12 +105,17 @@ fn has_hollow(sample: Sample, range: Range) -> Bool? {
   band = band_width(range.closest(), sample.step)
   if band < band_width(range.farthest(), sample.step) { return none }
 
-  most_above = count_above_edges(sample.widths, range.low, band)
-  fewest_above = count_above_edges(sample.widths, range.high, band)
+  var edges = [Nanometers(0); 8]
+  for at in 0..4 {
+    (edges[at], edges[4 + at]) = (band_edge(range.low, band, at), band_edge(range.high, band, at))
+  }
+
+  above = count_above_each(sample.widths, edges)
+  (most_above, fewest_above) = (above[..4], above[4..])
   var fewest = [0.0; 3], most = [0.0; 3]
   for at in 0..3 {
-    fewest[at] = max(fewest_above[at] - most_above[at + 1], 0.0)
-    most[at] = most_above[at] - fewest_above[at + 1]
+    fewest[at] = F64(max(fewest_above[at] - most_above[at + 1], 0))
+    most[at] = F64(most_above[at] - fewest_above[at + 1])
   }
 
   surely = is_hollow(in_favor: fewest, against: most)
@@ -123,9 +128,10 @@ fn band_width(curves: Pair, step: F64) -> F64 {
   max(((curves[1].mean - curves[0].mean) / 2.0 / unit).round(), 1.0) * unit
 }
 
-fn count_above_edges(widths: [Nanometers], curves: Pair, band: F64) -> List<F64> {
-  center = (curves[0].mean + curves[1].mean) / 2.0
-  [-1.5, -0.5, 0.5, 1.5].map(edge => F64(count_above(widths, center + edge * band)))
+// The edges are numbered from 0 to 3, and may lie beyond the widths that there can be.
+fn band_edge(curves: Pair, band: F64, number: Int) -> Nanometers {
+  microns = (curves[0].mean + curves[1].mean) / 2.0 + (F64(number) - 1.5) * band
+  u32((microns * F64(nanometers_per_micron)).to_int_clamped(0, u32.max_value()))
 }
 
 // Takes the three bands' counts twice: for where more fibers favor a hollow, and where they don't.
@@ -133,14 +139,6 @@ fn is_hollow(in_favor: [F64; 3], against: [F64; 3]) -> Bool {
   shortfall = (1.0 - min_hollow_depth) * (in_favor[0] * in_favor[2]).sqrt() - against[1]
   standard_error = (against[1] + (against[0] + against[2]) / 4.0).sqrt()
   shortfall > min_hollow_errors * standard_error
-}
-
-// A band's edge may lie beyond the widths that there can be.
-fn count_above(widths: [Nanometers], microns: F64) -> Size {
-  count_coarse(
-    widths,
-    u32((microns * F64(nanometers_per_micron)).to_int_clamped(0, u32.max_value())),
-  )
 }
 
 // How well one population can explain the sample. A single coat is often lopsided, and two curves

@@ -32,6 +32,28 @@ inline fn count_block(block: [Nanometers], limit: Nanometers) -> u32 {
   coarse
 }
 
+// Like `count_coarse` for each of several limits, in one pass.
+pub simd fn count_above_each(widths: [Nanometers], limits: [Nanometers; 8]) -> [Size; 8] {
+  simd512.enable()
+  var counts = [Size(0); 8]
+  for block in widths.chunks(block_size) {
+    var rows = [[u32(0); 16]; 8], at: Size = 0
+    while at + 16 <= block.size {
+      for which in 0..8 {
+        for lane in 0..16 { rows[which][lane] +%= u32(block[at + lane] > limits[which]) }
+      }
+
+      at += 16
+    }
+
+    for which in 0..8 {
+      counts[which] += rows[which].sum() + block[at..].count(width => width > limits[which])
+    }
+  }
+
+  counts
+}
+
 // Adds up the widths, in nanometers.
 pub simd fn total_width(widths: [Nanometers]) -> Int {
   claim result == widths.sum()

@@ -24,3 +24,17 @@ test "the count matches a plain loop around the end of a block" {
 test "the total can exceed the widest fiber that there can be" {
   expect total_width([u32.max_value(), 2]) == 4_294_967_297
 }
+
+test "several counts at once match a plain loop" (
+  widths: List<Nanometers>,
+  limits: [Nanometers; 8],
+) {
+  more = widths.repeat(3) + limits.list()
+  for at, count in count_above_each(more, limits) {
+    expect count == plain_count_coarse(more, limits[at])
+  }
+}
+
+test "several counts at once carry on past a block" {
+  expect count_above_each(List.filled(block_size + 17, u32(2)), [1; 8])[7] == block_size + 17
+}

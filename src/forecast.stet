@@ -21,7 +21,7 @@ pub fn forecast_all(samples: [Sample]) -> List<Forecast> {
     sketch = Sketch.new(sample.bins)
     if not can_rehearse(sketch, sample) { continue }
 
-    for curves in starting_curves(sample) {
+    for curves in starting_curves(sample, sketch) {
       starts.push(Start { sketch: sketches.size, curves, min_spread: sample.min_spread() })
     }
 
@@ -42,15 +42,43 @@ pub fn forecast_all(samples: [Sample]) -> List<Forecast> {
 // A sketch's 32-bit logarithms would be too rough for widths that are nearly equal, or nearly 0.
 // And a symmetrical sample can leave a run balanced, for rounding errors alone to tip.
 fn can_rehearse(sketch: Sketch, sample: Sample) -> Bool {
-  F64(sketch.variance).sqrt() > 0.01 * sketch.center
+  sketch.variance.sqrt() > 0.01 * sketch.center
     and sample.bins[0].width > 0.001 * sketch.center
     and sketch.skewness().abs() > 1e-3
 }
 
-fn starting_curves(sample: Sample) -> List<Pair> {
-  starting_shares.map(share => {
-    mixture.starting_curves(sample.bins, sample.binned_fibers, share, sample.min_spread())
-  })
+// Makes the cuts that `mixture.starting_curves` does, all in one pass over the bins.
+fn starting_curves(sample: Sample, sketch: Sketch) -> List<Pair> {
+  (bins, all_fibers) = (sample.bins, F64(sample.binned_fibers))
+  var starts = List<Pair>(), cut: Size = 0, fibers = 0.0, distance = 0.0, squares = 0.0
+  for share in starting_shares {
+    while cut < bins.size - 1 and fibers < share * all_fibers {
+      (count, from_center) = (F64(bins[cut].fibers), bins[cut].width - sketch.center)
+      fibers += count
+      distance += count * from_center
+      squares += count * from_center * from_center
+      cut += 1
+    }
+
+    above = [all_fibers - fibers, -distance, all_fibers * sketch.variance - squares]
+    starts.push([
+      to_curve([fibers, distance, squares], sample, sketch),
+      to_curve(above, sample, sketch),
+    ])
+  }
+
+  starts
+}
+
+// The curve for some of the fibers, given their moments about the center.
+fn to_curve(moments: [F64; 3], sample: Sample, sketch: Sketch) -> Curve {
+  [fibers, distance, squares] = moments
+  shift = distance / fibers
+  Curve {
+    share: fibers / F64(sample.binned_fibers),
+    mean: sketch.center + shift,
+    spread: max(squares / fibers - shift * shift, sample.min_spread().powi(2)).sqrt(),
+  }
 }
 
 // A run isn't trusted if it may have strayed this many microns from the real one, or if it was

@@ -28,3 +28,14 @@ test "the real fit is in the range that's forecast" (seed: u32) {
     expect range.low[at].spread < curve.spread < range.high[at].spread
   }
 }
+
+test "a rehearsal starts where the real fit does" (seed: u32) {
+  prepared = Sample.new(any_sample(seed, 400.0))
+  if prepared.bins.size < 2 { return }
+
+  (bins, fibers) = (prepared.bins, prepared.binned_fibers)
+  for at, found in starting_curves(prepared, Sketch.new(bins)) {
+    real = mixture.starting_curves(bins, fibers, starting_shares[at], prepared.min_spread())
+    expect found[0].share == real[0].share and mixture.movement(found, real) < 1e-6
+  }
+}

@@ -29,8 +29,8 @@ pub simd fn run_all(sketches: [Sketch], starts: [Start]) -> List<Ending> {
     Ending { earliest: none, latest: start.curves, has_settled: false, movement: 0.0, drift: 0.0 }
   })
 
-  // A sample with one coat has the fewest bins and takes the most rounds. Those go first, so that
-  // they don't end up running alone.
+  // A sample with one coat has the least variance and takes the most rounds. Those go first, so
+  // that they don't end up running alone.
   var waiting = List.filled_by(starts.size, run => Size(run))
   waiting.sort_by(run => -sketches[starts[run].sketch].variance)
 
@@ -119,7 +119,7 @@ inline fn Runs.begin(edit self, lane: masks.Lane16, sketch: Sketch, start: Start
   @is_smaller_second &= ~(1 << lane)
   @was_nearly_settled &= ~(1 << lane)
   @center[lane] = F32(sketch.center)
-  @sample_variance[lane] = sketch.variance
+  @sample_variance[lane] = F32(sketch.variance)
   @min_variance[lane] = F32(start.min_spread * start.min_spread)
   (@rounds[lane], @drift[lane]) = (0.0, 0.0)
 }

@@ -41,6 +41,10 @@ fn without_strays(bins: [Bin]) -> [Bin] {
 // Estimates the step that the instrument rounded to, which may be as much as 5 microns.
 fn rounding_step(bins: [Bin]) -> F64 {
   var step = 5.0
-  for at in 1..bins.size { step = min(step, bins[at].width - bins[at - 1].width) }
+  for at in 1..bins.size {
+    gap = bins[at].width - bins[at - 1].width
+    step = if gap < step { gap } else { step }
+  }
+
   step
 }

@@ -15,7 +15,7 @@ pub const zeros: Row = [0.0; lanes]
 // A lane that's only padding has no fibers, so it adds nothing.
 type Block { widths: Row = zeros, moments: [Row; 3] = [zeros; 3] }
 
-pub type Sketch { pub readonly center: F64, pub readonly variance: F32, blocks: List<Block> }
+pub type Sketch { pub readonly center: F64, pub readonly variance: F64, blocks: List<Block> }
 
 pub simd fn Sketch.new(bins: [Bin]) -> Sketch {
   require not bins.is_empty()
@@ -34,11 +34,11 @@ pub simd fn Sketch.new(bins: [Bin]) -> Sketch {
     }
   }
 
-  Sketch { center, variance: F32(squares / fibers - center * center), blocks }
+  Sketch { center, variance: squares / fibers - center * center, blocks }
 }
 
 // The number of fibers, the sum of their widths, and the sum of the squares of those.
-pub inline fn raw_moments(bins: [Bin]) -> [F64; 3] {
+inline fn raw_moments(bins: [Bin]) -> [F64; 3] {
   var fibers = 0.0, total = 0.0, squares = 0.0
   for bin in bins {
     fibers += F64(bin.fibers)
@@ -99,7 +99,7 @@ inline fn Sketch.average(self, of_width: fn(F32) -> F32) -> F64 {
 
 pub simd fn Sketch.skewness(self) -> F64 {
   simd512.enable()
-  @average(width => width * width * width) / F64(@variance * @variance.sqrt())
+  @average(width => width * width * width) / (@variance * @variance.sqrt())
 }
 
 // The log-likelihood of two curves, for each fiber.
@@ -119,9 +119,8 @@ pub simd fn Sketch.score(self, curves: Pair) -> F64 {
 // The log-likelihood of one normal or log-normal curve, whichever is better, for each fiber.
 pub simd fn Sketch.one_population_score(self, min_spread: F64) -> F64 {
   simd512.enable()
-  variance = F64(@variance)
-  spread = max(variance.sqrt(), min_spread)
-  as_bell = -(spread * tau.sqrt()).ln() - 0.5 * variance / (spread * spread)
+  spread = max(@variance.sqrt(), min_spread)
+  as_bell = -(spread * tau.sqrt()).ln() - 0.5 * @variance / (spread * spread)
 
   per_center = F32(1.0 / @center)
   log_mean = @average(width => (1.0 + width * per_center).ln())

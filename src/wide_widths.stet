@@ -1,5 +1,5 @@
-// Reads the usual kind of width with AVX-512, about a dozen at a time. A usual width has 1 to 3
-// digits on each side of its point. Anything else is left to src/widths.stet.
+// Reads the usual kind of width with AVX-512, about a dozen at a time. A usual width is above 0,
+// with 1 to 3 digits on each side of its point. Anything else is left to src/widths.stet.
 import masks
 import cpu/simd512
 import ./units { Nanometers }
@@ -15,11 +15,9 @@ const cell_bytes = 4
 
 // Appends the widths after the first comma, until it nears an unusual cell or the end. Returns the
 // position that it reached. The next width to read follows the first comma from there on.
-// Careful: it doesn't refuse a width of 0.
 pub simd fn append_usual(edit widths: List<Nanometers>, cells: [u8]) -> Size {
-  var count = widths.size, at: Size = 0
-  widths.grow_by(cells.size / cell_bytes, 0)
-  edit room = widths[..]
+  widths.reserve(cells.size / cell_bytes)
+  var at: Size = 0
   while at + 64 <= cells.size {
     var window = [u8(0); 64]
     for lane in 0..64 { window[lane] = cells[at + lane] }
@@ -27,13 +25,14 @@ pub simd fn append_usual(edit widths: List<Nanometers>, cells: [u8]) -> Size {
     if layout.flaws != 0 { break }
 
     row = read_row(window, layout)
-    edit place = room[count..count + 16]
-    for lane in 0..16 { place[lane] = row[lane] }
-    count += layout.points.count_ones()
+    count = layout.points.count_ones()
+    if masks.bitmask_x16(lane => row[lane] == 0).trailing_zeros() < count { break }
+
+    widths.extend(row)
+    widths.truncate(widths.size - row.size + count)
     at += stride
   }
 
-  widths.truncate(count)
   at
 }
 

@@ -1,7 +1,6 @@
 // Reads fiber widths, which are written in microns with commas between them.
 import chip { VectorWidth }
 import masks
-import cpu/simd512
 import ./units { Nanometers, nanometers_per_micron }
 import ./wide_widths
 
@@ -14,19 +13,11 @@ pub fn parse(cells: [u8], vectors: VectorWidth) -> List<Nanometers> {
   var rest = after_first else return widths
   if vectors is :bytes64 {
     reached = wide_widths.append_usual(edit widths, cells)
-    if find_zero(widths) is some(at) { fail BadWidth { position: at + 1 } }
     rest = cells[reached..].cut(',').1 else panic("a comma ends each width that was read")
   }
 
   append_any(edit widths, rest)
   widths
-}
-
-simd fn find_zero(widths: [Nanometers]) -> Int? {
-  simd512.enable()
-  var least = u32.max_value()
-  for width in widths { least = min(least, width) }
-  if least == 0 { widths.find(0) } else { none }
 }
 
 // Finds the commas 64 bytes at a time, so that no cell has to wait for the one before it.
