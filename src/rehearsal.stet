@@ -1,12 +1,13 @@
 // Runs the same rounds as src/mixture.stet, from the same starts, in cheaper arithmetic. So the two
-// differ only in their rounding errors, and this keeps an estimate of how large those are.
+// differ only by errors the size of rounding, and this keeps an estimate of how large those are.
 //
 // Many runs go side by side, one in each lane, so that moving their curves takes one pass.
 import masks
 import cpu/simd512
 import ./curve { Curve, Pair }
+import ./expansion { Expansions }
 import ./mixture { max_rounds, settled_movement }
-import ./sketch { Row, Sketch, lanes, square, zeros }
+import ./sketch { Row, Sketch, lanes, square, sum_each, zeros }
 
 // `sketch` is a position in a list of them.
 pub data Start { sketch: Size, curves: Pair, min_spread: F64 }
@@ -34,32 +35,28 @@ pub simd fn run_all(sketches: [Sketch], starts: [Start]) -> List<Ending> {
   var waiting = List.filled_by(starts.size, run => Size(run))
   waiting.sort_by(run => -sketches[starts[run].sketch].variance)
 
-  var runs = Runs {}, run_in = [Size(0); lanes], sketch_in = [Size(0); lanes], busy = u16(0)
-  var sums = [[zeros; lanes]; 3]
+  var runs = Runs {}, run_in = [Size(0); lanes], busy = u16(0)
+  var accumulator = Accumulator { expansions: Expansions.new() }
   while busy != 0 or not waiting.is_empty() {
     while ~busy != 0 and waiting.pop() is some(run) {
       lane = masks.first_set_bit(~busy)
-      (run_in[lane], sketch_in[lane]) = (run, starts[run].sketch)
-      runs.begin(lane, sketches[sketch_in[lane]], starts[run])
+      run_in[lane] = run
+      runs.begin(lane, sketches[starts[run].sketch], starts[run])
+      accumulator.begin(lane, starts[run].sketch)
       busy |= 1 << lane
     }
 
-    [constant, linear, quadratic] = runs.log_odds()
-    for_each_lane(busy, lane => {
-      rows = sketches[sketch_in[lane]].accumulate([constant[lane], linear[lane], quadratic[lane]])
-      for power in 0..3 { sums[power][lane] = rows[power] }
-    })
-
-    runs.refit([sum_each(sums[0]), sum_each(sums[1]), sum_each(sums[2])])
+    log_odds = runs.log_odds()
+    runs.refit(accumulator.moments(runs, log_odds, sketches, busy))
     for_each_lane(busy & runs.take_nearly_settled(), lane => {
-      endings[run_in[lane]].earliest = runs.curves_in(lane, sketches[sketch_in[lane]])
+      endings[run_in[lane]].earliest = runs.curves_in(lane, sketches[accumulator.sketch_in[lane]])
     })
 
     settled = runs.settled()
     ended = busy & (settled | masks.bitmask_x16(lane => runs.rounds[lane] == F32(max_rounds)))
     for_each_lane(ended, lane => {
       edit ending = endings[run_in[lane]]
-      ending.latest = runs.curves_in(lane, sketches[sketch_in[lane]])
+      ending.latest = runs.curves_in(lane, sketches[accumulator.sketch_in[lane]])
       ending.has_settled = ((settled >> lane) & 1) == 1
       ending.movement = F64(runs.movement[lane])
       ending.drift = F64(runs.drift[lane] + worst_round_errors * runs.noise[lane])
@@ -71,28 +68,65 @@ pub simd fn run_all(sketches: [Sketch], starts: [Start]) -> List<Ending> {
   endings
 }
 
+// Finds each round's moments, from the bins or from an expansion.
+type Accumulator {
+  sketch_in: [Size; lanes] = [0; lanes],
+  sums: [[Row; lanes]; 3] = [[zeros; lanes]; 3],
+  expansions: Expansions,
+  expanded: u16 = 0,  // This has a bit for each lane whose expansion is of its current run.
+}
+
+inline fn Accumulator.begin(edit self, lane: masks.Lane16, sketch: Size) {
+  @sketch_in[lane] = sketch
+  @expanded &= ~(1 << lane)
+}
+
+inline fn Accumulator.moments(
+  edit self,
+  runs: Runs,
+  log_odds: [Row; 3],
+  sketches: [Sketch],
+  busy: u16,
+) -> [Row; 3] {
+  stale = busy & ~(@expanded & runs.can_ignore(@expansions.errors_at(log_odds)))
+  fast = stale & ~runs.slow()
+  @expanded = busy & ~fast
+  for_each_lane(stale & @expanded, lane => {
+    @expansions.restart(lane, sketches[@sketch_in[lane]], lane_of(log_odds, lane))
+  })
+
+  for_each_lane(fast, lane => {
+    rows = sketches[@sketch_in[lane]].accumulate(lane_of(log_odds, lane))
+    for power in 0..3 { @sums[power][lane] = rows[power] }
+  })
+
+  var moments = @expansions.moments_at(log_odds)
+  if fast != 0 {
+    for power in 0..3 {
+      summed = sum_each(@sums[power])
+      for lane in 0..lanes {
+        moments[power][lane] = if ((fast >> lane) & 1) == 1 {
+          summed[lane]
+        } else {
+          moments[power][lane]
+        }
+      }
+    }
+  }
+
+  moments
+}
+
+inline fn lane_of(rows: [Row; 3], lane: masks.Lane16) -> [F32; 3] {
+  [rows[0][lane], rows[1][lane], rows[2][lane]]
+}
+
 inline fn for_each_lane(mask: u16, visit: fn(masks.Lane16)) {
   var left = u64(mask)
   while left != 0 {
     visit(masks.first_set_bit(left))
     left = masks.clear_first_set_bit(left)
   }
-}
-
-// Each row's sum.
-inline fn sum_each(rows: [Row; lanes]) -> Row {
-  var parts = [zeros; 8]
-  for at in 0..8 { parts[at] = add_neighbors(rows[2 * at], rows[2 * at + 1]) }
-  for at in 0..4 { parts[at] = add_neighbors(parts[2 * at], parts[2 * at + 1]) }
-  add_neighbors(add_neighbors(parts[0], parts[1]), add_neighbors(parts[2], parts[3]))
-}
-
-inline fn add_neighbors(first: Row, second: Row) -> Row {
-  var both = [F32(0); 2 * lanes], sums = zeros
-  for lane in 0..lanes { both[lane] = first[lane] }
-  for lane in 0..lanes { both[lanes + lane] = second[lane] }
-  for lane in 0..lanes { sums[lane] = both[2 * lane] + both[2 * lane + 1] }
-  sums
 }
 
 // One curve of each run. The means are measured from the sketches' centers.
@@ -121,7 +155,7 @@ inline fn Runs.begin(edit self, lane: masks.Lane16, sketch: Sketch, start: Start
   @center[lane] = F32(sketch.center)
   @sample_variance[lane] = F32(sketch.variance)
   @min_variance[lane] = F32(start.min_spread * start.min_spread)
-  (@rounds[lane], @drift[lane]) = (0.0, 0.0)
+  (@rounds[lane], @drift[lane], @movement[lane]) = (0.0, 0.0, F32.infinity())
 }
 
 inline fn Curves.set(edit self, lane: masks.Lane16, curve: Curve, sketch: Sketch) {
@@ -208,6 +242,22 @@ inline fn Curves.refit(edit self, lane: masks.Lane16, moments: [F32; 3], min_var
   movement = max((mean - @mean[lane]).abs(), (spread - @spread[lane]).abs())
   (@share[lane], @mean[lane], @spread[lane]) = (moments[0], mean, spread)
   movement
+}
+
+// The runs in which these errors in the moments would move the curves less than rounding does.
+inline fn Runs.can_ignore(self, errors: [Row; 2]) -> u16 {
+  masks.bitmask_x16(lane => {
+    spread = min(@smaller.spread[lane], @larger.spread[lane])
+    error = errors[0][lane] * (square(spread) + square(@smaller.mean[lane])) + errors[1][lane]
+    error < @noise[lane] * @smaller.share[lane] * spread
+  })
+}
+
+// The runs that move so little that an expansion would last long enough to pay for itself.
+inline fn Runs.slow(self) -> u16 {
+  masks.bitmask_x16(
+    lane => @movement[lane] < 0.008 * min(@smaller.spread[lane], @larger.spread[lane])
+  )
 }
 
 // A movement is a difference of two rounds, so it has the errors of both.

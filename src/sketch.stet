@@ -1,5 +1,6 @@
 // A sample's bins, laid out for the quick, approximate sums that src/rehearsal.stet needs. Widths
 // are measured from the sample's mean, and counts are fractions of its fibers.
+import masks
 import math { tau }
 import cpu/simd512
 import ./curve { Pair }
@@ -55,8 +56,7 @@ pub inline fn Sketch.accumulate(self, log_odds: [F32; 3]) -> [Row; 3] {
   var sums = [zeros; 3]
   for block in @blocks {
     for lane in 0..lanes {
-      width = block.widths[lane]
-      part = chance(width.mul_add(log_odds[2], log_odds[1]).mul_add(width, log_odds[0]))
+      part = chance_at(block.widths[lane], log_odds)
       for power in 0..3 {
         sums[power][lane] = part.mul_add(block.moments[power][lane], sums[power][lane])
       }
@@ -64,6 +64,20 @@ pub inline fn Sketch.accumulate(self, log_odds: [F32; 3]) -> [Row; 3] {
   }
 
   sums
+}
+
+// Visits each bin with its lane, its width, its fibers and the curve's part of those.
+pub inline fn Sketch.each_bin(self, log_odds: [F32; 3], visit: fn(masks.Lane16, F32, F32, F32)) {
+  for block in @blocks {
+    for lane in 0..lanes {
+      width = block.widths[lane]
+      visit(lane, width, block.moments[0][lane], chance_at(width, log_odds))
+    }
+  }
+}
+
+inline fn chance_at(width: F32, log_odds: [F32; 3]) -> F32 {
+  chance(width.mul_add(log_odds[2], log_odds[1]).mul_add(width, log_odds[0]))
 }
 
 // These odds are e^30, as in src/moments.stet.
@@ -129,3 +143,19 @@ pub simd fn Sketch.one_population_score(self, min_spread: F64) -> F64 {
 }
 
 pub inline fn square(number: F32) -> F32 { number * number }
+
+// Each row's sum.
+pub inline fn sum_each(rows: [Row; lanes]) -> Row {
+  var parts = [zeros; 8]
+  for at in 0..8 { parts[at] = add_neighbors(rows[2 * at], rows[2 * at + 1]) }
+  for at in 0..4 { parts[at] = add_neighbors(parts[2 * at], parts[2 * at + 1]) }
+  add_neighbors(add_neighbors(parts[0], parts[1]), add_neighbors(parts[2], parts[3]))
+}
+
+inline fn add_neighbors(first: Row, second: Row) -> Row {
+  var both = [F32(0); 2 * lanes], sums = zeros
+  for lane in 0..lanes { both[lane] = first[lane] }
+  for lane in 0..lanes { both[lanes + lane] = second[lane] }
+  for lane in 0..lanes { sums[lane] = both[2 * lane] + both[2 * lane + 1] }
+  sums
+}
