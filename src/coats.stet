@@ -1,5 +1,6 @@
 // Decides whether a sample supports two distinct coats. Two curves can be fitted to nearly
 // anything, so a fit alone is no reason to report a split.
+import arrays
 import math { tau }
 import ./curve { Curve, Pair, Range }
 import ./fibers { count_above_each }
@@ -105,13 +106,8 @@ fn has_hollow(sample: Sample, range: Range) -> Bool? {
   band = band_width(range.closest(), sample.step)
   if band < band_width(range.farthest(), sample.step) { return none }
 
-  var edges = [Nanometers(0); 8]
-  for at in 0..4 {
-    (edges[at], edges[4 + at]) = (band_edge(range.low, band, at), band_edge(range.high, band, at))
-  }
-
-  above = count_above_each(sample.widths, edges)
-  (most_above, fewest_above) = (above[..4], above[4..])
+  most_above = count_above_each(sample.widths, band_edges(range.low, band))
+  fewest_above = count_above_each(sample.widths, band_edges(range.high, band))
   var fewest = [0.0; 3], most = [0.0; 3]
   for at in 0..3 {
     fewest[at] = F64(max(fewest_above[at] - most_above[at + 1], 0))
@@ -128,10 +124,12 @@ fn band_width(curves: Pair, step: F64) -> F64 {
   max(((curves[1].mean - curves[0].mean) / 2.0 / unit).round(), 1.0) * unit
 }
 
-// The edges are numbered from 0 to 3, and may lie beyond the widths that there can be.
-fn band_edge(curves: Pair, band: F64, number: Int) -> Nanometers {
-  microns = (curves[0].mean + curves[1].mean) / 2.0 + (F64(number) - 1.5) * band
-  u32((microns * F64(nanometers_per_micron)).to_int_clamped(0, u32.max_value()))
+// A band's edge may lie beyond the widths that there can be.
+fn band_edges(curves: Pair, band: F64) -> [Nanometers; 4] {
+  center = (curves[0].mean + curves[1].mean) / 2.0
+  arrays.map([-1.5, -0.5, 0.5, 1.5], edge => {
+    u32(((center + edge * band) * F64(nanometers_per_micron)).to_int_clamped(0, u32.max_value()))
+  })
 }
 
 // Takes the three bands' counts twice: for where more fibers favor a hollow, and where they don't.

@@ -33,25 +33,29 @@ inline fn count_block(block: [Nanometers], limit: Nanometers) -> u32 {
 }
 
 // Like `count_coarse` for each of several limits, in one pass.
-pub simd fn count_above_each(widths: [Nanometers], limits: [Nanometers; 8]) -> [Size; 8] {
+pub simd fn count_above_each(widths: [Nanometers], limits: [Nanometers; 4]) -> [Size; 4] {
   simd512.enable()
-  var counts = [Size(0); 8]
+  var counts = [Size(0); 4]
   for block in widths.chunks(block_size) {
-    var rows = [[u32(0); 16]; 8], at: Size = 0
-    while at + 16 <= block.size {
-      for which in 0..8 {
-        for lane in 0..16 { rows[which][lane] +%= u32(block[at + lane] > limits[which]) }
-      }
-
-      at += 16
-    }
-
-    for which in 0..8 {
-      counts[which] += rows[which].sum() + block[at..].count(width => width > limits[which])
-    }
+    for which, count in count_block_each(block, limits) { counts[which] += count }
   }
 
   counts
+}
+
+// With the counts in separate variables, the compiler can see that none of them overflows.
+inline fn count_block_each(block: [Nanometers], limits: [Nanometers; 4]) -> [u32; 4] {
+  require block.size <= block_size
+
+  var first: u32 = 0, second: u32 = 0, third: u32 = 0, fourth: u32 = 0
+  for width in block {
+    first += if width > limits[0] { 1 } else { 0 }
+    second += if width > limits[1] { 1 } else { 0 }
+    third += if width > limits[2] { 1 } else { 0 }
+    fourth += if width > limits[3] { 1 } else { 0 }
+  }
+
+  [first, second, third, fourth]
 }
 
 // Adds up the widths, in nanometers.

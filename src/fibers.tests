@@ -27,7 +27,7 @@ test "the total can exceed the widest fiber that there can be" {
 
 test "several counts at once match a plain loop" (
   widths: List<Nanometers>,
-  limits: [Nanometers; 8],
+  limits: [Nanometers; 4],
 ) {
   more = widths.repeat(3) + limits.list()
   for at, count in count_above_each(more, limits) {
@@ -36,5 +36,5 @@ test "several counts at once match a plain loop" (
 }
 
 test "several counts at once carry on past a block" {
-  expect count_above_each(List.filled(block_size + 17, u32(2)), [1; 8])[7] == block_size + 17
+  expect count_above_each(List.filled(block_size + 17, u32(2)), [1; 4])[3] == block_size + 17
 }

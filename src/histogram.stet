@@ -53,16 +53,33 @@ pub simd fn gather(widths: [Nanometers]) -> List<Bin> {
 inline fn add_fibers(edit tallies: [Tally], first: u16, widths: [Nanometers]) {
   require widths.size <= max_packed_fibers
 
-  var packed = List.filled(tallies.size, u64(0)), places = [u16(0); 512]
-  for part in widths.chunks(places.size) {
-    for at, width in part { places[at] = bin_number(width) - first }
-    for at, width in part { packed[Int(places[at])] += (1 << total_bits) + u64(width) }
-  }
-
+  var packed = List.filled(tallies.size, u64(0))
+  add_packed(edit packed, first, widths)
   for at, both in packed {
     tallies[at].fibers += Int(both >> total_bits)
     tallies[at].total_width += Int(both & ((1 << total_bits) - 1))
   }
 }
+
+// Vectors find the places of a block of fibers, and then an unrolled loop adds them there.
+inline fn add_packed(edit packed: [u64], first: u16, widths: [Nanometers]) {
+  var places = [i32(0); 128], at: Size = 0
+  while at + 128 <= widths.size {
+    block = widths[at..at + 128]
+    for lane in 0..128 { places[lane] = i32(bin_number(block[lane])) - i32(first) }
+    for group in 0..16 {
+      for member in 0..8 {
+        lane = 8 * group + member
+        packed[Int(places[lane])] += pack(block[lane])
+      }
+    }
+
+    at += 128
+  }
+
+  for width in widths[at..] { packed[Int(bin_number(width) - first)] += pack(width) }
+}
+
+inline fn pack(width: Nanometers) -> u64 { (1 << total_bits) | u64(width) }
 
 pub fn count_fibers(bins: [Bin]) -> Int { bins.sum(bin => bin.fibers) }
