@@ -155,6 +155,12 @@ pub fn Collector.new() -> Collector {
   Collector { register: Register.new(salt) }
 }
 
+// Room that's never used takes no memory, whereas a list that grows leaves its old space behind.
+pub fn Collector.reserve(edit self, fleeces: Size) {
+  @fleeces.reserve(fleeces)
+  @register.reserve(fleeces)
+}
+
 pub fn Collector.add(edit self, take batch: Batch) {
   for at, graded in batch.fleeces {
     @add_fleece(graded, batch.names.of(at), @lines + batch.fleece_lines[at])

@@ -63,6 +63,7 @@ fn all_ids(count: Size) -> List<Size> {
   claim every id in 0..count { times_in(result, id) == 1 }
 
   var ids = List<Size>()
+  ids.reserve_exact(count)
   for next in 0..count { ids.push(next) }
 
   ids
@@ -76,6 +77,7 @@ fn take_suitable(edit free: List<Size>, fleeces: [Fleece], yarn: Yarn) -> List<S
   claim all_suit(result, fleeces, yarn)
 
   var suitable = List<Size>(), others = List<Size>()
+  others.reserve_exact(free.size)
   for at, next in free {
     invariant every id: Int {
       times_in(suitable, id) + times_in(others, id) == times_in(free[..at], id)
@@ -97,8 +99,10 @@ pub fn can_go_in(fleece: Fleece, yarn: Yarn) -> Bool {
 fn put_least_wanted_last(edit pool: List<Size>, fleeces: [Fleece], later_yarns: [Yarn]) {
   claim is_permutation(pool, old pool)
 
-  wanted_by = fleeces.map(fleece => later_yarns.count(yarn => can_go_in(fleece, yarn)))
-  pool.sort_by(id => (-wanted_by[id], -id))
+  pool.sort_by_int(id => {
+    wanted_by = later_yarns.count(yarn => can_go_in(fleeces[id], yarn))
+    -(wanted_by * fleeces.size + id)
+  })
 }
 
 fn fill_lots(edit pool: List<Size>, fleeces: [Fleece], yarn: Yarn, yarn_id: Size) -> List<Lot> {

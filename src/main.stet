@@ -31,8 +31,11 @@ fn Input.next_batch(edit self) -> List<u8>? {
 
 // A core takes this much of the input at once. It reads a file in smaller parts, which stay in its
 // cache.
-const piece_bytes = 3 << 19
-const read_bytes = 1 << 17
+const piece_bytes = 640 << 10
+const read_bytes = 128 << 10
+
+// Few fleeces have a shorter line than this. It only sets how much room is made at the start.
+const short_line_bytes = 4096
 
 // Grades on every core as the input arrives, so only a few pieces are in memory at once.
 fn read_clip(path: Path?, coarse_limit: WidthLimit) -> Clip {
@@ -51,23 +54,38 @@ fn read_clip(path: Path?, coarse_limit: WidthLimit) -> Clip {
 fn read_file(file: io.File, coarse_limit: WidthLimit) -> Clip {
   size = file.size()
   starts = List.filled_by(size.ceil_div(piece_bytes), number => Size(number * piece_bytes))
-  cores
-    .fold(starts, :in_order, Collector.new(), start => {
-      var grader = clip.Grader.new(coarse_limit)
-      pieces.each_line(
-        start,
-        min(start + piece_bytes, size),
-        size,
-        read_bytes,
-        (at, edit buffer) => {
-          if file.read_at(at, edit buffer) < buffer.size { fail file.error(:busy) }
-        },
-        line => grader.add_line(line),
-      )
+  var collector = Collector.new()
+  collector.reserve(size / short_line_bytes)
+  collected = cores.fold(
+    starts,
+    :in_order,
+    collector,
+    start => grade_piece(file, start, size, coarse_limit),
+    Collector.add,
+  )
 
-      grader.finish()
-    }, Collector.add)
-    .finish()
+  collected.finish()
+}
+
+fn grade_piece(
+  file: io.File,
+  start: Size,
+  file_size: Size,
+  coarse_limit: WidthLimit,
+) -> clip.Batch {
+  var grader = clip.Grader.new(coarse_limit)
+  pieces.each_line(
+    start,
+    min(start + piece_bytes, file_size),
+    file_size,
+    read_bytes,
+    (at, edit buffer) => {
+      if file.read_at(at, edit buffer) < buffer.size { fail file.error(:busy) }  // It has shrunk.
+    },
+    line => grader.add_line(line),
+  )
+
+  grader.finish()
 }
 
 // The cores take turns to read.

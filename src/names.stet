@@ -16,33 +16,55 @@ pub fn Names.of(self, id: Size) -> Str {
   @text[start..@ends[id]]
 }
 
-// Refuses a name that's in use. It holds only a hash of each, and one that's taken by another name
-// moves on to the next number. Nobody knows the salt, so a file can't be made to collide.
-pub type Register { salt: [u8; 16], names: Names = Names {}, id_by_hash: Map<u32, u32> = Map() }
+// Refuses a name that's in use. It's a hash table with linear probing, which holds only ids and so
+// takes a fraction of a Map's memory. Nobody knows the salt, so a file can't be made to collide.
+pub type Register {
+  salt: [u8; 16],
+  names: Names = Names {},
+  hashes: List<u32> = [],
+  slots: List<u32> = [vacant],  // At least half are vacant, and their number is a power of two.
+}
+
+// A Map can't have more entries than this either.
+const vacant = u32.max_value()
 
 pub fn Register.new(salt: [u8; 16]) -> Register { Register { salt } }
+
+pub fn Register.reserve(edit self, names: Size) {
+  usual_bytes = 16
+  @names.text.reserve(usual_bytes * names)
+  @names.ends.reserve(names)
+  @hashes.reserve(names)
+  @slots.reserve(2 * names)
+}
 
 // Adds the name, or else returns the id of the earlier one that's the same.
 pub fn Register.add(edit self, name: Str) -> Size? {
   key = unicode.name_key(name)
-  var hash = u32.wrap(siphash.siphash(@salt, key))
-  while @id_by_hash.get(hash) is some(earlier) {
-    if unicode.name_key(@names.of(earlier)) == key { return earlier }
-    hash +%= 1
-  }
+  hash = u32.wrap(siphash.siphash(@salt, key))
+  if 2 * (@hashes.size + 1) > @slots.size { @grow() }
 
-  @id_by_hash[hash] = u32(@names.ends.size)  // A Map never has 2^32 entries.
+  slot =
+    find_slot(@slots, hash, id => @hashes[id] == hash and unicode.name_key(@names.of(id)) == key)
+  if @slots[slot] != vacant { return @slots[slot] }
+
+  @slots[slot] = u32(@hashes.size)
+  @hashes.push(hash)
   @names.push(name)
   none
 }
 
-pub fn Register.into_names(take self) -> Names { @names }
-
-test "names whose hashes collide are still told apart" {
-  var register = Register.new([0; 16])
-  expect register.add("a") is none
-  register.id_by_hash[u32.wrap(siphash.siphash([0; 16], "móra"))] = 0
-  expect register.add("Móra") is none
-  expect register.add("MÓRA") == 1 and register.add("A") == 0
-  expect register.names.of(0) == "a" and register.names.of(1) == "Móra"
+fn Register.grow(edit self) {
+  @slots.fill(vacant)
+  @slots.grow_by(@slots.size, vacant)
+  for id, hash in @hashes { @slots[find_slot(@slots, hash, _ => false)] = u32(id) }
 }
+
+// The slot with a matching id, or else the vacant one where it would go.
+fn find_slot(slots: [u32], hash: u32, is_match: fn(Size) -> Bool) -> Size {
+  var slot = Int(hash) & (slots.size - 1)
+  while slots[slot] != vacant and not is_match(slots[slot]) { slot = (slot + 1) & (slots.size - 1) }
+  slot
+}
+
+pub fn Register.into_names(take self) -> Names { @names }

@@ -16,7 +16,7 @@ const cell_bytes = 4
 // Appends the widths after the first comma, until it nears an unusual cell or the end. Returns the
 // position that it reached. The next width to read follows the first comma from there on.
 pub simd fn append_usual(edit widths: List<Nanometers>, cells: [u8]) -> Size {
-  widths.reserve(cells.size / cell_bytes)
+  widths.reserve_exact(cells.size / cell_bytes)
   var at: Size = 0
   while at + 64 <= cells.size {
     var window = [u8(0); 64]
