@@ -1,6 +1,5 @@
 // Reads and grades a clip, which is a season's fleeces. Each line has a fleece's name, its weight
 // and its widths. Batches of lines are graded separately, and then added to the clip in order.
-import chip { Chip }
 import unicode
 import ./fleece { Fleece }
 import ./forecast
@@ -106,10 +105,7 @@ fn read_line(line: [u8]) -> Entry? {
 
   name = parse_name(name_cell) else fail Problem.bad_name
   weight = parse_weight(weight_cell) else fail Problem.bad_weight
-  measured = widths.parse(
-    width_cells else fail Problem.too_few_cells,
-    Chip.vector_width(),
-  ) catch widths.BadWidth(bad) {
+  measured = widths.parse(width_cells else fail Problem.too_few_cells) catch widths.BadWidth(bad) {
     fail Problem.bad_width(bad.position)
   }
 

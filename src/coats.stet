@@ -1,6 +1,5 @@
 // Decides whether a sample supports two distinct coats. Two curves can be fitted to nearly
 // anything, so a fit alone is no reason to report a split.
-import arrays
 import math { tau }
 import ./curve { Curve, Pair, Range }
 import ./fibers { count_above_each }
@@ -127,9 +126,13 @@ fn band_width(curves: Pair, step: F64) -> F64 {
 // A band's edge may lie beyond the widths that there can be.
 fn band_edges(curves: Pair, band: F64) -> [Nanometers; 4] {
   center = (curves[0].mean + curves[1].mean) / 2.0
-  arrays.map([-1.5, -0.5, 0.5, 1.5], edge => {
-    u32(((center + edge * band) * F64(nanometers_per_micron)).to_int_clamped(0, u32.max_value()))
-  })
+  var edges = [Nanometers(0); 4]
+  for at, edge in [-1.5, -0.5, 0.5, 1.5] {
+    nanometers = (center + edge * band) * F64(nanometers_per_micron)
+    edges[at] = u32(nanometers.to_int_clamped(0, u32.max_value()))
+  }
+
+  edges
 }
 
 // Takes the three bands' counts twice: for where more fibers favor a hollow, and where they don't.

@@ -35,6 +35,6 @@ test "several counts at once match a plain loop" (
   }
 }
 
-test "several counts at once carry on past a block" {
+test "several counts at once go through a long sample" {
   expect count_above_each(List.filled(block_size + 17, u32(2)), [1; 4])[3] == block_size + 17
 }

@@ -1,6 +1,5 @@
 // Gathers fibers of nearly the same width, so that a round of the fit visits a few hundred bins
 // however many fibers were measured.
-import cpu/simd512
 import ./units { Nanometers, nanometers_per_micron }
 
 // `width` is the mean width of the bin's fibers, in microns.
@@ -24,7 +23,6 @@ const max_packed_fibers = (1 << 16) - 1
 pub simd fn gather(widths: [Nanometers]) -> List<Bin> {
   tested claim count_fibers(result) == widths.size
 
-  simd512.enable()
   if widths.is_empty() { return [] }
 
   var finest = u32.max_value(), coarsest = u32(0)

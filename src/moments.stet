@@ -1,5 +1,4 @@
 // The fit's hot loop: shares each bin between two curves, and adds up their weighted moments.
-import cpu/simd512
 import ./curve { Pair }
 import ./histogram { Bin }
 
@@ -65,7 +64,6 @@ inline fn sum_lanes(row: Row) -> F64 {
 // Shares each bin's fibers between the curves, in proportion to their heights there. Several short
 // passes are quicker than one long one, in which each step would wait for the last.
 pub simd fn accumulate(edit blocks: [Block], curves: Pair) -> [Moments; 2] {
-  simd512.enable()
   [a, b] = curves
   (mean_a, mean_b) = (F32(a.mean), F32(b.mean))
   (falloff_a, falloff_b) = (F32(0.5 / (a.spread * a.spread)), F32(0.5 / (b.spread * b.spread)))

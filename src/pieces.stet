@@ -1,6 +1,5 @@
 // Reads the lines of one piece of a file, so that each core can read a piece of its own.
 import masks
-import cpu/simd512
 
 // Visits each line that starts at an offset from `start` up to `end`, without its line feed.
 // `fill` has to fill its buffer with the file's bytes from the offset that it's given.
@@ -40,7 +39,6 @@ pub fn each_line<E>(
 }
 
 simd fn first_line(text: [u8]) -> [u8] {
-  simd512.enable()
   var at: Size = 0
   while at + 256 <= text.size {
     var found = u64(0)

@@ -3,7 +3,6 @@
 //
 // Many runs go side by side, one in each lane, so that moving their curves takes one pass.
 import masks
-import cpu/simd512
 import ./curve { Curve, Pair }
 import ./expansion { Expansions }
 import ./mixture { max_rounds, settled_movement }
@@ -25,7 +24,6 @@ const worst_round_errors = F32(10)
 
 // Returns an ending for each start.
 pub simd fn run_all(sketches: [Sketch], starts: [Start]) -> List<Ending> {
-  simd512.enable()
   var endings = starts.map(start => {
     Ending { earliest: none, latest: start.curves, has_settled: false, movement: 0.0, drift: 0.0 }
   })

@@ -2,7 +2,6 @@
 // are measured from the sample's mean, and counts are fractions of its fibers.
 import masks
 import math { tau }
-import cpu/simd512
 import ./curve { Pair }
 import ./histogram { Bin }
 
@@ -21,7 +20,6 @@ pub type Sketch { pub readonly center: F64, pub readonly variance: F64, blocks: 
 pub simd fn Sketch.new(bins: [Bin]) -> Sketch {
   require not bins.is_empty()
 
-  simd512.enable()
   [fibers, total, squares] = raw_moments(bins)
   (center, per_fiber) = (total / fibers, 1.0 / fibers)
   var blocks = List.filled(bins.size.ceil_div(lanes), Block {})
@@ -112,13 +110,11 @@ inline fn Sketch.average(self, of_width: fn(F32) -> F32) -> F64 {
 }
 
 pub simd fn Sketch.skewness(self) -> F64 {
-  simd512.enable()
   @average(width => width * width * width) / (@variance * @variance.sqrt())
 }
 
 // The log-likelihood of two curves, for each fiber.
 pub simd fn Sketch.score(self, curves: Pair) -> F64 {
-  simd512.enable()
   [a, b] = curves
   (mean_a, mean_b) = (F32(a.mean - @center), F32(b.mean - @center))
   (peak_a, peak_b) = (F32(a.log_height(a.mean)), F32(b.log_height(b.mean)))
@@ -132,7 +128,6 @@ pub simd fn Sketch.score(self, curves: Pair) -> F64 {
 
 // The log-likelihood of one normal or log-normal curve, whichever is better, for each fiber.
 pub simd fn Sketch.one_population_score(self, min_spread: F64) -> F64 {
-  simd512.enable()
   spread = max(@variance.sqrt(), min_spread)
   as_bell = -(spread * tau.sqrt()).ln() - 0.5 * @variance / (spread * spread)
 

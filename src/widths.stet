@@ -1,22 +1,16 @@
 // Reads fiber widths, which are written in microns with commas between them.
-import chip { VectorWidth }
 import masks
 import ./units { Nanometers, nanometers_per_micron }
-import ./wide_widths
+import ./usual_widths
 
 // `position` counts the widths from 1.
 pub data BadWidth { position: Int }
 
-pub fn parse(cells: [u8], vectors: VectorWidth) -> List<Nanometers> {
-  (first, after_first) = cells.cut(',')
-  var widths: List<Nanometers> = [parse_cell(first) else fail BadWidth { position: 1 }]
-  var rest = after_first else return widths
-  if vectors is :bytes64 {
-    reached = wide_widths.append_usual(edit widths, cells)
-    rest = cells[reached..].cut(',').1 else panic("a comma ends each width that was read")
-  }
-
-  append_any(edit widths, rest)
+pub fn parse(cells: [u8]) -> List<Nanometers> {
+  first = parse_cell(cells.cut(',').0) else fail BadWidth { position: 1 }
+  var widths: List<Nanometers> = [first]
+  reached = usual_widths.append(edit widths, cells)
+  if cells[reached..].cut(',').1 is some(rest) { append_any(edit widths, rest) }
   widths
 }
 
