@@ -105,8 +105,14 @@ fn has_hollow(sample: Sample, range: Range) -> Bool? {
   band = band_width(range.closest(), sample.step)
   if band < band_width(range.farthest(), sample.step) { return none }
 
-  most_above = count_above_each(sample.widths, band_edges(range.low, band))
-  fewest_above = count_above_each(sample.widths, band_edges(range.high, band))
+  // The bins usually settle it, without a pass over the widths.
+  (low, high) = (band_edges(range.low, band), band_edges(range.high, band))
+  judge_bands(sample.fewest_above_each(high), sample.most_above_each(low))
+    else judge_bands(count_above_each(sample.widths, high), count_above_each(sample.widths, low))
+}
+
+// Takes bounds on the number of fibers above each edge.
+fn judge_bands(fewest_above: [Size; 4], most_above: [Size; 4]) -> Bool? {
   var fewest = [0.0; 3], most = [0.0; 3]
   for at in 0..3 {
     fewest[at] = F64(max(fewest_above[at] - most_above[at + 1], 0))

@@ -1,6 +1,6 @@
 // One fleece's widths, made ready to have curves fitted to them.
 import ./histogram { Bin, count_fibers }
-import ./units { Nanometers }
+import ./units { Nanometers, nanometers_per_micron }
 
 pub const min_fibers = 100
 
@@ -22,6 +22,35 @@ pub fn Sample.new(take widths: List<Nanometers>) -> Sample {
 
 // A curve much narrower than a step could sit on one reading, and take the rounding for a coat.
 pub fn Sample.min_spread(self) -> F64 { max(0.6 * @step, 0.5) }
+
+// These two bound the number of widths above each limit. Only the bin on either side of a limit can
+// have fibers on both sides of it.
+pub fn Sample.fewest_above_each(self, limits: [Nanometers; 4]) -> [Size; 4] {
+  var counts = @count_below_each(limits, extra_bins: 1)
+  for edit count in counts { count = @binned_fibers - count }
+  counts
+}
+
+pub fn Sample.most_above_each(self, limits: [Nanometers; 4]) -> [Size; 4] {
+  var counts = @count_below_each(limits, extra_bins: -1)
+  for edit count in counts { count = @widths.size - count }
+  counts
+}
+
+// Counts the fibers in the bins that stand at or below each limit, and in `extra_bins` more.
+fn Sample.count_below_each(self, limits: [Nanometers; 4], extra_bins: Int) -> [Size; 4] {
+  require limits.is_sorted()
+
+  var counts = [Size(0); 4], counted: Size = 0, below = 0
+  for at, limit in limits {
+    microns = F64(limit) / F64(nanometers_per_micron)
+    end = (@bins.partition_point(bin => bin.width <= microns) + extra_bins).clamp(0, @bins.size)
+    below += count_fibers(@bins[counted..end])
+    (counts[at], counted) = (below, end)
+  }
+
+  counts
+}
 
 // Leaves out widths that are more than twice the 99th percentile. One bit of straw in a scan would
 // otherwise take a curve for itself, and hide a real second coat.
