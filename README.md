@@ -69,10 +69,23 @@ column that's missing or blank sets no limit.
 
 ## How it works
 A fleece's widths are gathered into narrow bins (src/histogram.stet). The fit (src/mixture.stet)
-repeatedly accumulates both curves' weighted moments, eight bins at a time (src/moments.stet), and
+repeatedly accumulates both curves' weighted moments with SIMD (src/moments.stet), and
 src/coats.stet decides whether the sample supports it, by the tests in NOTES.md. src/lots.stet then
-fills the lots. 10,000 fleeces of 5,000 fibers, a 300 MB file, take about 0.4 seconds and 33 MB of
-memory on four cores.
+fills the lots.
+
+That fit defines the answers, but most fleeces don't need it. The same rounds are first rehearsed in
+cheaper arithmetic, sixteen fits at a time (src/rehearsal.stet). If every fit within a margin of the
+rehearsal's would print the same, that's the answer (src/forecast.stet). Otherwise the real fit runs.
+
+## Speed
+To time 100,000 fleeces, a 2.2 GB file, graded and sorted into lots for five yarns:
+
+    python3 samples/make_large_clip.py 100000 5000 > tmp/large.csv
+    time tmp/fleece-grader tmp/large.csv --yarns samples/five_yarns.csv > tmp/report.txt
+
+On four cores with AVX-512, and with the file in the system's cache, that takes about 0.55 seconds
+and 20 MB of memory. With only AVX2 it takes about 0.9 seconds. A pipe is slower than a file, since
+the cores have to take turns to read it.
 
 ## What's proved, and what isn't
 **Proved,** for fleeces and yarns once they've been read:
@@ -87,8 +100,12 @@ stop without printing anything.
 
 **Only tested:**
 - The fit, against a plain fiber-by-fiber version and against samples from known curves.
+- That a rehearsal gives the real fit's answer. Its margins are estimates, which were measured and
+  not proved. On 11 million made-up samples of many shapes, no answer differed, and the worst error
+  used less than a third of its margin.
 - Whether a larger sample is split. That's a statistical judgment, and it has been tried on made-up
   samples of many shapes, but not on real wool.
 - That no further wanted lot could be made from the fleeces that are left over.
-- Reading the files, refusing a repeated name, and printing the report. The vector parser is
-  compared with a plain one, and test/season.py checks a whole report against five million widths.
+- Reading the files, refusing a repeated name, and printing the report. The parser, the bins, the
+  search for lots and the report are each compared with a plain version, and test/season.py checks a
+  whole report against five million widths.
