@@ -1,4 +1,5 @@
 // These tests run the real main on a simulated machine.
+import sim
 import server/scenarios { CommandResult, run_command, start_command, write_file }
 
 // Each repeat of these adds 16 fibers, with a mean of 20 ± 1 µm or 60 ± 4 µm.
@@ -112,5 +113,34 @@ test "a reader that goes away ends the tool with 141" with scenarios {
     process = start_command("clip.csv")
     process.close_output()
     expect process.wait_for_exit(1m) == 141
+  })
+}
+
+// A small file is read as a stream, and a large one in pieces.
+test "a file that shrinks while it's read is refused" with scenarios {
+  start = "a,1,20"
+  whole = "{start}{" ".repeat(each(1, piece_bytes))},40\nb,1,20\n"
+  with_tool(() => {
+    // The file is cut before each of the tool's file operations in turn, and at last not at all.
+    var outcomes = List<CommandResult>()
+    loop {
+      write_file("clip.csv", whole)
+      (outcome, cut) = sim.pause_at_file_operation(
+        outcomes.size + 1,
+        1m,
+        () => run_command("clip.csv"),
+        _ => write_file("clip.csv", start),
+      )
+
+      outcomes.push(outcome)
+      if cut is none { break }
+    }
+
+    outcomes.dedup()
+    expect outcomes == [
+      run_command("", input: start),
+      refusal(2, "\"clip.csv\": it's busy"),
+      run_command("", input: "a,1,20,40\nb,1,20\n"),
+    ]
   })
 }
