@@ -117,10 +117,11 @@ fn fill_lots(edit pool: List<Size>, fleeces: [Fleece], yarn: Yarn, yarn_id: Size
 
   claim if yarn.max_lots is some(most) { result.size <= most }
 
-  (low, high) = (yarn.min_kg.units, yarn.max_kg.units)
-  var lots = List<Lot>(), packer = packing.Packer.new(low, high)
+  weights = pool.map(id => fleeces[id].weight.units)
+  var lots = List<Lot>(), packer = packing.Packer.new(weights, yarn.min_kg.units, yarn.max_kg.units)
   while yarn.max_lots != lots.size {
-    invariant all_suit(pool, fleeces, yarn)
+    invariant all_suit(pool, fleeces, yarn) and packer.weights == weights_of(pool, fleeces)
+    invariant packer.low == yarn.min_kg.units and packer.high == yarn.max_kg.units
     invariant every id: Int {
       times_placed(lots, id) + times_in(pool, id) == times_in(old pool, id)
     }
@@ -129,24 +130,41 @@ fn fill_lots(edit pool: List<Size>, fleeces: [Fleece], yarn: Yarn, yarn_id: Size
       lot.yarn == yarn_id and meets_limits(lot.members, fleeces, yarn)
     }
 
-    positions = packer.choose(pool, id => fleeces[id].weight.units) else break
-    members = take_positions(edit pool, positions)
-
-    // The search isn't proved, so its answer is weighed.
-    if not low <= weigh(members, fleeces).units <= high { panic("a lot's weight is out of range") }
-    lots.push(Lot { yarn: yarn_id, members })
+    positions = packer.take_lot() else break
+    lots.push(Lot {
+      yarn: yarn_id,
+      members: take_positions(edit pool, positions, proof_only(fleeces)),
+    })
   }
 
   lots
 }
 
-// The positions should fall, so that a removal doesn't move the ones to come.
-fn take_positions(edit pool: List<Size>, positions: [Size]) -> List<Size> {
-  claim is_permutation(result + pool, old pool)
+spec fn weights_of(ids: [Size], fleeces: [Fleece]) -> [Int] {
+  ids.map(id => if id < fleeces.size { fleeces[id].weight.units } else { 0 })
+}
 
+fn take_positions(
+  edit pool: List<Size>,
+  positions: [Size],
+  fleeces: ProofOnly<[Fleece]>,
+) -> List<Size> {
+  proved require packing.are_falling(positions, pool.size)
+  claim is_permutation(result + pool, old pool)
+  claim grams_of(result, fleeces) == packing.total_at(positions, weights_of(old pool, fleeces))
+  claim weights_of(pool, fleeces) == packing.without_each(weights_of(old pool, fleeces), positions)
+
+  spec weights = weights_of(pool, fleeces)
   var taken = List<Size>()
-  for at in positions {
+  for done, at in positions {
     invariant is_permutation(taken + pool, old pool)
+    invariant grams_of(taken, fleeces) == packing.total_at(positions[..done], weights)
+    invariant weights_of(pool, fleeces) == packing.without_each(weights, positions[..done])
+
+    // The positions fall, so a removal doesn't move the ones to come.
+    invariant every later in positions[done..] {
+      later < pool.size and pool[later] == (old pool)[later]
+    }
 
     taken.push(pool.remove(at))
   }

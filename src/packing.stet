@@ -4,44 +4,113 @@
 // This many fleeces can nearly always be juggled to hit a weight to the gram.
 const flexible_items = 12
 
-// Chooses one lot after another from the same list. Items that fit no lot pile up at the list's
-// end, so each search resumes from the part of the last one that's still true.
-pub type Packer { low: Int, high: Int, whole: Search, remainder: Search } where 0 < low <= high
-
-pub fn Packer.new(low: Int, high: Int) -> Packer {
-  require 0 < low <= high
-
-  search = Search { range_width: high - low }
-  Packer { low, high, whole: search, remainder: search }
+pub spec fn are_falling(positions: [Size], size: Int) -> Bool {
+  (every at in positions { at < size }) and every later in 0..positions.size {
+    every earlier in 0..later { positions[earlier] > positions[later] }
+  }
 }
 
-// Returns the positions of the chosen items, from the last to the first, or none if no choice
-// weighs from `low` to `high`. It prefers the items near the end. Weights have to be above 0, and
-// the next call's items have to be these, without the chosen ones.
-pub fn Packer.choose<T>(edit self, items: [T], weight_of: fn(T) -> Int) -> List<Size>? {
-  var first_needed = items.size, missing = @low
+pub spec fn total_at(positions: [Size], weights: [Int]) -> Int {
+  positions.sum(at => weights.get(at) else 0)
+}
+
+pub spec fn is_choice(positions: [Size], weights: [Int], low: Int, high: Int) -> Bool {
+  are_falling(positions, weights.size) and low <= total_at(positions, weights) <= high
+}
+
+// Chooses one lot after another from a list of weights. Items that fit no lot pile up at the list's
+// end, so each search resumes from the part of the last one that's still true.
+pub type Packer {
+  pub readonly weights: List<Int>,  // These are the items that haven't been chosen.
+  pub readonly low: Int,
+  pub readonly high: Int,
+  whole: Search,
+  remainder: Search,
+} where 0 < low <= high
+  claim every weight in @weights { weight > 0 }
+  claim @whole.range_width == @high - @low and @remainder.range_width == @high - @low
+  claim is_end_of(@whole.seen, @weights)
+
+pub fn Packer.new(take weights: List<Int>, low: Int, high: Int) -> Packer {
+  require 0 < low <= high
+  proved require every weight in weights { weight > 0 }
+
+  search = Search { range_width: high - low }
+  Packer { weights, low, high, whole: search, remainder: search }
+}
+
+// Removes the items of a lot, and returns the positions that they had, from the last to the first.
+// Returns none if no choice weighs from `low` to `high`. It prefers the items near the end.
+pub fn Packer.take_lot(edit self) -> List<Size>? {
+  claim @low == old @low and @high == old @high
+  claim if result is some(chosen) {
+    is_choice(chosen, old @weights, @low, @high) and @weights == without_each(old @weights, chosen)
+  }
+
+  chosen = try find_lot(edit @whole, edit @remainder, @weights, @low)
+  for done, at in chosen {
+    invariant @weights == without_each(old @weights, chosen[..done])
+    invariant is_end_of(@whole.seen, @weights)
+    invariant done == chosen.size or chosen[done] < @weights.size - @whole.depth
+
+    @weights.remove(at)
+  }
+
+  chosen
+}
+
+pub spec fn without_each<T: Exact>(items: [T], positions: [Size]) -> [T] {
+  last = positions.last() else return items
+  rest = without_each(items, positions[..positions.size - 1])
+  if last < rest.size { rest.without(last) } else { rest }
+}
+
+fn find_lot(edit whole: Search, edit remainder: Search, weights: [Int], low: Int) -> List<Size>? {
+  require low > 0
+  proved require is_end_of(whole.seen, weights), whole.range_width == remainder.range_width
+  proved require every weight in weights { weight > 0 }
+  claim whole.range_width == old whole.range_width and remainder.range_width == whole.range_width
+  claim is_end_of(whole.seen, weights)
+  claim if result is some(chosen) { is_choice(chosen, weights, low, low + whole.range_width) }
+
+  // The search that will be resumed has forgotten the chosen items.
+  claim if result is some(chosen) { chosen[0] < weights.size - whole.depth }
+
+  var first_needed = weights.size, missing = low
   while missing > 0 {
+    invariant first_needed <= weights.size and missing == low - weights[first_needed..].sum()
+    invariant every at in first_needed + 1..weights.size + 1 { weights[at..].sum() < low }
+
     if first_needed == 0 { return none }
     first_needed -= 1
-    missing -= weight_of(items[first_needed])
+    missing -= weights[first_needed]
   }
 
   // A search's time grows with its target. So take most of a large lot outright and search for the
   // remainder, and only search for the whole if that fails.
   bulk_start = first_needed + flexible_items
-  if bulk_start < items.size {
-    bulk = items[bulk_start..].sum(item => weight_of(item))
-    @remainder.rewind(0)
-    if @remainder.resume(items[..bulk_start], weight_of, @low - bulk) is some(remainder) {
-      @whole.rewind(0)
-      return List.filled_by(items.size - bulk_start, back => Size(items.size - 1 - back))
-        + remainder
+  if bulk_start < weights.size {
+    remainder.rewind(0)
+    if remainder.resume(weights[..bulk_start], low - weights[bulk_start..].sum()) is some(rest) {
+      whole.rewind(0)
+      bulk = List.filled_by(weights.size - bulk_start, back => Size(weights.size - 1 - back))
+      proof total_of_last(bulk, weights)
+      prove total_at(rest, weights) == total_at(rest, weights[..bulk_start])
+      return bulk + rest
     }
   }
 
-  chosen = try @whole.resume(items, weight_of, @low)
-  @whole.rewind(items.size - 1 - chosen[0])
+  chosen = try whole.resume(weights, low)
+  whole.rewind(weights.size - 1 - chosen[0])
   chosen
+}
+
+proof fn total_of_last(positions: [Size], weights: [Int]) {
+  require positions.size <= weights.size
+  require every back, at in positions { at == weights.size - 1 - back }
+  claim total_at(positions, weights) == weights[weights.size - positions.size..].sum()
+
+  if positions.size > 0 { total_of_last(positions[..positions.size - 1], weights) }
 }
 
 // An item's depth is the number of items after it in the list.
@@ -50,35 +119,57 @@ type Search {
   depth: Size = 0,          // This is the next item's.
   totals: List<Int> = [0],  // These are below the range, in rising order.
   earlier_totals: List<Int> = [],
-  // The depth of the first item to reach each total. The rest of that total was reached before that
-  // item came, so following these back never uses an item twice.
-  reached_by: Map<Int, Size> = Map(),
+  reached_by: Map<Int, Size> = Map(),  // This has the depth of the first item to reach each total.
   checkpoints: List<Checkpoint> = [],
+  seen: ProofOnly<List<Int>> = proof_only([]),  // These are the weights so far, by depth.
 }
+  claim @seen.size == @depth
+  claim every total in @totals { is_reached(total, @reached_by, @depth) }
+  // The rest of a total was reached before its item came, so following these back never uses an
+  // item twice.
+  claim every total, depth in @reached_by {
+    depth < @seen.size and is_reached(total - @seen[depth], @reached_by, depth)
+  }
+  claim every saved in @checkpoints { saved.depth <= @depth and saved.agrees_with(@reached_by) }
+  claim every later in 0..@checkpoints.size {
+    every earlier in 0..later { @checkpoints[earlier].depth <= @checkpoints[later].depth }
+  }
 
 // `reached` is the size that `reached_by` had. Its entries are in the order that they came.
 data Checkpoint { depth: Size = 0, totals: List<Int> = [0], reached: Size = 0 }
 
+spec fn Checkpoint.agrees_with(self, reached_by: Map<Int, Size>) -> Bool {
+  @reached <= reached_by.size
+    and (every total in @totals { is_reached(total, reached_by, @depth) })
+    and every at, entry in reached_by.entry_list() { (at < @reached) == (entry.value < @depth) }
+}
+
+spec fn is_reached(total: Int, reached_by: Map<Int, Size>, before_depth: Int) -> Bool {
+  total == 0 or (total > 0 and reached_by.get(total) is some(depth) and depth < before_depth)
+}
+
+// Whether `seen` is the last of the weights, from the end backward.
+spec fn is_end_of(seen: [Int], weights: [Int]) -> Bool {
+  seen.size <= weights.size
+    and every depth, weight in seen { weight == weights[weights.size - 1 - depth] }
+}
+
 const min_checkpoint_gap = 8
 
-// Works back from the end of `items`, and goes no further than it must.
-fn Search.resume<T>(edit self, items: [T], weight_of: fn(T) -> Int, low: Int) -> List<Size>? {
+// Works back from the end of `weights`, and goes no further than it must.
+fn Search.resume(edit self, weights: [Int], low: Int) -> List<Size>? {
   require low > 0
+  proved require is_end_of(@seen, weights), every weight in weights { weight > 0 }
+  claim is_end_of(@seen, weights) and @range_width == old @range_width
+  claim if result is some(chosen) { is_choice(chosen, weights, low, low + @range_width) }
 
-  for at, item in reverse items[..items.size - @depth] {
-    weight = weight_of(item)
+  while @depth < weights.size {
+    invariant is_end_of(@seen, weights) and @range_width == old @range_width
+
+    weight = weights[weights.size - 1 - @depth]
     too_light = @totals.partition_point(total => total < low - weight)
     if @totals.get(too_light) is some(total) and total <= low + @range_width - weight {
-      var chosen: List<Size> = [at], rest = total
-      while rest > 0 {
-        depth = @reached_by.get(rest) else panic("an item reached every total above 0")
-        other = items.size - 1 - depth
-        chosen.push(other)
-        rest -= weight_of(items[other])
-      }
-
-      chosen.reverse()
-      return chosen
+      return @trace_back(weights, total)
     }
 
     @add_item(weight, too_light)
@@ -88,8 +179,36 @@ fn Search.resume<T>(edit self, items: [T], weight_of: fn(T) -> Int, low: Int) ->
   none
 }
 
+// The items that reached `total`, and then the next one.
+fn Search.trace_back(self, weights: [Int], total: Int) -> List<Size> {
+  proved require @depth < weights.size, is_end_of(@seen, weights)
+  proved require is_reached(total, @reached_by, @depth)
+  claim are_falling(result, weights.size)
+  claim total_at(result, weights) == total + weights[weights.size - 1 - @depth]
+
+  var chosen: List<Size> = [weights.size - 1 - @depth], rest = total, depth = @depth
+  while rest > 0 {
+    invariant depth <= @depth and is_reached(rest, @reached_by, depth)
+    invariant total_at(chosen, weights) + rest == total + weights[weights.size - 1 - @depth]
+    invariant every at in chosen { at < weights.size - depth }
+    invariant every later in 0..chosen.size {
+      every earlier in 0..later { chosen[earlier] < chosen[later] }
+    }
+
+    depth = @reached_by.get(rest) else panic("an item reached every total above 0")
+    other = weights.size - 1 - depth
+    chosen.push(other)
+    rest -= weights[other]
+  }
+
+  chosen.reverse()
+  chosen
+}
+
 // Longer lists of totals are saved less often, so the checkpoints hold at most one for each item.
 fn Search.save_if_due(edit self) {
+  claim @seen == old @seen and @range_width == old @range_width
+
   gap = @depth - (@checkpoints.last()?.depth else 0)
   if gap >= max(min_checkpoint_gap, @totals.size) {
     @checkpoints.push(Checkpoint { depth: @depth, totals: @totals, reached: @reached_by.size })
@@ -98,44 +217,78 @@ fn Search.save_if_due(edit self) {
 
 // Forgets at least the items from `depth` on.
 fn Search.rewind(edit self, depth: Size) {
+  claim @depth <= depth and @seen.is_prefix_of(old @seen) and @range_width == old @range_width
+
   @checkpoints.truncate(@checkpoints.partition_point(saved => saved.depth <= depth))
   saved = @checkpoints.last() else Checkpoint {}
   (@depth, @totals) = (saved.depth, saved.totals)
-  if saved.reached == 0 { @reached_by.clear() }
-  while @reached_by.size > saved.reached {
-    @reached_by.swap_remove(@reached_by.key_at(@reached_by.size - 1))
+  @seen = proof_only(@seen[..saved.depth])
+  forget_since(edit @reached_by, saved)
+}
+
+fn forget_since(edit reached_by: Map<Int, Size>, saved: Checkpoint) {
+  proved require saved.agrees_with(reached_by)
+  claim reached_by.entry_list() == (old reached_by).entry_list()[..saved.reached]
+  claim every total, depth in old reached_by {
+    if depth < saved.depth { reached_by.get(total) == depth }
+  }
+
+  if saved.reached == 0 { reached_by.clear() }
+  while reached_by.size > saved.reached {
+    invariant saved.reached <= reached_by.size
+    invariant reached_by.entry_list().is_prefix_of((old reached_by).entry_list())
+
+    reached_by.swap_remove(reached_by.key_at(reached_by.size - 1))
   }
 }
 
 // Adds the item to each of the first `count` totals, and merges those with the totals that lack it.
 fn Search.add_item(edit self, weight: Int, count: Size) {
+  proved require weight > 0
+  claim @seen == old @seen + [weight] and @range_width == old @range_width
+
   swap(edit @totals, edit @earlier_totals)
   @totals.clear()
   var merged: Size = 0
   for at in 0..count {
+    invariant every total in @earlier_totals { is_reached(total, @reached_by, @depth) }
+    invariant every total in @totals { is_reached(total, @reached_by, @depth + 1) }
+    invariant every saved in @checkpoints { saved.agrees_with(@reached_by) }
+    invariant every total, depth in @reached_by {
+      depth <= @depth and is_reached(total - (@seen + [weight])[depth], @reached_by, depth)
+    }
+
     total = @earlier_totals[at] + weight
     while merged < @earlier_totals.size and @earlier_totals[merged] <= total {
-      @keep(@earlier_totals[merged])
+      invariant every kept in @totals { is_reached(kept, @reached_by, @depth + 1) }
+
+      keep(edit @totals, @earlier_totals[merged], @range_width)
       merged += 1
     }
 
     if @totals.last() != total {
-      @keep(total)
+      keep(edit @totals, total, @range_width)
       _ = @reached_by.get_or_insert(total, @depth)
     }
   }
 
-  for at in merged..@earlier_totals.size { @keep(@earlier_totals[at]) }
+  for at in merged..@earlier_totals.size {
+    invariant every kept in @totals { is_reached(kept, @reached_by, @depth + 1) }
+
+    keep(edit @totals, @earlier_totals[at], @range_width)
+  }
+
   @depth += 1
+  @seen = proof_only(@seen + [weight])
 }
 
 // If the range is wide enough to span three totals, then whatever would bring the middle one into
 // it would bring in one of the others too. So the middle one is dropped, which keeps the list
 // short.
-fn Search.keep(edit self, total: Int) {
-  if @totals.size >= 2 and total - @totals[@totals.size - 2] <= @range_width {
-    @totals[@totals.size - 1] = total
+fn keep(edit totals: List<Int>, total: Int, range_width: Int) {
+  if totals.size >= 2 and total - totals[totals.size - 2] <= range_width {
+    totals[totals.size - 1] = total
   } else {
-    @totals.push(total)
+    totals.push(total)
   }
 }

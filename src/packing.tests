@@ -2,8 +2,8 @@ import random
 import ./plain_packing
 
 fn choose(weights: [Int], low: Int, high: Int) -> List<Size>? {
-  var packer = Packer.new(low, high)
-  packer.choose(weights, weight => weight)
+  var packer = Packer.new(weights, low, high)
+  packer.take_lot()
 }
 
 // Tries every subset.
@@ -56,9 +56,9 @@ test "lot after lot is chosen as a fresh search would choose it" (seed: u32) {
   var weights = List.filled_by(rng.below(250), _ => 14 + rng.below(17))
   low = 20 + rng.below(if rng.chance(0.7) { 40 } else { 400 })
   high = low + rng.below(4)
-  var packer = Packer.new(low, high)
+  var packer = Packer.new(weights, low, high)
   loop {
-    chosen = packer.choose(weights, weight => weight)
+    chosen = packer.take_lot()
     expect chosen == plain_packing.choose(weights, weight => weight, low, high)
     positions = chosen else return
     for at in positions { weights.remove(at) }
