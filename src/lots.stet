@@ -106,7 +106,9 @@ fn put_least_wanted_last(edit pool: List<Size>, fleeces: [Fleece], later_yarns: 
 }
 
 fn fill_lots(edit pool: List<Size>, fleeces: [Fleece], yarn: Yarn, yarn_id: Size) -> List<Lot> {
+  require yarn.min_kg <= yarn.max_kg
   proved require all_suit(pool, fleeces, yarn)
+  claim never panics
   claim every id: Int {
     times_placed(result, id) + times_in(pool, id) == times_in(old pool, id)
   }
@@ -116,6 +118,10 @@ fn fill_lots(edit pool: List<Size>, fleeces: [Fleece], yarn: Yarn, yarn_id: Size
   }
 
   claim if yarn.max_lots is some(most) { result.size <= most }
+
+  // It only stops short if no lot can be made from what's left.
+  claim yarn.max_lots == result.size
+    or not packing.has_choice(weights_of(pool, fleeces), yarn.min_kg.units, yarn.max_kg.units)
 
   weights = pool.map(id => fleeces[id].weight.units)
   var lots = List<Lot>(), packer = packing.Packer.new(weights, yarn.min_kg.units, yarn.max_kg.units)
