@@ -31,16 +31,23 @@ inline fn count_block(block: [Nanometers], limit: Nanometers) -> u32 {
   coarse
 }
 
+pub spec fn count_above(widths: [Nanometers], limit: Nanometers) -> Int {
+  widths.count(width => width > limit)
+}
+
 // Like `count_coarse` for each of several limits, in one pass.
 pub simd fn count_above_each(widths: [Nanometers], limits: [Nanometers; 4]) -> [Size; 4] {
+  claim every which in 0..4 { result[which] == count_above(widths, limits[which]) }
+
   var counts = [Size(0); 4], at: Size = 0
   while at + 32 <= widths.size {
+    invariant at <= widths.size
+    invariant every which in 0..4 { counts[which] == count_above(widths[..at], limits[which]) }
+
     var row = [Nanometers(0); 32]
     for lane in 0..32 { row[lane] = widths[at + lane] }
-    for which in 0..4 {
-      counts[which] += masks.bitmask_x32(lane => row[lane] > limits[which]).count_ones()
-    }
-
+    prove row == widths[at..at + 32]
+    for which in 0..4 { counts[which] += count_row(row, limits[which]) }
     at += 32
   }
 
@@ -49,6 +56,12 @@ pub simd fn count_above_each(widths: [Nanometers], limits: [Nanometers; 4]) -> [
   }
 
   counts
+}
+
+inline fn count_row(row: [Nanometers; 32], limit: Nanometers) -> Int {
+  claim result == count_above(row, limit)
+
+  masks.bitmask_x32(lane => row[lane] > limit).count_ones()
 }
 
 // Adds up the widths, in nanometers.

@@ -3,16 +3,16 @@
 import ./units { Nanometers, nanometers_per_micron }
 
 // `width` is the mean width of the bin's fibers, in microns.
-pub data Bin { width: F64, fibers: Size }
+pub data Bin { number: u16, width: F64, fibers: Size }
 
 // A bin is named by a float's exponent and the top 6 of its 23 other bits. That makes 64 bins for
 // each doubling of the width, so the fibers of one bin are within 1.6% of each other.
 const dropped_bits = 17
 
-inline fn bin_number(width: Nanometers) -> u16 { u16(F32(width).bits() >> dropped_bits) }
+pub inline fn bin_number(width: Nanometers) -> u16 { u16(F32(width).bits() >> dropped_bits) }
 
 // A wider fiber is never in an earlier bin.
-proof fn numbers_rise(finer: Nanometers, coarser: Nanometers) {
+pub proof fn numbers_rise(finer: Nanometers, coarser: Nanometers) {
   require finer <= coarser
   claim bin_number(finer) <= bin_number(coarser)
 
@@ -26,7 +26,7 @@ spec fn widths_in(widths: [Nanometers], number: Int) -> Int {
   widths.count(width => bin_number(width) == number)
 }
 
-spec fn widths_below(widths: [Nanometers], number: Int) -> Int {
+pub spec fn widths_below(widths: [Nanometers], number: Int) -> Int {
   widths.count(width => bin_number(width) < number)
 }
 
@@ -44,7 +44,8 @@ const max_packed_fibers = (1 << 16) - 1
 
 // Returns the bins that have any fibers, from the finest to the coarsest.
 pub simd fn gather(widths: [Nanometers]) -> List<Bin> {
-  claim fibers_in(result) == widths.size
+  claim fibers_in(result) == widths.size and are_in_order(result)
+  claim every number: Int { fibers_below(result, number) == widths_below(widths, number) }
 
   if widths.is_empty() { return [] }
 
@@ -66,13 +67,17 @@ pub simd fn gather(widths: [Nanometers]) -> List<Bin> {
   add_fibers(edit tallies, first, widths)
 
   // An empty bin is written and then overwritten, since a branch would often be mispredicted.
-  var bins = List.filled(tallies.size, Bin { width: 0.0, fibers: 0 }), kept: Size = 0
+  var bins = List.filled(tallies.size, Bin { number: 0, width: 0.0, fibers: 0 }), kept: Size = 0
   for at, tally in tallies {
     invariant kept <= at and fibers_in(bins[..kept]) == widths_below(widths, first + at)
+    invariant are_in_order(bins[..kept]) and every bin in bins[..kept] { bin.number < first + at }
+    invariant every number: Int {
+      fibers_below(bins[..kept], number) == widths_below(widths, min(number, first + at))
+    }
 
     proof one_more_bin(widths, first + at)
     width = F64(tally.total_width) / (F64(tally.fibers) * F64(nanometers_per_micron))
-    bins[kept] = Bin { width, fibers: tally.fibers }
+    bins[kept] = Bin { number: u16(at + first), width, fibers: tally.fibers }
     kept += Int(tally.fibers > 0)
   }
 
@@ -158,6 +163,16 @@ inline fn pack(width: Nanometers) -> u64 {
 }
 
 pub spec fn fibers_in(bins: [Bin]) -> Int { bins.sum(bin => bin.fibers) }
+
+pub spec fn fibers_below(bins: [Bin], number: Int) -> Int {
+  bins.sum(bin => if bin.number < number { bin.fibers } else { 0 })
+}
+
+pub spec fn are_in_order(bins: [Bin]) -> Bool {
+  every later in 0..bins.size {
+    every earlier in 0..later { bins[earlier].number < bins[later].number }
+  }
+}
 
 pub fn count_fibers(bins: [Bin]) -> Int {
   claim result == fibers_in(bins)

@@ -19,18 +19,20 @@ fn plain_gather(widths: [Nanometers]) -> List<Bin> {
   }
 
   var bins = List<Bin>()
-  for tally in tallies {
+  for at, tally in tallies {
     if tally.fibers == 0 { continue }
     width = F64(tally.total_width) / (F64(tally.fibers) * F64(nanometers_per_micron))
-    bins.push(Bin { width, fibers: tally.fibers })
+    bins.push(Bin { number: u16(at + first), width, fibers: tally.fibers })
   }
 
   bins
 }
 
 test "close widths share a bin, which stands at their mean" {
-  expect gather([60_000, 20_000, 20_200])
-    == [Bin { width: 20.1, fibers: 2 }, Bin { width: 60.0, fibers: 1 }]
+  expect gather([60_000, 20_000, 20_200]) == [
+    Bin { number: bin_number(20_000), width: 20.1, fibers: 2 },
+    Bin { number: bin_number(60_000), width: 60.0, fibers: 1 },
+  ]
 }
 
 test "bins rise, and every fiber is near one" (widths: List<Nanometers>) {

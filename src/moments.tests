@@ -46,7 +46,7 @@ test "the moments match for a fiber on a narrow curve's steep side" {
 }
 
 test "a fiber that's very far from both curves goes whole to the broader one" {
-  [fine, coarse] = moments_of([Bin { width: 4e6, fibers: 1 }], icelandic)
+  [fine, coarse] = moments_of(histogram.gather([4_000_000_000]), icelandic)
   expect fine.fibers < 1e-9 and (coarse.fibers - 1.0).abs() < 1e-6
 }
 
