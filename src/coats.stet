@@ -1,8 +1,10 @@
 // Decides whether a sample supports two distinct coats. Two curves can be fitted to nearly
 // anything, so a fit alone is no reason to report a split.
+part proofs/coats
+
 import math { tau }
 import ./curve { Curve, Pair, Range }
-import ./fibers { count_above_each }
+import ./fibers { count_above, count_above_each }
 import ./forecast { Forecast }
 import ./histogram { Bin, count_fibers }
 import ./mixture { sum_over_fibers }
@@ -14,6 +16,8 @@ pub type Coats = split(Split) | no_split(Doubt)
 // Only this module can make one. It's packed, since most fleeces have one. The share is the
 // undercoat's, in hundredths of a percent, and the rest are in tenths of a micron.
 pub type Split { share: u16 where it <= 10_000, means: [u32; 2], spreads: [u32; 2] }
+  // As they're printed, each coat has at least 2% of the fibers, and the undercoat is the finer.
+  claim 200 <= @share <= 9800 and @means[0] < @means[1]
 
 pub data Coat { share: Percent, mean: RoughMicrons, spread: RoughMicrons }
 
@@ -38,9 +42,50 @@ const min_separation = 2.0
 const min_hollow_depth = 0.05
 const min_hollow_errors = 2.5
 
+// The tests in NOTES.md, apart from the evidence. They have their own figures, so that a slip in a
+// constant above can't change both.
+pub spec fn passes_tests(curves: Pair, sample: Sample) -> Bool {
+  sample.widths.size >= 100
+    and are_distinct_coats(curves, sample.binned_fibers)
+    and thins_out(sample.widths, band_edges(curves, band_width(curves, sample.step)))
+}
+
+spec fn are_distinct_coats(curves: Pair, fibers: Int) -> Bool {
+  [fine, coarse] = curves
+  typical_spread = ((fine.spread * fine.spread + coarse.spread * coarse.spread) / 2.0).sqrt()
+  (every coat in curves { coat.share >= 0.02 and coat.share * F64(fibers) >= 20.0 })
+    and (coarse.mean - fine.mean) / typical_spread >= 2.0
+}
+
+spec fn thins_out(widths: [Nanometers], edges: [Nanometers; 4]) -> Bool {
+  [fine, middle, coarse] = in_bands(widths, edges)
+  0.95 * (fine * coarse).sqrt() - middle > 2.5 * (middle + (fine + coarse) / 4.0).sqrt()
+}
+
+spec fn in_bands(widths: [Nanometers], edges: [Nanometers; 4]) -> [F64; 3] {
+  [a, b, c, d] = edges
+  [F64(between(widths, a, b)), F64(between(widths, b, c)), F64(between(widths, c, d))]
+}
+
+spec fn between(widths: [Nanometers], from: Nanometers, to: Nanometers) -> Int {
+  max(count_above(widths, from) - count_above(widths, to), 0)
+}
+
 // The sample's forecast only saves work. The verdict is the same with `:unknown`.
 pub fn separate(sample: Sample, forecast: Forecast) -> Coats {
   claim if sample.widths.size < 100 { result is :no_split(_) }
+  claim if result is :split(_) {
+    any curves: Pair {
+      result == round_to_coats(curves) and passes_tests(curves, sample)
+    }
+  }
+
+  // The evidence is the real fit's, unless a rehearsal has vouched for it.
+  claim if result is :split(_) and forecast is not :first_start(_) {
+    mixture.fit_two(sample.bins, sample.min_spread()) is some(fit)
+      and evidence_for(fit, sample) >= 10.0
+      and result == round_to_coats([fit.fine, fit.coarse])
+  }
 
   if sample.widths.size < min_fibers { return :no_split(:small_sample) }
 
@@ -53,11 +98,17 @@ pub fn separate(sample: Sample, forecast: Forecast) -> Coats {
 }
 
 fn fit_and_judge(sample: Sample) -> Coats {
+  proved require sample.widths.size >= 100
+
   fit = mixture.fit_two(sample.bins, sample.min_spread()) else return :no_split(:one_population)
-  gain = fit.log_likelihood - one_population_log_likelihood(sample.bins, sample.min_spread())
-  if not evidence(gain, sample.binned_fibers) >= min_evidence { return :no_split(:one_population) }
+  if not evidence_for(fit, sample) >= min_evidence { return :no_split(:one_population) }
 
   judge_exact(sample, [fit.fine, fit.coarse])
+}
+
+fn evidence_for(fit: mixture.Fit, sample: Sample) -> F64 {
+  gain = fit.log_likelihood - one_population_log_likelihood(sample.bins, sample.min_spread())
+  evidence(gain, sample.binned_fibers)
 }
 
 // `gain` is how much the log-likelihood of two curves exceeds that of one population.
@@ -67,24 +118,36 @@ pub fn evidence(gain: F64, fibers: Int) -> F64 {
 }
 
 fn judge_exact(sample: Sample, curves: Pair) -> Coats {
+  proved require sample.widths.size >= 100
+  claim if result is :split(_) {
+    result == round_to_coats(curves) and passes_tests(curves, sample)
+  }
+
   judge(sample, Range { low: curves, high: curves }) else panic("one fit has one verdict")
 }
 
 // The verdict on two curves that have enough evidence, with the fine one first. It's none if it
 // might depend on where in the range they are.
 fn judge(sample: Sample, range: Range) -> Coats? {
+  proved require sample.widths.size >= 100
+  claim if result is some(:split(_)) {
+    result == round_to_coats(range.closest()) and passes_tests(range.closest(), sample)
+  }
+
   (closest, farthest) = (range.closest(), range.farthest())
   reason = doubt(closest, sample.binned_fibers)
   if reason != doubt(farthest, sample.binned_fibers) { return none }
   if reason is some(sure) { return :no_split(sure) }
   if not (try has_hollow(sample, range)) { return :no_split(:indistinct) }
 
-  split = Split.new(range.low)
-  if split == Split.new(range.high) { :split(split) } else { none }
+  coats = round_to_coats(range.low)
+  if coats == round_to_coats(range.high) { coats } else { none }
 }
 
 // The reason not to trust a fit, if there's any. Each test is worded so that a NaN fails it.
 fn doubt(curves: Pair, fibers: Int) -> Doubt? {
+  claim (result is none) == are_distinct_coats(curves, fibers)
+
   [fine, coarse] = curves
   share = min(fine.share, coarse.share)
   if not (share >= min_coat_share and share * F64(fibers) >= min_coat_fibers) { return :tiny_coat }
@@ -102,25 +165,61 @@ fn separation(fine: Curve, coarse: Curve) -> F64 {
 // a mean in each outer one. Under any log-concave hump, the middle band holds at least the
 // geometric mean of the other two.
 fn has_hollow(sample: Sample, range: Range) -> Bool? {
+  require range.low[0].mean <= range.high[0].mean, range.low[1].mean <= range.high[1].mean
+  claim if result == true {
+    thins_out(sample.widths, band_edges(range.closest(), band_width(range.closest(), sample.step)))
+  }
+
   band = band_width(range.closest(), sample.step)
   if band < band_width(range.farthest(), sample.step) { return none }
 
   // The bins usually settle it, without a pass over the widths.
   (low, high) = (band_edges(range.low, band), band_edges(range.high, band))
+  spec edges = band_edges(range.closest(), band)
+  prove every at in 0..4 { low[at] <= edges[at] <= high[at] } by {
+    edges_rise(range.low, range.closest(), edge_offsets[at] * band)
+    edges_rise(range.closest(), range.high, edge_offsets[at] * band)
+  }
+
+  prove every at in 0..4 {
+    count_above(sample.widths, high[at])
+      <= count_above(sample.widths, edges[at])
+      <= count_above(sample.widths, low[at])
+  }
+
   judge_bands(sample.fewest_above_each(high), sample.most_above_each(low))
     else judge_bands(count_above_each(sample.widths, high), count_above_each(sample.widths, low))
 }
 
 // Takes bounds on the number of fibers above each edge.
 fn judge_bands(fewest_above: [Size; 4], most_above: [Size; 4]) -> Bool? {
-  var fewest = [0.0; 3], most = [0.0; 3]
-  for at in 0..3 {
-    fewest[at] = F64(max(fewest_above[at] - most_above[at + 1], 0))
-    most[at] = F64(most_above[at] - fewest_above[at + 1])
+  claim every widths: List<Nanometers> {
+    every edges: [Nanometers; 4] {
+      if result == true and are_bounds(fewest_above, most_above, widths, edges) {
+        thins_out(widths, edges)
+      }
+    }
+  } by {
+    bounds_decide(fewest_above, most_above, widths, edges)
   }
 
+  (fewest, most) = (band_counts(fewest_above, most_above), band_counts(most_above, fewest_above))
   surely = is_hollow(in_favor: fewest, against: most)
   if surely == is_hollow(in_favor: most, against: fewest) { surely } else { none }
+}
+
+// The fibers above each band's start, less those above its end.
+fn band_counts(above_start: [Size; 4], above_end: [Size; 4]) -> [F64; 3] {
+  claim every at in 0..3 {
+    identical(result[at], F64(max(above_start[at] - above_end[at + 1], 0)))
+  }
+
+  var counts = [0.0; 3]
+  for at in 0..3 {
+    counts[at] = F64(max(above_start[at] - above_end[at + 1], 0))
+  }
+
+  counts
 }
 
 fn band_width(curves: Pair, step: F64) -> F64 {
@@ -129,16 +228,21 @@ fn band_width(curves: Pair, step: F64) -> F64 {
   max(((curves[1].mean - curves[0].mean) / 2.0 / unit).round(), 1.0) * unit
 }
 
-// A band's edge may lie beyond the widths that there can be.
-fn band_edges(curves: Pair, band: F64) -> [Nanometers; 4] {
-  center = (curves[0].mean + curves[1].mean) / 2.0
-  var edges = [Nanometers(0); 4]
-  for at, edge in [-1.5, -0.5, 0.5, 1.5] {
-    nanometers = (center + edge * band) * F64(nanometers_per_micron)
-    edges[at] = u32(nanometers.to_int_clamped(0, u32.max_value()))
-  }
+// These are in bands, from halfway between the means.
+const edge_offsets = [-1.5, -0.5, 0.5, 1.5]
 
+fn band_edges(curves: Pair, band: F64) -> [Nanometers; 4] {
+  claim every at in 0..4 { result[at] == band_edge(curves, edge_offsets[at] * band) }
+
+  var edges = [Nanometers(0); 4]
+  for at, offset in edge_offsets { edges[at] = band_edge(curves, offset * band) }
   edges
+}
+
+// A band's edge may lie beyond the widths that there can be.
+fn band_edge(curves: Pair, from_center: F64) -> Nanometers {
+  microns = (curves[0].mean + curves[1].mean) / 2.0 + from_center
+  u32((microns * F64(nanometers_per_micron)).to_int_clamped(0, u32.max_value()))
 }
 
 // Takes the three bands' counts twice: for where more fibers favor a hollow, and where they don't.
@@ -161,14 +265,18 @@ fn log_normal_log_likelihood(bins: [Bin]) -> F64 {
   -F64(count_fibers(bins)) * (logs.mean + (logs.spread * tau.sqrt()).ln() + 0.5)
 }
 
-fn Split.new(curves: Pair) -> Split {
+// The coats as they're printed. No fit that has passed the tests should fail these two, but they
+// keep a split's figures sensible whatever the floats did.
+fn round_to_coats(curves: Pair) -> Coats {
   [fine, coarse] = curves
   hundredths = (fine.share * 10_000.0).round().to_int(0, 10_000) else panic("a share is a fraction")
-  Split {
-    share: u16(hundredths),
-    means: [to_tenths(fine.mean), to_tenths(coarse.mean)],
-    spreads: [to_tenths(fine.spread), to_tenths(coarse.spread)],
-  }
+  if not 200 <= hundredths <= 9800 { return :no_split(:tiny_coat) }
+
+  means = [to_tenths(fine.mean), to_tenths(coarse.mean)]
+  if means[0] >= means[1] { return :no_split(:indistinct) }
+
+  spreads = [to_tenths(fine.spread), to_tenths(coarse.spread)]
+  :split(Split { share: u16(hundredths), means, spreads })
 }
 
 // A width's nanometers fit in a u32, so its tenths of a micron do.
@@ -178,6 +286,7 @@ pub fn Split.undercoat(self) -> Coat { Coat.new(@share, @means[0], @spreads[0]) 
 
 pub fn Split.outer_coat(self) -> Coat {
   claim result.share + @undercoat().share == 100
+  claim result.share >= 2 and @undercoat().share >= 2 and @undercoat().mean < result.mean
 
   Coat.new(10_000 - @share, @means[1], @spreads[1])
 }

@@ -7,7 +7,7 @@ fn verdict(widths: [Nanometers]) -> Coats {
   prepared = Sample.new(widths)
   found = separate(prepared, forecast.forecast_all([prepared])[0])
   match plain_coats.separate(widths) {
-    :split(fit) => expect found == :split(Split.new([fit.fine, fit.coarse]))
+    :split(fit) => expect found is :split(_) and found == round_to_coats([fit.fine, fit.coarse])
     :no_split(reason) => expect found == :no_split(reason)
   }
 

@@ -87,6 +87,12 @@ const max_drift = 0.01
 const max_last_movement = 0.02
 
 fn conclude(sample: Sample, sketch: Sketch, endings: [Ending]) -> Forecast {
+  // A rehearsal only speaks for the real fit if its evidence is more than 4 from the threshold.
+  claim if result is :first_start(_) { rehearsed_evidence(sample, sketch, endings[0]) > 14.0 }
+  claim if result is :one_population {
+    every ending in endings { rehearsed_evidence(sample, sketch, ending) < 6.0 }
+  }
+
   if not endings.all(ending => ending.drift < max_drift and ending.movement < max_last_movement) {
     return :unknown
   }
@@ -95,17 +101,29 @@ fn conclude(sample: Sample, sketch: Sketch, endings: [Ending]) -> Forecast {
   (fibers, baseline) = (sample.binned_fibers, sketch.one_population_score(sample.min_spread()))
   margin = 4.0 + 1e-4 * F64(fibers)
   first = evidence(F64(fibers) * (sketch.score(endings[0].latest) - baseline), fibers)
+  prove margin >= 4.0 and identical(first, rehearsed_evidence(sample, sketch, endings[0]))
+  prove min_evidence + margin >= 14.0
   if first > min_evidence + margin {
     range = common_range(endings) else return :unknown
     return :first_start(range)
   }
 
   var most = first
-  for ending in endings[1..] {
+  for at, ending in endings[1..] {
+    invariant every done in endings[..at + 1] {
+      if most < 6.0 { rehearsed_evidence(sample, sketch, done) < 6.0 }
+    }
+
     most = max(most, evidence(F64(fibers) * (sketch.score(ending.latest) - baseline), fibers))
   }
 
   if most < min_evidence - margin { :one_population } else { :unknown }
+}
+
+spec fn rehearsed_evidence(sample: Sample, sketch: Sketch, ending: Ending) -> F64 {
+  fibers = F64(sample.binned_fibers)
+  gain = fibers * (sketch.score(ending.latest) - sketch.one_population_score(sample.min_spread()))
+  2.0 * gain - 3.0 * fibers.ln()
 }
 
 // Where the first run ends, with the fine curve first, if all the others count as the same fit.
