@@ -47,7 +47,7 @@ test "anything but a number above 0 is refused" {
 
 test "the usual shapes don't need the slow path" {
   cell: Str = each("7", "21", "1234", "9.5", "21.50", "101.25", "101.255", "1234.56")
-  expect parse_short_cell("{cell}{filler}".bytes.load_le64(0), cell.size) == plain_parse(cell)[0]
+  expect parse_short_cell("{cell}{filler}".bytes[..8], cell.size) == plain_parse(cell)[0]
 }
 
 test "every short string of digits and points is read as the plain version does" {

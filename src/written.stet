@@ -1,0 +1,32 @@
+// What written widths mean. None of this runs: the parsers are proved to agree with it.
+part proofs/written
+
+import ./units { Nanometers }
+
+// The width in each of the cells, which have commas between them.
+pub spec fn widths_in(cells: [u8]) -> [Nanometers] { cells.parts(',').map(cell => width_in(cell)) }
+
+// A cell has a number of microns, and any part of a nanometer is rounded up. This is 0 for a cell
+// that has to be refused.
+pub spec fn width_in(cell: [u8]) -> Nanometers {
+  opaque
+
+  (whole, after_point) = cell.trim().cut('.')
+  decimals = after_point else ['0']
+  if not (are_digits(whole) and are_digits(decimals)) { return 0 }
+
+  width = 1000 * value_of_digits(whole, 10)
+    + 100 * digit_at(decimals, 0)
+    + 10 * digit_at(decimals, 1)
+    + digit_at(decimals, 2)
+    + Int(any at in 3..decimals.size { decimals[at] != '0' })
+  if width <= 4_294_967_295 { u32(width) } else { 0 }
+}
+
+pub spec fn are_digits(text: [u8]) -> Bool {
+  text.size > 0 and every byte in text { '0' <= byte <= '9' }
+}
+
+pub spec fn digit_at(digits: [u8], at: Int) -> Int {
+  if 0 <= at < digits.size { Int(digits[at]) - '0' } else { 0 }
+}
