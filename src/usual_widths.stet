@@ -1,7 +1,10 @@
 // Reads the usual kind of width with vectors. A usual width is above 0, with 1 to 3 digits on each
 // side of its point. Anything else is left to src/widths.stet.
+part proofs/usual_widths
+
 import masks
 import ./units { Nanometers }
+import ./written { byte_of, widths_after }
 
 // A window of 64 bytes reads the cells that follow a comma in its first `stride`. A usual cell then
 // ends inside it, and no window has to wait to hear where the one before it stopped.
@@ -22,17 +25,30 @@ const max_words = enough_words + max_window_cells
 // position that it reached. The next width to read follows the first comma from there on.
 pub simd fn append(edit widths: List<Nanometers>, cells: [u8]) -> Size {
   require cells.size > 0, cells[0] != ','
+  claim result <= cells.size and widths.has(0) == (old widths).has(0)
+  claim widths + widths_after(cells, result) == old widths + widths_after(cells, 1)
 
   widths.reserve_exact(cells.size / min_cell_bytes)
   var words = [u64(0); max_words], decoded = [Nanometers(0); max_words], at: Size = 1
   loop {
+    invariant 1 <= at <= cells.size and widths.has(0) == (old widths).has(0)
+    invariant widths + widths_after(cells, at) == old widths + widths_after(cells, 1)
+
     start = at
     var count: Size = 0
     while count < enough_words and at - 1 + reach <= cells.size {
+      invariant 1 <= at <= cells.size and count <= max_words
+      invariant decode_each(words[..count]) + widths_after(cells, at) == widths_after(cells, start)
+
       area = cells[at - 1..at - 1 + reach]
-      points = find_points(area[1..65]) else break
+      marks = mark(area[1..65])
+      points = marks.find_points() else break
+      prove area[1..65] == cells[at..at + 64]
+      proof reads_window(cells, at, marks, 0)
+      spec loaded = words[..count] + words_at(area, points >> 2)
       load_words(area, points, edit words[count..count + max_window_cells])
       count += points.count_ones()
+      prove words[..count] == loaded
       at += stride
     }
 
@@ -42,33 +58,55 @@ pub simd fn append(edit widths: List<Nanometers>, cells: [u8]) -> Size {
   }
 }
 
-// Returns a bit for the point of each of the window's cells, if they all have the usual shape.
-inline fn find_points(window: [u8]) -> u64? {
+// Each of these has a bit for each byte of a window.
+data Marks { commas: u64, dots: u64, digits: u64 }
+
+const own_lanes: u64 = (1 << stride) - 1
+
+inline fn mark(window: [u8]) -> Marks {
   require window.size == 64
+  claim result.describe(window)
 
-  commas = masks.bitmask_x64(lane => window[lane] == ',')
-  dots = masks.bitmask_x64(lane => window[lane] == '.')
-  digits = masks.bitmask_x64(lane => window[lane] -% '0' < 10)
+  Marks {
+    commas: masks.bitmask_x64(lane => window[lane] == ','),
+    dots: masks.bitmask_x64(lane => window[lane] == '.'),
+    digits: masks.bitmask_x64(lane => window[lane] -% '0' < 10),
+  }
+}
 
-  // Adding a bit at the start of a run of digits sets the bit after the run.
-  starts = (commas & ((1 << stride) - 1)) << 1
-  points = (digits +% starts) & ~digits
-  first_decimals = points <<% 1
-  ends = (digits +% first_decimals) & ~digits
+// Returns a bit for the point of each of the window's cells, if they all have the usual shape.
+inline fn Marks.find_points(self) -> u64? {
+  if @flaws_after(@commas & own_lanes) == 0 { @points_after(@commas & own_lanes) } else { none }
+}
 
-  two_digits = digits & (digits >> 1)
+// Adding a bit at the start of a run of digits sets the bit after the run.
+inline fn Marks.skip_digits(self, starts: u64) -> u64 { (@digits +% starts) & ~@digits }
+
+inline fn Marks.points_after(self, commas: u64) -> u64 { @skip_digits(commas <<% 1) }
+
+inline fn Marks.flaws_after(self, commas: u64) -> u64 {
+  points = @points_after(commas)
+  (starts, first_decimals) = (commas <<% 1, points <<% 1)
+  ends = @skip_digits(first_decimals)
+
+  two_digits = @digits & (@digits >> 1)
   four_digits = two_digits & (two_digits >> 2)
-  flaws = ((starts | first_decimals) & ~digits) | (points & ~dots) | (ends & ~commas) | four_digits
-  if flaws == 0 { points } else { none }
+  ((starts | first_decimals) & ~@digits) | (points & ~@dots) | (ends & ~@commas) | four_digits
 }
 
 // Loads a word from 3 bytes before each point. It's quicker to load some spare ones too than to
 // stop at the last. Only widths below 10 microns make cells short enough to need the last two.
 inline fn load_words(area: [u8], points: u64, edit words: [u64]) {
   require area.size == reach, words.size == max_window_cells
+  proved require words_at(area, points >> 2).size <= max_window_cells
+  claim words_at(area, points >> 2).is_prefix_of(words)
 
+  spec all = words_at(area, points >> 2)
   var left = points >> 2
   for cell in 0..max_window_cells {
+    invariant words_at(area, left) == all[min(cell, all.size)..]
+    invariant every done in 0..min(cell, all.size) { words[done] == all[done] }
+
     if cell == max_window_cells - 2 and left == 0 { break }
     words[cell] = area.load_le64(masks.first_set_bit(left))
     left = masks.clear_first_set_bit(left)
@@ -78,9 +116,13 @@ inline fn load_words(area: [u8], points: u64, edit words: [u64]) {
 // Returns false if any width is 0.
 inline fn decode_all(words: [u64], edit widths: [Nanometers]) -> Bool {
   require words.size == widths.size
+  claim widths == decode_each(words) and result == not widths.has(0)
 
   var least = u32.max_value()
   for at, word in words {
+    invariant every done in 0..at { widths[done] == decode(words[done]) }
+    invariant (least == 0) == widths[..at].has(0)
+
     widths[at] = decode(word)
     least = min(least, widths[at])
   }
@@ -101,6 +143,9 @@ inline fn is_digit(bytes: u32, at: Int) -> Bool { (bytes & (0x10 << (8 * at))) !
 
 // Reads the low three bytes as digits, and takes a comma for a 0.
 inline fn to_number(bytes: u32) -> u32 {
+  claim result
+    == 100 * digit_or_0(bytes, 0) + 10 * digit_or_0(bytes, 1) + digit_or_0(bytes, 2) by bits
+
   flags = bytes & 0x10_1010
   digits = bytes & (flags -% (flags >> 4))
   (((digits & 0x0f_000f) *% ((100 << 16) + 1)) >> 16) + 10 * ((digits >> 8) & 0x0f)

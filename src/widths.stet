@@ -8,9 +8,16 @@ import ./written { byte_of, width_in, widths_in }
 pub data BadWidth { position: Int }
 
 pub fn parse(cells: [u8]) -> List<Nanometers> {
+  // Each cell gives its own width, or else the first one that has none is refused.
+  claim if succeeds { result == widths_in(cells) and not result.has(0) }
+  claim if fails BadWidth(bad) { widths_in(cells).find(0) == bad.position - 1 }
+
+  proof written.first_cell(cells, 0, cells.find_or_end(','))
   first = parse_cell(cells.cut(',').0) else fail BadWidth { position: 1 }
   var widths: List<Nanometers> = [first]
   reached = usual_widths.append(edit widths, cells)
+  proof written.skip_to(cells, 0, 1)
+  proof written.first_cell(cells, reached, reached + cells[reached..].find_or_end(','))
   if cells[reached..].cut(',').1 is some(rest) { append_any(edit widths, rest) }
   widths
 }
