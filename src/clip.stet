@@ -7,6 +7,7 @@ import ./names { Names, Register }
 import ./sample { Sample }
 import ./units { Kilograms, Nanometers, Weight, WidthLimit }
 import ./widths
+import ./written { cell_on, is_passed_over, unpadded, widths_on, with_fleeces }
 
 pub type Problem =
   | too_few_cells
@@ -30,19 +31,68 @@ pub fn BadLine.message(self) -> Text {
   "{reason}, on line {@line}"
 }
 
-// A batch doesn't know where in the file it starts, so it counts its own lines from 1.
-pub type Batch {
-  fleeces: List<Fleece> = [],
+// A proof's lists may be of any size, whereas code takes up to 2^48 items.
+pub spec fn has_name(line: [u8], name: [u8]) -> Bool {
+  opaque
+
+  cell_on(line, 0).size <= 1 << 48
+    and parse_name(cell_on(line, 0)) is some(found)
+    and found.bytes == name
+}
+
+pub spec fn has_weight(line: [u8], weight: Weight) -> Bool {
+  opaque
+
+  cell_on(line, 1).size <= 1 << 48 and parse_weight(cell_on(line, 1)) == weight
+}
+
+pub spec fn is_graded_from(graded: Fleece, line: [u8], coarse_limit: WidthLimit) -> Bool {
+  measured = widths_on(line)
+  has_weight(line, graded.weight)
+    and not measured.has(0)
+    and graded.fibers == measured.size
+    and graded.total_width == measured.sum()
+    and graded.coarse_fibers == measured.count(width => width > coarse_limit.units * 10)
+}
+
+// All that's kept of a batch's lines, apart from the grades. A batch doesn't know where in the file
+// it starts, so it counts its own lines from 1.
+pub type Listing {
   names: Names,
   fleece_lines: List<Int> = [],
   lines: Int = 0,
   problem: Problem? = none,  // This is on its last line. Any lines after a problem are left out.
+  pub readonly given: ProofOnly<List<List<u8>>> = proof_only([]),
+  listed: ProofOnly<List<List<u8>>> = proof_only([]),
 }
+  // Unless there's a problem, each line that isn't passed over is listed once, with its own name.
+  claim if @problem is none { @listed == with_fleeces(@given) }
+  claim @fleece_lines.size == @listed.size
+  claim @names.all().size == @listed.size
+    and every at, line in @listed { has_name(line, @names.all()[at]) }
+
+pub type Batch {
+  pub readonly coarse_limit: WidthLimit,
+  pub readonly listing: Listing,
+  fleeces: List<Fleece>,
+}
+  // Each listed line gives exactly one fleece, which has that line's weight and counts.
+  claim @fleeces.size == @listing.listed.size
+    and every at, graded in @fleeces { is_graded_from(graded, @listing.listed[at], @coarse_limit) }
 
 // `text` has to be whole lines.
 pub fn grade_batch(text: [u8], coarse_limit: WidthLimit) -> Batch {
+  claim result.coarse_limit == coarse_limit
+  claim result.listing.given == (text.strip_suffix("\n") else text).parts('\n')
+
   var grader = Grader.new(coarse_limit)
-  for line in (text.strip_suffix("\n") else text).split('\n') { grader.add_line(line) }
+  lines = text.strip_suffix("\n") else text
+  for line in lines.split('\n') {
+    invariant grader.listing.given + _rest.remaining() == lines.parts('\n')
+
+    grader.add_line(line)
+  }
+
   grader.finish()
 }
 
@@ -51,51 +101,92 @@ const fleeces_at_once = 128
 
 // Makes a batch from its lines. The weights and samples are of the fleeces that wait to be graded.
 pub type Grader {
-  coarse_limit: WidthLimit,
-  batch: Batch,
+  pub readonly coarse_limit: WidthLimit,
+  pub readonly listing: Listing,
+  fleeces: List<Fleece> = [],
   weights: List<Weight> = [],
   samples: List<Sample> = [],
 }
+  claim @weights.size == @samples.size and @fleeces.size + @samples.size == @listing.listed.size
+  claim every at, graded in @fleeces { is_graded_from(graded, @listing.listed[at], @coarse_limit) }
+  claim every at, weight in @weights { has_weight(@listing.listed[@fleeces.size + at], weight) }
+  claim every at, sample in @samples {
+    sample.widths == widths_on(@listing.listed[@fleeces.size + at]) and not sample.widths.has(0)
+  }
 
 pub fn Grader.new(coarse_limit: WidthLimit) -> Grader {
-  Grader { coarse_limit, batch: Batch { names: Names.new() } }
+  Grader { coarse_limit, listing: Listing { names: Names.new() } }
 }
 
 pub fn Grader.add_line(edit self, line: [u8]) {
-  if @batch.problem is not none { return }
+  claim @listing.given == old @listing.given + [line]
 
-  @batch.lines += 1
-  found = read_line(line) catch problem {
-    @batch.problem = problem
-    return
-  }
-
-  Entry { name, weight, measured } = take (found else return)
-  @batch.names.push(name)
-  @batch.fleece_lines.push(@batch.lines)
+  Entry { weight, measured, .. } = take (@listing.add(line) else return)
   @weights.push(weight)
   @samples.push(Sample.new(measured))
   if @samples.size == fleeces_at_once { @grade_waiting() }
 }
 
 pub fn Grader.finish(take self) -> Batch {
+  claim result.listing.given == old @listing.given and result.coarse_limit == old @coarse_limit
+
   @grade_waiting()
-  @batch
+  Batch { coarse_limit: @coarse_limit, listing: @listing, fleeces: @fleeces }
 }
 
 fn Grader.grade_waiting(edit self) {
+  claim @samples.is_empty()
+
   for at, expected in forecast.forecast_all(@samples) {
-    @batch.fleeces.push(fleece.grade(@weights[at], @samples[at], expected, @coarse_limit))
+    invariant @fleeces.size == old @fleeces.size + at
+    invariant every id, graded in @fleeces {
+      is_graded_from(graded, @listing.listed[id], @coarse_limit)
+    }
+
+    @fleeces.push(fleece.grade(@weights[at], @samples[at], expected, @coarse_limit))
   }
 
   @weights.clear()
   @samples.clear()
 }
 
+// Returns the line's fleece, if there's one to grade.
+fn Listing.add(edit self, line: [u8]) -> Entry? {
+  from line
+  claim @given == old @given + [line]
+  claim @listed == if result is none { old @listed } else { old @listed + [line] }
+  claim if result is some(entry) { entry.is_on(line) }
+
+  @given = proof_only(@given + [line])
+  if @problem is not none { return none }
+
+  @lines += 1
+  found = read_line(line) catch problem {
+    @problem = problem
+    return none
+  }
+
+  entry = try found
+  @names.push(entry.name)
+  @fleece_lines.push(@lines)
+  @listed = proof_only(@listed + [line])
+  entry
+}
+
 data Entry { name: Str, weight: Weight, measured: List<Nanometers> }
+
+spec fn Entry.is_on(self, line: [u8]) -> Bool {
+  has_name(line, @name)
+    and has_weight(line, @weight)
+    and @measured == widths_on(line)
+    and not @measured.has(0)
+}
 
 // Returns none for a line that's passed over.
 fn read_line(line: [u8]) -> Entry? {
+  claim if succeeds { (result is none) == is_passed_over(line) }
+  claim if succeeds and result is some(entry) { entry.is_on(line) }
+
   cells = without_padding(line)
   if cells.is_empty() { return none }
 
@@ -114,6 +205,8 @@ fn read_line(line: [u8]) -> Entry? {
 
 // A spreadsheet starts a file with a byte-order mark, and pads its shorter rows with empty cells.
 fn without_padding(line: [u8]) -> [u8] {
+  claim result == unpadded(line)
+
   cells = line.strip_prefix("\u{feff}") else line
   last = cells.find_last_where(byte => byte != ',' and not byte.is_space()) else return cells[..0]
   cells[..last + 1]
@@ -132,7 +225,7 @@ fn parse_name(cell: [u8]) -> Str? {
 fn parse_weight(cell: [u8]) -> Weight? { Weight.of(try Kilograms.read(try cell.trim().utf8())) }
 
 // A fleece and its name have the same id, which is its position.
-pub data Clip { fleeces: List<Fleece>, names: Names }
+pub data Clip { fleeces: List<Fleece>, names: Names } where names.size() == fleeces.size
 
 // Makes a clip from its batches.
 pub type Collector {
@@ -141,6 +234,7 @@ pub type Collector {
   lines: Int = 0,
   stretches: List<Stretch> = [],
 }
+  claim @register.names.all().size == @fleeces.size
 
 // Fleeces on consecutive lines, from `first_id` on. Each one's line is its id plus `offset`.
 data Stretch { first_id: Size, offset: Int }
@@ -158,16 +252,32 @@ pub fn Collector.reserve(edit self, fleeces: Size) {
 }
 
 pub fn Collector.add(edit self, take batch: Batch) {
-  for at, graded in batch.fleeces {
-    @add_fleece(graded, batch.names.of(at), @lines + batch.fleece_lines[at])
+  // A line that couldn't be read stops the run. Otherwise every fleece is added, with its name.
+  claim if batch.listing.problem is not none { fails }
+  claim if succeeds { @fleeces == old @fleeces + batch.fleeces }
+  claim if succeeds {
+    @register.names.all() == (old @register.names).all() + batch.listing.names.all()
   }
 
-  @lines += batch.lines
-  if batch.problem is some(problem) { fail BadLine { line: @lines, problem } }
+  listing = batch.listing
+  for at, graded in batch.fleeces {
+    invariant @fleeces == old @fleeces + batch.fleeces[..at]
+    invariant @register.names.all() == (old @register.names).all() + listing.names.all()[..at]
+
+    @add_fleece(graded, listing.names.of(at), @lines + listing.fleece_lines[at])
+  }
+
+  @lines += listing.lines
+  if listing.problem is some(problem) { fail BadLine { line: @lines, problem } }
 }
 
 // A fleece that was listed twice could be put in two lots, so a name may only be used once.
 fn Collector.add_fleece(edit self, graded: Fleece, name: Str, line: Int) {
+  claim if succeeds {
+    @fleeces == old @fleeces + [graded]
+      and @register.names.all() == (old @register.names).all() + [name.bytes]
+  }
+
   if @register.add(name) is some(earlier) {
     stretch = @stretches.last_where(each => each.first_id <= earlier) else panic("0 starts one")
     fail BadLine { line, problem: :repeated_name(earlier + stretch.offset) }
@@ -182,5 +292,8 @@ fn Collector.add_fleece(edit self, graded: Fleece, name: Str, line: Int) {
 }
 
 pub fn Collector.finish(take self) -> Clip {
+  claim never panics
+  claim result.fleeces == old @fleeces and result.names.all() == (old @register.names).all()
+
   Clip { fleeces: @fleeces, names: @register.into_names() }
 }

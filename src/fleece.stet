@@ -21,6 +21,7 @@ pub fn grade(
   coarse_limit: WidthLimit,
 ) -> Fleece {
   require not sample.widths.is_empty()
+  claim result.weight == weight and result.coats == coats.separate(sample, forecast)
   claim result.fibers == sample.widths.size and result.total_width == sample.widths.sum()
   claim result.coarse_fibers == sample.widths.count(width => width > coarse_limit.units * 10)
 

@@ -14,8 +14,25 @@ pub type Forecast =
 
 // Returns a forecast for each sample. It's quickest with dozens of them.
 pub fn forecast_all(samples: [Sample]) -> List<Forecast> {
+  claim result.size == samples.size
+
+  // Each sketch has three starts in a row, and is concluded with the sample that it was made from.
+  claim before rehearsal.run_all(outlines, runs) {
+    runs.size == 3 * outlines.size and every at, run in runs { run.sketch == at / 3 }
+  }
+
+  claim before conclude(sample, sketch, _) { identical(sketch, Sketch.new(sample.bins)) }
+
   var rehearsed = List<Size>(), sketches = List<Sketch>(), starts = List<Start>()
   for at, sample in samples {
+    invariant starts.size == 3 * sketches.size
+      and every run, start in starts { start.sketch == run / 3 }
+    invariant rehearsed.size == sketches.size and every number, from in rehearsed {
+      from < at
+        and samples[from].bins.size >= 2
+        and identical(sketches[number], Sketch.new(samples[from].bins))
+    }
+
     if sample.bins.size < 2 { continue }
 
     sketch = Sketch.new(sample.bins)
@@ -49,6 +66,8 @@ fn can_rehearse(sketch: Sketch, sample: Sample) -> Bool {
 
 // Makes the cuts that `mixture.starting_curves` does, all in one pass over the bins.
 fn starting_curves(sample: Sample, sketch: Sketch) -> List<Pair> {
+  claim result.size == starting_shares.size
+
   (bins, all_fibers) = (sample.bins, F64(sample.binned_fibers))
   var starts = List<Pair>(), cut: Size = 0, fibers = 0.0, distance = 0.0, squares = 0.0
   for share in starting_shares {

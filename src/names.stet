@@ -3,15 +3,36 @@ import siphash
 import unicode
 
 pub type Names { text: Text = "", ends: List<Size> = [] }
+  claim (@ends.last() else 0) == @text.size and every end in @ends { end <= @text.size }
+
+pub spec fn Names.all(self) -> [List<u8>] {
+  opaque
+
+  claim result.size == @ends.size and every id, name in result { name == @bytes_of(id) }
+
+  range_list(0, @ends.size).map(id => @bytes_of(id))
+}
+
+spec fn Names.bytes_of(self, id: Int) -> [u8] {
+  (start, end) = (@ends.get(id - 1) else 0, @ends.get(id) else 0)
+  if start <= end <= @text.size { @text.bytes[start..end] } else { [] }
+}
 
 pub fn Names.new() -> Names { Names {} }
 
 pub fn Names.push(edit self, name: Str) {
+  claim @all() == (old self).all() + [name.bytes]
+
   @text.add(name)
   @ends.push(@text.size)
+  prove every id in 0..old @ends.size { @bytes_of(id) == (old self).bytes_of(id) }
 }
 
+pub fn Names.size(self) -> Size { @ends.size }
+
 pub fn Names.of(self, id: Size) -> Str {
+  claim @all().get(id) == result.bytes
+
   start = if id == 0 { 0 } else { @ends[id - 1] }
   @text[start..@ends[id]]
 }
@@ -20,7 +41,7 @@ pub fn Names.of(self, id: Size) -> Str {
 // takes a fraction of a Map's memory. Nobody knows the salt, so a file can't be made to collide.
 pub type Register {
   salt: [u8; 16],
-  names: Names = Names {},
+  pub readonly names: Names = Names {},
   hashes: List<u32> = [],
   slots: List<u32> = [vacant],  // At least half are vacant, and their number is a power of two.
 }
@@ -31,6 +52,8 @@ const vacant = u32.max_value()
 pub fn Register.new(salt: [u8; 16]) -> Register { Register { salt } }
 
 pub fn Register.reserve(edit self, names: Size) {
+  claim @names.all() == (old @names).all()
+
   usual_bytes = 16
   @names.text.reserve(usual_bytes * names)
   @names.ends.reserve(names)
@@ -40,6 +63,9 @@ pub fn Register.reserve(edit self, names: Size) {
 
 // Adds the name, or else returns the id of the earlier one that's the same.
 pub fn Register.add(edit self, name: Str) -> Size? {
+  claim @names.all()
+    == if result is none { (old @names).all() + [name.bytes] } else { (old @names).all() }
+
   key = unicode.name_key(name)
   hash = u32.wrap(siphash.siphash(@salt, key))
   if 2 * (@hashes.size + 1) > @slots.size { @grow() }

@@ -24,6 +24,8 @@ const worst_round_errors = F32(10)
 
 // Returns an ending for each start.
 pub simd fn run_all(sketches: [Sketch], starts: [Start]) -> List<Ending> {
+  claim result.size == starts.size
+
   var endings = starts.map(start => {
     Ending { earliest: none, latest: start.curves, has_settled: false, movement: 0.0, drift: 0.0 }
   })

@@ -1,7 +1,40 @@
-// What written widths mean. None of this runs: the parsers are proved to agree with it.
+// What the fleeces' file means. None of this runs: the parsers are proved to agree with it.
 part proofs/written
 
 import ./units { Nanometers }
+
+// A line is passed over if it's blank or a heading.
+pub spec fn is_passed_over(line: [u8]) -> Bool {
+  unpadded(line).is_empty()
+    or (cells_from(line, 1) is not none
+      and cell_on(line, 0).trim().equals_no_case_ascii("fleece")
+      and cell_on(line, 1).trim().equals_no_case_ascii("kg"))
+}
+
+// Leaves out a byte-order mark, and any empty cells at the end.
+pub spec fn unpadded(line: [u8]) -> [u8] {
+  cells = line.strip_prefix("\u{feff}") else line
+  last = cells.find_last_where(byte => byte != ',' and not byte.is_space()) else return []
+  cells[..last + 1]
+}
+
+spec fn cells_from(line: [u8], column: Int) -> [u8]? {
+  if column <= 0 { unpadded(line) } else { (try cells_from(line, column - 1)).cut(',').1 }
+}
+
+pub spec fn cell_on(line: [u8], column: Int) -> [u8] {
+  (cells_from(line, column) else []).cut(',').0
+}
+
+pub spec fn widths_on(line: [u8]) -> [Nanometers] {
+  opaque
+
+  widths_in(cells_from(line, 2) else [])
+}
+
+pub spec fn with_fleeces(lines: [List<u8>]) -> [List<u8>] {
+  lines.filter(line => not is_passed_over(line))
+}
 
 // The width in each of the cells, which have commas between them.
 pub spec fn widths_in(cells: [u8]) -> [Nanometers] { cells.parts(',').map(cell => width_in(cell)) }
