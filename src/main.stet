@@ -53,39 +53,17 @@ fn read_clip(path: Path?, coarse_limit: WidthLimit) -> Clip {
 // The cores read their pieces at the same time. Whatever the file gains meanwhile is left out.
 fn read_file(file: io.File, coarse_limit: WidthLimit) -> Clip {
   size = file.size()
-  starts = List.filled_by(size.ceil_div(piece_bytes), number => Size(number * piece_bytes))
   var collector = Collector.new()
   collector.reserve(size / short_line_bytes)
   collected = cores.fold(
-    starts,
+    pieces.cut(size, piece_bytes),
     :in_order,
     collector,
-    start => grade_piece(file, start, size, coarse_limit),
+    piece => pieces.grade(file, piece, read_bytes, coarse_limit),
     Collector.add,
   )
 
   collected.finish()
-}
-
-fn grade_piece(
-  file: io.File,
-  start: Size,
-  file_size: Size,
-  coarse_limit: WidthLimit,
-) -> clip.Batch {
-  var grader = clip.Grader.new(coarse_limit)
-  pieces.each_line(
-    start,
-    min(start + piece_bytes, file_size),
-    file_size,
-    read_bytes,
-    (at, edit buffer) => {
-      if file.read_at(at, edit buffer) < buffer.size { fail file.error(:busy) }  // It has shrunk.
-    },
-    line => grader.add_line(line),
-  )
-
-  grader.finish()
 }
 
 // The cores take turns to read.

@@ -3,6 +3,37 @@ part proofs/written
 
 import ./units { Nanometers }
 
+// The lines that start at an offset from `start` up to `end`, without their line feeds.
+pub spec fn lines_between(file: [u8], start: Int, end: Int) -> [List<u8>] {
+  require 0 <= start, end <= file.size
+  decreases max(end - start, 0)
+
+  if start >= end { return [] }
+
+  later = lines_between(file, start + 1, end)
+  if starts_line(file, start) { [file[start..].cut('\n').0] + later } else { later }
+}
+
+pub spec fn starts_line(file: [u8], at: Int) -> Bool { at == 0 or file.get(at - 1) == '\n' }
+
+// Wherever a file is cut, each line is in just one of the pieces.
+pub proof fn cutting_keeps_lines(file: [u8], start: Int, cut: Int, end: Int) {
+  require 0 <= start <= cut <= end <= file.size
+  decreases cut - start
+  claim lines_between(file, start, cut) + lines_between(file, cut, end)
+    == lines_between(file, start, end)
+
+  if start < cut { cutting_keeps_lines(file, start + 1, cut, end) }
+}
+
+// A whole file has the lines that a stream of the same bytes is split into.
+pub proof fn whole_file_has_all_lines(file: [u8]) {
+  require file.size > 0
+  claim lines_between(file, 0, file.size) == (file.strip_suffix("\n") else file).parts('\n')
+
+  lines_are_parts(file, 0, file.size - Int(file.last() == '\n'))
+}
+
 // A line is passed over if it's blank or a heading.
 pub spec fn is_passed_over(line: [u8]) -> Bool {
   unpadded(line).is_empty()

@@ -1,4 +1,4 @@
-// The same widths as the parsers see them: by the commas' positions, and eight bytes at a time.
+// The same file as the readers see it: by the separators' positions, and eight bytes at a time.
 part of written
 
 // The widths that follow the commas from `at` on.
@@ -116,4 +116,37 @@ pub proof fn few_digits(digits: [u8]) {
       + digit_at(digits, digits.size - 1)
 
   if digits.size > 1 { few_digits(digits[..digits.size - 1]) }
+}
+
+pub proof fn no_lines_between(file: [u8], start: Int, end: Int) {
+  require 0 < start, end <= file.size, every at in start - 1..end - 1 { file[at] != '\n' }
+  decreases max(end - start, 0)
+  claim lines_between(file, start, end).is_empty()
+
+  if start < end { no_lines_between(file, start + 1, end) }
+}
+
+// Just one line starts before `end`, if that's no later than the next line's start.
+pub proof fn one_line_between(file: [u8], start: Int, end: Int) {
+  require 0 <= start < end <= file.size, starts_line(file, start)
+  require end <= start + file[start..].find_or_end('\n') + 1
+  claim lines_between(file, start, end) == [file[start..].cut('\n').0]
+
+  no_lines_between(file, start + 1, end)
+}
+
+// `end` is where the last line ends.
+proof fn lines_are_parts(file: [u8], start: Int, end: Int) {
+  require 0 <= start < file.size,
+    starts_line(file, start),
+    end == file.size - Int(file.last() == '\n')
+  decreases file.size - start
+  claim lines_between(file, start, file.size) == file[start..end].parts('\n')
+
+  size = file[start..].find_or_end('\n')
+  next = min(start + size + 1, file.size)
+  prove file[start..end].find_or_end('\n') == size
+  one_line_between(file, start, next)
+  cutting_keeps_lines(file, start, next, file.size)
+  if next < file.size { lines_are_parts(file, next, end) }
 }
