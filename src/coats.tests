@@ -131,3 +131,129 @@ test "a range that leaves the verdict open is settled by the real fit" {
   expect judge(prepared, range) is none
   expect separate(prepared, :first_start(range)) == verdict(prepared.widths)
 }
+
+// Moves one fiber after another toward its width in `to`, by this many nanometers in all.
+fn partway(from: [Nanometers], to: [Nanometers], nanometers: Int) -> List<Nanometers> {
+  var widths = copy from, left = nanometers
+  for at, edit width in widths {
+    shift = (Int(to[at]) - width).clamp(-left, left)
+    width = u32(shift + width)
+    left -= shift.abs()
+  }
+
+  widths
+}
+
+// Closes in on two samples whose verdicts differ, though one fiber has moved by just a nanometer.
+// Each sample on the way is compared with the plain version. Returns the verdicts at the far ends.
+fn close_in(first: [Nanometers], last: [Nanometers]) -> (Coats, Coats) {
+  ends = (verdict(first), verdict(last))
+  var same = 0, changed = 0
+  for at, width in first { changed += (Int(last[at]) - width).abs() }
+  while changed - same > 1 {
+    middle = (same + changed) / 2
+    if verdict(partway(first, last, middle)) == ends.0 { same = middle } else { changed = middle }
+  }
+
+  ends
+}
+
+fn two_coats(outer_share: F64, outer_mean: F64, outer_spread: F64) -> Pair {
+  [bell(1.0 - outer_share, 22.0, 3.0), bell(outer_share, outer_mean, outer_spread)]
+}
+
+// Samples of `size` fibers from these curves lie on the two sides of one of the tests.
+data Threshold { size: Size, failing: Pair, passing: Pair, reason: Doubt }
+
+const thresholds = [
+  // The evidence, in a small sample and a larger one.
+  Threshold {
+    size: 120,
+    failing: two_coats(0.5, 22.0, 3.0),
+    passing: two_coats(0.5, 45.0, 3.0),
+    reason: :one_population,
+  },
+  Threshold {
+    size: 1000,
+    failing: two_coats(0.2, 22.0, 3.0),
+    passing: two_coats(0.2, 55.0, 9.0),
+    reason: :one_population,
+  },
+  // 20 fibers, and 2% in each of the coats.
+  Threshold {
+    size: 200,
+    failing: two_coats(0.05, 60.0, 6.0),
+    passing: two_coats(0.2, 60.0, 6.0),
+    reason: :tiny_coat,
+  },
+  Threshold {
+    size: 1500,
+    failing: two_coats(0.01, 60.0, 6.0),
+    passing: two_coats(0.04, 60.0, 6.0),
+    reason: :tiny_coat,
+  },
+  Threshold {
+    size: 1500,
+    failing: two_coats(0.99, 70.0, 5.0),
+    passing: two_coats(0.96, 70.0, 5.0),
+    reason: :tiny_coat,
+  },
+  // The separation, and the hollow.
+  Threshold {
+    size: 1000,
+    failing: two_coats(0.5, 45.0, 45.0),
+    passing: two_coats(0.5, 60.0, 12.0),
+    reason: :indistinct,
+  },
+  Threshold {
+    size: 2000,
+    failing: two_coats(0.8, 36.0, 8.0),
+    passing: two_coats(0.8, 55.0, 8.0),
+    reason: :indistinct,
+  },
+]
+
+test "a rehearsal changes no verdict right at a threshold" {
+  Threshold { size, failing, passing, reason } = thresholds[each(0..thresholds.size)]
+  (before, after) = close_in(sample(1, size, failing), sample(1, size, passing))
+  expect before == :no_split(reason) and after is :split(_)
+}
+
+test "a rehearsal changes no verdict at a threshold, from either side" (
+  seed: u32,
+  is_backward: Bool,
+) {
+  Threshold { size, failing, passing, .. } = thresholds[Int(seed) % thresholds.size]
+  (from, to) = if is_backward { (passing, failing) } else { (failing, passing) }
+  _ = close_in(sample(seed, size, from), sample(seed, size, to))
+}
+
+test "a rehearsal changes no figure that's about to round the other way" (seed: u32) {
+  (from, to) = (two_coats(0.3, 50.0, 9.0), two_coats(0.3, 51.0, 9.0))
+  (before, after) = close_in(sample(seed, 500, from), sample(seed, 500, to))
+  expect before != after
+}
+
+test "a rehearsal leaves evidence that's near the threshold to the real fit" {
+  Threshold { size, failing, passing, .. } = thresholds[each(0, 1)]
+  (first, last) = (sample(1, size, failing), sample(1, size, passing))
+  var near = 0
+  for microns in 0..40 {
+    prepared = Sample.new(partway(first, last, 1000 * microns))
+    fit = mixture.fit_two(prepared.bins, prepared.min_spread()) else panic("it has several bins")
+    if not evidence_for(fit, prepared).is_near(10.0, 3.9) { continue }
+
+    expect forecast.forecast_all([prepared])[0] is :unknown
+    near += 1
+  }
+
+  expect near > 0
+}
+
+test "a coat's spread is at least half a micron, and 0.6 of a step of up to 5" {
+  (step, spread) = each((100, "0.5"), (2000, "1.2"), (5000, "3.0"), (9000, "3.0"))
+  widths = List.filled(200, u32(20_000)) + List.filled(100, u32(60_000)) + [u32(20_000 - step)]
+  expect verdict(widths) is :split(split)
+    and "{split.undercoat().spread}" == spread
+    and "{split.outer_coat().spread}" == spread
+}

@@ -12,3 +12,10 @@ test "the bins bound the widths above a limit" (seed: u32, picks: [u16; 4], has_
     expect fewest[at] <= widths.count(width => width > limit) <= most[at]
   }
 }
+
+test "a stray is more than twice the 99th percentile" {
+  wool = List.filled(198, u32(20_000))
+  expect Sample.new(wool + [40_000, 41_000]).binned_fibers == 199
+  expect Sample.new(wool + [41_000, 41_000]).binned_fibers == 198
+  expect Sample.new(wool + [41_000, 41_000, 41_000]).binned_fibers == 201
+}
