@@ -11,6 +11,10 @@
   5 to 12 points in made-up samples. Real measurements should settle this, and the thresholds below.
 - **Is kemp a third population?** It isn't modeled. A little broadens the outer coat, and as much as
   2% can leave a two-coated fleece without a split.
+- **Must the reason for no split always be the real fit's?** Very rarely, rounding tips the rehearsal
+  and the real fit toward different curves. Most such samples are noticed and given the real fit, but
+  a few still get *one population* in place of a later reason. Ruling that out would take the real
+  fit for every fleece with one coat, and those are the slowest to fit.
 
 ## Rules that must always hold
 1. A fleece's coarse count is exactly what I'd get by going through its fibers one at a time.

@@ -71,7 +71,8 @@ spec fn between(widths: [Nanometers], from: Nanometers, to: Nanometers) -> Int {
   max(count_above(widths, from) - count_above(widths, to), 0)
 }
 
-// The sample's forecast only saves work. The verdict is the same with `:unknown`.
+// The sample's forecast is only meant to save work. With `:unknown`, the real fit gives the
+// verdict.
 pub fn separate(sample: Sample, forecast: Forecast) -> Coats {
   claim if sample.widths.size < 100 { result is :no_split(_) }
   claim if result is :split(_) {

@@ -145,14 +145,18 @@ fn partway(from: [Nanometers], to: [Nanometers], nanometers: Int) -> List<Nanome
 }
 
 // Closes in on two samples whose verdicts differ, though one fiber has moved by just a nanometer.
-// Each sample on the way is compared with the plain version. Returns the verdicts at the far ends.
-fn close_in(first: [Nanometers], last: [Nanometers]) -> (Coats, Coats) {
-  ends = (verdict(first), verdict(last))
+// Each sample on the way goes to `decide`. Returns the verdicts at the far ends.
+fn close_in(
+  first: [Nanometers],
+  last: [Nanometers],
+  decide: fn([Nanometers]) -> Coats,
+) -> (Coats, Coats) {
+  ends = (decide(first), decide(last))
   var same = 0, changed = 0
   for at, width in first { changed += (Int(last[at]) - width).abs() }
   while changed - same > 1 {
     middle = (same + changed) / 2
-    if verdict(partway(first, last, middle)) == ends.0 { same = middle } else { changed = middle }
+    if decide(partway(first, last, middle)) == ends.0 { same = middle } else { changed = middle }
   }
 
   ends
@@ -215,7 +219,7 @@ const thresholds = [
 
 test "a rehearsal changes no verdict right at a threshold" {
   Threshold { size, failing, passing, reason } = thresholds[each(0..thresholds.size)]
-  (before, after) = close_in(sample(1, size, failing), sample(1, size, passing))
+  (before, after) = close_in(sample(1, size, failing), sample(1, size, passing), verdict)
   expect before == :no_split(reason) and after is :split(_)
 }
 
@@ -225,13 +229,53 @@ test "a rehearsal changes no verdict at a threshold, from either side" (
 ) {
   Threshold { size, failing, passing, .. } = thresholds[Int(seed) % thresholds.size]
   (from, to) = if is_backward { (passing, failing) } else { (failing, passing) }
-  _ = close_in(sample(seed, size, from), sample(seed, size, to))
+  _ = close_in(sample(seed, size, from), sample(seed, size, to), verdict)
 }
 
 test "a rehearsal changes no figure that's about to round the other way" (seed: u32) {
   (from, to) = (two_coats(0.3, 50.0, 9.0), two_coats(0.3, 51.0, 9.0))
-  (before, after) = close_in(sample(seed, 500, from), sample(seed, 500, to))
+  (before, after) = close_in(sample(seed, 500, from), sample(seed, 500, to), verdict)
   expect before != after
+}
+
+// Two samples of any shapes, with the same number of fibers.
+fn any_two_samples(seed: Int) -> (List<Nanometers>, List<Nanometers>) {
+  (first, last) = (made_up.any_sample(2 * seed, 400.0), made_up.any_sample(2 * seed + 1, 400.0))
+  (first, List.filled_by(first.size, at => last[at * last.size / first.size]))
+}
+
+// Unlike `verdict`, this doesn't compare the reasons for no split. NOTES.md says when they differ.
+fn expect_same_split(widths: [Nanometers]) -> Coats {
+  prepared = Sample.new(widths)
+  real = separate(prepared, :unknown)
+  found = separate(prepared, forecast.forecast_all([prepared])[0])
+  expect found == real or (found is :no_split(_) and real is :no_split(_))
+  real
+}
+
+test "a rehearsal changes no split between samples of any two shapes" (seed: u32) {
+  (first, last) = any_two_samples(seed)
+  _ = close_in(first, last, expect_same_split)
+}
+
+// A longer search of that kind found these, as a seed and a distance. The rehearsal split the first
+// three though the real fit doesn't, lost or changed the next three's splits, and gave the last two
+// another reason.
+const tipped_samples = [
+  (43_494, 2_181_744),
+  (237_008, 7_060_769),
+  (317_703, 18_640_447),
+  (68_242, 511_985),
+  (108_428, 2_508_031),
+  (236_002, 6_624_239),
+  (23_481, 1_968_055),
+  (1484, 793_628),
+]
+
+test "a fit that passes a point of balance gets the plain version's verdict" {
+  (seed, nanometers) = tipped_samples[each(0..tipped_samples.size)]
+  (first, last) = any_two_samples(seed)
+  _ = verdict(partway(first, last, nanometers))
 }
 
 test "a rehearsal leaves evidence that's near the threshold to the real fit" {

@@ -1,5 +1,5 @@
-// Says what fitting a sample would find, from a rehearsal of the fit. It says nothing that a
-// rounding error could change, and leaves those samples to the real fit.
+// Says what fitting a sample would find, from a rehearsal of the fit. If it estimates that a
+// rounding error could change that, it leaves the sample to the real fit.
 import ./coats { evidence, min_evidence }
 import ./curve { Curve, Pair, Range }
 import ./mixture { is_same_fit, starting_shares }
@@ -105,6 +105,15 @@ fn to_curve(moments: [F64; 3], sample: Sample, sketch: Sketch) -> Curve {
 const max_drift = 0.01
 const max_last_movement = 0.02
 
+// Nor is one that rounding may have tipped toward another fit. One that can lead to a split is held
+// to less, which costs little, since distinct coats seldom slow down before they settle.
+const max_tipping = 1.5e-3
+const max_tipping_for_split = 2e-4
+
+fn is_trusted(ending: Ending) -> Bool {
+  ending.drift < max_drift and ending.movement < max_last_movement and ending.tipping < max_tipping
+}
+
 fn conclude(sample: Sample, sketch: Sketch, endings: [Ending]) -> Forecast {
   // A rehearsal only speaks for the real fit if its evidence is more than 4 from the threshold.
   claim if result is :first_start(_) { rehearsed_evidence(sample, sketch, endings[0]) > 14.0 }
@@ -112,9 +121,7 @@ fn conclude(sample: Sample, sketch: Sketch, endings: [Ending]) -> Forecast {
     every ending in endings { rehearsed_evidence(sample, sketch, ending) < 6.0 }
   }
 
-  if not endings.all(ending => ending.drift < max_drift and ending.movement < max_last_movement) {
-    return :unknown
-  }
+  if not endings.all(is_trusted) { return :unknown }
 
   // No round lowers the likelihood, so a real run that stopped sooner would have less evidence.
   (fibers, baseline) = (sample.binned_fibers, sketch.one_population_score(sample.min_spread()))
@@ -160,7 +167,7 @@ fn common_range(endings: [Ending]) -> Range? {
 
 // Where the real run ends.
 fn settled_range(ending: Ending) -> Range? {
-  if not ending.has_settled { return none }
+  if not (ending.has_settled and ending.tipping < max_tipping_for_split) { return none }
 
   (earliest, latest) = (try ending.earliest, ending.latest)
 

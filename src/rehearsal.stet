@@ -17,6 +17,9 @@ pub data Ending {
   has_settled: Bool,  // The real run would have settled by the latest round.
   movement: F64,      // This is the latest round's, in microns.
   drift: F64,         // This is all the rounds' rounding errors added up, in microns.
+  // A run that slows and then speeds up has passed a point of balance, where rounding may decide
+  // which way it goes. This is then a round's error as a fraction of its least movement, or else 0.
+  tipping: F64,
 }
 
 // Errors average out over many rounds, but one round's can be this many times the usual size.
@@ -27,7 +30,14 @@ pub simd fn run_all(sketches: [Sketch], starts: [Start]) -> List<Ending> {
   claim result.size == starts.size
 
   var endings = starts.map(start => {
-    Ending { earliest: none, latest: start.curves, has_settled: false, movement: 0.0, drift: 0.0 }
+    Ending {
+      earliest: none,
+      latest: start.curves,
+      has_settled: false,
+      movement: 0.0,
+      drift: 0.0,
+      tipping: 0.0,
+    }
   })
 
   // A sample with one coat has the least variance and takes the most rounds. Those go first, so
@@ -58,6 +68,7 @@ pub simd fn run_all(sketches: [Sketch], starts: [Start]) -> List<Ending> {
       edit ending = endings[run_in[lane]]
       ending.latest = runs.curves_in(lane, sketches[accumulator.sketch_in[lane]])
       ending.has_settled = ((settled >> lane) & 1) == 1
+      ending.tipping = F64(runs.tipping[lane])
       ending.movement = F64(runs.movement[lane])
       ending.drift = F64(runs.drift[lane] + worst_round_errors * runs.noise[lane])
     })
@@ -145,6 +156,8 @@ type Runs {
   noise: Row = zeros,  // This is the latest round's rounding error, in microns.
   drift: Row = zeros,
   center: Row = zeros,
+  slowest: Row = zeros,  // This is the least movement so far.
+  tipping: Row = zeros,
 }
 
 inline fn Runs.begin(edit self, lane: masks.Lane16, sketch: Sketch, start: Start) {
@@ -156,6 +169,7 @@ inline fn Runs.begin(edit self, lane: masks.Lane16, sketch: Sketch, start: Start
   @sample_variance[lane] = F32(sketch.variance)
   @min_variance[lane] = F32(start.min_spread * start.min_spread)
   (@rounds[lane], @drift[lane], @movement[lane]) = (0.0, 0.0, F32.infinity())
+  (@slowest[lane], @tipping[lane]) = (F32.infinity(), 0.0)
 }
 
 inline fn Curves.set(edit self, lane: masks.Lane16, curve: Curve, sketch: Sketch) {
@@ -232,6 +246,11 @@ inline fn Runs.refit(edit self, moments: [Row; 3]) {
     @noise[lane] = 0.5 * F32.epsilon() * (in_spreads + in_odds + in_means)
     @drift[lane] += @noise[lane]
     @rounds[lane] += 1.0
+
+    @slowest[lane] = min(@slowest[lane], @movement[lane])
+    has_sped_up = @movement[lane] > @slowest[lane] + movement_errors * @noise[lane]
+    @tipping[lane] =
+      max(@tipping[lane], if has_sped_up { @noise[lane] / @slowest[lane] } else { 0.0 })
   }
 }
 
