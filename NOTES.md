@@ -11,10 +11,11 @@
   5 to 12 points in made-up samples. Real measurements should settle this, and the thresholds below.
 - **Is kemp a third population?** It isn't modeled. A little broadens the outer coat, and as much as
   2% can leave a two-coated fleece without a split.
-- **Must the reason for no split always be the real fit's?** Very rarely, rounding tips the rehearsal
-  and the real fit toward different curves. Most such samples are noticed and given the real fit, but
-  a few still get *one population* in place of a later reason. Ruling that out would take the real
-  fit for every fleece with one coat, and those are the slowest to fit.
+- **May a sample on a knife's edge be called one population?** Very rarely, rounding tips the
+  rehearsal and the real fit toward different curves. Most such samples are noticed and given the
+  real fit. A few still get *one population* where that would give a later reason, or even a split.
+  This errs on the safe side of rule 2. Ruling it out would take the real fit for every fleece with
+  one coat, and those are the slowest to fit.
 
 ## Rules that must always hold
 1. A fleece's coarse count is exactly what I'd get by going through its fibers one at a time.
@@ -29,7 +30,8 @@
   - *too few fibers:* it has at least 100.
   - *one population:* two curves beat one normal or log-normal curve by 10 on the Bayesian
     information criterion.
-  - *second coat too small:* each coat has at least 20 fibers, and 2% of them all.
+  - *second coat too small:* each coat has at least 20 fibers, and 2% of them all. These are fitted
+    figures, so a coat of exactly 20 fibers or 2% may fall on either side.
   - *coats not distinct:* the means are two typical spreads apart (Ashman's D), and clearly fewer
     fibers lie between them than a single hump would put there.
 - A width of more than twice the 99th percentile is left out of the fit and the coats' shares. It
@@ -42,6 +44,7 @@
 - A fleece is judged on the fibers that were measured, however few.
 - A width may have any number of decimals, and is rounded up to 0.001 µm, which changes no coarse
   count. Weights have at most 3 decimals, and other limits at most 2.
+- A file that shrinks while it's read stops the run with exit code 2. What it gains is left out.
 - Names that differ only in case or in surrounding spaces are the same name.
 - An unknown column in the yarns' file is refused, since it may be a misspelled limit.
 - A yarn prefers the fleeces that the fewest later yarns could use, and then the earliest in the

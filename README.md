@@ -75,7 +75,8 @@ fills the lots.
 
 That fit defines the answers, but most fleeces don't need it. The same rounds are first rehearsed in
 cheaper arithmetic, sixteen fits at a time (src/rehearsal.stet). If every fit within a margin of the
-rehearsal's would print the same, that's the answer (src/forecast.stet). Otherwise the real fit runs.
+rehearsal's would print the same, that's the answer (src/forecast.stet). Otherwise the real fit runs,
+as it does if the rehearsal passed a point of balance, where rounding could have tipped it.
 
 ## Speed
 To time 100,000 fleeces, a 2.2 GB file, graded and sorted into lots for five yarns:
@@ -88,24 +89,61 @@ and 20 MB of memory. With only AVX2 it takes about 0.9 seconds. A pipe is slower
 the cores have to take turns to read it.
 
 ## What's proved, and what isn't
-**Proved,** for fleeces and yarns once they've been read:
-- A fleece's coarse count equals a plain count of its widths above the limit.
-- Every fleece is in exactly one place: in one lot, or left over.
-- Every fleece in a lot meets that yarn's limits on the mean, the coarse share and the fitted share
-  of undercoat, and no yarn gets more lots than it wants.
-- A sample of fewer than 100 fibers is never split, and a split's two shares add up to 100%.
+src/written.stet defines what the fleeces' file means, and src/proofs/ has the longer lemmas.
 
-**Checked on every run:** each lot's weight is within its limits. If it weren't, the program would
-stop without printing anything.
+### Reading and counting
+**Proved:**
+- The pieces that a large file is cut into cover it, and each is graded from exactly the lines that
+  start in it, if the file doesn't change meanwhile.
+- The parsers, with vectors or without, give each cell's width once and in order. They refuse the
+  first cell that isn't a width, and no other.
+- Unless a line is refused, each one that isn't blank or a heading gives exactly one fleece, with
+  that line's name and weight. Its coarse count is a plain count of that line's widths above the
+  limit.
+- Adding a batch of lines to the clip keeps all of its fleeces, in order and with their names, and
+  fails if one of its lines was refused.
+
+**Only tested:** that every batch is added, and in order; cutting a pipe or a small file into
+batches; reading the text of a name or a weight, and accepting a valid line; refusing a repeated
+name; the line numbers in messages; and reading the yarns' file.
+
+### Splits
+**Proved:**
+- A sample of fewer than 100 fibers is never split.
+- A split's figures are rounded from two curves that pass the tests in NOTES.md: each has 20 fibers
+  and 2% of those fitted, their means are two typical spreads apart, and exact counts of the widths
+  in three bands show a hollow.
+- A split has enough evidence for two curves: 10 in the real fit, unless a rehearsal vouched for it.
+  A rehearsal only does that if its own evidence is over 14.
+- The bins hold every fiber, before strays are left out. Each sample gets one forecast.
+- A split's two shares add up to 100%.
+
+**Checked on every split:** once its figures are rounded, each share is still at least 2% and the
+undercoat is the finer. If not, there's no split. It's proved that no split gets round that check.
 
 **Only tested:**
-- The fit, against a plain fiber-by-fiber version and against samples from known curves.
-- That a rehearsal gives the real fit's answer. Its margins are estimates, which were measured and
-  not proved. On 11 million made-up samples of many shapes, no answer differed, and the worst error
-  used less than a third of its margin.
-- Whether a larger sample is split. That's a statistical judgment, and it has been tried on made-up
-  samples of many shapes, but not on real wool.
-- That no further wanted lot could be made from the fleeces that are left over.
-- Reading the files, refusing a repeated name, and printing the report. The parser, the bins, the
-  search for lots and the report are each compared with a plain version, and test/season.py checks a
-  whole report against five million widths.
+- The fit, against a plain fiber-by-fiber version and against samples from known curves. So are the
+  likelihoods behind the evidence, where the bands lie, which widths are strays, and the rounding.
+- That a rehearsal gives the real fit's answer, and that fits which run side by side stay apart. Its
+  margins are estimates, so the tests close in on each threshold, to a nanometer in one fiber. In
+  400,000 such searches between made-up samples, it never made or changed a split. In 14 it said
+  *one population* where the real fit gave another reason or, once, a split. See NOTES.md.
+- That a sample with two coats is split, and one without isn't. That's a statistical judgment, and
+  it has been tried on made-up samples of many shapes, but not on real wool.
+
+### Lots
+**Proved,** for fleeces and yarns once they've been read:
+- Every fleece is in exactly one place: in one lot, or left over.
+- Every lot's weight is within its yarn's limits. Every fleece in it meets the limits on the mean,
+  the coarse share and the fitted share of undercoat.
+- No yarn gets more lots than it wants.
+- The search for lots can't panic, and only stops short if no lot can be made from the fleeces that
+  it still has.
+
+**Only tested:** that the search is given every free fleece that suits the yarn, and which fleeces
+it prefers.
+
+### The report
+Printing is **only tested,** against a plain version, and test/season.py checks a whole report
+against five million widths. So are the exit codes, including those for lost output and for a file
+that shrinks while it's read.
