@@ -139,9 +139,6 @@ fn Grader.grade_waiting(edit self) {
 
   for at, expected in forecast.forecast_all(@samples) {
     invariant @fleeces.size == old @fleeces.size + at
-    invariant every id, graded in @fleeces {
-      is_graded_from(graded, @listing.listed[id], @coarse_limit)
-    }
 
     @fleeces.push(fleece.grade(@weights[at], @samples[at], expected, @coarse_limit))
   }
@@ -261,9 +258,6 @@ pub fn Collector.add(edit self, take batch: Batch) {
 
   listing = batch.listing
   for at, graded in batch.fleeces {
-    invariant @fleeces == old @fleeces + batch.fleeces[..at]
-    invariant @register.names.all() == (old @register.names).all() + listing.names.all()[..at]
-
     @add_fleece(graded, listing.names.of(at), @lines + listing.fleece_lines[at])
   }
 

@@ -41,12 +41,10 @@ pub simd fn count_above_each(widths: [Nanometers], limits: [Nanometers; 4]) -> [
 
   var counts = [Size(0); 4], at: Size = 0
   while at + 32 <= widths.size {
-    invariant at <= widths.size
     invariant every which in 0..4 { counts[which] == count_above(widths[..at], limits[which]) }
 
     var row = [Nanometers(0); 32]
     for lane in 0..32 { row[lane] = widths[at + lane] }
-    prove row == widths[at..at + 32]
     for which in 0..4 { counts[which] += count_row(row, limits[which]) }
     at += 32
   }

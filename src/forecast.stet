@@ -25,8 +25,6 @@ pub fn forecast_all(samples: [Sample]) -> List<Forecast> {
 
   var rehearsed = List<Size>(), sketches = List<Sketch>(), starts = List<Start>()
   for at, sample in samples {
-    invariant starts.size == 3 * sketches.size
-      and every run, start in starts { start.sketch == run / 3 }
     invariant rehearsed.size == sketches.size and every number, from in rehearsed {
       from < at
         and samples[from].bins.size >= 2

@@ -16,10 +16,7 @@ pub proof fn numbers_rise(finer: Nanometers, coarser: Nanometers) {
   require finer <= coarser
   claim bin_number(finer) <= bin_number(coarser)
 
-  if finer > 0 {
-    prove 0.0 < F32(finer) <= F32(coarser)
-    prove F32(finer).bits() <= F32(coarser).bits()
-  }
+  if finer > 0 { prove 0.0 < F32(finer) <= F32(coarser) }
 }
 
 spec fn widths_in(widths: [Nanometers], number: Int) -> Int {
@@ -28,10 +25,6 @@ spec fn widths_in(widths: [Nanometers], number: Int) -> Int {
 
 pub spec fn widths_below(widths: [Nanometers], number: Int) -> Int {
   widths.count(width => bin_number(width) < number)
-}
-
-proof fn one_more_bin(widths: [Nanometers], number: Int) {
-  claim widths_below(widths, number + 1) == widths_below(widths, number) + widths_in(widths, number)
 }
 
 data Tally { fibers: Size = 0, total_width: Int = 0 }
@@ -50,9 +43,7 @@ pub simd fn gather(widths: [Nanometers]) -> List<Bin> {
   if widths.is_empty() { return [] }
 
   var finest = u32.max_value(), coarsest = u32(0)
-  for at, width in widths {
-    invariant every seen in widths[..at] { finest <= seen <= coarsest }
-
+  for width in widths {
     finest = min(finest, width)
     coarsest = max(coarsest, width)
   }
@@ -75,7 +66,6 @@ pub simd fn gather(widths: [Nanometers]) -> List<Bin> {
       fibers_below(bins[..kept], number) == widths_below(widths, min(number, first + at))
     }
 
-    proof one_more_bin(widths, first + at)
     width = F64(tally.total_width) / (F64(tally.fibers) * F64(nanometers_per_micron))
     bins[kept] = Bin { number: u16(at + first), width, fibers: tally.fibers }
     kept += Int(tally.fibers > 0)
@@ -92,11 +82,6 @@ inline fn add_fibers(edit tallies: [Tally], first: u16, widths: [Nanometers]) {
 
   var at: Size = 0
   while at < widths.size {
-    invariant at <= widths.size
-    invariant every place, tally in tallies {
-      tally.fibers == widths_in(widths[..at], first + place)
-    }
-
     end = min(at + max_packed_fibers, widths.size)
     add_part(edit tallies, first, widths[at..end])
     at = end
@@ -131,13 +116,9 @@ inline fn add_packed(edit packed: [u64], first: u16, widths: [Nanometers]) {
 
   var places = [i32(0); 128], at: Size = 0
   while at + 128 <= widths.size {
-    invariant at <= widths.size and has_counted(packed, first, widths[..at])
-
     block = widths[at..at + 128]
     for lane in 0..128 { places[lane] = i32(bin_number(block[lane])) - i32(first) }
     for group in 0..16 {
-      invariant has_counted(packed, first, widths[..at + 8 * group])
-
       for member in 0..8 {
         invariant has_counted(packed, first, widths[..at + 8 * group + member])
 

@@ -127,10 +127,6 @@ fn fill_lots(edit pool: List<Size>, fleeces: [Fleece], yarn: Yarn, yarn_id: Size
   var lots = List<Lot>(), packer = packing.Packer.new(weights, yarn.min_kg.units, yarn.max_kg.units)
   while yarn.max_lots != lots.size {
     invariant all_suit(pool, fleeces, yarn) and packer.weights == weights_of(pool, fleeces)
-    invariant packer.low == yarn.min_kg.units and packer.high == yarn.max_kg.units
-    invariant every id: Int {
-      times_placed(lots, id) + times_in(pool, id) == times_in(old pool, id)
-    }
 
     invariant every lot in lots {
       lot.yarn == yarn_id and meets_limits(lot.members, fleeces, yarn)
@@ -165,7 +161,6 @@ fn take_positions(
   for done, at in positions {
     invariant is_permutation(taken + pool, old pool)
     invariant grams_of(taken, fleeces) == packing.total_at(positions[..done], weights)
-    invariant weights_of(pool, fleeces) == packing.without_each(weights, positions[..done])
 
     // The positions fall, so a removal doesn't move the ones to come.
     invariant every later in positions[done..] {

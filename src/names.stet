@@ -25,7 +25,6 @@ pub fn Names.push(edit self, name: Str) {
 
   @text.add(name)
   @ends.push(@text.size)
-  prove every id in 0..old @ends.size { @bytes_of(id) == (old self).bytes_of(id) }
 }
 
 pub fn Names.size(self) -> Size { @ends.size }

@@ -62,8 +62,6 @@ pub fn Packer.take_lot(edit self) -> List<Size>? {
 
   chosen = try find_lot(edit @whole, edit @remainder, @weights, @low, @high)
   for done, at in chosen {
-    invariant @weights == without_each(old @weights, chosen[..done])
-    invariant is_end_of(@whole.seen, @weights)
     invariant done == chosen.size or chosen[done] < @weights.size - @whole.depth
 
     @weights.remove(at)
@@ -241,8 +239,6 @@ fn Search.restart(edit self, low: Int) {
 
   @rewind(0)
   @checkpoints.clear()
-  prove every total in @totals { total == 0 }
-  prove has_total(@totals, 0, @range_width)
   @low = low
 }
 
@@ -255,7 +251,6 @@ fn forget_since(edit reached_by: Map<Int, Size>, saved: Checkpoint) {
 
   if saved.reached == 0 { reached_by.clear() }
   while reached_by.size > saved.reached {
-    invariant saved.reached <= reached_by.size
     invariant reached_by.entry_list().is_prefix_of((old reached_by).entry_list())
 
     reached_by.swap_remove(reached_by.key_at(reached_by.size - 1))

@@ -79,13 +79,6 @@ fn add_lines(edit grader: Grader, edit place: Place, part: [u8], piece: Piece) {
 
   (part_start, part_end) = (place.offset, place.offset + part.size)
   while place.offset < piece.end {
-    invariant every contents: List<u8> {
-      if has_reached(old place, old grader.listing.given, piece, contents)
-          and appears_at(contents, part, part_start) {
-        has_reached(place, grader.listing.given, piece, contents)
-      }
-    }
-
     line = first_line(part[place.offset - part_start..])
     is_cut_off = place.offset + line.size == part_end and part_end < piece.file_size
     prove every contents: List<u8> {
@@ -116,8 +109,6 @@ simd fn first_line(text: [u8]) -> [u8] {
 
     var found = u64(0)
     for block in 0..4 {
-      invariant found != 0 or every passed in 0..at + 64 * block { text[passed] != '\n' }
-
       found |= masks.bitmask_x64(lane => text[at + 64 * block + lane] == '\n')
     }
 

@@ -77,9 +77,6 @@ fn Sample.count_below_each(self, limits: [Nanometers; 4], extra_bins: Int) -> [S
   var counts = [Size(0); 4], counted: Size = 0, below = 0
   for at, limit in limits {
     invariant counted <= @bins.size and below == fibers_in(@bins[..counted])
-    invariant every done in 0..at {
-      counts[done] == fibers_below(@bins, bin_number(limits[done]) + extra_bins)
-    }
 
     number = extra_bins + bin_number(limit)
     end = @bins.partition_point(bin => bin.number < number)

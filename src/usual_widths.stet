@@ -31,19 +31,17 @@ pub simd fn append(edit widths: List<Nanometers>, cells: [u8]) -> Size {
   widths.reserve_exact(cells.size / min_cell_bytes)
   var words = [u64(0); max_words], decoded = [Nanometers(0); max_words], at: Size = 1
   loop {
-    invariant 1 <= at <= cells.size and widths.has(0) == (old widths).has(0)
+    // The widths that have been read and those that are left always make up the whole line.
     invariant widths + widths_after(cells, at) == old widths + widths_after(cells, 1)
 
     start = at
     var count: Size = 0
     while count < enough_words and at - 1 + reach <= cells.size {
-      invariant 1 <= at <= cells.size and count <= max_words
       invariant decode_each(words[..count]) + widths_after(cells, at) == widths_after(cells, start)
 
       area = cells[at - 1..at - 1 + reach]
       marks = mark(area[1..65])
       points = marks.find_points() else break
-      prove area[1..65] == cells[at..at + 64]
       proof reads_window(cells, at, marks, 0)
       spec loaded = words[..count] + words_at(area, points >> 2)
       load_words(area, points, edit words[count..count + max_window_cells])

@@ -109,7 +109,6 @@ inline fn parse_short_cell(bytes: [u8], size: Int) -> Nanometers? {
       == if at == 4 { 0 } else { written.digit_within(word, 0, size, whole_digits - 4 + at) }
   } by bits
 
-  prove every at in 0..8 { byte_of(aligned, at) <= 9 } by bits
   width = join_digits(aligned)
   if width == 0 { none } else { width }
 }

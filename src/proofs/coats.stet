@@ -73,7 +73,6 @@ proof fn edges_rise(low: Pair, high: Pair, from_center: F64) {
   sums_rise(low[0].mean, high[0].mean, low[1].mean)
   sums_rise(low[1].mean, high[1].mean, high[0].mean)
   scaling_keeps_order(less, more)
-  sums_rise(less / 2.0, more / 2.0, from_center)
   scaling_keeps_order(less / 2.0 + from_center, more / 2.0 + from_center)
 }
 

@@ -59,17 +59,10 @@ proof fn totals_with_item(
 
   claim are_totals_of(totals, seen + [weight], low, width)
 
-  prove (seen + [weight]).reversed() == [weight] + seen.reversed()
-  prove every from in -width..low + 1 {
-    if has_choice(seen.reversed(), from, from + width) { has_total(totals, from, width) }
-  }
-
   prove every from in -width..low + 1 {
     if has_choice(seen.reversed(), from - weight, from - weight + width) {
       has_total(totals, from, width)
     }
-  } by {
-    prove has_total(earlier, from - weight, width)
   }
 }
 

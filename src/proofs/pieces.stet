@@ -61,12 +61,9 @@ proof fn passes_line(
   claim can_pass(line, is_cut_off, place, lines, piece, contents)
 
   next = min(line_end + 1, piece.end)
-  prove every at in place.offset..line_end { contents[at] == line[at - place.offset] }
   if place.is_in_earlier_line {
     written.no_lines_between(contents, piece.start, next)
   } else if not is_cut_off {
-    prove contents[place.offset..].find_or_end('\n') == line.size
-    written.one_line_between(contents, place.offset, next)
     written.cutting_keeps_lines(contents, piece.start, place.offset, next)
   }
 }

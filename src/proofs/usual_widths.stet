@@ -14,13 +14,6 @@ spec fn Marks.are_apart(self) -> Bool { @commas & (@dots | @digits) == 0 }
 proof fn described_marks_are_apart(marks: Marks, window: [u8]) {
   require window.size == 64, marks.describe(window)
   claim marks.are_apart()
-
-  lane = masks.first_set_bit(marks.commas & (marks.dots | marks.digits))
-  if lane < 64 {
-    prove has_bit(marks.commas, lane)
-      and (has_bit(marks.dots, lane) or has_bit(marks.digits, lane)) by bits
-    prove window[lane] == ','
-  }
 }
 
 // Where the 1 to 3 digits that follow a lane end.
@@ -203,11 +196,8 @@ proof fn reads_cell(cells: [u8], at: Int, marks: Marks, comma: Int, point: Int, 
   claim widths_after(cells, at + comma)
     == [decode(cells.load_le64(at + point - 3))] + widths_after(cells, at + min(end, stride))
 
-  prove cells[at + comma] == ',' and cells[at + point] == '.' and cells[at + end] == ','
   prove every place in at + comma + 1..at + end {
     place == at + point or '0' <= cells[place] <= '9'
-  } by {
-    prove place == at + point or has_bit(marks.digits, place - at)
   }
 
   written.first_cell(cells, at + comma, at + comma)

@@ -20,17 +20,11 @@ pub proof fn first_cell(cells: [u8], start: Int, end: Int) {
   } else {
     widths_after(cells, start) == widths_in(cells[end + 1..])
   }
-
-  prove cells[start..].find_or_end(',') == end - start
 }
 
 pub proof fn skip_to(cells: [u8], from: Int, to: Int) {
   require 0 <= from <= to <= cells.size, every at in from..to { cells[at] != ',' }
   claim widths_after(cells, from) == widths_after(cells, to)
-
-  end = to + cells[to..].find_or_end(',')
-  first_cell(cells, from, end)
-  first_cell(cells, to, end)
 }
 
 pub spec fn byte_of(word: u64, at: Int) -> u8 {
@@ -74,11 +68,7 @@ pub proof fn short_cell(text: [u8], from: Int, start: Int, point: Int, end: Int)
 
   word = text.load_le64(from)
   cell = text[from + start..from + end]
-  loaded_bytes(text, from)
   prove every at, byte in cell { byte == byte_of(word, start + at) }
-  prove every at in point - 4..point + 4 {
-    at == point or digit_within(word, start, end, at) == digit_at(cell, at - start)
-  }
 
   by_places(cell, point - start)
 }
@@ -95,14 +85,6 @@ proof fn by_places(cell: [u8], point: Int) {
       + 100 * digit_at(cell, point + 1)
       + 10 * digit_at(cell, point + 2)
       + digit_at(cell, point + 3)
-
-  prove cell.trim() == cell
-  prove cell.cut('.').0 == cell[..point]
-  prove if point < cell.size {
-    cell.cut('.').1 == cell[point + 1..]
-  } else {
-    cell.cut('.').1 is none
-  }
 
   few_digits(cell[..point])
 }
@@ -145,7 +127,6 @@ proof fn lines_are_parts(file: [u8], start: Int, end: Int) {
 
   size = file[start..].find_or_end('\n')
   next = min(start + size + 1, file.size)
-  prove file[start..end].find_or_end('\n') == size
   one_line_between(file, start, next)
   cutting_keeps_lines(file, start, next, file.size)
   if next < file.size { lines_are_parts(file, next, end) }
