@@ -115,7 +115,8 @@ name; the line numbers in messages; and reading the yarns' file.
   in three bands show a hollow.
 - A split has enough evidence for two curves: 10 in the real fit, unless a rehearsal vouched for it.
   A rehearsal only does that if its own evidence is over 14.
-- The bins hold every fiber, before strays are left out. Each sample gets one forecast.
+- The bins hold every fiber, before strays are left out.
+- Each fleece is judged by its own sample, and by the forecast that was concluded for that sample.
 - A split's two shares add up to 100%.
 
 **Checked on every split:** once its figures are rounded, each share is still at least 2% and the

@@ -1,6 +1,7 @@
 // Reads and grades a clip, which is a season's fleeces. Each line has a fleece's name, its weight
 // and its widths. Batches of lines are graded separately, and then added to the clip in order.
 import unicode
+import ./coats
 import ./fleece { Fleece }
 import ./forecast
 import ./names { Names, Register }
@@ -136,6 +137,11 @@ pub fn Grader.finish(take self) -> Batch {
 
 fn Grader.grade_waiting(edit self) {
   claim @samples.is_empty()
+
+  // Each fleece is judged by its own sample's forecast.
+  claim every at, expected in forecast.forecast_all(old @samples) {
+    @fleeces[old @fleeces.size + at].coats == coats.separate((old @samples)[at], expected)
+  }
 
   for at, expected in forecast.forecast_all(@samples) {
     invariant @fleeces.size == old @fleeces.size + at

@@ -14,7 +14,12 @@ pub type Forecast =
 
 // Returns a forecast for each sample. It's quickest with dozens of them.
 pub fn forecast_all(samples: [Sample]) -> List<Forecast> {
-  claim result.size == samples.size
+  // Each forecast is in its own sample's place.
+  claim result.size == samples.size and every at, found in result {
+    found is :unknown or any conclude(sample, _, _) returned concluded {
+      identical(sample, samples[at]) and identical(concluded, found)
+    }
+  }
 
   // Each sketch has three starts in a row, and is concluded with the sample that it was made from.
   claim before rehearsal.run_all(outlines, runs) {
