@@ -108,6 +108,14 @@ test "a mistake stops the run before anything is printed" with scenarios {
   })
 }
 
+test "a file whose lines end in carriage returns loses no fleece" with scenarios {
+  input = each("fleece,kg,widths\rMóra,2,20,21\rSurtla,2,22,40\r", "101,2.1,20,\r102,2.2,22,40\r")
+  with_tool(() => {
+    expect run_command("", input: input)
+      == refusal(1, "fleeces: a line has to end in LF or CR LF, and not in CR alone, on line 1")
+  })
+}
+
 test "a reader that goes away ends the tool with 141" with scenarios {
   with_tool(() => {
     process = start_command("clip.csv")
