@@ -8,7 +8,7 @@ import ./names { Names, Register }
 import ./sample { Sample }
 import ./units { Kilograms, Nanometers, Weight, WidthLimit }
 import ./widths
-import ./written { cell_on, is_passed_over, unpadded, widths_on, with_fleeces }
+import ./written { cell_on, is_one_row, is_passed_over, unpadded, widths_on, with_fleeces }
 
 pub type Problem =
   | too_few_cells
@@ -68,6 +68,10 @@ pub type Listing {
 }
   // Unless there's a problem, each line that isn't passed over is listed once, with its own name.
   claim if @problem is none { @listed == with_fleeces(@given) }
+  // Nor can a line hide others that a spreadsheet would show.
+  claim if @problem is none {
+    every line in @given { is_one_row(line) }
+  }
   claim @fleece_lines.size == @listed.size
   claim @names.all().size == @listed.size
     and every at, line in @listed { has_name(line, @names.all()[at]) }
@@ -187,7 +191,10 @@ spec fn Entry.is_on(self, line: [u8]) -> Bool {
 
 // Returns none for a line that's passed over.
 fn read_line(line: [u8]) -> Entry? {
-  claim if succeeds { (result is none) == is_passed_over(line) }
+  claim if succeeds {
+    is_one_row(line) and (result is none) == is_passed_over(line)
+  }
+
   claim if succeeds and result is some(entry) { entry.is_on(line) }
 
   cells = without_padding(line)

@@ -57,6 +57,32 @@ test "a damaged file is refused, or else has all of its fleeces" (position: u8, 
   expect clip.fleeces.size == 2
 }
 
+type LineEnd = lf | cr_lf | cr
+data Row { is_heading: Bool, is_padded: Bool, end: LineEnd }
+
+table line_end(end: LineEnd) -> Str {
+  :lf    => "\n"
+  :cr_lf => "\r\n"
+  :cr    => "\r"
+}
+
+// The names are numbers, as ear tags are, so they could be mistaken for widths.
+test "whatever its lines end in, a file is refused or has all of its fleeces" (rows: List<Row>) {
+  var text = "", plain = ""
+  for at, row in rows {
+    cells: Text = if row.is_heading { "fleece,kg,widths" } else { "{101 + at},2.1,20,40" }
+    text.add("{cells}{if row.is_padded { "," } else { "" }}{line_end(row.end)}")
+    plain.add("{cells}\n")
+  }
+
+  clip = read_batches([text]) catch _ {
+    expect rows.any(row => row.end is :cr)
+    return
+  }
+
+  expect clip == read_batches([plain])
+}
+
 test "a repeated name's first line is found among blank ones" {
   expect read_batches(["a,1,20\n\nb,1,20\n", "c,1,20\n\nd,1,20\nC,1,20"]) fails BadLine {
     line: 7,

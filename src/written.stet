@@ -34,6 +34,9 @@ pub proof fn whole_file_has_all_lines(file: [u8]) {
   lines_are_parts(file, 0, file.size - Int(file.last() == '\n'))
 }
 
+// Other programs start a new row at a carriage return, so no cell may come after one.
+pub spec fn is_one_row(line: [u8]) -> Bool { not unpadded(line).has('\r') }
+
 // A line is passed over if it's blank or a heading.
 pub spec fn is_passed_over(line: [u8]) -> Bool {
   unpadded(line).is_empty()
