@@ -51,7 +51,8 @@ Each line has a fleece's name, its weight in kilograms, and its fibers' widths i
     Móra,2.15,21.4,19.85,63.2,24
 
 No two fleeces may have the same name, and cells can't be quoted. Blank lines, empty cells at the
-end of a line, and a heading that starts with `fleece,kg` are passed over.
+end of a line, and a heading that starts with `fleece,kg` are passed over. Lines end in LF or CR LF,
+and a file whose lines end in CR alone is refused.
 
 ## The yarns' file
 This is a CSV file with a heading, like [samples/yarns.csv](samples/yarns.csv). Yarns are served in

@@ -11,6 +11,7 @@ import ./widths
 import ./written { cell_on, is_one_row, is_passed_over, unpadded, widths_on, with_fleeces }
 
 pub type Problem =
+  | bare_return
   | too_few_cells
   | bad_name
   | bad_weight
@@ -21,6 +22,7 @@ pub data BadLine { line: Int, problem: Problem }
 
 pub fn BadLine.message(self) -> Text {
   reason: Text = match @problem {
+    :bare_return => "a line has to end in LF or CR LF, and not in CR alone"
     :too_few_cells => "expected a name, a weight and some widths, with commas between them"
     :bad_name => "a name must be UTF-8 text, with no double quotes or control characters"
     :bad_weight => "the weight must be a number of kilograms above 0, with at most 3 decimals"
@@ -199,6 +201,7 @@ fn read_line(line: [u8]) -> Entry? {
 
   cells = without_padding(line)
   if cells.is_empty() { return none }
+  if cells.find('\r') is not none { fail Problem.bare_return }
 
   (name_cell, some(after_name)) = cells.cut(',') else fail Problem.too_few_cells
   (weight_cell, width_cells) = after_name.cut(',')

@@ -35,7 +35,7 @@ const mistakes: List<(Text, Problem)> = [
   ("b,1.0005,20", :bad_weight),
   ("b,,20", :bad_weight),
   ("b,2,20,,21", :bad_width(2)),
-  ("b,2,20\rc,2,20", :bad_width(1)),
+  ("b,2,20\rc,2,20", :bare_return),
   (" MÓRA,2,20", :repeated_name(1)),
 ]
 
