@@ -45,6 +45,11 @@ test "a wrong heading is refused" {
   expect complaint([0xff]) == "the file isn't UTF-8"
 }
 
+test "a heading with a line break in its cell doesn't lose its limit" {
+  expect complaint("yarn,min_kg,max_kg,\"max_mean\n\"\nlace,1,5,22\n")
+    .starts_with("the column \"max_mean\n\" isn't one of")
+}
+
 const mistakes = [
   ("a,2,1,,,,", "min_kg is above max_kg, on line 2"),
   ("a,1,2,30,20,,", "min_mean is above max_mean, on line 2"),
