@@ -50,6 +50,34 @@ test "a heading with a line break in its cell doesn't lose its limit" {
     .starts_with("the column \"max_mean\n\" isn't one of")
 }
 
+const paddings = [
+  "",
+  " ",
+  "\t",
+  "\n",
+  "\r\n",
+  "\u{b}",
+  "\u{c}",
+  "\u{a0}",
+  "\u{200b}",
+  "\u{feff}",
+  "s",
+]
+
+test "however a heading is padded, the file is refused or keeps every limit" {
+  var headings = csv.column_names<Yarn>().map(name => "{name}")
+  (column, padding) = (each(0..headings.size), paddings[each(0..paddings.size)])
+  row = "lopi,1,2,3,24,36,35,68,90"
+  plain = parse("{headings.join(",")}\n{row}")
+  headings[column] = each("\"{padding}{headings[column]}\"", "\"{headings[column]}{padding}\"")
+  found = parse("{headings.join(",")}\n{row}") catch _ {
+    expect padding is not "" | " " | "\t"
+    return
+  }
+
+  expect found == plain
+}
+
 const mistakes = [
   ("a,2,1,,,,", "min_kg is above max_kg, on line 2"),
   ("a,1,2,30,20,,", "min_mean is above max_mean, on line 2"),
