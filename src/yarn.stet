@@ -104,17 +104,21 @@ fn read_rows(text: Str) -> List<Yarn> {
   yarns
 }
 
+// These are all that `trim_cells` removes from a heading.
+const heading_padding = ascii_set(" \t")
+
 // Most columns are optional, so a misspelled one would otherwise drop its limit without a word.
-fn check_columns(headings: [Text]) {
+fn check_columns(padded: [Text]) {
   known = csv.column_names<Yarn>()
+  headings = padded.map(cell => cell.trim_chars(heading_padding))
   for heading in headings {
-    if not known.has(heading.trim()) {
+    if not known.has(heading) {
       fail BadYarns { message: "the column \"{heading}\" isn't one of {known.join(", ")}" }
     }
   }
 
   for column in known {
-    if not optional_columns.has(column) and not headings.any(heading => heading.trim() == column) {
+    if not optional_columns.has(column) and not headings.has(column) {
       fail BadYarns { message: "the column \"{column}\" is missing" }
     }
   }
