@@ -116,6 +116,14 @@ test "a file whose lines end in carriage returns loses no fleece" with scenarios
   })
 }
 
+test "a hidden character in a name doesn't place one fleece twice" with scenarios {
+  again = each("IS 7\u{200b}", "IS\u{a0}7")
+  with_tool(() => {
+    expect run_command("-y yarns.csv", input: "IS 7,2.6,25\n{again},2.6,25")
+      == refusal(1, "fleeces: the name from line 1 is repeated, on line 2")
+  })
+}
+
 test "a reader that goes away ends the tool with 141" with scenarios {
   with_tool(() => {
     process = start_command("clip.csv")
