@@ -83,6 +83,7 @@ const mistakes = [
   ("a,1,2,30,20,,", "min_mean is above max_mean, on line 2"),
   ("a,1,2,,,80,70", "min_undercoat is above max_undercoat, on line 2"),
   ("a,1,2,,,,\nA,1,2,,,,", "an earlier yarn has the same name, on line 3"),
+  ("a,1,2,,,,\na\u{200b},1,2,,,,", "an earlier yarn has the same name, on line 3"),
   ("a,0,2,,,,", "min_kg: must be above 0, on line 2"),
   ("a,1,2,,,101,", "min_undercoat: must be from 0 to 100, on line 2"),
   ("a,1,2,,24.005,,", "max_mean: must be a number with at most 2 decimal places, on line 2"),
