@@ -45,7 +45,8 @@
 - A width may have any number of decimals, and is rounded up to 0.001 µm, which changes no coarse
   count. Weights have at most 3 decimals, and other limits at most 2.
 - A file that shrinks while it's read stops the run with exit code 2. What it gains is left out.
-- Names that differ only in case or in surrounding spaces are the same name.
+- Names are the same if they differ only in case, in surrounding spaces, in a space's kind or in
+  invisible characters.
 - An unknown column in the yarns' file is refused, since it may be a misspelled limit.
 - A yarn prefers the fleeces that the fewest later yarns could use, and then the earliest in the
   file. Lots are filled one at a time, so another grouping might make more of them.

@@ -36,6 +36,21 @@ pub fn Names.of(self, id: Size) -> Str {
   @text[start..@ends[id]]
 }
 
+// Two names are the same if their keys are. A pasted name may have characters that a reader of the
+// report couldn't see, or spaces of another kind.
+pub fn key_of(name: Str) -> Text {
+  if name.is_ascii() { return unicode.name_key(name) }
+
+  var visible = ""
+  for c in name.chars {
+    if not unicode.is_default_ignorable(c) {
+      visible.push_char(if c.is_space() { ' ' } else { c })
+    }
+  }
+
+  unicode.name_key(visible)
+}
+
 // Refuses a name that's in use. It's a hash table with linear probing, which holds only ids and so
 // takes a fraction of a Map's memory. Nobody knows the salt, so a file can't be made to collide.
 pub type Register {
@@ -65,12 +80,11 @@ pub fn Register.add(edit self, name: Str) -> Size? {
   claim @names.all()
     == if result is none { (old @names).all() + [name.bytes] } else { (old @names).all() }
 
-  key = unicode.name_key(name)
+  key = key_of(name)
   hash = u32.wrap(siphash.siphash(@salt, key))
   if 2 * (@hashes.size + 1) > @slots.size { @grow() }
 
-  slot =
-    find_slot(@slots, hash, id => @hashes[id] == hash and unicode.name_key(@names.of(id)) == key)
+  slot = find_slot(@slots, hash, id => @hashes[id] == hash and key_of(@names.of(id)) == key)
   if @slots[slot] != vacant { return @slots[slot] }
 
   @slots[slot] = u32(@hashes.size)

@@ -1,7 +1,7 @@
 // A spinner's targets for one yarn, and the file that lists them.
 import csv
-import unicode
 import ./fleece { Fleece }
+import ./names { key_of }
 import ./units { Percent, Weight, WidthLimit }
 
 pub type YarnName = Text where is_printable(it), "can't be blank or have control characters"
@@ -94,7 +94,7 @@ fn read_rows(text: Str) -> List<Yarn> {
       fail BadYarns { message: "min_{range} is above max_{range}, on line {rows.line}" }
     }
 
-    if not names.add(unicode.name_key(yarn.name)) {
+    if not names.add(key_of(yarn.name)) {
       fail BadYarns { message: "an earlier yarn has the same name, on line {rows.line}" }
     }
 
