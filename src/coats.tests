@@ -45,6 +45,16 @@ test "one bell curve isn't split, however its widths were rounded" {
   expect verdict(widths) is :no_split(_)
 }
 
+test "one finer reading doesn't split a coat that was rounded to 5 microns" {
+  widths = rounded(sample(1, 3000, [bell(1.0, 22.5, 2.5)]), 5000)
+  expect verdict(widths + [21_300]) == :no_split(:one_population)
+}
+
+test "a coat that was read from a scale of 10 microns isn't split" {
+  widths = rounded(sample(1, 3000, [bell(1.0, 24.0, 4.5)]), 10_000)
+  expect verdict(widths) == :no_split(:one_population)
+}
+
 test "one lopsided population isn't split" {
   skew = each(0.15, 0.25, 0.4, 0.6)
   widths = draw(each(1, 2), each(150, 5000), (edit rng) => 24.0 * (skew * rng.normal()).exp())
