@@ -1,3 +1,4 @@
+import random
 import ./made_up { bell, draw, icelandic, sample }
 import ./plain_coats
 import ./sketch { Sketch }
@@ -53,6 +54,25 @@ test "one finer reading doesn't split a coat that was rounded to 5 microns" {
 test "a coat that was read from a scale of 10 microns isn't split" {
   widths = rounded(sample(1, 3000, [bell(1.0, 24.0, 4.5)]), 10_000)
   expect verdict(widths) == :no_split(:one_population)
+}
+
+test "one coat isn't split by any scale of up to 10 microns, or by a few finer readings" (
+  seed: u32,
+) {
+  var rng = random.new(seed)
+  for _ in 0..10 {
+    (middle, variation) = (18.0 + 40.0 * rng.float(), 0.12 + 0.18 * rng.float())
+    is_lopsided = rng.chance(0.5)
+    exact = draw(rng.below(1 << 40), 100 + rng.below(3000), (edit fiber) => {
+      deviation = variation * fiber.normal()
+      middle * if is_lopsided { deviation.exp() } else { 1.0 + deviation }
+    })
+
+    step = u32([1000, 2000, 2500, 2540, 4000, 5000, 8000, 10_000][rng.below(8)])
+    finer = [0, 1, 3, exact.size / 100][rng.below(4)]
+    widths = exact[..finer] + exact[finer..].map(width => width.round_up(step))
+    expect verdict(widths) is :no_split(_)
+  }
 }
 
 test "one lopsided population isn't split" {
