@@ -37,7 +37,8 @@
 - A width of more than twice the 99th percentile is left out of the fit and the coats' shares. It
   still counts in the mean and the coarse count.
 - A coat's spread is never reported below 0.5 µm, or below 0.6 of the step that the widths were
-  rounded to, for steps of up to 5 µm.
+  rounded to, for steps of up to 10 µm. The step is estimated from the bulk of the readings, so a
+  few finer ones don't change it.
 - A fiber exactly at the coarseness limit isn't coarse. A yarn's limits include their ends.
 - The mean and the coarse share are compared with limits exactly, so a mean that prints as 26.00 can
   miss a limit of 26. The undercoat's share is compared as it's printed.

@@ -308,6 +308,11 @@ test "a fit that passes a point of balance gets the plain version's verdict" {
   _ = verdict(partway(first, last, nanometers))
 }
 
+test "a rehearsal changes no split between two samples on a coarse scale" {
+  (first, last) = any_two_samples(1_357_039)
+  _ = close_in(first, last, verdict)
+}
+
 test "a rehearsal leaves evidence that's near the threshold to the real fit" {
   Threshold { size, failing, passing, .. } = thresholds[each(0, 1)]
   (first, last) = (sample(1, size, failing), sample(1, size, passing))
@@ -324,9 +329,11 @@ test "a rehearsal leaves evidence that's near the threshold to the real fit" {
   expect near > 0
 }
 
-test "a coat's spread is at least half a micron, and 0.6 of a step of up to 5" {
-  (step, spread) = each((100, "0.5"), (2000, "1.2"), (5000, "3.0"), (9000, "3.0"))
-  widths = List.filled(200, u32(20_000)) + List.filled(100, u32(60_000)) + [u32(20_000 - step)]
+test "a coat's spread is at least half a micron, and 0.6 of a step of up to 10" {
+  (step, spread) = each((100, "0.5"), (2000, "1.2"), (5000, "3.0"), (9000, "5.4"), (12_000, "6.0"))
+  widths = List.filled(200, u32(20_000))
+    + List.filled(100, u32(60_000))
+    + List.filled(60, u32(20_000 - step))
   expect verdict(widths) is :split(split)
     and "{split.undercoat().spread}" == spread
     and "{split.outer_coat().spread}" == spread

@@ -85,9 +85,23 @@ fn without_strays(bins: [Bin]) -> [Bin] {
 }
 
 fn rounding_step(bins: [Bin]) -> F64 {
-  var step = 5.0
-  for at in 1..bins.size { step = min(step, bins[at].width - bins[at - 1].width) }
-  step
+  var least = 10.0, pairs = 0, gaps = List<F64>()
+  for at, bin in bins {
+    if at > 0 { least = min(least, bin.width - bins[at - 1].width) }
+    if bins.get(at + 1) is some(next) and next.number == bin.number + 1 {
+      pairs += min(bin.fibers, next.fibers)
+    }
+
+    fuller = bins.filter(other => other.number != bin.number and other.fibers >= bin.fibers)
+    if fuller.map(other => (other.width - bin.width).abs()).min() is some(gap) {
+      gaps.grow_by(bin.fibers, gap)
+    }
+  }
+
+  if 4 * pairs >= count_fibers(bins) { return least }
+
+  gaps.sort_by(gap => gap)
+  min(gaps.get(gaps.size / 4) else 10.0, 10.0)
 }
 
 fn one_population_log_likelihood(bins: [Bin], min_spread: F64) -> F64 {

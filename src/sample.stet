@@ -27,7 +27,8 @@ pub fn Sample.new(take widths: List<Nanometers>) -> Sample {
   if not bins.is_empty() { bins.truncate(without_strays(bins).size) }
   spec strays = all[bins.size..]
   prove every number: Int { 0 <= fibers_below(strays, number) <= fibers_in(strays) }
-  (binned_fibers, step) = (count_fibers(bins), rounding_step(bins))
+  binned_fibers = count_fibers(bins)
+  step = rounding_step(bins, binned_fibers)
   Sample { widths, bins, binned_fibers, step }
 }
 
@@ -112,13 +113,56 @@ fn without_strays(bins: [Bin]) -> [Bin] {
   bins[..bins.partition_point(bin => bin.width <= widest)]
 }
 
-// Estimates the step that the instrument rounded to, which may be as much as 5 microns.
-fn rounding_step(bins: [Bin]) -> F64 {
-  var step = 5.0
+const max_step = 10.0
+
+// Estimates the step that the instrument rounded to.
+fn rounding_step(bins: [Bin], fibers: Int) -> F64 {
+  if is_crowded(bins, fibers) { least_gap(bins) } else { usual_gap(bins) }
+}
+
+// Whether a quarter of the fibers can be paired with one in the very next bin. Most samples are
+// measured that finely, and have no wide step to look for.
+fn is_crowded(bins: [Bin], fibers: Int) -> Bool {
+  var pairs = 0
   for at in 1..bins.size {
-    gap = bins[at].width - bins[at - 1].width
-    step = if gap < step { gap } else { step }
+    (finer, coarser) = (bins[at - 1], bins[at])
+    pairs += if coarser.number - finer.number == 1 { min(finer.fibers, coarser.fibers) } else { 0 }
   }
 
-  step
+  4 * pairs >= fibers
+}
+
+fn least_gap(bins: [Bin]) -> F64 {
+  var least = max_step
+  for at in 1..bins.size {
+    gap = bins[at].width - bins[at - 1].width
+    least = if gap < least { gap } else { least }
+  }
+
+  least
+}
+
+// The lower quartile, over the fibers, of the gap from their bin to one that's at least as full. So
+// a few readings between the marks of a scale don't hide its step.
+fn usual_gap(bins: [Bin]) -> F64 {
+  var gaps = List<(F64, Size)>()
+  for at, bin in bins {
+    if gap_to_fuller(bins, at) is some(gap) { gaps.push((gap, bin.fibers)) }
+  }
+
+  gaps.sort_by(((gap, _)) => gap)
+  var to_pass = gaps.sum(((_, fibers)) => fibers) / 4
+  for (gap, fibers) in gaps {
+    if fibers > to_pass { return min(gap, max_step) }
+    to_pass -= fibers
+  }
+
+  max_step
+}
+
+fn gap_to_fuller(bins: [Bin], at: Size) -> F64? {
+  Bin { width, fibers, .. } = bins[at]
+  down = bins[..at].last_where(bin => bin.fibers >= fibers).map(bin => width - bin.width)
+  up = bins[at + 1..].first_where(bin => bin.fibers >= fibers).map(bin => bin.width - width)
+  if down is some(below) and up is some(above) { min(below, above) } else { down else up }
 }
