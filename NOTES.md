@@ -9,13 +9,31 @@
 - **Should the bell curves be fitted to the widths' logarithms?** They're fitted to the widths, as
   the spec reads. If both coats are lopsided and overlap heavily, that understates the undercoat: by
   5 to 12 points in made-up samples. Real measurements should settle this, and the thresholds below.
-- **Is kemp a third population?** It isn't modeled. A little broadens the outer coat, and as much as
-  2% can leave a two-coated fleece without a split.
+- **Is kemp a third population?** It isn't modeled. A little broadens the outer coat, and as little
+  as 1% can leave a two-coated fleece without a split. So can 1% of dust that's read as 2 µm fibers.
+  With 5 to 10% of very coarse kemp, the split may fall between the wool and the kemp, so that a
+  fleece with 70% undercoat is reported as 90%. A third curve, or a range of widths to fit, would
+  mend that.
+- **Must two coats be some least distance apart?** Not now, and so rule 2 can fail for one coat:
+  - if well over a tenth of the readings are finer than the scale that the rest were rounded to, as
+    when two instruments' are merged. With a 5 µm scale, 5 to 8% of such samples were split.
+  - if it's flat, under 8 µm wide, and rounded by a step such as 0.3 µm that doesn't divide a micron.
+  - if the step is well over 10 µm.
+
+  In the first two, the false coats are at most about 10 µm apart, so a least distance would do.
+- **Must there be a dip between two coats?** Not now: a sag in the slope is enough, so that a small,
+  broad outer coat is found. But widths that just thin out steadily, as ones spread evenly in their
+  logarithm from 10 to 80 µm do, are split about half the time in a sample of 10,000.
+- **Should a coat of exactly 20 fibers or 2% always count?** The fitted figure is compared, and is
+  just short in 1 to 6% of such samples. Rounding it to whole fibers should admit most of them.
+- **Will spinners ask for small lots of an exact weight, from a very large clip?** That takes minutes
+  (README.md, Speed), because the search starts again for each lot, so as to take the preferred
+  fleeces first. It would take another kind of search to be quick, which might choose other lots.
 - **May a sample on a knife's edge be called one population?** Very rarely, rounding tips the
   rehearsal and the real fit toward different curves. Most such samples are noticed and given the
-  real fit. A few still get *one population* where that would give a later reason, or even a split.
-  This errs on the safe side of rule 2. Ruling it out would take the real fit for every fleece with
-  one coat, and those are the slowest to fit.
+  real fit. A few still get *one population* where that would give a later reason. A split could be
+  lost in the same way, though no such sample is known. This errs on the safe side of rule 2. Ruling
+  it out would take the real fit for every fleece with one coat, and those are the slowest to fit.
 
 ## Rules that must always hold
 1. A fleece's coarse count is exactly what I'd get by going through its fibers one at a time.
@@ -33,7 +51,7 @@
   - *second coat too small:* each coat has at least 20 fibers, and 2% of them all. These are fitted
     figures, so a coat of exactly 20 fibers or 2% may fall on either side.
   - *coats not distinct:* the means are two typical spreads apart (Ashman's D), and clearly fewer
-    fibers lie between them than a single hump would put there.
+    fibers lie between them than a bell-shaped, flat or triangular hump would put there.
 - A width of more than twice the 99th percentile is left out of the fit and the coats' shares. It
   still counts in the mean and the coarse count.
 - A coat's spread is never reported below 0.5 µm, or below 0.6 of the step that the widths were

@@ -89,6 +89,10 @@ On four cores with AVX-512, and with the file in the system's cache, that takes 
 and 20 MB of memory. With only AVX2 it takes about 0.9 seconds. A pipe is slower than a file, since
 the cores have to take turns to read it.
 
+Small lots with almost no leeway in their weight are far slower, since the time grows faster than
+the clip. With fleeces weighed to the gram, lots of exactly 5 kg took 8 seconds for 10,000 fleeces
+and nearly 4 minutes for 100,000. Lots of 5 to 5.5 kg took under a second.
+
 ## What's proved, and what isn't
 src/written.stet defines what the fleeces' file means, and src/proofs/ has the longer lemmas.
 
@@ -101,6 +105,7 @@ src/written.stet defines what the fleeces' file means, and src/proofs/ has the l
 - Unless a line is refused, each one that isn't blank or a heading gives exactly one fleece, with
   that line's name and weight. Its coarse count is a plain count of that line's widths above the
   limit.
+- No line is accepted with cells after a carriage return, where other programs would start a row.
 - Adding a batch of lines to the clip keeps all of its fleeces, in order and with their names, and
   fails if one of its lines was refused.
 
@@ -113,7 +118,7 @@ name; the line numbers in messages; and reading the yarns' file.
 - A sample of fewer than 100 fibers is never split.
 - A split's figures are rounded from two curves that pass the tests in NOTES.md: each has 20 fibers
   and 2% of those fitted, their means are two typical spreads apart, and exact counts of the widths
-  in three bands show a hollow.
+  in three bands show a hollow. That can be a sag in a slope, and needn't be a dip between peaks.
 - A split has enough evidence for two curves: 10 in the real fit, unless a rehearsal vouched for it.
   A rehearsal only does that if its own evidence is over 14.
 - The bins hold every fiber, before strays are left out.
@@ -125,13 +130,15 @@ undercoat is the finer. If not, there's no split. It's proved that no split gets
 
 **Only tested:**
 - The fit, against a plain fiber-by-fiber version and against samples from known curves. So are the
-  likelihoods behind the evidence, where the bands lie, which widths are strays, and the rounding.
+  likelihoods behind the evidence, the step that the widths were rounded to, where the bands lie,
+  which widths are strays, and the rounding of the figures.
 - That a rehearsal gives the real fit's answer, and that fits which run side by side stay apart. Its
   margins are estimates, so the tests close in on each threshold, to a nanometer in one fiber. In
-  400,000 such searches between made-up samples, it never made or changed a split. In 14 it said
-  *one population* where the real fit gave another reason or, once, a split. See NOTES.md.
+  400,000 such searches between made-up samples, it never made, lost or changed a split. In 19 it
+  gave another reason for no split than the real fit did.
 - That a sample with two coats is split, and one without isn't. That's a statistical judgment, and
-  it has been tried on made-up samples of many shapes, but not on real wool.
+  it has been tried on made-up samples of many shapes, but not on real wool. NOTES.md lists the
+  shapes that are known to be misjudged.
 
 ### Lots
 **Proved,** for fleeces and yarns once they've been read:
