@@ -160,3 +160,34 @@ test "a file that shrinks while it's read is refused" with scenarios {
     ]
   })
 }
+
+// Each case is a clip, NAME.csv, and the report that the owner expects for it, NAME.txt.
+const cases = embed "cases/"
+
+fn case_file(name: Str) -> Text {
+  (_, bytes) = cases.first_where(((file, _)) => file == name) else panic("there's no such case")
+  bytes.utf8_lossy()
+}
+
+fn expect_report(name: Str, targets: Str? = none) {
+  with_tool(() => {
+    if targets is some(text) { write_file("yarns.csv", text) }
+    options = if targets is none { "" } else { "--yarns yarns.csv" }
+    expect run_command(options, input: case_file("{name}.csv"))
+      == CommandResult { stdout: case_file("{name}.txt") }
+  })
+}
+
+test "a little kemp doesn't hide two coats" with scenarios { expect_report("little_kemp") }
+
+test "kemp counts as outer coat, and a yarn goes by that share" with scenarios {
+  expect_report("much_kemp", "yarn,min_kg,max_kg,min_undercoat\nsoft,1,3,85\nlopi,1,3,65\n")
+}
+
+test "dust is no coat, and counts in neither share" with scenarios { expect_report("dust") }
+
+test "a split takes 100 fibers of 5 to 90 microns" with scenarios { expect_report("wool_limits") }
+
+test "kemp can leave too little undercoat, and is no coat by itself" with scenarios {
+  expect_report("mostly_kemp")
+}
