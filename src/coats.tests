@@ -122,6 +122,47 @@ test "a stray reading neither hides a coat nor makes one" {
   expect verdict(sample(1, 3000, [bell(1.0, 22.0, 4.0)]) + stray) is :no_split(_)
 }
 
+fn dust(edit rng: random.Rng, fibers: Size) -> List<Nanometers> {
+  List.filled_by(fibers, _ => u32(4999 - rng.below([1, 4999][rng.below(2)])))
+}
+
+fn kemp(edit rng: random.Rng, fibers: Size) -> List<Nanometers> {
+  range = [1, 200_000, 4_000_000_000][rng.below(3)]
+  List.filled_by(fibers, _ => u32(90_001 + rng.below(range)))
+}
+
+test "a fleece gets the coats that it was drawn with, whatever its dust and kemp" (seed: u32) {
+  var rng = random.new(seed)
+  (specks, hairs) = (dust(edit rng, rng.below(300)), kemp(edit rng, rng.below(300)))
+  truth = Percent.units(800 * 10_000 / (1000 + hairs.size))
+  expect_undercoat_near(specks + sample(seed, 1000, two_coats(0.2, 58.0, 6.0)) + hairs, truth, 0.5)
+
+  one_coat = sample(seed, 1000, [bell(1.0, 22.0, 3.0)])
+  expect verdict(specks + one_coat + hairs) is :no_split(_)
+}
+
+test "dust never changes a fleece's coats" (seed: u32) {
+  var rng = random.new(seed)
+  widths = made_up.any_sample(seed, 400.0)
+  var dusty = widths + dust(edit rng, 1 + rng.below(widths.size))
+  rng.shuffle(edit dusty)
+  expect verdict(dusty) == verdict(widths)
+}
+
+test "kemp never raises the undercoat's share, and changes no other figure" (seed: u32) {
+  var rng = random.new(seed)
+  widths = made_up.any_sample(seed, 400.0)
+  hairs = kemp(edit rng, 1 + rng.below([1, 200, 20_000][rng.below(3)]))
+  match (verdict(widths), verdict(hairs + widths)) {
+    (:split(before), :split(after)) => {
+      expect after.share <= before.share
+      expect after.means == before.means and after.spreads == before.spreads
+    }
+    (:split(_), after) => expect after == :no_split(:tiny_coat)
+    (before, after) => expect after == before
+  }
+}
+
 test "the order of the fibers doesn't matter" {
   widths = sample(1, 2000, icelandic)
   expect verdict(widths) == verdict(widths.sorted())
