@@ -9,11 +9,6 @@
 - **Should the bell curves be fitted to the widths' logarithms?** They're fitted to the widths, as
   the spec reads. If both coats are lopsided and overlap heavily, that understates the undercoat: by
   5 to 12 points in made-up samples. Real measurements should settle this, and the thresholds below.
-- **Is kemp a third population?** It isn't modeled. A little broadens the outer coat, and as little
-  as 1% can leave a two-coated fleece without a split. So can 1% of dust that's read as 2 µm fibers.
-  With 5 to 10% of very coarse kemp, the split may fall between the wool and the kemp, so that a
-  fleece with 70% undercoat is reported as 90%. A third curve, or a range of widths to fit, would
-  mend that.
 - **Must two coats be some least distance apart?** Not now, and so rule 2 can fail for one coat:
   - if well over a tenth of the readings are finer than the scale that the rest were rounded to, as
     when two instruments' are merged. With a 5 µm scale, 5 to 8% of such samples were split.
@@ -36,15 +31,18 @@
   it out would take the real fit for every fleece with one coat, and those are the slowest to fit.
 
 ## Rules that must always hold
-1. A fleece's coarse count is exactly what I'd get by going through its fibers one at a time.
+1. A fleece's coarse count is exactly what I'd get by going through its fibers one at a time, with
+   dust and kemp counted like any other width.
 2. A sample that doesn't support two distinct populations is reported without a split.
 3. No fleece goes into more than one lot.
 4. Every proposed lot meets the limits that are stated for it.
 5. No fleece goes missing: each is in a lot or is listed as left over.
 6. A measurement or a limit that can't be read stops the run. It's never skipped or guessed at.
+7. Adding dust to a fleece never changes its coats, and adding kemp never raises its share of
+   undercoat.
 
 ## Other rules
-- A sample is split only if it passes all of these, and the report names the first that it fails:
+- A sample is split only if its wool passes all of these. The report names the first that it fails:
   - *too few fibers:* it has at least 100.
   - *one population:* two curves beat one normal or log-normal curve by 10 on the Bayesian
     information criterion.
@@ -52,8 +50,10 @@
     figures, so a coat of exactly 20 fibers or 2% may fall on either side.
   - *coats not distinct:* the means are two typical spreads apart (Ashman's D), and clearly fewer
     fibers lie between them than a bell-shaped, flat or triangular hump would put there.
-- A width of more than twice the 99th percentile is left out of the fit and the coats' shares. It
-  still counts in the mean and the coarse count.
+- The undercoat's share is its fitted fibers, divided by all the fitted fibers plus the kemp. If the
+  wool passes every test, but that share prints as under 2.00%, it's *second coat too small*.
+- Wool that's more than twice the wool's 99th percentile is a stray, which is left out of the fit and
+  the coats' shares. It still counts in the mean and the coarse count.
 - A coat's spread is never reported below 0.5 µm, or below 0.6 of the step that the widths were
   rounded to, for steps of up to 10 µm. The step is estimated from the bulk of the readings, so a
   few finer ones don't change it.
@@ -62,7 +62,8 @@
   miss a limit of 26. The undercoat's share is compared as it's printed.
 - A fleece is judged on the fibers that were measured, however few.
 - A width may have any number of decimals, and is rounded up to 0.001 µm, which changes no coarse
-  count. Weights have at most 3 decimals, and other limits at most 2.
+  count. Dust and kemp go by the rounded width. Weights have at most 3 decimals, and other limits at
+  most 2.
 - A file that shrinks while it's read stops the run with exit code 2. What it gains is left out.
 - Names are the same if they differ only in case, in surrounding spaces, in a space's kind or in
   invisible characters.

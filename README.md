@@ -15,12 +15,12 @@ Build it with `stet build -o tmp/fleece-grader`, and try it on eight made-up fle
 fleece     kg  fibers  mean µm  coarse  coarse %  undercoat                 outer coat
 IS-001  1.610    4000    26.97     710     17.75  88.72% at 23.6 ± 4.4 µm   11.28% at 53.3 ± 10.7 µm
 IS-002  2.930    4000    21.86     333      8.33  91.70% at 19.3 ± 3.7 µm    8.30% at 50.2 ± 9.0 µm
-IS-003  1.780    4000    29.02     833     20.83  80.14% at 21.2 ± 4.0 µm   19.86% at 60.7 ± 12.4 µm
+IS-003  1.780    4000    29.02     833     20.83  80.17% at 21.2 ± 4.0 µm   19.83% at 60.5 ± 12.0 µm
 IS-004  1.780    4000    31.03    1318     32.95  67.55% at 21.3 ± 4.0 µm   32.45% at 51.2 ± 10.3 µm
-IS-005  2.400    4000    29.82     828     20.70  85.85% at 23.7 ± 4.4 µm   14.15% at 66.7 ± 13.9 µm
+IS-005  2.400    4000    29.82     828     20.70  85.99% at 23.8 ± 4.5 µm   14.01% at 65.5 ± 11.9 µm
 IS-006  2.670    4000    24.00     377      9.43  no split: one population
 IS-007  1.920    4000    31.04    1334     33.35  69.68% at 23.0 ± 4.4 µm   30.32% at 49.5 ± 9.9 µm
-IS-008  1.760    4000    23.15     335      8.38  91.97% at 19.8 ± 3.7 µm    8.03% at 61.8 ± 12.3 µm
+IS-008  1.760    4000    23.15     335      8.38  91.98% at 19.8 ± 3.7 µm    8.02% at 61.7 ± 12.0 µm
 
 next-to-skin: 1 lot of 1 wanted
 lot     kg              mean µm         coarse %       undercoat %        fleeces
@@ -30,7 +30,7 @@ limits  4.000 to 6.000  at most 26.00   at most 12.00  any
 lopi: 1 lot
 lot     kg              mean µm         coarse %        undercoat %     fleeces
 limits  6.000 to 8.000  24.00 to 36.00  at most 35.00   68.00 to 90.00
-2       6.100           29.02 to 31.04  20.70 to 33.35  69.68 to 85.85  IS-003, IS-005, IS-007
+2       6.100           29.02 to 31.04  20.70 to 33.35  69.68 to 85.99  IS-003, IS-005, IS-007
 
 3 fleeces left over
 IS-001  suits lopi
@@ -53,6 +53,16 @@ Each line has a fleece's name, its weight in kilograms, and its fibers' widths i
 No two fleeces may have the same name, and cells can't be quoted. Blank lines, empty cells at the
 end of a line, and a heading that starts with `fleece,kg` are passed over. Lines end in LF or CR LF,
 and a file whose lines end in CR alone is refused.
+
+## Dust and kemp
+A width under 5 µm is dust, and one over 90 µm is kemp. The rest are wool, including exactly 5 and
+90. `--coarse` moves neither limit.
+
+A fleece is judged and fitted by its wool alone. Kemp then counts in the outer coat's share, and dust
+in neither. The fiber count, the mean and the coarse figures take in every width.
+
+Width alone can't tell kemp from wool. So outer-coat fibers over 90 µm are left out of that coat's
+mean and spread, and finer kemp can still hide a split.
 
 ## The yarns' file
 This is a CSV file with a heading, like [samples/yarns.csv](samples/yarns.csv). Yarns are served in

@@ -2,7 +2,7 @@
 // and its widths. Batches of lines are graded separately, and then added to the clip in order.
 import unicode
 import ./coats
-import ./fleece { Fleece }
+import ./fleece { Fleece, Measures }
 import ./forecast
 import ./names { Names, Register }
 import ./sample { Sample }
@@ -50,12 +50,16 @@ pub spec fn has_weight(line: [u8], weight: Weight) -> Bool {
 }
 
 pub spec fn is_graded_from(graded: Fleece, line: [u8], coarse_limit: WidthLimit) -> Bool {
+  are_measures_of(graded.measures(), line, coarse_limit)
+}
+
+pub spec fn are_measures_of(measures: Measures, line: [u8], coarse_limit: WidthLimit) -> Bool {
   measured = widths_on(line)
-  has_weight(line, graded.weight)
+  has_weight(line, measures.weight)
     and not measured.has(0)
-    and graded.fibers == measured.size
-    and graded.total_width == measured.sum()
-    and graded.coarse_fibers == measured.count(width => width > coarse_limit.units * 10)
+    and measures.fibers == measured.size
+    and measures.total_width == measured.sum()
+    and measures.coarse_fibers == measured.count(width => width > coarse_limit.units * 10)
 }
 
 // All that's kept of a batch's lines, apart from the grades. A batch doesn't know where in the file
@@ -106,19 +110,21 @@ pub fn grade_batch(text: [u8], coarse_limit: WidthLimit) -> Batch {
 // Fleeces are fitted side by side. More of them leave fewer lanes idle, but take more memory.
 const fleeces_at_once = 128
 
-// Makes a batch from its lines. The weights and samples are of the fleeces that wait to be graded.
+// Makes a batch from its lines. The measures and samples are of the fleeces that wait to be graded.
 pub type Grader {
   pub readonly coarse_limit: WidthLimit,
   pub readonly listing: Listing,
   fleeces: List<Fleece> = [],
-  weights: List<Weight> = [],
+  measures: List<Measures> = [],
   samples: List<Sample> = [],
 }
-  claim @weights.size == @samples.size and @fleeces.size + @samples.size == @listing.listed.size
+  claim @measures.size == @samples.size and @fleeces.size + @samples.size == @listing.listed.size
   claim every at, graded in @fleeces { is_graded_from(graded, @listing.listed[at], @coarse_limit) }
-  claim every at, weight in @weights { has_weight(@listing.listed[@fleeces.size + at], weight) }
+  claim every at, measures in @measures {
+    are_measures_of(measures, @listing.listed[@fleeces.size + at], @coarse_limit)
+  }
   claim every at, sample in @samples {
-    sample.widths == widths_on(@listing.listed[@fleeces.size + at]) and not sample.widths.has(0)
+    sample.is_from(widths_on(@listing.listed[@fleeces.size + at]))
   }
 
 pub fn Grader.new(coarse_limit: WidthLimit) -> Grader {
@@ -129,7 +135,7 @@ pub fn Grader.add_line(edit self, line: [u8]) {
   claim @listing.given == old @listing.given + [line]
 
   Entry { weight, measured, .. } = take (@listing.add(line) else return)
-  @weights.push(weight)
+  @measures.push(fleece.measure(weight, measured, @coarse_limit))
   @samples.push(Sample.new(measured))
   if @samples.size == fleeces_at_once { @grade_waiting() }
 }
@@ -152,10 +158,10 @@ fn Grader.grade_waiting(edit self) {
   for at, expected in forecast.forecast_all(@samples) {
     invariant @fleeces.size == old @fleeces.size + at
 
-    @fleeces.push(fleece.grade(@weights[at], @samples[at], expected, @coarse_limit))
+    @fleeces.push(fleece.grade(@measures[at], @samples[at], expected))
   }
 
-  @weights.clear()
+  @measures.clear()
   @samples.clear()
 }
 

@@ -45,9 +45,9 @@ const min_hollow_errors = 2.5
 // The tests in NOTES.md, apart from the evidence. They have their own figures, so that a slip in a
 // constant above can't change both.
 pub spec fn passes_tests(curves: Pair, sample: Sample) -> Bool {
-  sample.widths.size >= 100
+  sample.wool.size >= 100
     and are_distinct_coats(curves, sample.binned_fibers)
-    and thins_out(sample.widths, band_edges(curves, band_width(curves, sample.step)))
+    and thins_out(sample.wool, band_edges(curves, band_width(curves, sample.step)))
 }
 
 spec fn are_distinct_coats(curves: Pair, fibers: Int) -> Bool {
@@ -74,10 +74,10 @@ spec fn between(widths: [Nanometers], from: Nanometers, to: Nanometers) -> Int {
 // The sample's forecast is only meant to save work. With `:unknown`, the real fit gives the
 // verdict.
 pub fn separate(sample: Sample, forecast: Forecast) -> Coats {
-  claim if sample.widths.size < 100 { result is :no_split(_) }
+  claim if sample.wool.size < 100 { result is :no_split(_) }
   claim if result is :split(_) {
     any curves: Pair {
-      result == round_to_coats(curves) and passes_tests(curves, sample)
+      result == round_to_coats(curves, sample) and passes_tests(curves, sample)
     }
   }
 
@@ -85,10 +85,10 @@ pub fn separate(sample: Sample, forecast: Forecast) -> Coats {
   claim if result is :split(_) and forecast is not :first_start(_) {
     mixture.fit_two(sample.bins, sample.min_spread()) is some(fit)
       and evidence_for(fit, sample) >= 10.0
-      and result == round_to_coats([fit.fine, fit.coarse])
+      and result == round_to_coats([fit.fine, fit.coarse], sample)
   }
 
-  if sample.widths.size < min_fibers { return :no_split(:small_sample) }
+  if sample.wool.size < min_fibers { return :no_split(:small_sample) }
 
   match forecast {
     :one_population => :no_split(:one_population)
@@ -99,7 +99,7 @@ pub fn separate(sample: Sample, forecast: Forecast) -> Coats {
 }
 
 fn fit_and_judge(sample: Sample) -> Coats {
-  proved require sample.widths.size >= 100
+  proved require sample.wool.size >= 100
 
   fit = mixture.fit_two(sample.bins, sample.min_spread()) else return :no_split(:one_population)
   if not evidence_for(fit, sample) >= min_evidence { return :no_split(:one_population) }
@@ -119,9 +119,9 @@ pub fn evidence(gain: F64, fibers: Int) -> F64 {
 }
 
 fn judge_exact(sample: Sample, curves: Pair) -> Coats {
-  proved require sample.widths.size >= 100
+  proved require sample.wool.size >= 100
   claim if result is :split(_) {
-    result == round_to_coats(curves) and passes_tests(curves, sample)
+    result == round_to_coats(curves, sample) and passes_tests(curves, sample)
   }
 
   judge(sample, Range { low: curves, high: curves }) else panic("one fit has one verdict")
@@ -130,9 +130,9 @@ fn judge_exact(sample: Sample, curves: Pair) -> Coats {
 // The verdict on two curves that have enough evidence, with the fine one first. It's none if it
 // might depend on where in the range they are.
 fn judge(sample: Sample, range: Range) -> Coats? {
-  proved require sample.widths.size >= 100
+  proved require sample.wool.size >= 100
   claim if result is some(:split(_)) {
-    result == round_to_coats(range.closest()) and passes_tests(range.closest(), sample)
+    result == round_to_coats(range.closest(), sample) and passes_tests(range.closest(), sample)
   }
 
   (closest, farthest) = (range.closest(), range.farthest())
@@ -141,8 +141,8 @@ fn judge(sample: Sample, range: Range) -> Coats? {
   if reason is some(sure) { return :no_split(sure) }
   if not (try has_hollow(sample, range)) { return :no_split(:indistinct) }
 
-  coats = round_to_coats(range.low)
-  if coats == round_to_coats(range.high) { coats } else { none }
+  coats = round_to_coats(range.low, sample)
+  if coats == round_to_coats(range.high, sample) { coats } else { none }
 }
 
 // The reason not to trust a fit, if there's any. Each test is worded so that a NaN fails it.
@@ -168,7 +168,7 @@ fn separation(fine: Curve, coarse: Curve) -> F64 {
 fn has_hollow(sample: Sample, range: Range) -> Bool? {
   require range.low[0].mean <= range.high[0].mean, range.low[1].mean <= range.high[1].mean
   claim if result == true {
-    thins_out(sample.widths, band_edges(range.closest(), band_width(range.closest(), sample.step)))
+    thins_out(sample.wool, band_edges(range.closest(), band_width(range.closest(), sample.step)))
   }
 
   band = band_width(range.closest(), sample.step)
@@ -183,13 +183,13 @@ fn has_hollow(sample: Sample, range: Range) -> Bool? {
   }
 
   prove every at in 0..4 {
-    count_above(sample.widths, high[at])
-      <= count_above(sample.widths, edges[at])
-      <= count_above(sample.widths, low[at])
+    count_above(sample.wool, high[at])
+      <= count_above(sample.wool, edges[at])
+      <= count_above(sample.wool, low[at])
   }
 
   judge_bands(sample.fewest_above_each(high), sample.most_above_each(low))
-    else judge_bands(count_above_each(sample.widths, high), count_above_each(sample.widths, low))
+    else judge_bands(count_above_each(sample.wool, high), count_above_each(sample.wool, low))
 }
 
 // Takes bounds on the number of fibers above each edge.
@@ -266,18 +266,24 @@ fn log_normal_log_likelihood(bins: [Bin]) -> F64 {
   -F64(count_fibers(bins)) * (logs.mean + (logs.spread * tau.sqrt()).ln() + 0.5)
 }
 
-// The coats as they're printed. No fit that has passed the tests should fail these two, but they
-// keep a split's figures sensible whatever the floats did.
-fn round_to_coats(curves: Pair) -> Coats {
+// The coats as they're printed. Their shares are tested last, since kemp can only take away a split
+// that the wool has earned.
+fn round_to_coats(curves: Pair, sample: Sample) -> Coats {
   [fine, coarse] = curves
-  hundredths = (fine.share * 10_000.0).round().to_int(0, 10_000) else panic("a share is a fraction")
-  if not 200 <= hundredths <= 9800 { return :no_split(:tiny_coat) }
-
   means = [to_tenths(fine.mean), to_tenths(coarse.mean)]
   if means[0] >= means[1] { return :no_split(:indistinct) }
 
+  share = undercoat_share(fine.share, sample.binned_fibers, sample.kemp_fibers)
+  if not 200 <= share <= 9800 { return :no_split(:tiny_coat) }
+
   spreads = [to_tenths(fine.spread), to_tenths(coarse.spread)]
-  :split(Split { share: u16(hundredths), means, spreads })
+  :split(Split { share, means, spreads })
+}
+
+// In hundredths of a percent. Kemp isn't fitted, but it counts as outer coat.
+fn undercoat_share(share_of_fitted: F64, fitted_fibers: Int, kemp_fibers: Size) -> u16 {
+  share = share_of_fitted * (F64(fitted_fibers) / F64(fitted_fibers + kemp_fibers))
+  u16((share * 10_000.0).round().to_int(0, 10_000) else panic("a share is a fraction"))
 }
 
 // A width's nanometers fit in a u32, so its tenths of a micron do.

@@ -8,7 +8,8 @@ fn verdict(widths: [Nanometers]) -> Coats {
   prepared = Sample.new(widths)
   found = separate(prepared, forecast.forecast_all([prepared])[0])
   match plain_coats.separate(widths) {
-    :split(fit) => expect found is :split(_) and found == round_to_coats([fit.fine, fit.coarse])
+    :split(both) =>
+      expect found is :split(split) and [split.undercoat(), split.outer_coat()] == both
     :no_split(reason) => expect found == :no_split(reason)
   }
 
@@ -106,12 +107,12 @@ test "a few coarse hairs aren't a coat" {
   expect verdict(sample(1, 5000, [bell(0.981, 22.0, 4.0), bell(0.019, 70.0, 8.0)]))
     == :no_split(:tiny_coat)
   expect verdict(sample(1, 5000, [bell(0.979, 22.0, 4.0), bell(0.021, 70.0, 8.0)])) is :split(_)
-  expect verdict(sample(1, 100, [bell(0.81, 22.0, 4.0), bell(0.19, 70.0, 8.0)]))
+  expect verdict(sample(1, 100, [bell(0.81, 22.0, 4.0), bell(0.19, 60.0, 8.0)]))
     == :no_split(:tiny_coat)
 }
 
 test "a split takes 100 fibers" {
-  widths = sample(1, 100, [bell(0.79, 22.0, 4.0), bell(0.21, 70.0, 8.0)])
+  widths = sample(1, 100, [bell(0.79, 22.0, 4.0), bell(0.21, 60.0, 8.0)])
   expect verdict(widths) is :split(_)
   expect verdict(widths[1..]) == :no_split(:small_sample)
 }
@@ -193,14 +194,15 @@ test "a symmetrical sample, whose fit is tipped by rounding, gets the plain vers
 }
 
 test "a range that leaves the verdict open is settled by the real fit" {
-  prepared = Sample.new(sample(1, 3000, icelandic))
+  widths = sample(1, 3000, icelandic)
+  prepared = Sample.new(widths)
   range = Range {
     low: [bell(0.7, 21.0, 4.0), bell(0.1, 50.0, 10.0)],
     high: [bell(0.9, 23.0, 5.0), bell(0.3, 60.0, 14.0)],
   }
 
   expect judge(prepared, range) is none
-  expect separate(prepared, :first_start(range)) == verdict(prepared.widths)
+  expect separate(prepared, :first_start(range)) == verdict(widths)
 }
 
 // Moves one fiber after another toward its width in `to`, by this many nanometers in all.

@@ -4,7 +4,7 @@ import ./coats { Coats }
 import ./fibers
 import ./forecast { Forecast }
 import ./sample { Sample }
-import ./units { Microns, Percent, PercentPoints, Weight, WidthLimit }
+import ./units { Microns, Nanometers, Percent, PercentPoints, Weight, WidthLimit }
 
 pub data Fleece {
   weight: Weight,
@@ -14,23 +14,40 @@ pub data Fleece {
   coats: Coats,
 } where fibers > 0, coarse_fibers <= fibers
 
-pub fn grade(
-  weight: Weight,
-  sample: Sample,
-  forecast: Forecast,
-  coarse_limit: WidthLimit,
-) -> Fleece {
-  require not sample.widths.is_empty()
-  claim result.weight == weight and result.coats == coats.separate(sample, forecast)
-  claim result.fibers == sample.widths.size and result.total_width == sample.widths.sum()
-  claim result.coarse_fibers == sample.widths.count(width => width > coarse_limit.units * 10)
+// What's known of a fleece before its fit. These take in every width, even dust and kemp.
+pub data Measures { weight: Weight, fibers: Size, coarse_fibers: Size, total_width: Int }
+
+pub fn measure(weight: Weight, widths: [Nanometers], coarse_limit: WidthLimit) -> Measures {
+  claim result.weight == weight
+  claim result.fibers == widths.size and result.total_width == widths.sum()
+  claim result.coarse_fibers == widths.count(width => width > coarse_limit.units * 10)
+
+  Measures {
+    weight,
+    fibers: widths.size,
+    coarse_fibers: fibers.count_coarse(widths, units.to_nanometers(coarse_limit)),
+    total_width: fibers.total_width(widths),
+  }
+}
+
+pub fn grade(measures: Measures, sample: Sample, forecast: Forecast) -> Fleece {
+  claim result.measures() == measures and result.coats == coats.separate(sample, forecast)
 
   Fleece {
-    weight,
-    fibers: sample.widths.size,
-    coarse_fibers: fibers.count_coarse(sample.widths, units.to_nanometers(coarse_limit)),
-    total_width: fibers.total_width(sample.widths),
+    weight: measures.weight,
+    fibers: measures.fibers,
+    coarse_fibers: measures.coarse_fibers,
+    total_width: measures.total_width,
     coats: coats.separate(sample, forecast),
+  }
+}
+
+pub spec fn Fleece.measures(self) -> Measures {
+  Measures {
+    weight: @weight,
+    fibers: @fibers,
+    coarse_fibers: @coarse_fibers,
+    total_width: @total_width,
   }
 }
 
@@ -49,7 +66,8 @@ pub fn Fleece.undercoat_share(self) -> Percent? {
 }
 
 test "a fleece's figures are rounded to the nearest hundredth" {
-  graded = grade(2.1, Sample.new([20_000, 30_010, 45_010]), :unknown, 30)
+  widths: List<Nanometers> = [20_000, 30_010, 45_010]
+  graded = grade(measure(2.1, widths, 30), Sample.new(widths), :unknown)
   expect graded.coarse_fibers == 2 and graded.coats == :no_split(:small_sample)
   expect graded.rounded_mean() == 31.67 and graded.rounded_coarse_share() == 66.67
 }

@@ -15,12 +15,12 @@ test "ordinary fleeces don't need the real fit" {
 
 test "a sample's neighbors don't change its forecast" {
   samples = List.filled_by(16, seed => Sample.new(any_sample(seed, 400.0))) + [Sample.new([20_000])]
-  expect forecast_all(samples) == samples.map(each => forecast_one(each.widths))
+  expect forecast_all(samples) == samples.map(each => forecast_one(each.wool))
 }
 
 test "the real fit is in the range that's forecast" (seed: u32) {
   prepared = Sample.new(any_sample(seed, 2000.0))
-  :first_start(range) = forecast_one(prepared.widths) else return
+  :first_start(range) = forecast_one(prepared.wool) else return
   fit = mixture.fit_two(prepared.bins, prepared.min_spread()) else panic("it has several bins")
   for at, curve in [fit.fine, fit.coarse] {
     expect range.low[at].share < curve.share < range.high[at].share

@@ -3,7 +3,7 @@ import ./sample { Sample }
 import ./units { Nanometers, Weight, WidthLimit }
 
 fn wool(weight: Weight, width: Nanometers) -> Fleece {
-  fleece.grade(weight, Sample.new([width]), :unknown, 30)
+  fleece.grade(fleece.measure(weight, [width], 30), Sample.new([width]), :unknown)
 }
 
 const lopi = Yarn { name: "lopi", min_kg: 4, max_kg: 5 }

@@ -1,13 +1,13 @@
 // The plain version of src/coats.stet, which fits from every start and judges one exact fit.
 import math { tau }
-import ./coats { Doubt }
+import ./coats { Coat, Doubt }
 import ./curve { Curve }
 import ./fibers { count_coarse }
 import ./histogram { Bin, count_fibers }
 import ./mixture { Fit, sum_over_fibers }
-import ./units { Nanometers, nanometers_per_micron }
+import ./units { Nanometers, Percent, nanometers_per_micron }
 
-pub type Verdict = split(Fit) | no_split(Doubt)
+pub type Verdict = split([Coat; 2]) | no_split(Doubt)
 
 const min_sample_fibers = 100
 const min_coat_fibers = 20.0
@@ -20,7 +20,8 @@ const min_separation = 2.0
 const min_hollow_depth = 0.05
 const min_hollow_errors = 2.5
 
-pub fn separate(widths: [Nanometers]) -> Verdict {
+pub fn separate(measured: [Nanometers]) -> Verdict {
+  widths = measured.filter(width => not (width < 5000 or width > 90_000))
   if widths.size < min_sample_fibers { return :no_split(:small_sample) }
 
   all_bins = histogram.gather(widths)
@@ -33,7 +34,16 @@ pub fn separate(widths: [Nanometers]) -> Verdict {
   if doubt(fit, count_fibers(bins), gain) is some(reason) { return :no_split(reason) }
   if not has_hollow(widths, fit, step) { return :no_split(:indistinct) }
 
-  :split(fit)
+  (fitted, kemp) = (F64(count_fibers(bins)), F64(measured.count(width => width > 90_000)))
+  hundredths = (fit.fine.share * (fitted / (fitted + kemp)) * 10_000.0).round()
+  share = Percent.units(hundredths.to_int() else panic("a share is finite"))
+  if share < 2 { return :no_split(:tiny_coat) }
+
+  :split([to_coat(share, fit.fine), to_coat(100 - share, fit.coarse)])
+}
+
+fn to_coat(share: Percent, curve: Curve) -> Coat {
+  Coat { share, mean: units.round_microns(curve.mean), spread: units.round_microns(curve.spread) }
 }
 
 fn doubt(fit: Fit, fibers: Int, gain: F64) -> Doubt? {

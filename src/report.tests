@@ -18,7 +18,7 @@ fn random_fleece(edit rng: random.Rng) -> Fleece {
   most = if rng.chance(0.2) { 300 } else { 3 }
   widths = List.filled(1 + rng.below(most), width) + List.filled(rng.below(most), 3 * width)
   weight = Weight.units(1 + rng.below(10.pow(rng.below(9))))
-  fleece.grade(weight, Sample.new(widths), :unknown, 30)
+  fleece.grade(fleece.measure(weight, widths, 30), Sample.new(widths), :unknown)
 }
 
 fn expect_same_as_plain(seed: Int, count: Size) {

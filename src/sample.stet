@@ -1,12 +1,20 @@
-// One fleece's widths, made ready to have curves fitted to them.
-import ./fibers { count_above }
+// One fleece's wool, made ready to have curves fitted to it. The coats are judged from this alone,
+// so they can't depend on the fleece's dust, or on anything about its kemp but the number of
+// fibers.
+import masks
+import ./fibers { count_above, count_coarse }
 import ./histogram { Bin, bin_number, count_fibers, fibers_below, fibers_in, widths_below }
 import ./units { Nanometers, nanometers_per_micron }
 
 pub const min_fibers = 100
 
+// Anything finer than wool is dust, and anything coarser is kemp.
+const finest_wool: Nanometers = 5000
+const coarsest_wool: Nanometers = 90_000
+
 pub type Sample {
-  pub readonly widths: List<Nanometers>,
+  pub readonly wool: List<Nanometers>,
+  pub readonly kemp_fibers: Size,
   pub readonly bins: List<Bin>,  // These leave out strays, and a sample that's too small has none.
   pub readonly binned_fibers: Int,
   pub readonly step: F64,
@@ -14,32 +22,72 @@ pub type Sample {
   claim @binned_fibers == fibers_in(@bins) and histogram.are_in_order(@bins)
   // On either side of any bin, the others have no more fibers than there are widths.
   claim every number: Int {
-    0
-      <= widths_below(@widths, number) - fibers_below(@bins, number)
-      <= @widths.size - @binned_fibers
+    0 <= widths_below(@wool, number) - fibers_below(@bins, number) <= @wool.size - @binned_fibers
   }
 
-pub fn Sample.new(take widths: List<Nanometers>) -> Sample {
-  claim result.widths == old widths
+pub spec fn Sample.is_from(self, widths: [Nanometers]) -> Bool {
+  @wool == widths.filter(width => 5000 <= width <= 90_000)
+    and @kemp_fibers == widths.count(width => width > 90_000)
+}
 
-  var bins = if widths.size < min_fibers { List<Bin>() } else { histogram.gather(widths) }
+pub fn Sample.new(widths: [Nanometers]) -> Sample {
+  claim result.is_from(widths)
+
+  Sample.of_wool(pick_wool(widths), kemp_fibers: count_coarse(widths, coarsest_wool))
+}
+
+inline fn is_wool(width: Nanometers) -> Bool { finest_wool <= width <= coarsest_wool }
+
+// Most blocks are all wool, and those are tested and copied with vectors.
+simd fn pick_wool(widths: [Nanometers]) -> List<Nanometers> {
+  claim result == widths.filter(is_wool)
+
+  var wool = List<Nanometers>(), at: Size = 0
+  wool.reserve_exact(widths.size)
+  while at + 32 <= widths.size {
+    invariant wool == widths[..at].filter(is_wool)
+
+    block = widths[at..at + 32]
+    if masks.bitmask_x32(lane => not is_wool(block[lane])) == 0 {
+      wool.extend(block)
+    } else {
+      push_wool(edit wool, block)
+    }
+
+    at += 32
+  }
+
+  push_wool(edit wool, widths[at..])
+  wool
+}
+
+inline fn push_wool(edit wool: List<Nanometers>, widths: [Nanometers]) {
+  claim wool == old wool + widths.filter(is_wool)
+
+  for width in widths {
+    if is_wool(width) { wool.push(width) }
+  }
+}
+
+fn Sample.of_wool(take wool: List<Nanometers>, kemp_fibers: Size) -> Sample {
+  var bins = if wool.size < min_fibers { List<Bin>() } else { histogram.gather(wool) }
   spec all = bins
   if not bins.is_empty() { bins.truncate(without_strays(bins).size) }
   spec strays = all[bins.size..]
   prove every number: Int { 0 <= fibers_below(strays, number) <= fibers_in(strays) }
   binned_fibers = count_fibers(bins)
   step = rounding_step(bins, binned_fibers)
-  Sample { widths, bins, binned_fibers, step }
+  Sample { wool, kemp_fibers, bins, binned_fibers, step }
 }
 
 // A curve much narrower than a step could sit on one reading, and take the rounding for a coat.
 pub fn Sample.min_spread(self) -> F64 { max(0.6 * @step, 0.5) }
 
-// These two bound the number of widths above each limit. Only the bin that a limit falls in can
-// have fibers on both sides of it.
+// These two bound the number of wool fibers above each limit. Only the bin that a limit falls in
+// can have fibers on both sides of it.
 pub fn Sample.fewest_above_each(self, limits: [Nanometers; 4]) -> [Size; 4] {
-  claim every at in 0..4 { result[at] <= count_above(@widths, limits[at]) } by {
-    bins_bound_count(@widths, limits[at])
+  claim every at in 0..4 { result[at] <= count_above(@wool, limits[at]) } by {
+    bins_bound_count(@wool, limits[at])
   }
 
   var counts = @count_below_each(limits, extra_bins: 1)
@@ -48,12 +96,12 @@ pub fn Sample.fewest_above_each(self, limits: [Nanometers; 4]) -> [Size; 4] {
 }
 
 pub fn Sample.most_above_each(self, limits: [Nanometers; 4]) -> [Size; 4] {
-  claim every at in 0..4 { result[at] >= count_above(@widths, limits[at]) } by {
-    bins_bound_count(@widths, limits[at])
+  claim every at in 0..4 { result[at] >= count_above(@wool, limits[at]) } by {
+    bins_bound_count(@wool, limits[at])
   }
 
   var counts = @count_below_each(limits, extra_bins: 0)
-  for edit count in counts { count = @widths.size - count }
+  for edit count in counts { count = @wool.size - count }
   counts
 }
 

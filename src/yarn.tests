@@ -3,7 +3,9 @@ import ./units { Nanometers }
 
 const any_wool = Yarn { name: "lopi", min_kg: 1, max_kg: 2 }
 
-fn measured(widths: [Nanometers]) -> Fleece { fleece.grade(1, Sample.new(widths), :unknown, 30) }
+fn measured(widths: [Nanometers]) -> Fleece {
+  fleece.grade(fleece.measure(1, widths, 30), Sample.new(widths), :unknown)
+}
 
 test "the mean is compared exactly, and not as it's printed" {
   exactly_25 = Yarn { ..any_wool, min_mean: 25, max_mean: 25 }
