@@ -114,7 +114,7 @@ src/written.stet defines what the fleeces' file means, and src/proofs/ has the l
   first cell that isn't a width, and no other.
 - Unless a line is refused, each one that isn't blank or a heading gives exactly one fleece, with
   that line's name and weight. Its coarse count is a plain count of that line's widths above the
-  limit.
+  limit, including dust and kemp.
 - No line is accepted with cells after a carriage return, where other programs would start a row.
 - Adding a batch of lines to the clip keeps all of its fleeces, in order and with their names, and
   fails if one of its lines was refused.
@@ -125,9 +125,12 @@ name; the line numbers in messages; and reading the yarns' file.
 
 ### Splits
 **Proved:**
-- A sample of fewer than 100 fibers is never split.
+- A fleece's sample is exactly its line's wool, and the number of its kemp fibers. Adding dust
+  anywhere leaves it the same.
+- For the same fit, more kemp never gives a larger share of undercoat.
+- A sample of fewer than 100 wool fibers is never split.
 - A split's figures are rounded from two curves that pass the tests in NOTES.md: each has 20 fibers
-  and 2% of those fitted, their means are two typical spreads apart, and exact counts of the widths
+  and 2% of those fitted, their means are two typical spreads apart, and exact counts of the wool
   in three bands show a hollow. That can be a sag in a slope, and needn't be a dip between peaks.
 - A split has enough evidence for two curves: 10 in the real fit, unless a rehearsal vouched for it.
   A rehearsal only does that if its own evidence is over 14.
@@ -141,7 +144,8 @@ undercoat is the finer. If not, there's no split. It's proved that no split gets
 **Only tested:**
 - The fit, against a plain fiber-by-fiber version and against samples from known curves. So are the
   likelihoods behind the evidence, the step that the widths were rounded to, where the bands lie,
-  which widths are strays, and the rounding of the figures.
+  which widths are strays, how much kemp lowers a share, that it changes nothing else, and the
+  rounding of the figures.
 - That a rehearsal gives the real fit's answer, and that fits which run side by side stay apart. Its
   margins are estimates, so the tests close in on each threshold, to a nanometer in one fiber. In
   400,000 such searches between made-up samples, it never made, lost or changed a split. In 19 it

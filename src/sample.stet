@@ -36,6 +36,24 @@ pub fn Sample.new(widths: [Nanometers]) -> Sample {
   Sample.of_wool(pick_wool(widths), kemp_fibers: count_coarse(widths, coarsest_wool))
 }
 
+// Wherever dust is added, the sample stays the same.
+pub proof fn dust_changes_nothing(clean: [Nanometers], dusty: [Nanometers]) {
+  require dusty.filter(width => width >= 5000) == clean.filter(width => width >= 5000)
+  claim if Sample.new(clean) returns before and Sample.new(dusty) returns after {
+    identical(after, before)
+  }
+
+  dust_is_left_out(clean)
+  dust_is_left_out(dusty)
+}
+
+proof fn dust_is_left_out(widths: [Nanometers]) {
+  claim widths.filter(width => width >= 5000).filter(is_wool) == widths.filter(is_wool)
+  claim count_above(widths.filter(width => width >= 5000), 90_000) == count_above(widths, 90_000)
+
+  if widths.size > 0 { dust_is_left_out(widths[..widths.size - 1]) }
+}
+
 inline fn is_wool(width: Nanometers) -> Bool { finest_wool <= width <= coarsest_wool }
 
 // Most blocks are all wool, and those are tested and copied with vectors.

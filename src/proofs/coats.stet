@@ -89,3 +89,29 @@ proof fn scaling_keeps_order(less: F64, more: F64) {
   claim is_at_most(less / 2.0, more / 2.0) by bits
   claim is_at_most(less * 1000.0, more * 1000.0) by bits
 }
+
+// For the same fit, more kemp never gives more undercoat.
+pub proof fn kemp_lowers_share(share: F64, fitted: Size, less_kemp: Size, more_kemp: Size) {
+  require 0.0 <= share <= 1.0, fitted > 0, less_kemp <= more_kemp
+  claim if undercoat_share(share, fitted, less_kemp) returns before
+      and undercoat_share(share, fitted, more_kemp) returns after {
+    after <= before
+  }
+
+  (fewer, more) = (F64(fitted + less_kemp), F64(fitted + more_kemp))
+  prove 0.0 < F64(fitted) <= fewer <= more
+  (lower, higher) = (F64(fitted) / more, F64(fitted) / fewer)
+  prove 0.0 <= lower <= higher <= 1.0
+  prove share * lower <= share * higher
+  rounding_keeps_order(share * lower * 10_000.0, share * higher * 10_000.0)
+}
+
+proof fn rounding_keeps_order(less: F64, more: F64) {
+  require 0.0 <= less <= more <= 10_000.0
+  claim if less.round().to_int(0, 10_000) is some(low)
+      and more.round().to_int(0, 10_000) is some(high) {
+    low <= high
+  }
+
+  prove less.round() <= more.round()
+}
