@@ -191,3 +191,9 @@ test "a split takes 100 fibers of 5 to 90 microns" with scenarios { expect_repor
 test "kemp can leave too little undercoat, and is no coat by itself" with scenarios {
   expect_report("mostly_kemp")
 }
+
+test "one coat that was read from two scales isn't split" with scenarios {
+  expect_report("merged_scales")
+}
+
+test "coats have to print at least 12.0 microns apart" with scenarios { expect_report("least_gap") }
