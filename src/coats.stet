@@ -16,8 +16,8 @@ pub type Coats = split(Split) | no_split(Doubt)
 // Only this module can make one. It's packed, since most fleeces have one. The share is the
 // undercoat's, in hundredths of a percent, and the rest are in tenths of a micron.
 pub type Split { share: u16 where it <= 10_000, means: [u32; 2], spreads: [u32; 2] }
-  // As they're printed, each coat has at least 2% of the fibers, and the undercoat is the finer.
-  claim 200 <= @share <= 9800 and @means[0] < @means[1]
+  // As they're printed, each coat has at least 2%, and the undercoat is at least 12.0 µm finer.
+  claim 200 <= @share <= 9800 and @means[0] + 120 <= @means[1]
 
 pub data Coat { share: Percent, mean: RoughMicrons, spread: RoughMicrons }
 
@@ -293,7 +293,7 @@ pub fn Split.undercoat(self) -> Coat { Coat.new(@share, @means[0], @spreads[0]) 
 
 pub fn Split.outer_coat(self) -> Coat {
   claim result.share + @undercoat().share == 100
-  claim result.share >= 2 and @undercoat().share >= 2 and @undercoat().mean < result.mean
+  claim result.share >= 2 and @undercoat().share >= 2 and @undercoat().mean + 12 <= result.mean
 
   Coat.new(10_000 - @share, @means[1], @spreads[1])
 }

@@ -76,6 +76,18 @@ test "one coat isn't split by any scale of up to 10 microns, or by a few finer r
   }
 }
 
+test "one coat isn't split by any mix of two scales of up to 8 microns" (seed: u32) {
+  var rng = random.new(seed)
+  for _ in 0..10 {
+    curve = bell(1.0, 18.0 + 20.0 * rng.float(), 2.0 + 4.0 * rng.float())
+    exact = sample(rng.below(1 << 40), 100 + rng.below(3000), [curve])
+    finer = u32([1, 100, 300, 1000][rng.below(4)])
+    coarser = u32([2500, 4000, 5000, 8000][rng.below(4)])
+    cut = rng.below(exact.size)
+    expect verdict(rounded(exact[..cut], finer) + rounded(exact[cut..], coarser)) is :no_split(_)
+  }
+}
+
 test "one lopsided population isn't split" {
   skew = each(0.15, 0.25, 0.4, 0.6)
   widths = draw(each(1, 2), each(150, 5000), (edit rng) => 24.0 * (skew * rng.normal()).exp())
