@@ -9,13 +9,6 @@
 - **Should the bell curves be fitted to the widths' logarithms?** They're fitted to the widths, as
   the spec reads. If both coats are lopsided and overlap heavily, that understates the undercoat: by
   5 to 12 points in made-up samples. Real measurements should settle this, and the thresholds below.
-- **Must two coats be some least distance apart?** Not now, and so rule 2 can fail for one coat:
-  - if well over a tenth of the readings are finer than the scale that the rest were rounded to, as
-    when two instruments' are merged. With a 5 µm scale, 5 to 8% of such samples were split.
-  - if it's flat, under 8 µm wide, and rounded by a step such as 0.3 µm that doesn't divide a micron.
-  - if the step is well over 10 µm.
-
-  In the first two, the false coats are at most about 10 µm apart, so a least distance would do.
 - **Must there be a dip between two coats?** Not now: a sag in the slope is enough, so that a small,
   broad outer coat is found. But widths that just thin out steadily, as ones spread evenly in their
   logarithm from 10 to 80 µm do, are split about half the time in a sample of 10,000.
@@ -40,6 +33,7 @@
 6. A measurement or a limit that can't be read stops the run. It's never skipped or guessed at.
 7. Adding dust to a fleece never changes its coats, and adding kemp never raises its share of
    undercoat.
+8. No split shows coats less than 12.0 µm apart.
 
 ## Other rules
 - A sample is split only if its wool passes all of these. The report names the first that it fails:
@@ -48,8 +42,9 @@
     information criterion.
   - *second coat too small:* each coat has at least 20 fibers, and 2% of them all. These are fitted
     figures, so a coat of exactly 20 fibers or 2% may fall on either side.
-  - *coats not distinct:* the means are two typical spreads apart (Ashman's D), and clearly fewer
-    fibers lie between them than a bell-shaped, flat or triangular hump would put there.
+  - *coats not distinct:* the means are at least 12.0 µm apart as they would print, and two typical
+    spreads apart (Ashman's D). Clearly fewer fibers lie between them than a bell-shaped, flat or
+    triangular hump would put there.
 - The undercoat's share is its fitted fibers, divided by all the fitted fibers plus the kemp. If the
   wool passes every test, but that share prints as under 2.00%, it's *second coat too small*.
 - Wool that's more than twice the wool's 99th percentile is a stray, which is left out of the fit and

@@ -139,7 +139,8 @@ name; the line numbers in messages; and reading the yarns' file.
 - A split's two shares add up to 100%.
 
 **Checked on every split:** once its figures are rounded, each share is still at least 2% and the
-undercoat is the finer. If not, there's no split. It's proved that no split gets round that check.
+undercoat is at least 12.0 µm finer. If not, there's no split. It's proved that no split gets round
+that check.
 
 **Only tested:**
 - The fit, against a plain fiber-by-fiber version and against samples from known curves. So are the

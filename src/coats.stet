@@ -38,12 +38,16 @@ pub const min_evidence = 10.0
 // Ashman's D, which is the gap between the means in typical spreads. 2 is the usual threshold.
 const min_separation = 2.0
 
+// Closer curves may just be two marks of a scale, however narrow they are. This is in tenths of a
+// micron, between the means as they're printed.
+const min_gap_tenths = 120
+
 // The hollow between two coats has to be this deep, with this many standard errors to spare.
 const min_hollow_depth = 0.05
 const min_hollow_errors = 2.5
 
-// The tests in NOTES.md, apart from the evidence. They have their own figures, so that a slip in a
-// constant above can't change both.
+// The tests in NOTES.md, apart from the evidence and those that Split claims. They have their own
+// figures, so that a slip in a constant above can't change both.
 pub spec fn passes_tests(curves: Pair, sample: Sample) -> Bool {
   sample.wool.size >= 100
     and are_distinct_coats(curves, sample.binned_fibers)
@@ -141,8 +145,8 @@ fn judge(sample: Sample, range: Range) -> Coats? {
   if reason is some(sure) { return :no_split(sure) }
   if not (try has_hollow(sample, range)) { return :no_split(:indistinct) }
 
-  coats = round_to_coats(range.low, sample)
-  if coats == round_to_coats(range.high, sample) { coats } else { none }
+  coats = round_to_coats(closest, sample)
+  if coats == round_to_coats(farthest, sample) { coats } else { none }
 }
 
 // The reason not to trust a fit, if there's any. Each test is worded so that a NaN fails it.
@@ -271,7 +275,7 @@ fn log_normal_log_likelihood(bins: [Bin]) -> F64 {
 fn round_to_coats(curves: Pair, sample: Sample) -> Coats {
   [fine, coarse] = curves
   means = [to_tenths(fine.mean), to_tenths(coarse.mean)]
-  if means[0] >= means[1] { return :no_split(:indistinct) }
+  if means[1] < means[0] + min_gap_tenths { return :no_split(:indistinct) }
 
   share = undercoat_share(fine.share, sample.binned_fibers, sample.kemp_fibers)
   if not 200 <= share <= 9800 { return :no_split(:tiny_coat) }

@@ -217,6 +217,30 @@ test "a range that leaves the verdict open is settled by the real fit" {
   expect separate(prepared, :first_start(range)) == verdict(widths)
 }
 
+fn two_heaps(fine: Nanometers, coarse: Nanometers) -> List<Nanometers> {
+  [fine - 500, fine + 500].repeat(70) + [coarse - 500, coarse + 500].repeat(30)
+}
+
+test "the gap between coats is taken from their printed means" {
+  expect verdict(two_heaps(18_049, 29_951)) is :split(_)
+  expect verdict(two_heaps(18_051, 30_049)) == :no_split(:indistinct)
+}
+
+test "a range leaves the gap open, even if both of its ends print 11.9 apart" {
+  range = Range {
+    low: [bell(0.7, 18.04, 0.5), bell(0.3, 29.94, 0.5)],
+    high: [bell(0.7, 18.06, 0.5), bell(0.3, 29.96, 0.5)],
+  }
+
+  expect judge(Sample.new(two_heaps(18_049, 29_951)), range) is none
+}
+
+test "coats that are too close keep that reason, however much kemp there is" {
+  hairs = List.filled(10_000, u32(120_000))
+  expect verdict(two_heaps(18_000, 29_000) + hairs) == :no_split(:indistinct)
+  expect verdict(two_heaps(18_000, 30_000) + hairs) == :no_split(:tiny_coat)
+}
+
 // Moves one fiber after another toward its width in `to`, by this many nanometers in all.
 fn partway(from: [Nanometers], to: [Nanometers], nanometers: Int) -> List<Nanometers> {
   var widths = copy from, left = nanometers
@@ -287,7 +311,13 @@ const thresholds = [
     passing: two_coats(0.96, 70.0, 5.0),
     reason: :tiny_coat,
   },
-  // The separation, and the hollow.
+  // The gap, the separation, and the hollow.
+  Threshold {
+    size: 1000,
+    failing: two_coats(0.5, 33.0, 1.5),
+    passing: two_coats(0.5, 35.0, 1.5),
+    reason: :indistinct,
+  },
   Threshold {
     size: 1000,
     failing: two_coats(0.5, 45.0, 45.0),

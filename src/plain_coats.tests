@@ -32,7 +32,8 @@ pub fn separate(measured: [Nanometers]) -> Verdict {
   fit = mixture.fit_two(bins, min_spread) else return :no_split(:one_population)
   gain = fit.log_likelihood - one_population_log_likelihood(bins, min_spread)
   if doubt(fit, count_fibers(bins), gain) is some(reason) { return :no_split(reason) }
-  if not has_hollow(widths, fit, step) { return :no_split(:indistinct) }
+  gap = units.round_microns(fit.coarse.mean) - units.round_microns(fit.fine.mean)
+  if gap < 12 or not has_hollow(widths, fit, step) { return :no_split(:indistinct) }
 
   (fitted, kemp) = (F64(count_fibers(bins)), F64(measured.count(width => width > 90_000)))
   hundredths = (fit.fine.share * (fitted / (fitted + kemp)) * 10_000.0).round()
