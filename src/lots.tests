@@ -1,4 +1,5 @@
 import random
+import ./plain_packing
 import ./sample { Sample }
 import ./units { Nanometers, Weight, WidthLimit }
 
@@ -76,4 +77,48 @@ test "lots keep the rules, and no wanted lot can be made from what's left" (seed
     expect made <= (yarn.max_lots else made)
     expect yarn.max_lots == made or not could_fill_a_lot(left, yarn)
   }
+}
+
+// The lots that a fresh search for each one makes from these fleeces, preferring the first.
+fn plain_lots(ids: [Size], fleeces: [Fleece], yarn: Yarn) -> List<List<Size>> {
+  (low, high) = (yarn.min_kg.units, yarn.max_kg.units)
+  var pool = ids.reversed(), lots = List<List<Size>>()
+  while plain_packing.choose(pool, id => fleeces[id].weight.units, low, high) is some(positions) {
+    lots.push(positions.map(at => pool.remove(at)).sorted())
+  }
+
+  lots
+}
+
+fn flock(edit rng: random.Rng, size: Size, width: Nanometers) -> List<Fleece> {
+  List.filled_by(size, _ => wool(Weight.units(1400 + rng.below(1601)), width))
+}
+
+fn with_leeway(grams: Int, leeway: Int) -> Yarn {
+  Yarn { ..lopi, min_kg: Weight.units(grams), max_kg: Weight.units(grams + leeway) }
+}
+
+test "with under 50 g of leeway, a yarn gets about as many lots, and leaves none" (seed: u32) {
+  var rng = random.new(seed)
+  fleeces = flock(edit rng, rng.below(150), 20_000)
+  yarn = with_leeway(3000 + rng.below(5000), [0, 1, 10, 49][rng.below(4)])
+  plan = sort_into_lots(fleeces, [yarn])
+  expect plan.lots.size + 4 >= plain_lots(all_ids(fleeces.size), fleeces, yarn).size
+  expect plain_lots(plan.left_over, fleeces, yarn).is_empty()
+}
+
+test "with 50 g of leeway or more, a yarn gets just the plain search's lots" (seed: u32) {
+  var rng = random.new(seed)
+  fleeces = flock(edit rng, 150, 20_000)
+  yarn = with_leeway(3000 + rng.below(9000), [50, 51, 500][rng.below(3)])
+  expect sort_into_lots(fleeces, [yarn]).lots.map(lot => lot.members)
+    == plain_lots(all_ids(fleeces.size), fleeces, yarn)
+}
+
+test "a yarn of an exact weight also leaves the fine fleeces for one that needs them" {
+  var rng = random.new(1)
+  fleeces = flock(edit rng, 100, 20_000) + flock(edit rng, 200, 35_000)
+  plan = sort_into_lots(fleeces, [Yarn { ..with_leeway(5000, 0), max_lots: 10 }, lace])
+  exact = plan.lots.filter(lot => lot.yarn == 0)
+  expect exact.size == 10 and exact.all(lot => lot.members.all(id => id >= 100))
 }

@@ -197,3 +197,7 @@ test "one coat that was read from two scales isn't split" with scenarios {
 }
 
 test "coats have to print at least 12.0 microns apart" with scenarios { expect_report("least_gap") }
+
+test "a lot of an exact weight passes over the fleeces that would block it" with scenarios {
+  expect_report("exact_lot", "yarn,min_kg,max_kg\nexact,5,5\n")
+}
