@@ -65,3 +65,7 @@
 - An unknown column in the yarns' file is refused, since it may be a misspelled limit.
 - A yarn prefers the fleeces that the fewest later yarns could use, and then the earliest in the
   file. Lots are filled one at a time, so another grouping might make more of them.
+- A yarn whose `max_kg` is less than 0.05 above its `min_kg`, and at most 100, goes through its
+  fleeces in that order too. Each one makes a lot with some that are waiting if it can, and otherwise
+  waits. The lot is as light as it can be. Its other fleeces are of the weights that have been
+  waiting longest without a break, and are the earliest of each weight.

@@ -82,7 +82,8 @@ column that's missing or blank sets no limit.
 A fleece's widths are gathered into narrow bins (src/histogram.stet). The fit (src/mixture.stet)
 repeatedly accumulates both curves' weighted moments with SIMD (src/moments.stet), and
 src/coats.stet decides whether the sample supports it, by the tests in NOTES.md. src/lots.stet then
-fills the lots.
+fills the lots, with a search (src/packing.stet). For a yarn with under 50 g of leeway,
+src/matching.stet first lines up the fleeces that go together, so that the search is quick.
 
 That fit defines the answers, but most fleeces don't need it. The same rounds are first rehearsed in
 cheaper arithmetic, sixteen fits at a time (src/rehearsal.stet). If every fit within a margin of the
@@ -99,9 +100,10 @@ On four cores with AVX-512, and with the file in the system's cache, that takes 
 and 20 MB of memory. With only AVX2 it takes about 0.9 seconds. A pipe is slower than a file, since
 the cores have to take turns to read it.
 
-Small lots with almost no leeway in their weight are far slower, since the time grows faster than
-the clip. With fleeces weighed to the gram, lots of exactly 5 kg took 8 seconds for 10,000 fleeces
-and nearly 4 minutes for 100,000. Lots of 5 to 5.5 kg took under a second.
+With 100,000 fleeces weighed to the gram, lots of exactly 5 kg take about 0.2 seconds, and lots of
+exactly 100 kg under 2. Other yarns use the search alone, which slows down if thousands of fleeces
+have to wait for partners. Lots of 6 to 6.05 kg took 12 seconds. An exact weight above 100 kg can take
+longer, if only a few of the fleeces can make up its last grams.
 
 ## What's proved, and what isn't
 src/written.stet defines what the fleeces' file means, and src/proofs/ has the longer lemmas.
@@ -162,10 +164,10 @@ that check.
   the coarse share and the fitted share of undercoat.
 - No yarn gets more lots than it wants.
 - The search for lots can't panic, and only stops short if no lot can be made from the fleeces that
-  it still has.
+  it still has. Lining them up for it can't panic either, and only changes their order.
 
-**Only tested:** that the search is given every free fleece that suits the yarn, and which fleeces
-it prefers.
+**Only tested:** that the search is given every free fleece that suits the yarn, which fleeces it
+prefers, and how many lots it makes and how quickly.
 
 ### The report
 Printing is **only tested,** against a plain version, and test/season.py checks a whole report

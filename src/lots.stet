@@ -1,5 +1,6 @@
 // Sorts fleeces into lots. Fleeces and yarns are known here by their positions in their lists.
 import ./fleece { Fleece }
+import ./matching
 import ./packing
 import ./units { Kilograms }
 import ./yarn { Yarn, is_within_limits }
@@ -51,6 +52,7 @@ pub fn sort_into_lots(fleeces: [Fleece], yarns: [Yarn]) -> Plan {
 
     var pool = take_suitable(edit free, fleeces, yarn)
     put_least_wanted_last(edit pool, fleeces, yarns[at + 1..])
+    put_matches_last(edit pool, fleeces, yarn)
     lots.append(fill_lots(edit pool, fleeces, yarn, at))
     free.append(pool)
   }
@@ -103,6 +105,29 @@ fn put_least_wanted_last(edit pool: List<Size>, fleeces: [Fleece], later_yarns: 
     wanted_by = later_yarns.count(yarn => can_go_in(fleeces[id], yarn))
     -(wanted_by * fleeces.size + id)
   })
+}
+
+// For a yarn with almost no leeway, this puts the fleeces of each proposed lot side by side, where
+// the search finds them at once. It only changes the pool's order, so no rule about lots depends on
+// it.
+fn put_matches_last(edit pool: List<Size>, fleeces: [Fleece], yarn: Yarn) {
+  require yarn.min_kg <= yarn.max_kg
+  proved require all_suit(pool, fleeces, yarn)
+  claim never panics
+  claim is_permutation(pool, old pool)
+
+  (low, high) = (yarn.min_kg.units, yarn.max_kg.units)
+  if not matching.is_worthwhile(low, high) { return }
+
+  items = pool.map(id => matching.Item { id, weight: fleeces[id].weight.units })
+  matches = matching.propose(items, low, high, yarn.max_lots)
+  var lot_of = Map<Size, Size>()
+  for number, ids in matches {
+    for id in ids { lot_of[id] = number }
+  }
+
+  // The first lot goes last, and the fleeces that are in none go first.
+  pool.sort_by_int(id => -(lot_of.get(id) else matches.size))
 }
 
 fn fill_lots(edit pool: List<Size>, fleeces: [Fleece], yarn: Yarn, yarn_id: Size) -> List<Lot> {
