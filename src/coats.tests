@@ -182,7 +182,8 @@ test "the order of the fibers doesn't matter" {
 }
 
 test "odd samples never give coats that can't be told apart" (heaps: List<(Nanometers, u8)>) {
-  widths = heaps.flat_map(((width, count)) => List.filled(count, width))
+  anywhere = heaps.flat_map(((width, count)) => List.filled(count, width))
+  widths = each(anywhere, anywhere.map(width => 5000 + width % 86 * 1000))
   :split(split) = verdict(widths) else return
 
   (fine, coarse) = (split.undercoat(), split.outer_coat())
