@@ -1,27 +1,9 @@
 # Notes
 
 ## Open questions for the owner
-- **Is a coat's share by fiber count or by weight?** It's by count, since that's what is measured.
-  By weight, the outer coat's share would be much larger.
-- **May a fine fleece make up for a coarse one in the same lot?** No: each fleece has to meet the
-  yarn's limits by itself, so the lot meets them however it's mixed. Blending would place more wool.
-- **What do the association's files look like?** The spec doesn't say, so README.md defines them.
-- **Should the bell curves be fitted to the widths' logarithms?** They're fitted to the widths, as
-  the spec reads. If both coats are lopsided and overlap heavily, that understates the undercoat: by
-  5 to 12 points in made-up samples. Real measurements should settle this, and the thresholds below.
-- **Must there be a dip between two coats?** Not now: a sag in the slope is enough, so that a small,
-  broad outer coat is found. But widths that just thin out steadily, as ones spread evenly in their
-  logarithm from 10 to 80 µm do, are split about half the time in a sample of 10,000.
-- **Should a coat of exactly 20 fibers or 2% always count?** The fitted figure is compared, and is
-  just short in 1 to 6% of such samples. Rounding it to whole fibers should admit most of them.
-- **Will spinners ask for small lots of an exact weight, from a very large clip?** That takes minutes
-  (README.md, Speed), because the search starts again for each lot, so as to take the preferred
-  fleeces first. It would take another kind of search to be quick, which might choose other lots.
-- **May a sample on a knife's edge be called one population?** Very rarely, rounding tips the
-  rehearsal and the real fit toward different curves. Most such samples are noticed and given the
-  real fit. A few still get *one population* where that would give a later reason. A split could be
-  lost in the same way, though no such sample is known. This errs on the safe side of rule 2. Ruling
-  it out would take the real fit for every fleece with one coat, and those are the slowest to fit.
+- **May more yarns be grouped the quick way?** One with 0.05 kg of leeway or more, or with lots
+  above 100 kg, uses the search alone. That can still be slow for a very large clip (README.md,
+  Speed). The quick way would choose other lots, and its time grows with a lot's weight.
 
 ## Rules that must always hold
 1. A fleece's coarse count is exactly what I'd get by going through its fibers one at a time, with
@@ -41,14 +23,14 @@
   - *one population:* two curves beat one normal or log-normal curve by 10 on the Bayesian
     information criterion.
   - *second coat too small:* each coat has at least 20 fibers, and 2% of them all. These are fitted
-    figures, so a coat of exactly 20 fibers or 2% may fall on either side.
+    figures.
   - *coats not distinct:* the means are at least 12.0 µm apart as they would print, and two typical
     spreads apart (Ashman's D). Clearly fewer fibers lie between them than a bell-shaped, flat or
     triangular hump would put there.
 - The undercoat's share is its fitted fibers, divided by all the fitted fibers plus the kemp. If the
   wool passes every test, but that share prints as under 2.00%, it's *second coat too small*.
-- Wool that's more than twice the wool's 99th percentile is a stray, which is left out of the fit and
-  the coats' shares. It still counts in the mean and the coarse count.
+- Wool that's more than twice the wool's 99th percentile is a stray, which is left out of the fit
+  and the coats' shares. It still counts in the mean and the coarse count.
 - A coat's spread is never reported below 0.5 µm, or below 0.6 of the step that the widths were
   rounded to, for steps of up to 10 µm. The step is estimated from the bulk of the readings, so a
   few finer ones don't change it.
@@ -66,6 +48,6 @@
 - A yarn prefers the fleeces that the fewest later yarns could use, and then the earliest in the
   file. Lots are filled one at a time, so another grouping might make more of them.
 - A yarn whose `max_kg` is less than 0.05 above its `min_kg`, and at most 100, goes through its
-  fleeces in that order too. Each one makes a lot with some that are waiting if it can, and otherwise
-  waits. The lot is as light as it can be. Its other fleeces are of the weights that have been
-  waiting longest without a break, and are the earliest of each weight.
+  fleeces in that order too. Each one makes a lot with some that are waiting if it can, and
+  otherwise waits. The lot is as light as it can be. Its other fleeces are of the weights that have
+  been waiting longest without a break, and are the earliest of each weight.

@@ -58,8 +58,8 @@ and a file whose lines end in CR alone is refused.
 A width under 5 µm is dust, and one over 90 µm is kemp. The rest are wool, including exactly 5 and
 90. `--coarse` moves neither limit.
 
-A fleece is judged and fitted by its wool alone. Kemp then counts in the outer coat's share, and dust
-in neither. The fiber count, the mean and the coarse figures take in every width.
+A fleece is judged and fitted by its wool alone. Kemp then counts in the outer coat's share, and
+dust in neither. The fiber count, the mean and the coarse figures take in every width.
 
 Width alone can't tell kemp from wool. So outer-coat fibers over 90 µm are left out of that coat's
 mean and spread, and finer kemp can still hide a split.
@@ -78,6 +78,19 @@ column that's missing or blank sets no limit.
 | `max_coarse` | Each fleece's percentage of fibers above the coarseness limit |
 | `min_undercoat`, `max_undercoat` | Each fleece's percentage of undercoat. A fleece with no split meets neither |
 
+## Samples that can still be misjudged
+- **Lopsided coats** that overlap heavily get too little undercoat, by 5 to 12 points in made-up
+  samples, since the curves are fitted to the widths and not to their logarithms.
+- **Widths that thin out steadily** can be split, since no dip is required between coats. Ones
+  spread evenly in their logarithm from 10 to 80 µm are split about half the time in a sample of
+  10,000.
+- **Scales of about 10 µm or more** can split one coat, since two marks can pass for two coats.
+- **Kemp of 90 µm or less** is fitted as wool. It can hide a split. If there's a lot, the split may
+  fall between the wool and the kemp, which overstates the undercoat.
+- **A coat of exactly 20 fibers or 2%** may fall on either side of that limit.
+- **A sample on a knife's edge** may be called "one population", if rounding tips the rehearsal and
+  the real fit toward different curves.
+
 ## How it works
 A fleece's widths are gathered into narrow bins (src/histogram.stet). The fit (src/mixture.stet)
 repeatedly accumulates both curves' weighted moments with SIMD (src/moments.stet), and
@@ -87,8 +100,8 @@ src/matching.stet first lines up the fleeces that go together, so that the searc
 
 That fit defines the answers, but most fleeces don't need it. The same rounds are first rehearsed in
 cheaper arithmetic, sixteen fits at a time (src/rehearsal.stet). If every fit within a margin of the
-rehearsal's would print the same, that's the answer (src/forecast.stet). Otherwise the real fit runs,
-as it does if the rehearsal passed a point of balance, where rounding could have tipped it.
+rehearsal's would print the same, that's the answer (src/forecast.stet). Otherwise the real fit
+runs, as it does if the rehearsal passed a point of balance, where rounding could have tipped it.
 
 ## Speed
 To time 100,000 fleeces, a 2.2 GB file, graded and sorted into lots for five yarns:
@@ -102,8 +115,8 @@ the cores have to take turns to read it.
 
 With 100,000 fleeces weighed to the gram, lots of exactly 5 kg take about 0.2 seconds, and lots of
 exactly 100 kg under 2. Other yarns use the search alone, which slows down if thousands of fleeces
-have to wait for partners. Lots of 6 to 6.05 kg took 12 seconds. An exact weight above 100 kg can take
-longer, if only a few of the fleeces can make up its last grams.
+have to wait for partners. Lots of 6 to 6.05 kg took 12 seconds. An exact weight above 100 kg can
+take longer, if only a few of the fleeces can make up its last grams.
 
 ## What's proved, and what isn't
 src/written.stet defines what the fleeces' file means, and src/proofs/ has the longer lemmas.
@@ -136,7 +149,7 @@ name; the line numbers in messages; and reading the yarns' file.
   in three bands show a hollow. That can be a sag in a slope, and needn't be a dip between peaks.
 - A split has enough evidence for two curves: 10 in the real fit, unless a rehearsal vouched for it.
   A rehearsal only does that if its own evidence is over 14.
-- The bins hold every fiber, before strays are left out.
+- The bins hold all of the wool, before strays are left out.
 - Each fleece is judged by its own sample, and by the forecast that was concluded for that sample.
 - A split's two shares add up to 100%.
 
@@ -151,11 +164,11 @@ that check.
   rounding of the figures.
 - That a rehearsal gives the real fit's answer, and that fits which run side by side stay apart. Its
   margins are estimates, so the tests close in on each threshold, to a nanometer in one fiber. In
-  400,000 such searches between made-up samples, it never made, lost or changed a split. In 19 it
+  400,000 such searches between made-up samples, it never made, lost or changed a split. In 12 it
   gave another reason for no split than the real fit did.
 - That a sample with two coats is split, and one without isn't. That's a statistical judgment, and
-  it has been tried on made-up samples of many shapes, but not on real wool. NOTES.md lists the
-  shapes that are known to be misjudged.
+  it has been tried on made-up samples of many shapes, but not on real wool. The shapes that are
+  known to be misjudged are listed above.
 
 ### Lots
 **Proved,** for fleeces and yarns once they've been read:

@@ -360,7 +360,7 @@ fn any_two_samples(seed: Int) -> (List<Nanometers>, List<Nanometers>) {
   (first, List.filled_by(first.size, at => last[at * last.size / first.size]))
 }
 
-// Unlike `verdict`, this doesn't compare the reasons for no split. NOTES.md says when they differ.
+// Unlike `verdict`, this doesn't compare the reasons for no split. README.md says when they differ.
 fn expect_same_split(widths: [Nanometers]) -> Coats {
   prepared = Sample.new(widths)
   real = separate(prepared, :unknown)
