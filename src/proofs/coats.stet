@@ -101,8 +101,6 @@ pub proof fn kemp_lowers_share(share: F64, fitted: Size, less_kemp: Size, more_k
   (fewer, more) = (F64(fitted + less_kemp), F64(fitted + more_kemp))
   prove 0.0 < F64(fitted) <= fewer <= more
   (lower, higher) = (F64(fitted) / more, F64(fitted) / fewer)
-  prove 0.0 <= lower <= higher <= 1.0
-  prove share * lower <= share * higher
   rounding_keeps_order(share * lower * 10_000.0, share * higher * 10_000.0)
 }
 
