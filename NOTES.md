@@ -1,21 +1,24 @@
 # Notes
 
 ## Open questions for the owner
-- **May more yarns be grouped the quick way?** One with 0.05 kg of leeway or more, or with lots
-  above 100 kg, uses the search alone. That can still be slow for a very large clip (README.md,
-  Speed). The quick way would choose other lots, and its time grows with a lot's weight.
+- **Does "an unblended yarn in its place" start from the same free fleeces?** I took it so. Earlier
+  yarns spare every fleece that may go in a blended yarn alike, fine or coarse. So an earlier yarn
+  can take a fine fleece that it would have spared for an unblended one, and changing a later yarn's
+  limits to blend limits can then cost that yarn lots.
 
 ## Rules that must always hold
 1. A fleece's coarse count is exactly what I'd get by going through its fibers one at a time, with
    dust and kemp counted like any other width.
 2. A sample that doesn't support two distinct populations is reported without a split.
 3. No fleece goes into more than one lot.
-4. Every proposed lot meets the limits that are stated for it.
-5. No fleece goes missing: each is in a lot or is listed as left over.
+4. Every proposed lot meets the limits that are stated for it: on its weight, on each fleece and on
+   its blend.
+5. No fleece goes missing: each is in a lot or is listed as left over, with blending too.
 6. A measurement or a limit that can't be read stops the run. It's never skipped or guessed at.
 7. Adding dust to a fleece never changes its coats, and adding kemp never raises its share of
    undercoat.
 8. No split shows coats less than 12.0 µm apart.
+9. The blend figures that are shown for a lot are that lot's own.
 
 ## Other rules
 - A sample is split only if its wool passes all of these. The report names the first that it fails:
@@ -35,8 +38,8 @@
   rounded to, for steps of up to 10 µm. The step is estimated from the bulk of the readings, so a
   few finer ones don't change it.
 - A fiber exactly at the coarseness limit isn't coarse. A yarn's limits include their ends.
-- The mean and the coarse share are compared with limits exactly, so a mean that prints as 26.00 can
-  miss a limit of 26. The undercoat's share is compared as it's printed.
+- The mean and the coarse share are compared with the limits on each fleece exactly, so a mean that
+  prints as 26.00 can miss a limit of 26. The undercoat's share is compared as it's printed.
 - A fleece is judged on the fibers that were measured, however few.
 - A width may have any number of decimals, and is rounded up to 0.001 µm, which changes no coarse
   count. Dust and kemp go by the rounded width. Weights have at most 3 decimals, and other limits at
@@ -45,9 +48,20 @@
 - Names are the same if they differ only in case, in surrounding spaces, in a space's kind or in
   invisible characters.
 - An unknown column in the yarns' file is refused, since it may be a misspelled limit.
-- A yarn prefers the fleeces that the fewest later yarns could use, and then the earliest in the
-  file. Lots are filled one at a time, so another grouping might make more of them.
-- A yarn whose `max_kg` is less than 0.05 above its `min_kg`, and at most 100, goes through its
-  fleeces in that order too. Each one makes a lot with some that are waiting if it can, and
-  otherwise waits. The lot is as light as it can be. Its other fleeces are of the weights that have
-  been waiting longest without a break, and are the earliest of each weight.
+- A fleece *may go in* a yarn if it meets the limits on each fleece, weighs at most `max_kg`, and has
+  a split where there's a blend limit on undercoat.
+- An unblended yarn prefers the fleeces that may go in the fewest later yarns, and then the earliest
+  in the file. Lots are filled one at a time, so another grouping might make more of them.
+- An unblended yarn whose `max_kg` is less than 0.05 above its `min_kg`, and at most 100, goes
+  through its fleeces in that order too. Each one makes a lot with some that are waiting if it can,
+  and otherwise waits. The lot is as light as it can be. Its other fleeces are of the weights that
+  have been waiting longest without a break, and are the earliest of each weight.
+- A yarn that sets any blend limit is *blended*. A lot's blend figures are its fleeces' printed
+  figures, averaged by weight. They're compared with the blend limits unrounded, and shown to two
+  decimals with halves rounded up.
+- A leftover fleece lists each yarn that it may go in, with "(in a blend)" if its printed figures
+  miss that yarn's blend limits.
+- While it wants more lots, a blended yarn never stops if a lot can be made from free fleeces that
+  each meet its blend limits alone, or if any lot can be made and at most 16 free fleeces may go in
+  it. It never gets fewer lots than an unblended yarn would in its place, with the blend limits
+  added to its limits on each fleece. Its lots are the same on every run.
