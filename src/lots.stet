@@ -1,4 +1,6 @@
 // Sorts fleeces into lots. Fleeces and yarns are known here by their positions in their lists.
+import ./blend
+import ./blending
 import ./fleece { Fleece }
 import ./matching
 import ./packing
@@ -52,8 +54,14 @@ pub fn sort_into_lots(fleeces: [Fleece], yarns: [Yarn]) -> Plan {
 
     var pool = take_suitable(edit free, fleeces, yarn)
     put_least_wanted_last(edit pool, fleeces, yarns[at + 1..])
-    put_matches_last(edit pool, fleeces, yarn)
-    lots.append(fill_lots(edit pool, fleeces, yarn, at))
+    if yarn.is_blended() {
+      proposed = blending.propose(pool, fleeces, yarn)
+      lots.append(take_proposed(edit pool, proposed, fleeces, yarn, at))
+    } else {
+      put_matches_last(edit pool, fleeces, yarn)
+      lots.append(fill_lots(edit pool, fleeces, yarn, at))
+    }
+
     free.append(pool)
   }
 
@@ -93,7 +101,9 @@ fn take_suitable(edit free: List<Size>, fleeces: [Fleece], yarn: Yarn) -> List<S
 }
 
 pub fn can_go_in(fleece: Fleece, yarn: Yarn) -> Bool {
-  fleece.weight <= yarn.max_kg and yarn.suits(fleece)
+  fleece.weight <= yarn.max_kg
+    and yarn.suits(fleece)
+    and (fleece.coats is :split(_) or not yarn.blends_undercoat())
 }
 
 // Lots are filled from the end of the pool, so this saves the fleeces that later yarns could use.
@@ -105,6 +115,13 @@ fn put_least_wanted_last(edit pool: List<Size>, fleeces: [Fleece], later_yarns: 
     wanted_by = later_yarns.count(yarn => can_go_in(fleeces[id], yarn))
     -(wanted_by * fleeces.size + id)
   })
+}
+
+// The members of the lots that an unblended yarn with these weights would make from the pool.
+pub fn group_by_weight(take pool: List<Size>, fleeces: [Fleece], yarn: Yarn) -> List<List<Size>> {
+  var suitable = take_suitable(edit pool, fleeces, yarn)
+  put_matches_last(edit suitable, fleeces, yarn)
+  fill_lots(edit suitable, fleeces, yarn, yarn_id: 0).map(lot => lot.members)
 }
 
 // For a yarn with almost no leeway, this puts the fleeces of each proposed lot side by side, where
@@ -120,14 +137,43 @@ fn put_matches_last(edit pool: List<Size>, fleeces: [Fleece], yarn: Yarn) {
   if not matching.is_worthwhile(low, high) { return }
 
   items = pool.map(id => matching.Item { id, weight: fleeces[id].weight.units })
-  matches = matching.propose(items, low, high, yarn.max_lots)
+  put_last(edit pool, matching.propose(items, low, high, yarn.max_lots))
+}
+
+// The first lot goes last, and the fleeces that are in none go first.
+fn put_last(edit pool: List<Size>, proposed: [List<Size>]) {
+  claim never panics
+  claim is_permutation(pool, old pool)
+
   var lot_of = Map<Size, Size>()
-  for number, ids in matches {
+  for number, ids in proposed {
     for id in ids { lot_of[id] = number }
   }
 
-  // The first lot goes last, and the fleeces that are in none go first.
-  pool.sort_by_int(id => -(lot_of.get(id) else matches.size))
+  pool.sort_by_int(id => -(lot_of.get(id) else proposed.size))
+}
+
+// Each lot is moved out of the pool and then checked, so no rule about lots depends on how they
+// were proposed.
+fn take_proposed(
+  edit pool: List<Size>,
+  proposed: [List<Size>],
+  fleeces: [Fleece],
+  yarn: Yarn,
+  yarn_id: Size,
+) -> List<Lot> {
+  require proposed.size <= (yarn.max_lots else proposed.size)
+
+  put_last(edit pool, proposed)
+  var lots = List<Lot>()
+  for ids in proposed {
+    var members = pool.split_off(pool.size - ids.size)
+    members.sort()
+    if not yarn.allows_lot(blend.of(members, fleeces)) { panic("a proposed lot misses a limit") }
+    lots.push(Lot { yarn: yarn_id, members })
+  }
+
+  lots
 }
 
 fn fill_lots(edit pool: List<Size>, fleeces: [Fleece], yarn: Yarn, yarn_id: Size) -> List<Lot> {

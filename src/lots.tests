@@ -1,11 +1,7 @@
 import random
+import ./made_up_fleeces { split_wool, wool }
 import ./plain_packing
-import ./sample { Sample }
 import ./units { Nanometers, Weight, WidthLimit }
-
-fn wool(weight: Weight, width: Nanometers) -> Fleece {
-  fleece.grade(fleece.measure(weight, [width], 30), Sample.new([width]), :unknown)
-}
 
 const lopi = Yarn { name: "lopi", min_kg: 4, max_kg: 5 }
 const lace = Yarn { name: "lace", min_kg: 4, max_kg: 5, max_mean: 22 }
@@ -121,4 +117,19 @@ test "a yarn of an exact weight also leaves the fine fleeces for one that needs 
   plan = sort_into_lots(fleeces, [Yarn { ..with_leeway(5000, 0), max_lots: 10 }, lace])
   exact = plan.lots.filter(lot => lot.yarn == 0)
   expect exact.size == 10 and exact.all(lot => lot.members.all(id => id >= 100))
+}
+
+const soft = Yarn { ..lopi, name: "soft", blend_max_mean: 26 }
+
+test "a blended yarn makes lots of the fleeces whose printed figures meet its limits" {
+  fleeces = [wool(2, 26_004), wool(2, 40_000), wool(2, 26_000)]
+  expect sort_into_lots(fleeces, [soft])
+    == Plan { lots: [Lot { yarn: 0, members: [0, 2] }], left_over: [1] }
+}
+
+test "an earlier yarn doesn't spare a fleece with no split for a blend of undercoat" {
+  fleeces = [split_wool(4, 80), wool(4, 20_000)]
+  yarns = [Yarn { ..lopi, max_lots: 1 }, Yarn { ..lopi, blend_min_undercoat: 80 }]
+  expect sort_into_lots(fleeces, yarns).lots
+    == [Lot { yarn: 0, members: [1] }, Lot { yarn: 1, members: [0] }]
 }

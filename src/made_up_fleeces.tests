@@ -1,4 +1,4 @@
-// Graded fleeces with chosen figures, for the tests of blends.
+// Graded fleeces with chosen figures, for the tests of lots and blends.
 import ./fleece { Fleece }
 import ./sample { Sample }
 import ./units { Nanometers, Weight }

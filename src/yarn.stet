@@ -1,5 +1,6 @@
 // A spinner's targets for one yarn, and the file that lists them.
 import csv
+import ./blend { Blend }
 import ./fleece { Fleece }
 import ./names { key_of }
 import ./units { Percent, Weight, WidthLimit }
@@ -10,7 +11,8 @@ fn is_printable(name: Str) -> Bool {
   not name.is_empty() and not name.chars.any(c => c.is_unsafe_to_print())
 }
 
-// The weights limit a whole lot, and the rest limit each fleece in it. All include their ends.
+// The weights and the blend limits are for a whole lot, and the rest are for each fleece in it. All
+// include their ends.
 pub data Yarn {
   name: YarnName,
   min_kg: Weight,
@@ -21,6 +23,11 @@ pub data Yarn {
   max_coarse: Percent? = none,
   min_undercoat: Percent? = none,
   max_undercoat: Percent? = none,
+  blend_min_mean: WidthLimit? = none,
+  blend_max_mean: WidthLimit? = none,
+  blend_max_coarse: Percent? = none,
+  blend_min_undercoat: Percent? = none,
+  blend_max_undercoat: Percent? = none,
 }
 
 Yarn is csv.Csv { name as "yarn" }
@@ -65,10 +72,42 @@ fn Yarn.allows_coats(self, fleece: Fleece) -> Bool {
   (@min_undercoat else 0) <= share <= (@max_undercoat else 100)
 }
 
+pub fn Yarn.is_blended(self) -> Bool {
+  @blend_min_mean is not none
+    or @blend_max_mean is not none
+    or @blend_max_coarse is not none
+    or @blends_undercoat()
+}
+
+pub fn Yarn.blends_undercoat(self) -> Bool {
+  @blend_min_undercoat is not none or @blend_max_undercoat is not none
+}
+
+// Whether a lot meets the limits on its weight and on its blend.
+pub fn Yarn.allows_lot(self, lot: Blend) -> Bool {
+  @min_kg.units <= lot.grams <= @max_kg.units and @allows_blend(lot)
+}
+
+// Whether a fleece's printed figures meet the blend limits.
+pub fn Yarn.allows_alone(self, fleece: Fleece) -> Bool { @allows_blend(Blend {}.plus(fleece)) }
+
+fn Yarn.allows_blend(self, lot: Blend) -> Bool {
+  if @blend_min_mean is some(mean) and lot.mean < lot.grams * mean.units { return false }
+  if @blend_max_mean is some(mean) and lot.mean > lot.grams * mean.units { return false }
+  if @blend_max_coarse is some(share) and lot.coarse > lot.grams * share.units { return false }
+
+  undercoat = lot.undercoat else return not @blends_undercoat()
+  if @blend_min_undercoat is some(share) and undercoat < lot.grams * share.units { return false }
+  if @blend_max_undercoat is some(share) and undercoat > lot.grams * share.units { return false }
+  true
+}
+
 pub data BadYarns { message: Text }
 
 const optional_columns: [Str] = [
   "max_lots", "min_mean", "max_mean", "max_coarse", "min_undercoat", "max_undercoat",
+  "blend_min_mean", "blend_max_mean", "blend_max_coarse", "blend_min_undercoat",
+  "blend_max_undercoat",
 ]
 
 pub fn parse(file: [u8]) -> List<Yarn> {
@@ -90,8 +129,8 @@ fn read_rows(text: Str) -> List<Yarn> {
 
     yarn =
       rows.decode<Yarn>(csv.RecordOptions { allow_missing: optional_columns, trim_cells: true })
-    if yarn.backward_range() is some(range) {
-      fail BadYarns { message: "min_{range} is above max_{range}, on line {rows.line}" }
+    if yarn.backward_range() is some((low, high)) {
+      fail BadYarns { message: "{low} is above {high}, on line {rows.line}" }
     }
 
     if not names.add(key_of(yarn.name)) {
@@ -124,9 +163,18 @@ fn check_columns(padded: [Text]) {
   }
 }
 
-fn Yarn.backward_range(self) -> Str? {
-  if @min_kg > @max_kg { return "kg" }
-  if @min_mean is some(low) and @max_mean is some(high) and low > high { return "mean" }
-  if (@min_undercoat else 0) > (@max_undercoat else 100) { return "undercoat" }
+fn Yarn.backward_range(self) -> (Str, Str)? {
+  if @min_kg > @max_kg { return ("min_kg", "max_kg") }
+  if is_backward(@min_mean, @max_mean) { return ("min_mean", "max_mean") }
+  if is_backward(@min_undercoat, @max_undercoat) { return ("min_undercoat", "max_undercoat") }
+  if is_backward(@blend_min_mean, @blend_max_mean) { return ("blend_min_mean", "blend_max_mean") }
+  if is_backward(@blend_min_undercoat, @blend_max_undercoat) {
+    return ("blend_min_undercoat", "blend_max_undercoat")
+  }
+
   none
+}
+
+fn is_backward<T: Ordered>(least: T?, most: T?) -> Bool {
+  least is some(low) and most is some(high) and low > high
 }

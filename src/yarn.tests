@@ -1,3 +1,4 @@
+import ./made_up_fleeces { split_wool, wool }
 import ./sample { Sample }
 import ./units { Nanometers }
 
@@ -28,6 +29,39 @@ test "a limit on the undercoat includes its ends, and takes a split" {
   expect any_wool.suits(unsplit)
   expect not Yarn { ..any_wool, min_undercoat: 0 }.suits(unsplit)
   expect not Yarn { ..any_wool, max_undercoat: 100 }.suits(unsplit)
+}
+
+test "a blend is compared unrounded, and its limits include their ends" {
+  exactly_25 = Yarn { ..any_wool, max_kg: 9, blend_min_mean: 25, blend_max_mean: 25 }
+  expect exactly_25.allows_lot(blend.of([0, 1], [wool(3, 24_000), wool(1, 28_000)]))
+  expect not exactly_25.allows_lot(
+    blend.of([0, 1], [wool(each(2.999, 3.001), 24_000), wool(1, 28_000)])
+  )
+
+  quarter = Yarn { ..any_wool, max_kg: 9, blend_max_coarse: 25 }
+  expect quarter.allows_lot(blend.of([0, 1], [wool(3, 20_000), wool(1, 40_000)]))
+  expect not quarter.allows_lot(blend.of([0, 1], [wool(2.999, 20_000), wool(1, 40_000)]))
+}
+
+test "a fleece meets blend limits alone by its printed figures" {
+  exactly_26 = Yarn { ..any_wool, blend_min_mean: 26, blend_max_mean: 26 }
+  expect exactly_26.allows_alone(wool(1, each(25_995, 26_004)))
+  expect not exactly_26.allows_alone(wool(1, each(25_994, 26_005)))
+}
+
+test "a blend limit on the undercoat includes its ends, and takes a split" {
+  split = split_wool(1, 75)
+  expect Yarn { ..any_wool, blend_min_undercoat: 75, blend_max_undercoat: 75 }.allows_alone(split)
+  expect not Yarn { ..any_wool, blend_min_undercoat: 75.01 }.allows_alone(split)
+  expect not Yarn { ..any_wool, blend_max_undercoat: 74.99 }.allows_alone(split)
+  expect not Yarn { ..any_wool, blend_min_undercoat: 0 }.allows_alone(wool(1, 20_000))
+  expect not Yarn { ..any_wool, blend_max_undercoat: 100 }.allows_alone(wool(1, 20_000))
+}
+
+test "a yarn is blended if it sets any blend limit" {
+  column = each("min_mean", "max_mean", "max_coarse", "min_undercoat", "max_undercoat")
+  yarns = parse("yarn,min_kg,max_kg,{column},blend_{column}\na,1,2,,0\nb,1,2,0,")
+  expect yarns.map(yarn => yarn.is_blended()) == [true, false]
 }
 
 test "columns come in any order, and a blank or missing one sets no limit" {
@@ -69,7 +103,7 @@ const paddings = [
 test "however a heading is padded, the file is refused or keeps every limit" {
   var headings = csv.column_names<Yarn>().map(name => "{name}")
   (column, padding) = (each(0..headings.size), paddings[each(0..paddings.size)])
-  row = "lopi,1,2,3,24,36,35,68,90"
+  row = "lopi,1,2,3,24,36,35,68,90,26,30,25,75,85"
   plain = parse("{headings.join(",")}\n{row}")
   headings[column] = each("\"{padding}{headings[column]}\"", "\"{headings[column]}{padding}\"")
   found = parse("{headings.join(",")}\n{row}") catch _ {
@@ -98,4 +132,18 @@ test "a wrong row is refused" {
   (row, message) = mistakes[each(0..mistakes.size)]
   expect complaint("yarn,min_kg,max_kg,min_mean,max_mean,min_undercoat,max_undercoat\n{row}")
     == message
+}
+
+test "a blend limit is refused like its namesake" {
+  (row, message) = mistakes[each(0..mistakes.size)]
+  heading =
+    "yarn,min_kg,max_kg,blend_min_mean,blend_max_mean,blend_min_undercoat,blend_max_undercoat"
+  var renamed = "{message}"
+  for column in heading.split(',') {
+    if column.strip_prefix("blend_") is some(namesake) {
+      renamed = renamed.replace(namesake, column)
+    }
+  }
+
+  expect complaint("{heading}\n{row}") == renamed
 }
