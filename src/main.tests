@@ -101,6 +101,9 @@ test "a mistake stops the run before anything is printed" with scenarios {
     write_file("bad.csv", "yarn,min_kg,max_kg\nlopi,2,1")
     expect run_command("clip.csv -y bad.csv")
       == refusal(1, "yarns: min_kg is above max_kg, on line 2")
+    write_file("bad.csv", "yarn,min_kg,max_kg,blend_min_mean,blend_max_mean\nsoft,4,6,27,26\n")
+    expect run_command("-y bad.csv", input: "A,2,20\n")
+      == refusal(1, "yarns: blend_min_mean is above blend_max_mean, on line 2")
     expect run_command("clip.csv -y x") == refusal(2, "\"x\": no such file or folder")
     expect run_command("x") == refusal(2, "\"x\": no such file or folder")
     expect run_command("clip.csv --coarse=-1").exit_code == 2
@@ -200,4 +203,16 @@ test "coats have to print at least 12.0 microns apart" with scenarios { expect_r
 
 test "a lot of an exact weight passes over the fleeces that would block it" with scenarios {
   expect_report("exact_lot", "yarn,min_kg,max_kg\nexact,5,5\n")
+}
+
+test "a blend goes by printed figures, and a half is rounded up" with scenarios {
+  expect_report(
+    "blend_printed",
+    """
+      yarn,min_kg,max_kg,max_mean,blend_min_mean,blend_max_mean
+      each,2,2,26,,
+      printed,2,2,,26,26
+      half,3,3,,20,
+      """,
+  )
 }

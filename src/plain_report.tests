@@ -4,7 +4,8 @@ import ./coats { Coat }
 import ./fleece { Fleece }
 import ./lots { Lot, Plan }
 import ./names { Names }
-import ./units { WidthLimit }
+import ./plain_blend
+import ./units { Microns, WidthLimit }
 import ./yarn { Yarn }
 
 pub fn grades(fleeces: [Fleece], names: Names, coarse_limit: WidthLimit) -> Text {
@@ -42,19 +43,33 @@ pub fn proposal(plan: Plan, fleeces: [Fleece], names: Names, yarns: [Yarn]) -> T
   for yarn_id, yarn in yarns {
     var rows = List<List<Text>>()
     for at, lot in plan.lots {
-      if lot.yarn == yarn_id { rows.push(lot_row(at + 1, lot, fleeces, names)) }
+      if lot.yarn == yarn_id { rows.push(lot_row(at + 1, lot, fleeces, names, yarn)) }
     }
 
     wanted = yarn.max_lots.map(most => " of {most} wanted") else ""
     text.add("\n{yarn.name}: {rows.size.with_noun("lot", "lots")}{wanted}\n")
     heading: List<List<Text>> = [
-      ["lot", "kg", "mean µm", "coarse %", "undercoat %", "fleeces"],
+      ["lot", "kg", "mean µm", "coarse %", "undercoat %"]
+        + if_blended(yarn, ["blend µm", "blend coarse %", "blend undercoat %"])
+        + ["fleeces"],
       limits_row(yarn),
     ]
     text.add(unicode.format_table(heading + rows, []))
   }
 
   text + left_over(plan.left_over, fleeces, names, yarns)
+}
+
+fn if_blended(yarn: Yarn, cells: List<Text>) -> List<Text> {
+  if blend_limits(yarn).all(cell => cell == "any") { [] } else { cells }
+}
+
+fn blend_limits(yarn: Yarn) -> List<Text> {
+  [
+    describe_limits(yarn.blend_min_mean, yarn.blend_max_mean),
+    describe_limits(none, yarn.blend_max_coarse),
+    describe_limits(yarn.blend_min_undercoat, yarn.blend_max_undercoat),
+  ]
 }
 
 fn limits_row(yarn: Yarn) -> List<Text> {
@@ -64,7 +79,7 @@ fn limits_row(yarn: Yarn) -> List<Text> {
     describe_limits(yarn.min_mean, yarn.max_mean),
     describe_limits(none, yarn.max_coarse),
     describe_limits(yarn.min_undercoat, yarn.max_undercoat),
-  ]
+  ] + if_blended(yarn, blend_limits(yarn))
 }
 
 fn describe_limits<T: Shown + Copy>(least: T?, most: T?) -> Text {
@@ -76,7 +91,7 @@ fn describe_limits<T: Shown + Copy>(least: T?, most: T?) -> Text {
   }
 }
 
-fn lot_row(number: Int, lot: Lot, fleeces: [Fleece], names: Names) -> List<Text> {
+fn lot_row(number: Int, lot: Lot, fleeces: [Fleece], names: Names, yarn: Yarn) -> List<Text> {
   members = lot.members.map(id => fleeces[id])
   [
     "{number}",
@@ -84,8 +99,24 @@ fn lot_row(number: Int, lot: Lot, fleeces: [Fleece], names: Names) -> List<Text>
     describe_range(members.map(member => member.rounded_mean())),
     describe_range(members.map(member => member.rounded_coarse_share())),
     describe_undercoats(members),
-    lot.members.map(id => names.of(id)).join(", "),
   ]
+    + if_blended(yarn, [
+      describe_average(members, member => member.rounded_mean().units),
+      describe_average(members, member => member.rounded_coarse_share().units),
+      describe_average(members, member => member.undercoat_share()?.units),
+    ])
+    + [lot.members.map(id => names.of(id)).join(", ")]
+}
+
+fn describe_average(members: [Fleece], hundredths: fn(Fleece) -> Int?) -> Text {
+  var total = i128(0), grams = i128(0)
+  for member in members {
+    figure = hundredths(member) else return "no split"
+    total += i128(figure) * member.weight.units
+    grams += member.weight.units
+  }
+
+  "{Microns.units(Int(total.div_round(grams, :half_up) else panic("a lot is never empty")))}"
 }
 
 fn describe_range<T: Shown + Ordered + Copy>(values: [T]) -> Text {
@@ -104,7 +135,14 @@ fn describe_undercoats(members: [Fleece]) -> Text {
 fn left_over(ids: [Size], fleeces: [Fleece], names: Names, yarns: [Yarn]) -> Text {
   var rows = List<List<Text>>()
   for id in ids {
-    suited = yarns.filter(yarn => lots.can_go_in(fleeces[id], yarn)).map(yarn => yarn.name)
+    suited = yarns.filter(yarn => plain_blend.may_go_in(fleeces[id], yarn)).map(yarn => {
+      if plain_blend.meets_blend_limits([fleeces[id]], yarn) {
+        yarn.name
+      } else {
+        "{yarn.name} (in a blend)"
+      }
+    })
+
     rows.push([
       names.of(id),
       "suits {if suited.is_empty() { "no yarn" } else { suited.join(", ") }}",

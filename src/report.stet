@@ -1,5 +1,6 @@
 // The text that the command prints.
 import io
+import ./blend { Blend }
 import ./clip { Clip }
 import ./coats { Coat }
 import ./columns { Sheet }
@@ -73,9 +74,9 @@ pub fn proposal(plan: Plan, clip: Clip, yarns: [Yarn], add: fn([u8]) fails io.Er
     columns.print(
       2 + made.size,
       (edit sheet, row) => match row {
-        0 => text_cells(edit sheet, ["lot", "kg", "mean µm", "coarse %", "undercoat %", "fleeces"])
+        0 => text_cells(edit sheet, lots_heading(yarn))
         1 => text_cells(edit sheet, limits_row(yarn))
-        else => lot_row(edit sheet, made[row - 2] + 1, plan.lots[made[row - 2]], clip)
+        else => lot_row(edit sheet, made[row - 2] + 1, plan.lots[made[row - 2]], clip, yarn)
       },
       add,
     )
@@ -87,13 +88,26 @@ pub fn proposal(plan: Plan, clip: Clip, yarns: [Yarn], add: fn([u8]) fails io.Er
   }, add)
 }
 
+fn lots_heading(yarn: Yarn) -> List<Text> {
+  var cells: List<Text> = ["lot", "kg", "mean µm", "coarse %", "undercoat %"]
+  if yarn.is_blended() { cells += ["blend µm", "blend coarse %", "blend undercoat %"] }
+  cells + ["fleeces"]
+}
+
 fn limits_row(yarn: Yarn) -> List<Text> {
-  [
+  cells: List<Text> = [
     "limits",
     "{yarn.min_kg} to {yarn.max_kg}",
     describe_limits(yarn.min_mean, yarn.max_mean),
     describe_limits(none, yarn.max_coarse),
     describe_limits(yarn.min_undercoat, yarn.max_undercoat),
+  ]
+  if not yarn.is_blended() { return cells }
+
+  cells + [
+    describe_limits(yarn.blend_min_mean, yarn.blend_max_mean),
+    describe_limits(none, yarn.blend_max_coarse),
+    describe_limits(yarn.blend_min_undercoat, yarn.blend_max_undercoat),
   ]
 }
 
@@ -106,7 +120,7 @@ fn describe_limits<T: Shown + Copy>(least: T?, most: T?) -> Text {
   }
 }
 
-fn lot_row(edit sheet: Sheet, number: Int, lot: Lot, clip: Clip) {
+fn lot_row(edit sheet: Sheet, number: Int, lot: Lot, clip: Clip, yarn: Yarn) {
   sheet.add_number(number, places: 0)
   sheet.next_cell()
   sheet.add_decimal(lots.weigh(lot.members, clip.fleeces))
@@ -125,10 +139,24 @@ fn lot_row(edit sheet: Sheet, number: Int, lot: Lot, clip: Clip) {
   }
 
   sheet.next_cell()
+  if yarn.is_blended() { blend_cells(edit sheet, blend.of(lot.members, clip.fleeces)) }
   for at, id in lot.members {
     if at > 0 { sheet.add_simple(", ") }
     sheet.add(clip.names.of(id))
   }
+}
+
+fn blend_cells(edit sheet: Sheet, lot: Blend) {
+  sheet.add_decimal(lot.rounded_mean())
+  sheet.next_cell()
+  sheet.add_decimal(lot.rounded_coarse_share())
+  sheet.next_cell()
+  match lot.rounded_undercoat_share() {
+    some(share) => sheet.add_decimal(share)
+    none => sheet.add_simple("no split")
+  }
+
+  sheet.next_cell()
 }
 
 fn describe_range<D: Decimal>(edit sheet: Sheet, values: [D]) {
@@ -150,6 +178,7 @@ fn left_over_row(edit sheet: Sheet, clip: Clip, id: Size, yarns: [Yarn]) {
     if not lots.can_go_in(graded, yarn) { continue }
     if suits_any { sheet.add_simple(", ") }
     sheet.add(yarn.name)
+    if yarn.is_blended() and not yarn.allows_alone(graded) { sheet.add_simple(" (in a blend)") }
     suits_any = true
   }
 

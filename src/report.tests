@@ -7,10 +7,24 @@ import ./fleece { Fleece }
 
 const odd_names: [Str] = ["a", "Móra", "羊毛", "e\u{301}", "❤\u{fe0f}", "a long name for a sheep"]
 
-const yarns: [Yarn] = [
+const unblended_yarns: [Yarn] = [
   Yarn { name: "léttlopi", min_kg: 2, max_kg: 3, max_lots: 2, min_undercoat: 50 },
   Yarn { name: "lace", min_kg: 5, max_kg: 1000, max_mean: 29 },
   Yarn { name: "rug", min_kg: 1, max_kg: 50_000, max_lots: 3, min_mean: 20, max_coarse: 90 },
+]
+
+const blended_yarns: [Yarn] = [
+  Yarn { name: "lopi", min_kg: 1, max_kg: 900, blend_min_undercoat: 40, blend_max_undercoat: 80 },
+  Yarn {
+    name: "soft",
+    min_kg: 2,
+    max_kg: 90,
+    max_lots: 9,
+    blend_max_mean: 29,
+    blend_max_coarse: 50,
+  },
+  Yarn { name: "lace", min_kg: 5, max_kg: 1000, max_mean: 29 },
+  Yarn { name: "rug", min_kg: 1, max_kg: 50_000, max_lots: 3, blend_min_mean: 35 },
 ]
 
 fn random_fleece(edit rng: random.Rng) -> Fleece {
@@ -21,7 +35,7 @@ fn random_fleece(edit rng: random.Rng) -> Fleece {
   fleece.grade(fleece.measure(weight, widths, 30), Sample.new(widths), :unknown)
 }
 
-fn expect_same_as_plain(seed: Int, count: Size) {
+fn expect_same_as_plain(seed: Int, count: Size, yarns: [Yarn]) {
   var rng = random.new(seed), printed = List<u8>()
   fleeces = List.filled_by(count, _ => random_fleece(edit rng))
   var names = Names.new()
@@ -33,6 +47,11 @@ fn expect_same_as_plain(seed: Int, count: Size) {
     == plain_report.grades(fleeces, names, 30) + plain_report.proposal(plan, fleeces, names, yarns)
 }
 
-test "the report is the plain version's" (seed: u32) { expect_same_as_plain(seed, seed % 12) }
+test "the report is the plain version's" (seed: u32) {
+  expect_same_as_plain(seed, seed % 12, unblended_yarns)
+  expect_same_as_plain(seed, seed % 12, blended_yarns)
+}
 
-test "columns line up across the parts of a long report" { expect_same_as_plain(1, 600) }
+test "columns line up across the parts of a long report" {
+  expect_same_as_plain(1, 600, each(unblended_yarns, blended_yarns))
+}
