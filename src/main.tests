@@ -216,3 +216,66 @@ test "a blend goes by printed figures, and a half is rounded up" with scenarios 
       """,
   )
 }
+
+test "a coarser fleece goes in a blend with a finer one" with scenarios {
+  expect_report(
+    "blend",
+    """
+      yarn,min_kg,max_kg,blend_max_mean
+      soft,4,4.5,26
+      """,
+  )
+}
+
+test "a blend that would print as its limit can miss it" with scenarios {
+  expect_report(
+    "blend_unrounded",
+    """
+      yarn,min_kg,max_kg,blend_max_mean
+      over,8.001,8.001,26
+      just,4,4,26
+      """,
+  )
+}
+
+test "the limits on each fleece still apply in a blend" with scenarios {
+  expect_report(
+    "blend_and_each",
+    """
+      yarn,min_kg,max_kg,max_lots,max_mean,blend_max_coarse
+      soft,4,4.2,2,30,15
+      """,
+  )
+}
+
+test "a blend of undercoat takes only fleeces with a split" with scenarios {
+  expect_report(
+    "blend_undercoat",
+    """
+      yarn,min_kg,max_kg,blend_max_mean,blend_min_undercoat,blend_max_undercoat
+      lopi,5,5,,75,80
+      plain,3.5,3.5,28,,
+      """,
+  )
+}
+
+test "an earlier yarn spares the fleeces that may go in a blend" with scenarios {
+  expect_report(
+    "blend_spared",
+    """
+      yarn,min_kg,max_kg,max_lots,max_mean,blend_max_mean
+      rug,2,2,1,,
+      soft,4,4,,35,26
+      """,
+  )
+}
+
+test "the one blend among sixteen fleeces is found" with scenarios {
+  expect_report(
+    "blend_of_sixteen",
+    """
+      yarn,min_kg,max_kg,blend_min_mean,blend_max_mean,blend_max_coarse
+      narrow,9,10,27,27.02,22
+      """,
+  )
+}

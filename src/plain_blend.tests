@@ -1,5 +1,6 @@
 // The rules for a blended yarn, in the plainest terms.
 import ./fleece { Fleece }
+import ./plain_packing
 import ./yarn { Yarn }
 
 pub fn may_go_in(fleece: Fleece, yarn: Yarn) -> Bool {
@@ -7,6 +8,29 @@ pub fn may_go_in(fleece: Fleece, yarn: Yarn) -> Bool {
   yarn.suits(fleece)
     and fleece.weight <= yarn.max_kg
     and not (needs_split and fleece.undercoat_share() is none)
+}
+
+pub fn is_lot(members: [Fleece], yarn: Yarn) -> Bool {
+  yarn.min_kg.units <= members.sum(member => member.weight.units) <= yarn.max_kg.units
+    and members.all(member => may_go_in(member, yarn))
+    and meets_blend_limits(members, yarn)
+}
+
+// Whether a yarn that wants more lots may leave these fleeces free.
+pub fn may_stop(free: [Fleece], yarn: Yarn) -> Bool {
+  pool = free.filter(fleece => may_go_in(fleece, yarn))
+  alone = pool.filter(fleece => meets_blend_limits([fleece], yarn))
+  plain_packing.choose(alone, fleece => fleece.weight.units, yarn.min_kg.units, yarn.max_kg.units)
+      is none
+    and (pool.size > 16 or not has_lot([], pool, yarn))
+}
+
+// Tries every subset that isn't too heavy.
+fn has_lot(chosen: [Fleece], others: [Fleece], yarn: Yarn) -> Bool {
+  if chosen.sum(fleece => fleece.weight.units) > yarn.max_kg.units { return false }
+
+  first = others.first() else return is_lot(chosen, yarn)
+  has_lot(chosen, others[1..], yarn) or has_lot(chosen + [first], others[1..], yarn)
 }
 
 pub fn meets_blend_limits(members: [Fleece], yarn: Yarn) -> Bool {
