@@ -2,6 +2,7 @@
 import ./blend { Blend }
 import ./fleece { Fleece }
 import ./lots
+import ./swapping
 import ./yarn { Yarn }
 
 // Among this many fleeces, no lot may be missed.
@@ -11,6 +12,7 @@ const few_fleeces = 16
 // Returns each lot's members.
 pub fn propose(pool: [Size], fleeces: [Fleece], yarn: Yarn) -> List<List<Size>> {
   var draft = Draft { pool, yarn }
+  draft.add(swapping.propose(pool, fleeces, yarn))
   draft.finish(fleeces)
   draft.lots
 }

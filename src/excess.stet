@@ -1,0 +1,94 @@
+// Puts all of a lot's limits in one form, for the search in src/swapping.stet. A fleece adds a
+// fixed amount to the lot's excess over each limit, and the lot meets them when no excess is
+// above 0.
+import ./fleece { Fleece }
+import ./yarn { Yarn }
+
+// The first two are for `max_kg` and `min_kg`, and the rest for the blend limits. They're whole
+// numbers, so their sums are exact for any real lot.
+const limits = 7
+pub type Excess = [F64; limits]
+
+pub data Item { id: Size, excess: Excess }
+
+pub fn Item.new(id: Size, fleece: Fleece, yarn: Yarn) -> Item {
+  grams = F64(fleece.weight.units)
+  (mean, coarse) = (fleece.rounded_mean().units, fleece.rounded_coarse_share().units)
+  undercoat = fleece.undercoat_share()?.units
+  Item {
+    id,
+    excess: [
+      grams,
+      -grams,
+      grams * gap(yarn.blend_min_mean?.units, mean),
+      grams * gap(mean, yarn.blend_max_mean?.units),
+      grams * gap(coarse, yarn.blend_max_coarse?.units),
+      grams * gap(yarn.blend_min_undercoat?.units, undercoat),
+      grams * gap(undercoat, yarn.blend_max_undercoat?.units),
+    ],
+  }
+}
+
+// It's 0 for a limit that isn't set.
+fn gap(upper: Int?, lower: Int?) -> F64 {
+  if upper is some(high) and lower is some(low) { F64(high - low) } else { 0.0 }
+}
+
+pub fn of_empty_lot(yarn: Yarn) -> Excess {
+  [-F64(yarn.max_kg.units), F64(yarn.min_kg.units), 0.0, 0.0, 0.0, 0.0, 0.0]
+}
+
+pub fn is_too_light(lot: Excess) -> Bool { lot[1] > 0.0 }
+
+pub inline fn plus(a: Excess, b: Excess) -> Excess { each_limit(at => a[at] + b[at]) }
+
+pub inline fn minus(a: Excess, b: Excess) -> Excess { each_limit(at => a[at] - b[at]) }
+
+inline fn each_limit(value: fn(Size) -> F64) -> Excess {
+  var excess = [0.0; limits]
+  for at in 0..limits { excess[at] = value(at) }
+  excess
+}
+
+// What a set of fleeces is like. `scale` makes a typical fleece's excess over each limit about 1,
+// so that grams, microns and percentages can be compared.
+pub type Survey { total: Excess, scale: Excess }
+
+pub fn Survey.new(items: [Item]) -> Survey {
+  var total = [0.0; limits], squares = [0.0; limits]
+  for item in items {
+    total = plus(total, item.excess)
+    squares = each_limit(at => squares[at] + item.excess[at] * item.excess[at])
+  }
+
+  Survey { total, scale: each_limit(at => (F64(items.size) / (squares[at] + 1.0)).sqrt()) }
+}
+
+// How far a lot is from meeting its limits. It's 0 if it meets them.
+pub inline fn Survey.miss(self, lot: Excess) -> F64 { @squared_size(over_limits(lot)) }
+
+pub inline fn Survey.distance(self, lot: Excess, other: Excess) -> F64 {
+  @squared_size(minus(lot, other))
+}
+
+inline fn over_limits(excess: Excess) -> Excess {
+  each_limit(at => if excess[at] > 0.0 { excess[at] } else { 0.0 })
+}
+
+inline fn Survey.squared_size(self, excess: Excess) -> F64 {
+  var sum = 0.0
+  for at in 0..limits {
+    scaled = excess[at] * @scale[at]
+    sum += scaled * scaled
+  }
+
+  sum
+}
+
+// A lot of the least weight, whose blend is that of all the fleeces, or as near as the limits
+// allow. Such a lot leaves the rest as easy to blend as they were.
+pub fn Survey.ideal_lot(self, yarn: Yarn) -> Excess {
+  share = F64(yarn.min_kg.units) / @total[0]
+  lot = plus(of_empty_lot(yarn), each_limit(at => share * @total[at]))
+  minus(lot, over_limits(lot))
+}
