@@ -1,6 +1,7 @@
 // Puts all of a lot's limits in one form, for the search in src/swapping.stet. A fleece adds a
 // fixed amount to the lot's excess over each limit, and the lot meets them when no excess is
 // above 0.
+import sorted
 import ./fleece { Fleece }
 import ./yarn { Yarn }
 
@@ -91,4 +92,36 @@ pub fn Survey.ideal_lot(self, yarn: Yarn) -> Excess {
   share = F64(yarn.min_kg.units) / @total[0]
   lot = plus(of_empty_lot(yarn), each_limit(at => share * @total[at]))
   minus(lot, over_limits(lot))
+}
+
+// A round sets aside at most this part of the fleeces, and isn't worth making for less than that.
+const largest_cut = 16
+const smallest_cut = 512
+
+// Moves the fleeces that spoil the blend most to the end, until all the others together just about
+// meet the blend limits. Returns how many those are. A lot that took a worse one would use up more
+// than its share of the fleeces that can offset it.
+pub fn put_worst_last(edit items: [Item]) -> Size {
+  var kept = items.size
+  loop {
+    survey = Survey(items[..kept])
+    var over = over_limits(survey.total)
+    (over[0], over[1]) = (0.0, 0.0)  // All of them together needn't have one lot's weight.
+
+    // One of the worst fleeces has about twice the excess of a typical one.
+    too_many = (survey.squared_size(over).sqrt() / 2.0).to_int_clamped(0, kept)
+    if too_many <= kept / smallest_cut { return kept }
+
+    cut = min(too_many, kept.ceil_div(largest_cut))
+    pull = each_limit(at => over[at] * survey.scale[at] * survey.scale[at])
+    sorted.select_nth(edit items[..kept], kept - cut, (a, b) => harm(a, pull) < harm(b, pull))
+    kept -= cut
+  }
+}
+
+// How much each gram of a fleece adds to the excesses, which count as much as `pull` says.
+inline fn harm(item: Item, pull: Excess) -> F64 {
+  var sum = 0.0
+  for at in 0..limits { sum += item.excess[at] * pull[at] }
+  sum / item.excess[0]
 }

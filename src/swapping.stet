@@ -21,7 +21,20 @@ const max_extra_patience = 30_000
 pub fn propose(pool: [Size], fleeces: [Fleece], yarn: Yarn) -> List<List<Size>> {
   var search = Search { yarn, rng: random.new(0), patience: patience_for(pool.size) }
   var free = pool.map(id => Item(id, fleeces[id], yarn))
-  while search.can_go_on() and not free.is_empty() { search.make_lots(edit free, fleeces) }
+  var in_use = excess.put_worst_last(edit free)
+  while search.can_go_on() and not free.is_empty() {
+    made = search.lots.size
+    set_aside = free.split_off(in_use)
+    search.make_lots(edit free, fleeces)
+    free.append(set_aside)
+
+    // If the best fleeces make no lot, perhaps for their weights, the next best are let in.
+    in_use = if search.lots.size > made {
+      excess.put_worst_last(edit free)
+    } else {
+      min(2 * in_use + 1, free.size)
+    }
+  }
 
   search.lots
 }

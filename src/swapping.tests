@@ -39,6 +39,19 @@ test "a blend of undercoat is met from both sides" {
   expect count_lots(fleeces, lopi) >= 9
 }
 
+test "fine fleeces aren't spent on very coarse ones, while there are better partners" {
+  fleeces =
+    flock(1, 50, wool(1, 22_000)) + flock(2, 50, wool(1, 29_000)) + flock(3, 200, wool(1, 40_000))
+  expect count_lots(fleeces, soft) >= 20
+}
+
+test "a very coarse fleece is used if the better ones have the wrong weight" {
+  fleeces = List.filled(20, wool(3, 22_000))
+    + List.filled(40, wool(3, 29_000))
+    + List.filled(20, wool(1, 38_000))
+  expect count_lots(fleeces, Yarn { ..soft, min_kg: 4, max_kg: 4 }) == 20
+}
+
 test "the search gives up where no blend is possible" {
   expect count_lots(flock(1, each(0, 1, 100), wool(1, 26_010)), soft) == 0
 }

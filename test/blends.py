@@ -1,0 +1,86 @@
+#!/usr/bin/env python3
+"""Runs the built program on blended yarns, and checks each report as a spinner would."""
+import os
+import re
+import subprocess
+import sys
+from collections import namedtuple
+
+sys.dont_write_bytecode = True
+sys.path.append(os.path.join(os.path.dirname(__file__), "..", "samples"))
+from make_clip import make_fleece
+
+# A run should take a few seconds at most. The rest is for a slow or busy machine.
+MAX_SECONDS = 30
+
+LIMITS = ["min_mean", "max_mean", "max_coarse", "min_undercoat", "max_undercoat"]
+Yarn = namedtuple("Yarn", ["min_kg", "max_kg", *LIMITS], defaults=[""] * len(LIMITS))
+
+# These are as they're printed, in grams and hundredths.
+Fleece = namedtuple("Fleece", "grams mean coarse undercoat")
+
+
+def write_clip(lines):
+    with open("clip.csv", "w") as file:
+        file.writelines(line + "\n" for line in lines)
+
+
+def run(yarns):
+    with open("yarns.csv", "w") as file:
+        print("yarn,min_kg,max_kg", *(f"blend_{limit}" for limit in LIMITS), sep=",", file=file)
+        for at, yarn in enumerate(yarns):
+            print(f"Y{at}", *yarn, sep=",", file=file)
+    command = [os.environ["PROGRAM"], "clip.csv", "--yarns", "yarns.csv"]
+    return subprocess.check_output(command, timeout=MAX_SECONDS, encoding="utf-8")
+
+
+def rows(section, skip):
+    return [re.split("  +", line) for line in section.splitlines()[skip:]]
+
+
+def units(cell):
+    return None if cell.startswith("no split") else int(cell.split("%")[0].replace(".", ""))
+
+
+def check_average(members, figure, shown, least, most):
+    if any(getattr(fleece, figure) is None for fleece in members):
+        assert (shown, least, most) == ("no split", "", "")
+        return
+    grams = sum(fleece.grams for fleece in members)
+    total = sum(fleece.grams * getattr(fleece, figure) for fleece in members)
+    assert units(shown) == (2 * total + grams) // (2 * grams)
+    assert least == "" or total >= round(100 * least) * grams
+    assert most == "" or total <= round(100 * most) * grams
+
+
+def count_lots(report, yarns):
+    """Checks every lot, and that each fleece is listed once. Returns each yarn's number of lots."""
+    _, grades, *tables, left_over = report.split("\n\n")
+    free = {
+        name: Fleece(*map(units, [kg, mean, coarse, undercoat]))
+        for name, kg, _, mean, _, coarse, undercoat, *_ in rows(grades, 1)
+    }
+    for table, yarn in zip(tables, yarns, strict=True):
+        for _, kg, *_, mean, coarse, undercoat, names in rows(table, 3):
+            members = [free.pop(name) for name in names.split(", ")]
+            assert units(kg) == sum(fleece.grams for fleece in members)
+            assert round(1000 * yarn.min_kg) <= units(kg) <= round(1000 * yarn.max_kg)
+            check_average(members, "mean", mean, yarn.min_mean, yarn.max_mean)
+            check_average(members, "coarse", coarse, "", yarn.max_coarse)
+            check_average(members, "undercoat", undercoat, yarn.min_undercoat, yarn.max_undercoat)
+    assert [row[0] for row in rows(left_over, 1)] == list(free)
+    return [len(rows(table, 3)) for table in tables]
+
+
+def check_made_up_clip():
+    write_clip(make_fleece(number, 4000)[0] for number in range(1, 301))
+    for yarn, wanted in [
+        (Yarn(20, 22, max_mean=26, max_coarse=15), 17),
+        (Yarn(20, 22, min_mean=28, max_mean=29, min_undercoat=78, max_undercoat=80), 18),
+    ]:
+        report = run([yarn])
+        assert count_lots(report, [yarn])[0] >= wanted, yarn
+        assert run([yarn]) == report, yarn
+
+
+check_made_up_clip()
