@@ -51,8 +51,39 @@ inline fn each_limit(value: fn(Size) -> F64) -> Excess {
   excess
 }
 
+// A list of items that's stored by limit, so that a vector can hold several fleeces' amounts.
+pub type Pool { ids: List<Size>, amounts: List<List<F64>> }
+
+pub fn Pool.new(items: [Item]) -> Pool {
+  Pool {
+    ids: items.map(item => item.id),
+    amounts: List.filled_by(limits, limit => items.map(item => item.excess[limit])),
+  }
+}
+
+pub fn Pool.size(self) -> Size { @ids.size }
+
+pub fn Pool.item(self, at: Size) -> Item {
+  Item { id: @ids[at], excess: each_limit(limit => @amounts[limit][at]) }
+}
+
+pub fn Pool.items(self) -> List<Item> { List.filled_by(@size(), at => @item(at)) }
+
+pub fn Pool.push(edit self, item: Item) {
+  @ids.push(item.id)
+  for limit in 0..limits { @amounts[limit].push(item.excess[limit]) }
+}
+
+pub fn Pool.swap_remove(edit self, at: Size) -> Item {
+  item = @item(at)
+  @ids.swap_remove(at)
+  for edit amounts in @amounts { amounts.swap_remove(at) }
+  item
+}
+
 // What a set of fleeces is like. `scale` makes a typical fleece's excess over each limit about 1,
-// so that grams, microns and percentages can be compared.
+// so that grams, microns and percentages can be compared. It's 0 for a limit that no fleece adds
+// to.
 pub type Survey { total: Excess, scale: Excess }
 
 pub fn Survey.new(items: [Item]) -> Survey {
@@ -62,11 +93,28 @@ pub fn Survey.new(items: [Item]) -> Survey {
     squares = each_limit(at => squares[at] + item.excess[at] * item.excess[at])
   }
 
-  Survey { total, scale: each_limit(at => (F64(items.size) / (squares[at] + 1.0)).sqrt()) }
+  scale =
+    each_limit(at => if squares[at] > 0.0 { (F64(items.size) / squares[at]).sqrt() } else { 0.0 })
+  Survey { total, scale }
 }
 
 // How far a lot is from meeting its limits. It's 0 if it meets them.
 pub inline fn Survey.miss(self, lot: Excess) -> F64 { @squared_size(over_limits(lot)) }
+
+// Like `miss`, for the lot with each of the fleeces from `first` on. Most of the search's time goes
+// here.
+pub simd fn Survey.miss_with_each(self, lot: Excess, pool: Pool, first: Size, edit misses: [F64]) {
+  misses.fill(0.0)
+  for limit in 0..limits {
+    (so_far, scale) = (lot[limit], @scale[limit])
+    if scale == 0.0 { continue }
+
+    for at, amount in pool.amounts[limit][first..first + misses.size] {
+      over = if so_far + amount > 0.0 { (so_far + amount) * scale } else { 0.0 }
+      misses[at] += over * over
+    }
+  }
+}
 
 pub inline fn Survey.distance(self, lot: Excess, other: Excess) -> F64 {
   @squared_size(minus(lot, other))
@@ -96,7 +144,7 @@ pub fn Survey.ideal_lot(self, yarn: Yarn) -> Excess {
 
 // A round sets aside at most this part of the fleeces, and isn't worth making for less than that.
 const largest_cut = 16
-const smallest_cut = 512
+const smallest_cut = 128
 
 // Moves the fleeces that spoil the blend most to the end, until all the others together just about
 // meet the blend limits. Returns how many those are. A lot that took a worse one would use up more

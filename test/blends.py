@@ -1,6 +1,7 @@
 #!/usr/bin/env python3
 """Runs the built program on blended yarns, and checks each report as a spinner would."""
 import os
+import random
 import re
 import subprocess
 import sys
@@ -83,4 +84,31 @@ def check_made_up_clip():
         assert run([yarn]) == report, yarn
 
 
+def check_large_clip():
+    rng = random.Random(1)
+    samples = [make_fleece(number, 200)[0].split(",", 2)[2] for number in range(1, 1001)]
+    weights = [rng.randint(1400, 3000) / 1000 for _ in range(100_000)]
+    write_clip(f"F{at},{kg},{samples[at % 1000]}" for at, kg in enumerate(weights))
+
+    possible = [
+        Yarn(4, 4.2, max_mean=23, max_coarse=10),
+        Yarn(5, 5, max_mean=26, max_coarse=15),
+        Yarn(25, 27, min_mean=28, max_mean=29, min_undercoat=78, max_undercoat=80),
+        Yarn(9, 10, min_mean=31, max_mean=31.02),
+        Yarn(1000, 1000, min_mean=30),
+    ]
+    lots = count_lots(run(possible), possible)
+    assert all(count * yarn.min_kg > 5000 for count, yarn in zip(lots, possible)), lots
+
+    impossible = [
+        Yarn(4, 6, max_mean=10),
+        Yarn(5, 5, min_mean=60),
+        Yarn(20, 22, min_mean=33, max_coarse=3),
+        Yarn(3.5, 3.5, max_mean=22, max_undercoat=60),
+        Yarn(100_000, 120_000, max_mean=24),
+    ]
+    assert count_lots(run(impossible), impossible) == [0] * 5
+
+
 check_made_up_clip()
+check_large_clip()
