@@ -11,8 +11,46 @@ const few_fleeces = 16
 // The pool has the free fleeces that may go in the yarn, with the ones to use first at its end.
 // Returns each lot's members.
 pub fn propose(pool: [Size], fleeces: [Fleece], yarn: Yarn) -> List<List<Size>> {
+  blended = blend_after([], pool, fleeces, yarn)
+
+  // An unblended yarn's search can be slow, so it's skipped if it couldn't make more lots.
+  unblended = with_blend_limits_on_each(yarn)
+  suitable = pool.filter(id => unblended.suits(fleeces[id]))
+  most = blend.of(suitable, fleeces).grams / yarn.min_kg.units
+  if yarn.max_lots == blended.size or most <= blended.size { return blended }
+
+  start = lots.group_by_weight(suitable, fleeces, unblended)
+  if start.is_empty() { return blended }
+
+  topped_up = blend_after(start, pool, fleeces, yarn)
+  if topped_up.size > blended.size { topped_up } else { blended }
+}
+
+// The yarn's own limits on each fleece are left out, since the pool already meets them.
+fn with_blend_limits_on_each(yarn: Yarn) -> Yarn {
+  Yarn {
+    name: yarn.name,
+    min_kg: yarn.min_kg,
+    max_kg: yarn.max_kg,
+    max_lots: yarn.max_lots,
+    min_mean: yarn.blend_min_mean,
+    max_mean: yarn.blend_max_mean,
+    max_coarse: yarn.blend_max_coarse,
+    min_undercoat: yarn.blend_min_undercoat,
+    max_undercoat: yarn.blend_max_undercoat,
+  }
+}
+
+// Returns the lots of `start`, and then those that can be found in the rest of the pool.
+fn blend_after(
+  start: [List<Size>],
+  pool: [Size],
+  fleeces: [Fleece],
+  yarn: Yarn,
+) -> List<List<Size>> {
   var draft = Draft { pool, yarn }
-  draft.add(swapping.propose(pool, fleeces, yarn))
+  draft.add(start)
+  draft.add(swapping.propose(draft.pool, fleeces, draft.yarn))
   draft.finish(fleeces)
   draft.lots
 }

@@ -41,6 +41,12 @@ fn random_yarn(edit rng: random.Rng) -> Yarn {
   if yarn.is_blended() { yarn } else { random_yarn(edit rng) }
 }
 
+// How many lots the first yarn would get if it weren't blended.
+fn count_unblended_lots(fleeces: [Fleece], yarns: [Yarn]) -> Size {
+  plan = lots.sort_into_lots(fleeces, [plain_blend.unblended(yarns[0])] + yarns[1..])
+  plan.lots.count(lot => lot.yarn == 0)
+}
+
 test "blended lots keep the rules, and a yarn never stops too soon" (seed: u32) {
   var rng = random.new(seed)
   size = rng.below([14, 60][rng.below(2)])
@@ -51,6 +57,7 @@ test "blended lots keep the rules, and a yarn never stops too soon" (seed: u32) 
   var free = List.filled_by(size, id => Size(id))
   for at, yarn in yarns {
     made = plan.lots.filter(lot => lot.yarn == at)
+    expect made.size >= count_unblended_lots(free.map(id => fleeces[id]), yarns[at..])
     for lot in made {
       expect plain_blend.is_lot(lot.members.map(id => fleeces[id]), yarn)
       for id in lot.members {
@@ -80,4 +87,15 @@ test "a lot is found even if only one subset of sixteen fleeces makes it" (subse
 
   // A fleece that's too heavy isn't one of the sixteen.
   expect lots_of(fleeces + [wool(70, 24_000)], yarn) == [members]
+}
+
+test "a yarn gets an unblended yarn's lots if those are more, and then blends the rest" {
+  // In the file's order, these pair off perfectly. Any lot of three would spoil that.
+  pairs = List.filled_by(80, at => {
+    grams = 500 + 100 * (at / 2)
+    wool(Weight.units(if at % 2 == 0 { grams } else { 10_000 - grams }), 26_000)
+  })
+
+  yarn = Yarn { name: "soft", min_kg: 10, max_kg: 10.05, blend_min_mean: 26, blend_max_mean: 26 }
+  expect lots_of(pairs + [wool(5, 21_000), wool(5, 31_000)], yarn).size == 41
 }

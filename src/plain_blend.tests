@@ -25,6 +25,21 @@ pub fn may_stop(free: [Fleece], yarn: Yarn) -> Bool {
     and (pool.size > 16 or not has_lot([], pool, yarn))
 }
 
+// The yarn with its blend limits added to its limits on each fleece.
+pub fn unblended(yarn: Yarn) -> Yarn {
+  Yarn {
+    name: yarn.name,
+    min_kg: yarn.min_kg,
+    max_kg: yarn.max_kg,
+    max_lots: yarn.max_lots,
+    min_mean: [yarn.min_mean, yarn.blend_min_mean].filter_map(limit => limit).max(),
+    max_mean: [yarn.max_mean, yarn.blend_max_mean].filter_map(limit => limit).min(),
+    max_coarse: [yarn.max_coarse, yarn.blend_max_coarse].filter_map(limit => limit).min(),
+    min_undercoat: [yarn.min_undercoat, yarn.blend_min_undercoat].filter_map(limit => limit).max(),
+    max_undercoat: [yarn.max_undercoat, yarn.blend_max_undercoat].filter_map(limit => limit).min(),
+  }
+}
+
 // Tries every subset that isn't too heavy.
 fn has_lot(chosen: [Fleece], others: [Fleece], yarn: Yarn) -> Bool {
   if chosen.sum(fleece => fleece.weight.units) > yarn.max_kg.units { return false }
