@@ -65,3 +65,17 @@
   each meet its blend limits alone, or if any lot can be made and at most 16 free fleeces may go in
   it. It never gets fewer lots than an unblended yarn would in its place, with the blend limits
   added to its limits on each fleece. Its lots are the same on every run.
+- A blended yarn chooses its lots like this:
+  1. It sets aside the fleeces that spoil the blend most, until the rest together just about meet
+     the blend limits. Whenever those make no lot, it lets in as many again, best first.
+  2. It draws a lot's weight of fleeces at random, from a fixed seed, and adds, swaps or drops one
+     at a time until the lot meets its limits. It aims for a light lot with the average blend of the
+     fleeces in use. It stops after a number of failed draws that grows with the number of fleeces.
+  3. Of what's left, it groups the fleeces that meet the blend limits alone, as an unblended yarn
+     does. Then, if 16 or fewer are free, it tries every subset.
+  4. If an unblended yarn might make more lots, it also tries starting with that yarn's lots and
+     blending the rest, and keeps whichever way makes more.
+  5. To spare fleeces, it starts again without those of its fleeces that the most later yarns could
+     use, or any that are as wanted, and lets them in only afterwards. It keeps that if it makes more
+     lots, or as many from less wanted fleeces, and repeats. It skips this step if it's short of
+     lots and more than 10,000 free fleeces may go in it.

@@ -8,9 +8,44 @@ import ./yarn { Yarn }
 // Among this many fleeces, no lot may be missed.
 const few_fleeces = 16
 
+// Among more than this, a yarn that's short of lots doesn't take the time to spare any.
+const many_fleeces = 10_000
+
 // The pool has the free fleeces that may go in the yarn, with the ones to use first at its end.
 // Returns each lot's members.
-pub fn propose(pool: [Size], fleeces: [Fleece], yarn: Yarn) -> List<List<Size>> {
+pub fn propose(
+  pool: [Size],
+  fleeces: [Fleece],
+  yarn: Yarn,
+  later_yarns: [Yarn],
+) -> List<List<Size>> {
+  var best = most_lots(pool, fleeces, yarn)
+  if yarn.max_lots != best.size and pool.size > many_fleeces { return best }
+
+  // It spares fleeces for later yarns by starting again without the most wanted ones that it used.
+  loop {
+    demands = demands_on(best, fleeces, later_yarns)
+    most = demands.max() else return best
+    start =
+      most_lots(pool.filter(id => lots.wanted_by(fleeces[id], later_yarns) < most), fleeces, yarn)
+    if start.is_empty() { return best }
+
+    other = blend_after(start, pool, fleeces, yarn)
+    if (other.size, -demands_on(other, fleeces, later_yarns).sum()) <= (best.size, -demands.sum()) {
+      return best
+    }
+
+    best = other
+  }
+}
+
+// How many later yarns could use each fleece of these lots.
+fn demands_on(made: [List<Size>], fleeces: [Fleece], later_yarns: [Yarn]) -> List<Int> {
+  made.flat_map(members => members.map(id => lots.wanted_by(fleeces[id], later_yarns)))
+}
+
+// Blends from the start, or after an unblended yarn's lots if that makes more.
+fn most_lots(pool: [Size], fleeces: [Fleece], yarn: Yarn) -> List<List<Size>> {
   blended = blend_after([], pool, fleeces, yarn)
 
   // An unblended yarn's search can be slow, so it's skipped if it couldn't make more lots.

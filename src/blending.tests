@@ -99,3 +99,32 @@ test "a yarn gets an unblended yarn's lots if those are more, and then blends th
   yarn = Yarn { name: "soft", min_kg: 10, max_kg: 10.05, blend_min_mean: 26, blend_max_mean: 26 }
   expect lots_of(pairs + [wool(5, 21_000), wool(5, 31_000)], yarn).size == 41
 }
+
+const lace = Yarn { name: "lace", min_kg: 4, max_kg: 4, max_mean: 22 }
+
+test "a blended yarn leaves the fine fleeces for one that needs them" {
+  fleeces = [wool(2, 20_000), wool(2, 21_000), wool(1.5, 29_000), wool(2.5, 24_000)]
+  soft = Yarn { name: "soft", min_kg: 4, max_kg: 4, max_lots: 1, blend_max_mean: 26 }
+  expect lots.sort_into_lots(fleeces, [soft, lace]).lots.map(lot => lot.members) == [[2, 3], [0, 1]]
+}
+
+test "a blended yarn that needs some of the fine fleeces uses the others first" {
+  fleeces = List.filled(40, wool(2, 22_000))
+    + List.filled(10, wool(2, 24_000))
+    + List.filled(10, wool(2, 28_000))
+  soft = Yarn { name: "soft", min_kg: 4, max_kg: 4, max_lots: 15, blend_max_mean: 26 }
+  expect lots.sort_into_lots(fleeces, [soft, lace]).lots.size == 30
+}
+
+test "a blended yarn gives up no lot to spare a fleece" {
+  fleeces = [
+    wool(2, 22_000),
+    wool(2, 22_000),
+    wool(2, 23_000),
+    wool(2, 29_000),
+    wool(2, 30_000),
+    wool(2, 24_000),
+  ]
+  soft = Yarn { name: "soft", min_kg: 4, max_kg: 4, blend_min_mean: 23, blend_max_mean: 26 }
+  expect lots.sort_into_lots(fleeces, [soft, lace]).lots.map(lot => lot.yarn) == [0, 0, 0]
+}

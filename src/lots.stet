@@ -55,7 +55,7 @@ pub fn sort_into_lots(fleeces: [Fleece], yarns: [Yarn]) -> Plan {
     var pool = take_suitable(edit free, fleeces, yarn)
     put_least_wanted_last(edit pool, fleeces, yarns[at + 1..])
     if yarn.is_blended() {
-      proposed = blending.propose(pool, fleeces, yarn)
+      proposed = blending.propose(pool, fleeces, yarn, yarns[at + 1..])
       lots.append(take_proposed(edit pool, proposed, fleeces, yarn, at))
     } else {
       put_matches_last(edit pool, fleeces, yarn)
@@ -111,10 +111,11 @@ pub fn can_go_in(fleece: Fleece, yarn: Yarn) -> Bool {
 fn put_least_wanted_last(edit pool: List<Size>, fleeces: [Fleece], later_yarns: [Yarn]) {
   claim is_permutation(pool, old pool)
 
-  pool.sort_by_int(id => {
-    wanted_by = later_yarns.count(yarn => can_go_in(fleeces[id], yarn))
-    -(wanted_by * fleeces.size + id)
-  })
+  pool.sort_by_int(id => -(wanted_by(fleeces[id], later_yarns) * fleeces.size + id))
+}
+
+pub inline fn wanted_by(fleece: Fleece, yarns: [Yarn]) -> Int {
+  yarns.count(yarn => can_go_in(fleece, yarn))
 }
 
 // The members of the lots that an unblended yarn with these weights would make from the pool.
