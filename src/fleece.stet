@@ -12,7 +12,7 @@ pub data Fleece {
   coarse_fibers: Size,
   total_width: Int,  // This is in nanometers.
   coats: Coats,
-} where fibers > 0, coarse_fibers <= fibers
+} where fibers > 0, coarse_fibers <= fibers, total_width >= 0
 
 // What's known of a fleece before its fit. These take in every width, even dust and kemp.
 pub data Measures { weight: Weight, fibers: Size, coarse_fibers: Size, total_width: Int }

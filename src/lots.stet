@@ -29,6 +29,23 @@ pub spec fn meets_limits(members: [Size], fleeces: [Fleece], yarn: Yarn) -> Bool
     and yarn.min_kg.units <= grams_of(members, fleeces) <= yarn.max_kg.units
 }
 
+// What the blend limits mean. Each average is a total over the lot's grams, and isn't rounded.
+pub spec fn meets_blend_limits(members: [Size], fleeces: [Fleece], yarn: Yarn) -> Bool {
+  grams = grams_of(members, fleeces)
+  (mean, coarse) = (blend.mean_total(members, fleeces), blend.coarse_total(members, fleeces))
+  (undercoat, are_split) =
+    (blend.undercoat_total(members, fleeces), blend.are_split(members, fleeces))
+  (if yarn.blend_min_mean is some(least) { mean >= grams * least.units })
+    and (if yarn.blend_max_mean is some(most) { mean <= grams * most.units })
+    and (if yarn.blend_max_coarse is some(most) { coarse <= grams * most.units })
+    and (if yarn.blend_min_undercoat is some(least) {
+      are_split and undercoat >= grams * least.units
+    })
+    and (if yarn.blend_max_undercoat is some(most) {
+      are_split and undercoat <= grams * most.units
+    })
+}
+
 // Yarns are served in order, and each takes lots until it has enough or no more can be made.
 pub fn sort_into_lots(fleeces: [Fleece], yarns: [Yarn]) -> Plan {
   // Every fleece is in exactly one place: in one lot, or left over.
@@ -38,6 +55,10 @@ pub fn sort_into_lots(fleeces: [Fleece], yarns: [Yarn]) -> Plan {
 
   claim every lot in result.lots {
     lot.yarn < yarns.size and meets_limits(lot.members, fleeces, yarns[lot.yarn])
+  }
+
+  claim every lot in result.lots {
+    lot.yarn < yarns.size and meets_blend_limits(lot.members, fleeces, yarns[lot.yarn])
   }
 
   claim every at, yarn in yarns {
@@ -50,6 +71,10 @@ pub fn sort_into_lots(fleeces: [Fleece], yarns: [Yarn]) -> Plan {
     invariant every id in 0..fleeces.size { times_placed(lots, id) + times_in(free, id) == 1 }
     invariant every lot in lots {
       lot.yarn < at and meets_limits(lot.members, fleeces, yarns[lot.yarn])
+    }
+
+    invariant every lot in lots {
+      lot.yarn < at and meets_blend_limits(lot.members, fleeces, yarns[lot.yarn])
     }
 
     var pool = take_suitable(edit free, fleeces, yarn)
@@ -164,10 +189,26 @@ fn take_proposed(
   yarn_id: Size,
 ) -> List<Lot> {
   require proposed.size <= (yarn.max_lots else proposed.size)
+  proved require all_suit(pool, fleeces, yarn)
+  claim every id: Int {
+    times_placed(result, id) + times_in(pool, id) == times_in(old pool, id)
+  }
+
+  claim every lot in result {
+    lot.yarn == yarn_id and meets_limits(lot.members, fleeces, yarn)
+  }
+
+  claim every lot in result { meets_blend_limits(lot.members, fleeces, yarn) }
+  claim result.size == proposed.size
 
   put_last(edit pool, proposed)
   var lots = List<Lot>()
   for ids in proposed {
+    invariant all_suit(pool, fleeces, yarn)
+    invariant every id: Int {
+      times_placed(lots, id) + times_in(pool, id) == times_in(old pool, id)
+    }
+
     var members = pool.split_off(pool.size - ids.size)
     members.sort()
     if not yarn.allows_lot(blend.of(members, fleeces)) { panic("a proposed lot misses a limit") }
