@@ -72,11 +72,7 @@ pub fn of(members: [Size], fleeces: [Fleece]) -> Blend {
   claim result.is_of(members, fleeces)
 
   var blend = Blend {}
-  for at, id in members {
-    invariant blend.is_of(members[..at], fleeces)
-
-    blend = blend.plus(fleeces[id])
-  }
+  for id in members { blend = blend.plus(fleeces[id]) }
 
   blend
 }

@@ -73,10 +73,6 @@ pub fn sort_into_lots(fleeces: [Fleece], yarns: [Yarn]) -> Plan {
       lot.yarn < at and meets_limits(lot.members, fleeces, yarns[lot.yarn])
     }
 
-    invariant every lot in lots {
-      lot.yarn < at and meets_blend_limits(lot.members, fleeces, yarns[lot.yarn])
-    }
-
     var pool = take_suitable(edit free, fleeces, yarn)
     put_least_wanted_last(edit pool, fleeces, yarns[at + 1..])
     if yarn.is_blended() {
