@@ -75,7 +75,7 @@
      does. Then, if 16 or fewer are free, it tries every subset.
   4. If an unblended yarn might make more lots, it also tries starting with that yarn's lots and
      blending the rest, and keeps whichever way makes more.
-  5. To spare fleeces, it starts again without those of its fleeces that the most later yarns could
-     use, or any that are as wanted, and lets them in only afterwards. It keeps that if it makes more
-     lots, or as many from less wanted fleeces, and repeats. It skips this step if it's short of
-     lots and more than 10,000 free fleeces may go in it.
+  5. To spare fleeces for later yarns, it starts again with only those that are less wanted than the
+     most wanted one it used, and lets in the others afterwards. It keeps that and repeats if it
+     makes more lots, or as many from less wanted fleeces. It skips this step if it still wants lots
+     and more than 10,000 free fleeces may go in it.

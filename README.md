@@ -77,6 +77,41 @@ column that's missing or blank sets no limit.
 | `min_mean`, `max_mean` | Each fleece's mean width, in microns |
 | `max_coarse` | Each fleece's percentage of fibers above the coarseness limit |
 | `min_undercoat`, `max_undercoat` | Each fleece's percentage of undercoat. A fleece with no split meets neither |
+| `blend_min_mean`, `blend_max_mean` | The lot's mean width, once it's blended |
+| `blend_max_coarse` | The lot's percentage of coarse fibers |
+| `blend_min_undercoat`, `blend_max_undercoat` | The lot's percentage of undercoat. Either one keeps out every fleece with no split |
+
+## Blends
+A lot is carded together, so a coarser fleece can go in with finer ones. A yarn that sets any blend
+limit is *blended*. A lot's blend figures are its fleeces' printed figures, averaged by weight, so
+you can check them from the report. They're compared unrounded, so a blend that prints as 26.00 can
+miss a limit of 26. The limits on each fleece still apply, so `max_mean` can keep a very coarse one
+out.
+
+```text
+soft: 1 lot
+lot     kg              mean µm         coarse %       undercoat %  blend µm       blend coarse %  blend undercoat %  fleeces
+limits  4.000 to 4.500  any             any            any          at most 26.00  any             any
+1       4.200           22.00 to 29.00  0.00 to 50.00  no split     25.67          26.19           no split           Mjöll, Móra
+
+1 fleece left over
+Surtla  suits soft (in a blend)
+```
+
+"(in a blend)" means that the fleece may go in the yarn, but misses its blend limits alone.
+
+A blended yarn never gets fewer lots than an unblended one would from the same free fleeces, with
+the blend limits on each fleece. While it wants more, it never stops if fleeces that each meet the
+blend limits alone could make a lot, or if any lot can be made and at most 16 free fleeces may go in
+it. **Among more than 16, a lot can be missed.** That's likeliest where the limits leave almost no
+room, as with a blend of exactly 27 µm. NOTES.md says how the lots are chosen.
+
+From the made-up clip at 300 fleeces of 4,000 fibers, a yarn with lots of 20 to 22 kg gets:
+
+| Limits | On each fleece | On the blend |
+|-|-|-|
+| At most 26 µm and 15% coarse | 8 lots | 20 lots |
+| 28 to 29 µm and 78 to 80% undercoat | none | 22 lots |
 
 ## Samples that can still be misjudged
 - **Lopsided coats** that overlap heavily get too little undercoat, by 5 to 12 points in made-up
@@ -96,7 +131,9 @@ A fleece's widths are gathered into narrow bins (src/histogram.stet). The fit (s
 repeatedly accumulates both curves' weighted moments with SIMD (src/moments.stet), and
 src/coats.stet decides whether the sample supports it, by the tests in NOTES.md. src/lots.stet then
 fills the lots, with a search (src/packing.stet). For a yarn with under 50 g of leeway,
-src/matching.stet first lines up the fleeces that go together, so that the search is quick.
+src/matching.stet first lines up the fleeces that go together, so that the search is quick. For a
+blended yarn, src/blending.stet proposes the lots, mostly by swapping fleeces (src/swapping.stet),
+and src/lots.stet checks each one.
 
 That fit defines the answers, but most fleeces don't need it. The same rounds are first rehearsed in
 cheaper arithmetic, sixteen fits at a time (src/rehearsal.stet). If every fit within a margin of the
@@ -117,6 +154,10 @@ With 100,000 fleeces weighed to the gram, lots of exactly 5 kg take about 0.2 se
 exactly 100 kg under 2. Other yarns use the search alone, which slows down if thousands of fleeces
 have to wait for partners. Lots of 6 to 6.05 kg took 12 seconds. An exact weight above 100 kg can
 take longer, if only a few of the fleeces can make up its last grams.
+
+Blending adds about a second and a half for those 100,000 fleeces and five yarns
+(samples/five_blends.csv), and about the same where no blend is possible. A blended yarn may also
+have to find out what an unblended one would get, so the slow weights above can be as slow for it.
 
 ## What's proved, and what isn't
 src/written.stet defines what the fleeces' file means, and src/proofs/ has the longer lemmas.
@@ -176,13 +217,21 @@ that check.
 - Every lot's weight is within its yarn's limits. Every fleece in it meets the limits on the mean,
   the coarse share and the fitted share of undercoat.
 - No yarn gets more lots than it wants.
-- The search for lots can't panic, and only stops short if no lot can be made from the fleeces that
+- The blend figures that are worked out for a lot are its own fleeces' printed figures, averaged by
+  weight, with halves rounded up. There's no share of undercoat just when one of them has no split.
+- The search by weight can't panic, and only stops short if no lot can be made from the fleeces that
   it still has. Lining them up for it can't panic either, and only changes their order.
 
+**Checked on every blended lot:** it meets the limits on its weight and on its blend, and its yarn
+wants it. If not, the run stops with a panic before anything is printed. It's proved that no lot
+gets round that check, and that the check is exact. So the first three rules above hold for blended
+yarns too.
+
 **Only tested:** that the search is given every free fleece that suits the yarn, which fleeces it
-prefers, and how many lots it makes and how quickly.
+prefers, and how many lots it makes and how quickly. For a blended yarn, that includes that its lots
+pass the check, that it never stops too soon, and that it gets no fewer lots than an unblended one.
 
 ### The report
-Printing is **only tested,** against a plain version, and test/season.py checks a whole report
-against five million widths. So are the exit codes, including those for lost output and for a file
-that shrinks while it's read.
+Printing is **only tested,** against a plain version. So are the exit codes, including those for
+lost output and for a file that shrinks while it's read. test/season.py checks a whole report
+against five million widths, and test/blends.py works out each blend again from the printed report.
