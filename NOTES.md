@@ -1,10 +1,10 @@
 # Notes
 
 ## Open questions for the owner
-- **Does "an unblended yarn in its place" start from the same free fleeces?** I took it so. Earlier
-  yarns spare every fleece that may go in a blended yarn alike, fine or coarse. So an earlier yarn
-  can take a fine fleece that it would have spared for an unblended one, and changing a later yarn's
-  limits to blend limits can then cost that yarn lots.
+- **Should topping up pass over a blended lot whose blend the fleece would spoil?** The ticket asks
+  only that the fleece may go in the yarn and that there's room. But that could push a lot past its
+  blend limits, against rule 4, so I kept the rule. The blend is checked as each fleece joins, so
+  one is passed over even if a later fleece would have made up for it.
 
 ## Rules that must always hold
 1. A fleece's coarse count is exactly what I'd get by going through its fibers one at a time, with
@@ -12,13 +12,15 @@
 2. A sample that doesn't support two distinct populations is reported without a split.
 3. No fleece goes into more than one lot.
 4. Every proposed lot meets the limits that are stated for it: on its weight, on each fleece and on
-   its blend.
+   its blend. That goes for a topped-up lot too.
 5. No fleece goes missing: each is in a lot or is listed as left over, with blending too.
 6. A measurement or a limit that can't be read stops the run. It's never skipped or guessed at.
 7. Adding dust to a fleece never changes its coats, and adding kemp never raises its share of
    undercoat.
 8. No split shows coats less than 12.0 µm apart.
 9. The blend figures that are shown for a lot are that lot's own.
+10. Topping up never takes a fleece out of a lot, and never changes how many lots a yarn gets.
+11. Without `--top-up`, topping up affects neither the report nor its speed.
 
 ## Other rules
 - A sample is split only if its wool passes all of these. The report names the first that it fails:
@@ -63,8 +65,9 @@
   miss that yarn's blend limits.
 - While it wants more lots, a blended yarn never stops if a lot can be made from free fleeces that
   each meet its blend limits alone, or if any lot can be made and at most 16 free fleeces may go in
-  it. It never gets fewer lots than an unblended yarn would in its place, with the blend limits
-  added to its limits on each fleece. Its lots are the same on every run.
+  it. It never gets fewer lots than an unblended yarn would in its place, starting from the same
+  free fleeces, with the blend limits added to its limits on each fleece. Its lots are the same on
+  every run.
 - A blended yarn chooses its lots like this:
   1. It sets aside the fleeces that spoil the blend most, until the rest together just about meet
      the blend limits. Whenever those make no lot, it lets in as many again, best first.
@@ -79,3 +82,7 @@
      most wanted one it used, and lets in the others afterwards. It keeps that and repeats if it
      makes more lots, or as many from less wanted fleeces. It skips this step if it still wants lots
      and more than 10,000 free fleeces may go in it.
+- `--top-up` needs `--yarns`. It starts once every yarn has its lots, and goes through the leftover
+  fleeces once, in the file's order. Each joins the lowest-numbered lot that can take it, even if
+  that yarn has reached `max_lots`. A lot can take a fleece that may go in its yarn if, with all that
+  has joined it so far and with this fleece, it weighs at most `max_kg` and meets any blend limits.
