@@ -1,45 +1,7 @@
 import random
-import ./made_up_fleeces { split_wool, wool }
+import ./made_up_fleeces { random_blended_yarn, random_flock, wool }
 import ./plain_blend
-import ./units { Percent, Weight, WidthLimit }
-
-// Each width is within a rounding of a whole micron, so printed and exact means often disagree.
-fn random_flock(edit rng: random.Rng, size: Size) -> List<Fleece> {
-  kinds = List.filled_by(8, kind => match kind % 2 {
-    0 => wool(1, u32(1000 * rng.between(22, 34) + rng.between(-5, 5)))
-    else => split_wool(1, 5 * rng.between(13, 19))
-  })
-
-  step = [1, 100, 500][rng.below(3)]
-  List.filled_by(size, _ => Fleece {
-    ..kinds[rng.below(kinds.size)],
-    weight: Weight.units(500 + step * rng.below(2500 / step)),
-  })
-}
-
-fn maybe<T>(edit rng: random.Rng, take limit: T) -> T? {
-  if rng.chance(0.4) { limit } else { none }
-}
-
-fn random_yarn(edit rng: random.Rng) -> Yarn {
-  (grams, mean, share) = (500 * rng.between(2, 16), rng.between(24, 30), rng.between(72, 88))
-  (most_mean, most_share) = (mean + rng.below(3), share + rng.below(6))
-  (max_lots, most_coarse) = (rng.below(5), 10 * rng.below(5))
-  yarn = Yarn {
-    name: "lopi",
-    min_kg: Weight.units(grams),
-    max_kg: Weight.units(grams + [0, 20, 500, 3000][rng.below(4)]),
-    max_lots: maybe<Size>(edit rng, max_lots),
-    max_mean: maybe<WidthLimit>(edit rng, 32),
-    blend_min_mean: maybe(edit rng, WidthLimit.units(100 * mean)),
-    blend_max_mean: maybe(edit rng, WidthLimit.units(100 * most_mean)),
-    blend_max_coarse: maybe(edit rng, Percent.units(100 * most_coarse)),
-    blend_min_undercoat: maybe(edit rng, Percent.units(100 * share)),
-    blend_max_undercoat: maybe(edit rng, Percent.units(100 * most_share)),
-  }
-
-  if yarn.is_blended() { yarn } else { random_yarn(edit rng) }
-}
+import ./units { Weight }
 
 // How many lots the first yarn would get if it weren't blended.
 fn count_unblended_lots(fleeces: [Fleece], yarns: [Yarn]) -> Size {
@@ -51,7 +13,7 @@ test "blended lots keep the rules, and a yarn never stops too soon" (seed: u32) 
   var rng = random.new(seed)
   size = rng.below([14, 60][rng.below(2)])
   fleeces = random_flock(edit rng, size)
-  yarns = List.filled_by(1 + rng.below(3), _ => random_yarn(edit rng))
+  yarns = List.filled_by(1 + rng.below(3), _ => random_blended_yarn(edit rng))
   plan = lots.sort_into_lots(fleeces, yarns)
 
   var free = List.filled_by(size, id => Size(id))
