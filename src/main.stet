@@ -8,6 +8,7 @@ import ./clip { Clip, Collector }
 import ./lots
 import ./pieces
 import ./report
+import ./topping_up
 import ./units { WidthLimit }
 import ./yarn
 
@@ -17,7 +18,8 @@ data Options {
   file: cli.FileOrDash?,
   coarse: WidthLimit = 30,  // count the fibers that are wider than this as coarse
   yarns: cli.File?,         // propose lots for the yarns in this file
-}
+  top_up: Bool,             // add leftover fleeces to the lots that can take them (needs --yarns)
+} where not top_up or yarns is not none, "--top-up needs --yarns"
 
 Options is cli.Cli {
   file as "FILE", coarse as "-c --coarse MICRONS", yarns as "-y --yarns CSV"
@@ -89,7 +91,11 @@ fn run(options: Options) -> u8 {
   // The yarns come first, so that a mistake in them is found before the long work.
   yarns = if options.yarns is some(file) { yarn.parse(io.read(file.path())) } else { none }
   graded = read_clip(options.file?.path(), options.coarse)
-  plan = yarns.map(targets => lots.sort_into_lots(graded.fleeces, targets))
+  plan = yarns.map(targets => {
+    sorted = lots.sort_into_lots(graded.fleeces, targets)
+    if options.top_up { topping_up.top_up(sorted, graded.fleeces, targets) } else { sorted }
+  })
+
   io.with_stdout(add => {
     report.grades(graded, options.coarse, add)
     if plan is some(proposed) and yarns is some(targets) {

@@ -172,10 +172,10 @@ fn case_file(name: Str) -> Text {
   bytes.utf8_lossy()
 }
 
-fn expect_report(name: Str, targets: Str? = none) {
+fn expect_report(name: Str, targets: Str? = none, flags: Str = "") {
   with_tool(() => {
     if targets is some(text) { write_file("yarns.csv", text) }
-    options = if targets is none { "" } else { "--yarns yarns.csv" }
+    options = if targets is none { "" } else { "--yarns yarns.csv {flags}" }
     expect run_command(options, input: case_file("{name}.csv"))
       == CommandResult { stdout: case_file("{name}.txt") }
   })
@@ -278,4 +278,83 @@ test "the one blend among sixteen fleeces is found" with scenarios {
       narrow,9,10,27,27.02,22
       """,
   )
+}
+
+test "a leftover fleece tops up a lot as far as max_kg" with scenarios {
+  expect_report(
+    "top_up",
+    """
+      yarn,min_kg,max_kg,max_mean
+      soft,4,6,26
+      """,
+    "--top-up",
+  )
+}
+
+test "leftover fleeces join in the file's order, even after max_lots" with scenarios {
+  expect_report(
+    "top_up_in_order",
+    """
+      yarn,min_kg,max_kg,max_lots,max_mean
+      soft,4,6,1,26
+      """,
+    "--top-up",
+  )
+}
+
+test "a fleece joins the lowest-numbered lot that has room" with scenarios {
+  expect_report(
+    "top_up_lowest_lot",
+    """
+      yarn,min_kg,max_kg
+      plain,4,6
+      """,
+    "--top-up",
+  )
+}
+
+test "a fleece that an earlier yarn has no room for tops up a later one" with scenarios {
+  expect_report(
+    "top_up_across_yarns",
+    """
+      yarn,min_kg,max_kg,max_lots,min_mean,max_mean
+      soft,4,5,1,,28
+      lopi,5,6.5,1,27,
+      rug,50,60,,,
+      """,
+    "--top-up",
+  )
+}
+
+test "a topped-up lot shows its new blend" with scenarios {
+  expect_report(
+    "top_up_blend",
+    """
+      yarn,min_kg,max_kg,blend_max_mean
+      soft,4,5,26
+      """,
+    "--top-up",
+  )
+}
+
+test "topping up makes no lot, and lists a lot's fleeces in the file's order" with scenarios {
+  expect_report(
+    "top_up_without_lots",
+    """
+      yarn,min_kg,max_kg,max_lots,min_mean,max_mean
+      rug,5,8,,40,
+      none,1,8,0,,
+      soft,3.5,5.5,1,,26
+      """,
+    "--top-up",
+  )
+}
+
+test "topping up needs yarns, and is in the help" with scenarios {
+  with_tool(() => {
+    refused = run_command("--top-up", input: "A,2,22\n")
+    expect refused.exit_code == 2 and refused.stdout == ""
+    expect refused.stderr.contains("--top-up needs --yarns")
+    expect run_command("--help").stdout.contains("--top-up")
+  })
 }
