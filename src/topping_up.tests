@@ -72,3 +72,15 @@ test "topping up gives the plain version's lots" (seed: u32) {
   plan = sort_into_lots(fleeces, yarns)
   expect top_up(plan, fleeces, yarns) == plain_top_up(plan, fleeces, yarns)
 }
+
+test "the first lot with room is found, however far down it is" {
+  full = each(0..3 * 64)
+  in_lots = List.filled(full, wool(6, 22_000)) + List.filled(2, wool(5, 22_000))
+  expect topped_up(in_lots, [wool(1, 22_000)], soft)[full] == [full, full + 2]
+}
+
+test "a lot that misses by a gram doesn't hide the next one" {
+  yarn = Yarn { ..soft, max_kg: 2_000_000 }
+  in_lots = [wool(1_000_000.001, 22_000), wool(1_000_000, 22_000)]
+  expect topped_up(in_lots, [wool(1_000_000, 22_000)], yarn) == [[0], [1, 2]]
+}

@@ -26,12 +26,12 @@ def write_clip(lines):
         file.writelines(line + "\n" for line in lines)
 
 
-def run(yarns):
+def run(yarns, *flags):
     with open("yarns.csv", "w") as file:
         print("yarn,min_kg,max_kg", *(f"blend_{limit}" for limit in LIMITS), sep=",", file=file)
         for at, yarn in enumerate(yarns):
             print(f"Y{at}", *yarn, sep=",", file=file)
-    command = [os.environ["PROGRAM"], "clip.csv", "--yarns", "yarns.csv"]
+    command = [os.environ["PROGRAM"], "clip.csv", "--yarns", "yarns.csv", *flags]
     return subprocess.check_output(command, timeout=MAX_SECONDS, encoding="utf-8")
 
 
@@ -82,6 +82,7 @@ def check_made_up_clip():
         report = run([yarn])
         assert count_lots(report, [yarn])[0] >= wanted, yarn
         assert run([yarn]) == report, yarn
+        assert count_lots(run([yarn], "--top-up"), [yarn]) == count_lots(report, [yarn]), yarn
 
 
 def check_large_clip():
@@ -99,6 +100,7 @@ def check_large_clip():
     ]
     lots = count_lots(run(possible), possible)
     assert all(count * yarn.min_kg > 5000 for count, yarn in zip(lots, possible)), lots
+    assert count_lots(run(possible, "--top-up"), possible) == lots
 
     impossible = [
         Yarn(4, 6, max_mean=10),
