@@ -52,6 +52,8 @@ pub fn Headroom.set(edit self, at: Size, lot: Blend, yarn: Yarn) {
 
 // The first lot in `from..end` that seems to have the headroom.
 pub simd fn Headroom.find(self, needs: Needs, from: Size, end: Size) -> Size? {
+  claim if result is some(at) { from <= at < end }
+
   for start in from..end by block_size {
     var enough = u64.max_value()
     for limit, need in needs {
