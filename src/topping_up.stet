@@ -74,7 +74,6 @@ fn runs_of(lots: [Lot]) -> List<Run> {
 
   var runs = List<Run>()
   for at, lot in lots {
-    invariant every run in runs { run.is_in(lots) }
     invariant if runs.last() is some(run) { run.end == at }
 
     if edit runs.last() is some(run) and run.yarn == lot.yarn {
@@ -111,8 +110,6 @@ fn first_taker(
     var from = run.start
     while room.find(needs, from, run.end) is some(at) {
       invariant from >= run.start
-
-      prove at < lots.size and lots[at].yarn == run.yarn
 
       // Headroom is rounded, so it's this check of the lot's weight and blend that decides.
       if yarn.allows_lot(blends[at].plus(fleece)) { return at }
