@@ -41,9 +41,10 @@ IS-008  suits next-to-skin
 A coat is shown as its share of the fibers, its mean and its standard deviation. A lot's row has
 the range of its fleeces' figures.
 
-`--coarse MICRONS` sets the coarseness limit, which is 30 by default. Without `--yarns`, only the
-grades are printed, and without a file, standard input is read. The exit code is 1 for a mistake in
-a file, 2 for a wrong option or a file that can't be read, and 3 if output was lost.
+`--coarse MICRONS` sets the coarseness limit, which is 30 by default, and `--top-up` adds leftover
+fleeces to the lots. Without `--yarns`, only the grades are printed, and without a file, standard
+input is read. The exit code is 1 for a mistake in a file, 2 for a wrong option or a file that can't
+be read, and 3 if output was lost.
 
 ## The fleeces' file
 Each line has a fleece's name, its weight in kilograms, and its fibers' widths in microns:
@@ -113,6 +114,18 @@ From the made-up clip at 300 fleeces of 4,000 fibers, a yarn with lots of 20 to 
 | At most 26 µm and 15% coarse | 8 lots | 20 lots |
 | 28 to 29 µm and 78 to 80% undercoat | none | 22 lots |
 
+## Topping up
+Lots come out near `min_kg`. With `--top-up`, which needs `--yarns`, every yarn's lots are first made
+as usual. Then each leftover fleece, in the file's order, joins the lowest-numbered lot that can take
+it, even if that yarn has reached `max_lots`. A lot can take a fleece if:
+- the fleece may go in the lot's yarn,
+- the lot, with all that has joined it so far and with this fleece, weighs at most `max_kg`, and
+- the lot then still meets its blend limits, if it has any.
+
+Each fleece is tried once, and stays left over if no lot can take it at its turn. A lot's row shows
+it as it ends up, and added fleeces aren't marked. In the first example, IS-001 joins lot 2 and
+brings it to 7.710 kg, while lot 1 has no room for IS-008.
+
 ## Samples that can still be misjudged
 - **Lopsided coats** that overlap heavily get too little undercoat, by 5 to 12 points in made-up
   samples, since the curves are fitted to the widths and not to their logarithms.
@@ -133,7 +146,8 @@ src/coats.stet decides whether the sample supports it, by the tests in NOTES.md.
 fills the lots, with a search (src/packing.stet). For a yarn with under 50 g of leeway,
 src/matching.stet first lines up the fleeces that go together, so that the search is quick. For a
 blended yarn, src/blending.stet proposes the lots, mostly by swapping fleeces (src/swapping.stet),
-and src/lots.stet checks each one.
+and src/lots.stet checks each one. src/topping_up.stet adds leftover fleeces to the lots that
+src/headroom.stet finds for them.
 
 That fit defines the answers, but most fleeces don't need it. The same rounds are first rehearsed in
 cheaper arithmetic, sixteen fits at a time (src/rehearsal.stet). If every fit within a margin of the
@@ -158,6 +172,9 @@ take longer, if only a few of the fleeces can make up its last grams.
 Blending adds about a second and a half for those 100,000 fleeces and five yarns
 (samples/five_blends.csv), and about the same where no blend is possible. A blended yarn may also
 have to find out what an unblended one would get, so the slow weights above can be as slow for it.
+
+Topping up adds too little to measure to either of those runs. It added about half a second where
+50,000 leftover fleeces each had to be compared with 50,000 lots.
 
 ## What's proved, and what isn't
 src/written.stet defines what the fleeces' file means, and src/proofs/ has the longer lemmas.
@@ -230,6 +247,16 @@ yarns too.
 **Only tested:** that the search is given every free fleece that suits the yarn, which fleeces it
 prefers, and how many lots it makes and how quickly. For a blended yarn, that includes that its lots
 pass the check, that it never stops too soon, and that it gets no fewer lots than an unblended one.
+
+### Topping up
+**Proved:**
+- No fleece leaves a lot, and every yarn keeps just the lots that it had.
+- Every fleece is still in exactly one place.
+- Every lot still meets the limits on its weight, on each fleece and on its blend.
+
+**Only tested,** against a plain version: that a fleece joins a lot whenever one can take it, that
+it's the lowest-numbered one, and that a lot's fleeces are in the file's order. The speed is only
+tested too.
 
 ### The report
 Printing is **only tested,** against a plain version. So are the exit codes, including those for
