@@ -1,6 +1,5 @@
 // Finds the lots that might take a fleece, without trying it in each one. A lot has some headroom
 // under each of its limits, and a fleece needs a fixed amount of it, whichever lot it joins.
-import arrays
 import masks
 import ./blend { Blend }
 import ./fleece { Fleece }
@@ -14,7 +13,9 @@ const limits = 6
 pub type Needs = [F32; limits]
 
 pub fn needs_of(fleece: Fleece, yarn: Yarn) -> Needs {
-  arrays.map(used_by(Blend {}.plus(fleece), yarn), used => F32(used))
+  var needs = [F32(0); limits]
+  for limit, used in used_by(Blend {}.plus(fleece), yarn) { needs[limit] = F32(used) }
+  needs
 }
 
 // An amount is negative if it makes headroom, and 0 for a limit that isn't set.
