@@ -129,6 +129,8 @@ brings it to 7.710 kg, while lot 1 has no room for IS-008.
 ## Samples that can still be misjudged
 - **Lopsided coats** that overlap heavily get too little undercoat, by 5 to 12 points in made-up
   samples, since the curves are fitted to the widths and not to their logarithms.
+- **A small undercoat** can be called "coats not distinct", even with a clear gap between the coats.
+  That was seen in made-up samples with 3 to 12% undercoat.
 - **Widths that thin out steadily** can be split, since no dip is required between coats. Ones
   spread evenly in their logarithm from 10 to 80 µm are split about half the time in a sample of
   10,000.
@@ -177,38 +179,44 @@ Topping up adds too little to measure to either of those runs. It added about ha
 50,000 leftover fleeces each had to be compared with 50,000 lots.
 
 ## What's proved, and what isn't
-src/written.stet defines what the fleeces' file means, and src/proofs/ has the longer lemmas.
+The proofs are about what the program works out. Printing it is only tested (see "The report").
+src/written.stet defines what the fleeces' file means, and src/proofs/ has the longer proofs.
 
 ### Reading and counting
 **Proved:**
-- The pieces that a large file is cut into cover it, and each is graded from exactly the lines that
-  start in it, if the file doesn't change meanwhile.
-- The parsers, with vectors or without, give each cell's width once and in order. They refuse the
-  first cell that isn't a width, and no other.
+- A large file is read in pieces, and each of its lines is in exactly one piece, if the file doesn't
+  change meanwhile.
+- A line's widths are each read once, and in order. The first cell that isn't a width is refused,
+  and a valid width never is.
 - Unless a line is refused, each one that isn't blank or a heading gives exactly one fleece, with
   that line's name and weight. Its coarse count is a plain count of that line's widths above the
   limit, including dust and kemp.
 - No line is accepted with cells after a carriage return, where other programs would start a row.
-- Adding a batch of lines to the clip keeps all of its fleeces, in order and with their names, and
-  fails if one of its lines was refused.
+- Lines are graded in batches. When a batch is added to the results, all of its fleeces are kept, in
+  order and with their names. If one of its lines was refused, adding it fails.
 
 **Only tested:** that every batch is added, and in order; cutting a pipe or a small file into
 batches; reading the text of a name or a weight, and accepting a valid line; refusing a repeated
 name; the line numbers in messages; and reading the yarns' file.
 
 ### Splits
+These proofs are about when a split is allowed. None says that two real coats get a split, or that
+its figures are close to the truth.
+
 **Proved:**
-- A fleece's sample is exactly its line's wool, and the number of its kemp fibers. Adding dust
-  anywhere leaves it the same.
-- For the same fit, more kemp never gives a larger share of undercoat.
+- A fleece's coats are judged from its own wool and its number of kemp fibers, and adding dust
+  changes neither.
+- The verdict of a rehearsal (see "How it works") goes to the fleece that it was worked out for.
+- For the same fitted curves, more kemp never gives a larger share of undercoat.
 - A sample of fewer than 100 wool fibers is never split.
-- A split's figures are rounded from two curves that pass the tests in NOTES.md: each has 20 fibers
-  and 2% of those fitted, their means are two typical spreads apart, and exact counts of the wool
-  in three bands show a hollow. That can be a sag in a slope, and needn't be a dip between peaks.
-- A split has enough evidence for two curves: 10 in the real fit, unless a rehearsal vouched for it.
-  A rehearsal only does that if its own evidence is over 14.
-- The bins hold all of the wool, before strays are left out.
-- Each fleece is judged by its own sample, and by the forecast that was concluded for that sample.
+- A split's figures come from two curves that each have at least 20 fibers and 2% of those fitted,
+  and whose means are at least two typical spreads apart.
+- The wool thins out between those curves, by exact counts in three bands of widths. That can be a
+  sag in a slope, and needn't be a dip between peaks.
+- For a split, two curves beat one by at least 10 on the score that NOTES.md names, or by over 14 if
+  the score comes from the rehearsal.
+- No wool fiber is lost when the widths are gathered for the fit. Strays, which are far wider than
+  the rest, are left out after that.
 - A split's two shares add up to 100%.
 
 **Checked on every split:** once its figures are rounded, each share is still at least 2% and the
@@ -216,33 +224,32 @@ undercoat is at least 12.0 µm finer. If not, there's no split. It's proved that
 that check.
 
 **Only tested:**
-- The fit, against a plain fiber-by-fiber version and against samples from known curves. So are the
-  likelihoods behind the evidence, the step that the widths were rounded to, where the bands lie,
-  which widths are strays, how much kemp lowers a share, that it changes nothing else, and the
-  rounding of the figures.
-- That a rehearsal gives the real fit's answer, and that fits which run side by side stay apart. Its
-  margins are estimates, so the tests close in on each threshold, to a nanometer in one fiber. In
-  400,000 such searches between made-up samples, it never made, lost or changed a split. In 12 it
+- The fit, against a plain fiber-by-fiber version and against samples from known curves.
+- How the rules above get their figures: the score, the step that the widths were rounded to, where
+  the bands lie, which widths are strays, and the rounding.
+- How much kemp lowers a share, and that it changes nothing else.
+- That a rehearsal gives the real fit's answer, and isn't affected by other fleeces' rehearsals. In
+  400,000 searches for borderline made-up samples, it never made, lost or changed a split. In 12 it
   gave another reason for no split than the real fit did.
 - That a sample with two coats is split, and one without isn't. That's a statistical judgment, and
-  it has been tried on made-up samples of many shapes, but not on real wool. The shapes that are
-  known to be misjudged are listed above.
+  it has been tried on made-up samples of many shapes, but not on real wool. "Samples that can still
+  be misjudged" lists the known failures.
 
 ### Lots
 **Proved,** for fleeces and yarns once they've been read:
 - Every fleece is in exactly one place: in one lot, or left over.
 - Every lot's weight is within its yarn's limits. Every fleece in it meets the limits on the mean,
-  the coarse share and the fitted share of undercoat.
+  the coarse share and the share of undercoat.
 - No yarn gets more lots than it wants.
 - The blend figures that are worked out for a lot are its own fleeces' printed figures, averaged by
-  weight, with halves rounded up. There's no share of undercoat just when one of them has no split.
-- The search by weight can't panic, and only stops short if no lot can be made from the fleeces that
-  it still has. Lining them up for it can't panic either, and only changes their order.
+  weight, with halves rounded up. A lot has a blended share of undercoat only if all of its fleeces
+  have a split, and then it always does.
+- The search for an unblended yarn's lots can't crash. While the yarn wants more, it only stops if
+  the fleeces that it still has can't make a lot. Another grouping might have made more lots.
 
 **Checked on every blended lot:** it meets the limits on its weight and on its blend, and its yarn
-wants it. If not, the run stops with a panic before anything is printed. It's proved that no lot
-gets round that check, and that the check is exact. So the first three rules above hold for blended
-yarns too.
+wants it. If not, the program crashes before anything is printed. It's proved that no lot gets round
+that check, and that the check is exact. So the first three rules above hold for blended yarns too.
 
 **Only tested:** that the search is given every free fleece that suits the yarn, which fleeces it
 prefers, and how many lots it makes and how quickly. For a blended yarn, that includes that its lots
