@@ -41,6 +41,17 @@ test "two lopsided coats are split" {
   expect_undercoat_near(widths, 80, within: 4)
 }
 
+test "a small coat beyond a clear valley is split, however its widths were rounded" {
+  widths = sample(each(1, 3, 5), 5000, [bell(0.03, 20.0, 3.0), bell(0.97, 65.0, 10.0)])
+  expect_undercoat_near(rounded(widths, each(1, 100, 1000, 2000, 5000)), 3, within: 0.2)
+}
+
+test "two coats with a deep valley of one mark are split" {
+  marks = [(10, 2), (15, 198), (20, 1499), (25, 1202), (30, 165), (35, 500), (40, 401), (45, 33)]
+  widths = marks.flat_map(((microns, fibers)) => List.filled(fibers, u32(1000 * microns)))
+  expect_undercoat_near(widths, 75, within: 1)
+}
+
 test "one bell curve isn't split, however its widths were rounded" {
   curve = bell(1.0, each(21.0, 32.5), each(0.4, 2.0, 3.0, 4.0))
   widths = rounded(sample(7, each(100, 4000), [curve]), each(1, 1000, 2000, 5000))

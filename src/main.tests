@@ -201,6 +201,14 @@ test "one coat that was read from two scales isn't split" with scenarios {
 
 test "coats have to print at least 12.0 microns apart" with scenarios { expect_report("least_gap") }
 
+test "a small undercoat is split, and a yarn goes by its share" with scenarios {
+  expect_report("small_undercoat", "yarn,min_kg,max_kg,max_undercoat\nrug,2,3,10\n")
+}
+
+test "a small outer coat is split" with scenarios { expect_report("small_outer_coat") }
+
+test "single humps aren't split" with scenarios { expect_report("single_humps") }
+
 test "a lot of an exact weight passes over the fleeces that would block it" with scenarios {
   expect_report("exact_lot", "yarn,min_kg,max_kg\nexact,5,5\n")
 }
