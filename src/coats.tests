@@ -52,6 +52,34 @@ test "two coats with a deep valley of one mark are split" {
   expect_undercoat_near(widths, 75, within: 1)
 }
 
+fn height_of(curves: Pair, microns: F64) -> F64 {
+  curves[0].log_height(microns).exp() + curves[1].log_height(microns).exp()
+}
+
+// Draws until the valley is from 10 to 40% as high as the lower peak. Either coat can be tiny.
+fn coats_with_valley(edit rng: random.Rng) -> Pair {
+  loop {
+    small = 0.025 * 20.0.pow(rng.float())
+    share = if rng.chance(0.5) { small } else { 1.0 - small }
+    (fine, gap) = (18.0 + 10.0 * rng.float(), 14.0 + 24.0 * rng.float())
+    curves = [
+      bell(share, fine, 2.0 + 3.0 * rng.float()),
+      bell(1.0 - share, fine + gap, 2.0 + 8.0 * rng.float()),
+    ]
+    heights = List.filled_by(41, at => height_of(curves, fine + gap * F64(at) / 40.0))
+    lowest = heights.min() else panic("there are 41")
+    if 0.1 <= lowest / min(heights[0], heights[40]) <= 0.4 { return curves }
+  }
+}
+
+test "two coats with a deep valley are split, however unequal they are" (seed: u32) {
+  var rng = random.new(seed)
+  curves = coats_with_valley(edit rng)
+  widths = made_up.shaped(12_000, microns => height_of(curves, microns))
+  truth = Percent.units((10_000.0 * curves[0].share).to_int_clamped(0, 10_000))
+  expect_undercoat_near(rounded(widths, u32([10, 100, 500, 1000, 2000][rng.below(5)])), truth, 1)
+}
+
 test "one bell curve isn't split, however its widths were rounded" {
   curve = bell(1.0, each(21.0, 32.5), each(0.4, 2.0, 3.0, 4.0))
   widths = rounded(sample(7, each(100, 4000), [curve]), each(1, 1000, 2000, 5000))

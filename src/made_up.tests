@@ -29,6 +29,20 @@ pub fn sample(seed: Int, size: Size, curves: [Curve]) -> List<Nanometers> {
   widths
 }
 
+// Widths from 5 to 90 µm that follow a shape with no chance in them. The heights can have any unit.
+pub fn shaped(size: Size, height_at: fn(F64) -> F64) -> List<Nanometers> {
+  marks = List.filled_by(8501, at => u32(5000 + 10 * at))
+  heights = marks.map(width => height_at(F64(width) / 1000.0))
+  per_height = F64(size) / heights.sum()
+  var widths = List<Nanometers>(), due = 0.5
+  for at, width in marks {
+    due += heights[at] * per_height
+    while F64(widths.size + 1) <= due { widths.push(width) }
+  }
+
+  widths
+}
+
 fn between(edit rng: random.Rng, low: F64, high: F64) -> F64 { low * (high / low).pow(rng.float()) }
 
 // One to four populations, of many shapes and sizes and often overlapping, rounded to some step.
