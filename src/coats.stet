@@ -10,6 +10,7 @@ import ./histogram { Bin, count_fibers }
 import ./mixture { sum_over_fibers }
 import ./sample { Sample, min_fibers }
 import ./units { Nanometers, Percent, RoughMicrons, nanometers_per_micron }
+import ./valley { Valley }
 
 pub type Coats = split(Split) | no_split(Doubt)
 
@@ -51,7 +52,8 @@ const min_hollow_errors = 2.5
 pub spec fn passes_tests(curves: Pair, sample: Sample) -> Bool {
   sample.wool.size >= 100
     and are_distinct_coats(curves, sample.binned_fibers)
-    and thins_out(sample.wool, band_edges(curves, band_width(curves, sample.step)))
+    and (thins_out(sample.wool, band_edges(curves, band_width(curves, sample.step)))
+      or any found: Valley { found.lies_between(printed_means(curves), sample.wool) })
 }
 
 spec fn are_distinct_coats(curves: Pair, fibers: Int) -> Bool {
@@ -143,7 +145,9 @@ fn judge(sample: Sample, range: Range) -> Coats? {
   reason = doubt(closest, sample.binned_fibers)
   if reason != doubt(farthest, sample.binned_fibers) { return none }
   if reason is some(sure) { return :no_split(sure) }
-  if not (try has_hollow(sample, range)) { return :no_split(:indistinct) }
+  if not (try has_hollow(sample, range) or try has_valley(sample, range)) {
+    return :no_split(:indistinct)
+  }
 
   coats = round_to_coats(closest, sample)
   if coats == round_to_coats(farthest, sample) { coats } else { none }
@@ -255,6 +259,24 @@ fn is_hollow(in_favor: [F64; 3], against: [F64; 3]) -> Bool {
   shortfall = (1.0 - min_hollow_depth) * (in_favor[0] * in_favor[2]).sqrt() - against[1]
   standard_error = (against[1] + (against[0] + against[2]) / 4.0).sqrt()
   shortfall > min_hollow_errors * standard_error
+}
+
+// It goes by the printed means, so that every fit in a narrow range gets the same answer.
+fn has_valley(sample: Sample, range: Range) -> Bool? {
+  claim if result == true {
+    any found: Valley {
+      found.lies_between(printed_means(range.closest()), sample.wool)
+    }
+  }
+
+  means = printed_means(range.closest())
+  if means != printed_means(range.farthest()) { return none }
+
+  valley.find(sample, means) is not none
+}
+
+fn printed_means(curves: Pair) -> [Nanometers; 2] {
+  [100 * to_tenths(curves[0].mean), 100 * to_tenths(curves[1].mean)]
 }
 
 // How well one population can explain the sample. A single coat is often lopsided, and two curves

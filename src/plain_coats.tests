@@ -33,7 +33,9 @@ pub fn separate(measured: [Nanometers]) -> Verdict {
   gain = fit.log_likelihood - one_population_log_likelihood(bins, min_spread)
   if doubt(fit, count_fibers(bins), gain) is some(reason) { return :no_split(reason) }
   gap = units.round_microns(fit.coarse.mean) - units.round_microns(fit.fine.mean)
-  if gap < 12 or not has_hollow(widths, fit, step) { return :no_split(:indistinct) }
+  if gap < 12 or not (has_hollow(widths, fit, step) or has_valley(widths, bins, fit, step)) {
+    return :no_split(:indistinct)
+  }
 
   (fitted, kemp) = (F64(count_fibers(bins)), F64(measured.count(width => width > 90_000)))
   hundredths = (fit.fine.share * (fitted / (fitted + kemp)) * 10_000.0).round()
@@ -73,6 +75,50 @@ fn has_hollow(widths: [Nanometers], fit: Fit, step: F64) -> Bool {
   shortfall = (1.0 - min_hollow_depth) * (fine * coarse).sqrt() - middle
   standard_error = (middle + (fine + coarse) / 4.0).sqrt()
   shortfall > min_hollow_errors * standard_error
+}
+
+// Counts each band afresh. A cell is known by how many it is above the fullest bin's mark.
+fn has_valley(widths: [Nanometers], bins: [Bin], fit: Fit, step_microns: F64) -> Bool {
+  step = max(nearest_nanometer(step_microns), 1)
+  cell = 1000.round_up(step)
+  fullest = bins.max_by(bin => bin.fibers) else panic("a fitted sample has bins")
+  origin = nearest_nanometer(fullest.width) + step / 2
+  means = [fit.fine, fit.coarse].map(curve => 100 * units.round_microns(curve.mean).units)
+  [fine, coarse] = means.map(mean => (mean - origin).ceil_div(cell) - 1) else panic("there are two")
+
+  var spike = 0.0
+  for at in (means[0] - 10_000 - origin).floor_div(cell)..(means[1] + 10_000 - origin).ceil_div(
+    cell
+  ) {
+    counts = [-1, 0, 1].map(side => count_band(widths, origin + (at + side) * cell, cell))
+    if at != fine and at != coarse {
+      spike = max(spike, errors_below(max(counts[0], counts[2]), counts[1]))
+    }
+  }
+
+  var deepest = 0.0
+  for size in 2000.ceil_div(cell)..=10_000.ceil_div(cell) {
+    for first in fine + 1..=coarse - size {
+      counts = [fine - size / 2, first, coarse - size / 2].map(
+        at => count_band(widths, origin + at * cell, size * cell)
+      )
+      deepest = max(deepest, errors_below(counts[1], min(counts[0], counts[2])))
+    }
+  }
+
+  (deepest > 4.0 and spike <= 2.5) or (deepest > 7.0 and spike <= 3.5)
+}
+
+fn nearest_nanometer(microns: F64) -> Int {
+  (1000.0 * microns).round().to_int() else panic("a width is finite")
+}
+
+fn count_band(widths: [Nanometers], start: Int, band: Int) -> F64 {
+  F64(widths.count(width => start < width <= start + band))
+}
+
+fn errors_below(fewer: F64, more: F64) -> F64 {
+  if more == 0.0 { 0.0 } else { (0.95 * more - fewer) / (more + fewer).sqrt() }
 }
 
 fn count_above(widths: [Nanometers], microns: F64) -> Size {
