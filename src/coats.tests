@@ -174,6 +174,12 @@ test "a stray reading neither hides a coat nor makes one" {
   expect verdict(sample(1, 3000, [bell(1.0, 22.0, 4.0)]) + stray) is :no_split(_)
 }
 
+test "a few specks don't take away a clear split" {
+  curves = [bell(0.9, 23.0, 4.0), bell(0.1, 60.0, 12.0)]
+  widths = made_up.shaped(4000, microns => height_of(curves, microns))
+  expect_undercoat_near(widths + List.filled(30, u32(6000)), 90, within: 0.5)
+}
+
 fn dust(edit rng: random.Rng, fibers: Size) -> List<Nanometers> {
   List.filled_by(fibers, _ => u32(4999 - rng.below([1, 4999][rng.below(2)])))
 }
