@@ -180,6 +180,23 @@ test "a few specks don't take away a clear split" {
   expect_undercoat_near(widths + List.filled(30, u32(6000)), 90, within: 0.5)
 }
 
+test "a fleece gets the coats that it was drawn with, whatever its specks" (seed: u32) {
+  var rng = random.new(seed)
+  (fine, coarse) = (19.0 + 8.0 * rng.float(), 50.0 + 12.0 * rng.float())
+  percent = [5, 20, 60, 80, 90, 96][rng.below(6)]
+  share = F64(percent) / 100.0
+  curves = [bell(share, fine, fine * (0.08 + 0.05 * rng.float())), bell(1.0 - share, coarse, 8.0)]
+  step = u32([10, 100, 1000, 2500][rng.below(4)])
+  (finest, range) = (rng.between(5000, 7500), 1 + rng.below(1000))
+  specks = List.filled_by(1 + rng.below(190), _ => u32(finest + rng.below(range)))
+
+  two = made_up.shaped(4000, microns => height_of(curves, microns))
+  expect_undercoat_near(rounded(two + specks, step), Percent.units(100 * percent), within: 1)
+
+  one = made_up.shaped(4000, microns => curves[0].log_height(microns).exp())
+  expect verdict(rounded(one + specks, step)) is :no_split(_)
+}
+
 fn dust(edit rng: random.Rng, fibers: Size) -> List<Nanometers> {
   List.filled_by(fibers, _ => u32(4999 - rng.below([1, 4999][rng.below(2)])))
 }
