@@ -40,6 +40,10 @@
   wool passes every test, but that share prints as under 2.00%, it's *second coat too small*.
 - Wool that's more than twice the wool's 99th percentile is a stray, which is left out of the fit
   and the coats' shares. It still counts in the mean and the coarse count.
+- The wool under 10 µm, or else under 9, 8, 7 or 6, is *specks* if it's under 5% of the wool, and
+  clearly more than a coat's tail would have. If the rest's outer curve has a spread of over a
+  quarter of its mean, it also has to stop short, at over three times the density of the widths just
+  above it. Specks are left out as strays are, but still count toward the 100 fibers.
 - A coat's spread is never reported below 0.5 µm, or below 0.6 of the step that the widths were
   rounded to, for steps of up to 10 µm. The step is estimated from the bulk of the readings, so a
   few finer ones don't change it.

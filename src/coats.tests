@@ -180,6 +180,12 @@ test "a few specks don't take away a clear split" {
   expect_undercoat_near(widths + List.filled(30, u32(6000)), 90, within: 0.5)
 }
 
+test "a spike of specks doesn't rule out a valley" {
+  curves = [bell(0.05, 15.0, 1.5), bell(0.95, 50.0, 10.0)]
+  widths = made_up.shaped(3000, microns => height_of(curves, microns))
+  expect_undercoat_near(widths + List.filled(each(0, 30), u32(6000)), 5, within: 0.5)
+}
+
 test "a fleece gets the coats that it was drawn with, whatever its specks" (seed: u32) {
   var rng = random.new(seed)
   (fine, coarse) = (19.0 + 8.0 * rng.float(), 50.0 + 12.0 * rng.float())

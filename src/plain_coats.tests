@@ -25,8 +25,8 @@ pub fn separate(measured: [Nanometers]) -> Verdict {
   if widths.size < min_sample_fibers { return :no_split(:small_sample) }
 
   all_bins = histogram.gather(widths)
-  bins = without_strays(all_bins)
-  step = rounding_step(bins)
+  step = rounding_step(without_strays(all_bins))
+  bins = without_specks(without_strays(all_bins), step)
 
   min_spread = max(0.6 * step, 0.5)
   fit = mixture.fit_two(bins, min_spread) else return :no_split(:one_population)
@@ -91,7 +91,8 @@ fn has_valley(widths: [Nanometers], bins: [Bin], fit: Fit, step_microns: F64) ->
     cell
   ) {
     counts = [-1, 0, 1].map(side => count_band(widths, origin + (at + side) * cell, cell))
-    if at != fine and at != coarse {
+    is_below_fit = origin + (at + 1) * cell < nearest_nanometer(bins[0].width)
+    if at != fine and at != coarse and not is_below_fit {
       spike = max(spike, errors_below(max(counts[0], counts[2]), counts[1]))
     }
   }
@@ -139,6 +140,29 @@ fn without_strays(bins: [Bin]) -> [Bin] {
 
   widest = 2.0 * bins[at].width
   bins[..bins.partition_point(bin => bin.width <= widest)]
+}
+
+fn without_specks(bins: [Bin], step: F64) -> List<Bin> {
+  unit = if step > 0.5 { step } else { 1.0 }
+  limits = [10.0, 9.0, 8.0, 7.0, 6.0].filter(limit => {
+    size = ((limit - 5.0) / unit).ceil()
+    below = [0.0, 1.0, size, 2.0 * size].map(steps => {
+      F64(count_fibers(bins.filter(bin => bin.width < limit + steps * unit)))
+    })
+
+    (specks, next, beyond) = (below[0], below[2] - below[0], max(below[3] - below[2], below[0]))
+    specks < 0.05 * F64(count_fibers(bins))
+      and (specks * beyond).sqrt() - next > 2.5 * (next + (specks + beyond) / 4.0).sqrt()
+      and (specks / size > 3.0 * (below[1] - below[0] + 1.0)
+        or not is_broad(bins.filter(bin => bin.width >= limit), step))
+  })
+
+  bins.filter(bin => bin.width >= (limits.first() else 0.0))
+}
+
+fn is_broad(bins: [Bin], step: F64) -> Bool {
+  mixture.fit_two(bins, max(0.6 * step, 0.5)) is some(fit)
+    and fit.coarse.spread > fit.coarse.mean / 4.0
 }
 
 fn rounding_step(bins: [Bin]) -> F64 {

@@ -1,8 +1,11 @@
 import ./made_up { any_sample }
 
-test "the bins bound the wool above a limit" (seed: u32, picks: [u16; 4], has_stray: Bool) {
+test "the bins bound the wool above a limit" (seed: u32, picks: [u16; 4], has_debris: Bool) {
   var widths = any_sample(seed, 300.0), limits = [Nanometers(0); 4]
-  if has_stray { widths.extend([90_000, u32.max_value()]) }
+  if has_debris {
+    widths.extend([5000, 5000, 5500, 5500, 90_000, u32.max_value()])
+  }
+
   for at, pick in picks { limits[at] = widths[Int(pick / 2) % widths.size] - pick % 2 }
   limits.sort()
 
@@ -18,4 +21,27 @@ test "a stray is more than twice the 99th percentile" {
   expect Sample.new(wool + [40_000, 41_000]).binned_fibers == 199
   expect Sample.new(wool + [41_000, 41_000]).binned_fibers == 198
   expect Sample.new(wool + [41_000, 41_000, 41_000]).binned_fibers == 201
+}
+
+test "specks are under 10 microns, and under 5% of the wool" {
+  wool = List.filled(190, u32(30_000))
+  expect Sample.new(wool + List.filled(9, each(u32(5000), u32(9999)))).binned_fibers == 190
+  expect Sample.new(wool + List.filled(9, u32(10_000))).binned_fibers == 199
+  expect Sample.new(wool + List.filled(10, u32(5000))).binned_fibers == 200
+}
+
+test "a coat's own tail isn't taken for specks, however its widths were rounded" {
+  coat = made_up.bell(1.0, each(14.0, 19.0, 25.0), each(2.0, 3.6, 6.0))
+  step = u32(each(10, 1000, 2000, 2500, 3000, 4000, 5000))
+  widths = made_up.shaped(5000, microns => coat.log_height(microns).exp())
+  prepared = Sample.new(widths.map(width => (width + step / 2) / step * step))
+  expect prepared.binned_fibers == prepared.wool.size
+}
+
+test "a very broad population's finest fibers aren't taken for specks" {
+  curves = [made_up.bell(0.8, each(17.0, 22.0), 3.0), made_up.bell(0.2, 35.0, each(15.0, 40.0))]
+  prepared = Sample.new(
+    made_up.shaped(5000, microns => curves.sum(curve => curve.log_height(microns).exp()))
+  )
+  expect prepared.binned_fibers == prepared.wool.size
 }

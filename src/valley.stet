@@ -48,9 +48,10 @@ pub fn find(sample: Sample, means: [Nanometers; 2]) -> Valley? {
 
   cells = Cells.around(means, sample)
   (fine, coarse) = (cells.holding(means[0]), cells.holding(means[1]))
-  if cells.has_spike(plain_spike_errors, apart_from: [fine, coarse]) { return none }
+  past_specks = cells.holding(to_nanometers(sample.bins[0].width))
+  if cells.has_spike(plain_spike_errors, past_specks, apart_from: [fine, coarse]) { return none }
 
-  has_faint_spike = cells.has_spike(faint_spike_errors, apart_from: [fine, coarse])
+  has_faint_spike = cells.has_spike(faint_spike_errors, past_specks, apart_from: [fine, coarse])
   for size in narrowest_band.ceil_div(cells.width)..=widest_band.ceil_div(cells.width) {
     (finer, coarser) = (fine - size / 2, coarse - size / 2)
     peak = min(cells.fibers_in(finer, size), cells.fibers_in(coarser, size))
@@ -109,13 +110,13 @@ fn count_above(widths: [Nanometers], edge: Int) -> Size {
 
 fn Cells.edge(self, at: Int) -> Int { @start + at * @width }
 
-fn Cells.holding(self, fiber: Nanometers) -> Int { (Int(fiber) - @start - 1).floor_div(@width) }
+fn Cells.holding(self, fiber: Int) -> Int { (fiber - @start - 1).floor_div(@width) }
 
 fn Cells.fibers_in(self, first: Int, size: Int) -> Int { @above[first] - @above[first + size] }
 
-// Whether a cell has clearly more fibers than both of its neighbors. A coat's own peak may.
-fn Cells.has_spike(self, errors: F64, apart_from: [Int; 2]) -> Bool {
-  for at in 1..@above.size - 2 {
+// Whether a cell from `first` on has clearly more fibers than both neighbors. A coat's peak may.
+fn Cells.has_spike(self, errors: F64, first: Int, apart_from: [Int; 2]) -> Bool {
+  for at in max(first, 1)..@above.size - 2 {
     beside = max(@fibers_in(at - 1, 1), @fibers_in(at + 1, 1))
     if is_clearly_fewer(beside, @fibers_in(at, 1), errors) and not apart_from.has(at) {
       return true
