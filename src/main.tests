@@ -358,6 +358,14 @@ test "topping up makes no lot, and lists a lot's fleeces in the file's order" wi
   )
 }
 
+test "a fleece with no wool goes in no lot, but one wool fiber is enough" with scenarios {
+  expect_report("no_wool", "yarn,min_kg,max_kg\nany,4,12\n")
+}
+
+test "a fleece with no wool neither joins a blend nor tops one up" with scenarios {
+  expect_report("no_wool_in_blend", "yarn,min_kg,max_kg,blend_max_mean\nsoft,4,8,26\n", "--top-up")
+}
+
 test "topping up needs yarns, and is in the help" with scenarios {
   with_tool(() => {
     refused = run_command("--top-up", input: "A,2,22\n")
