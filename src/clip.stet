@@ -60,6 +60,7 @@ pub spec fn are_measures_of(measures: Measures, line: [u8], coarse_limit: WidthL
     and measures.fibers == measured.size
     and measures.total_width == measured.sum()
     and measures.coarse_fibers == measured.count(width => width > coarse_limit.units * 10)
+    and measures.has_wool == measured.any(width => 5000 <= width <= 90_000)
 }
 
 // All that's kept of a batch's lines, apart from the grades. A batch doesn't know where in the file

@@ -13,6 +13,7 @@ test "a line is a name, a weight and widths" {
       fibers: 3,
       coarse_fibers: 1,
       total_width: 90_500,
+      has_wool: true,
       coats: :no_split(:small_sample),
     },
   ]

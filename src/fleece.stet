@@ -3,7 +3,7 @@
 import ./coats { Coats }
 import ./fibers
 import ./forecast { Forecast }
-import ./sample { Sample }
+import ./sample { Sample, is_wool }
 import ./units { Microns, Nanometers, Percent, PercentPoints, Weight, WidthLimit }
 
 pub data Fleece {
@@ -11,22 +11,31 @@ pub data Fleece {
   fibers: Size,
   coarse_fibers: Size,
   total_width: Int,  // This is in nanometers.
+  has_wool: Bool,    // It may be all dust and kemp, as when it was measured in the wrong unit.
   coats: Coats,
 } where fibers > 0, coarse_fibers <= fibers, total_width >= 0
 
 // What's known of a fleece before its fit. These take in every width, even dust and kemp.
-pub data Measures { weight: Weight, fibers: Size, coarse_fibers: Size, total_width: Int }
+pub data Measures {
+  weight: Weight,
+  fibers: Size,
+  coarse_fibers: Size,
+  total_width: Int,
+  has_wool: Bool,
+}
 
 pub fn measure(weight: Weight, widths: [Nanometers], coarse_limit: WidthLimit) -> Measures {
   claim result.weight == weight
   claim result.fibers == widths.size and result.total_width == widths.sum()
   claim result.coarse_fibers == widths.count(width => width > coarse_limit.units * 10)
+  claim result.has_wool == widths.any(width => 5000 <= width <= 90_000)
 
   Measures {
     weight,
     fibers: widths.size,
     coarse_fibers: fibers.count_coarse(widths, units.to_nanometers(coarse_limit)),
     total_width: fibers.total_width(widths),
+    has_wool: widths.any(is_wool),
   }
 }
 
@@ -38,6 +47,7 @@ pub fn grade(measures: Measures, sample: Sample, forecast: Forecast) -> Fleece {
     fibers: measures.fibers,
     coarse_fibers: measures.coarse_fibers,
     total_width: measures.total_width,
+    has_wool: measures.has_wool,
     coats: coats.separate(sample, forecast),
   }
 }
@@ -48,6 +58,7 @@ pub spec fn Fleece.measures(self) -> Measures {
     fibers: @fibers,
     coarse_fibers: @coarse_fibers,
     total_width: @total_width,
+    has_wool: @has_wool,
   }
 }
 

@@ -16,8 +16,11 @@ pub spec fn times_placed(lots: [Lot], id: Int) -> Int { lots.sum(lot => times_in
 
 pub spec fn lots_for(lots: [Lot], yarn_id: Int) -> Int { lots.count(lot => lot.yarn == yarn_id) }
 
+// Whatever its limits, no yarn takes a fleece that has no wool.
 pub spec fn all_suit(ids: [Size], fleeces: [Fleece], yarn: Yarn) -> Bool {
-  every id in ids { id < fleeces.size and is_within_limits(fleeces[id], yarn) }
+  every id in ids {
+    id < fleeces.size and fleeces[id].has_wool and is_within_limits(fleeces[id], yarn)
+  }
 }
 
 pub spec fn grams_of(ids: [Size], fleeces: [Fleece]) -> Int {

@@ -56,7 +56,7 @@ proof fn dust_is_left_out(widths: [Nanometers]) {
   if widths.size > 0 { dust_is_left_out(widths[..widths.size - 1]) }
 }
 
-inline fn is_wool(width: Nanometers) -> Bool { finest_wool <= width <= coarsest_wool }
+pub inline fn is_wool(width: Nanometers) -> Bool { finest_wool <= width <= coarsest_wool }
 
 // Most blocks are all wool, and those are tested and copied with vectors.
 simd fn pick_wool(widths: [Nanometers]) -> List<Nanometers> {
