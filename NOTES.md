@@ -21,6 +21,7 @@
 9. The blend figures that are shown for a lot are that lot's own.
 10. Topping up never takes a fleece out of a lot, and never changes how many lots a yarn gets.
 11. Without `--top-up`, topping up affects neither the report nor its speed.
+12. No lot holds a fleece with no wool, which is one with no width from 5 to 90 µm.
 
 ## Other rules
 - A sample is split only if its wool passes all of these. The report names the first that it fails:
@@ -58,8 +59,8 @@
 - Names are the same if they differ only in case, in surrounding spaces, in a space's kind or in
   invisible characters.
 - An unknown column in the yarns' file is refused, since it may be a misspelled limit.
-- A fleece *may go in* a yarn if it meets the limits on each fleece, weighs at most `max_kg`, and has
-  a split where there's a blend limit on undercoat.
+- A fleece *may go in* a yarn if it has any wool, meets the limits on each fleece, weighs at most
+  `max_kg`, and has a split where there's a blend limit on undercoat.
 - An unblended yarn prefers the fleeces that may go in the fewest later yarns, and then the earliest
   in the file. Lots are filled one at a time, so another grouping might make more of them.
 - An unblended yarn whose `max_kg` is less than 0.05 above its `min_kg`, and at most 100, goes

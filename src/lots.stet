@@ -125,7 +125,8 @@ fn take_suitable(edit free: List<Size>, fleeces: [Fleece], yarn: Yarn) -> List<S
 }
 
 pub fn can_go_in(fleece: Fleece, yarn: Yarn) -> Bool {
-  fleece.weight <= yarn.max_kg
+  fleece.has_wool
+    and fleece.weight <= yarn.max_kg
     and yarn.suits(fleece)
     and (fleece.coats is :split(_) or not yarn.blends_undercoat())
 }

@@ -6,6 +6,7 @@ import ./yarn { Yarn }
 pub fn may_go_in(fleece: Fleece, yarn: Yarn) -> Bool {
   needs_split = yarn.blend_min_undercoat is not none or yarn.blend_max_undercoat is not none
   yarn.suits(fleece)
+    and fleece.has_wool
     and fleece.weight <= yarn.max_kg
     and not (needs_split and fleece.undercoat_share() is none)
 }
