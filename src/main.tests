@@ -366,6 +366,30 @@ test "a fleece with no wool neither joins a blend nor tops one up" with scenario
   expect_report("no_wool_in_blend", "yarn,min_kg,max_kg,blend_max_mean\nsoft,4,8,26\n", "--top-up")
 }
 
+test "no fleece is spared for a yarn that wants no lots" with scenarios {
+  expect_report(
+    "no_lots_wanted",
+    """
+      yarn,min_kg,max_kg,max_lots,min_mean,max_mean
+      lopi,2,2,1,,
+      fine,2,2,,,25
+      rug,2,2,0,35,
+      """,
+  )
+}
+
+test "nor does a blended yarn spare one for it" with scenarios {
+  expect_report(
+    "no_lots_wanted_after_blend",
+    """
+      yarn,min_kg,max_kg,max_lots,min_mean,max_mean,blend_max_mean
+      lopi,4,4,1,,,45
+      fine,4,4,,,25,
+      rug,2,2,0,35,,
+      """,
+  )
+}
+
 test "topping up needs yarns, and is in the help" with scenarios {
   with_tool(() => {
     refused = run_command("--top-up", input: "A,2,22\n")

@@ -1,0 +1,3 @@
+Móra,2,20
+Kolla,2,40
+Surtla,2,50
