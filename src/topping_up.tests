@@ -84,3 +84,24 @@ test "a lot that misses by a gram doesn't hide the next one" {
   in_lots = [wool(1_000_000.001, 22_000), wool(1_000_000, 22_000)]
   expect topped_up(in_lots, [wool(1_000_000, 22_000)], yarn) == [[0], [1, 2]]
 }
+
+// Each lot's yarn and fleeces, and then the fleeces that are left over.
+fn outcome(plan: Plan, yarns: [Yarn]) -> (List<(Yarn, List<Size>)>, List<Size>) {
+  (plan.lots.map(lot => (yarns[lot.yarn], lot.members)), plan.left_over)
+}
+
+test "a yarn that wants no lots changes no other's, before or after topping up" (seed: u32) {
+  var rng = random.new(seed)
+  fleeces = random_flock(edit rng, rng.below(60))
+  yarns = List.filled_by(1 + rng.below(3), _ => random_yarn(edit rng))
+  var more = copy yarns
+  for _ in 0..=rng.below(3) {
+    unwanted = Yarn { ..random_yarn(edit rng), max_lots: 0 }
+    more.insert(rng.below(more.size + 1), unwanted)
+  }
+
+  (without, with_more) = (sort_into_lots(fleeces, yarns), sort_into_lots(fleeces, more))
+  expect outcome(with_more, more) == outcome(without, yarns)
+  expect outcome(top_up(with_more, fleeces, more), more)
+    == outcome(top_up(without, fleeces, yarns), yarns)
+}
