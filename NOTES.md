@@ -22,6 +22,7 @@
 10. Topping up never takes a fleece out of a lot, and never changes how many lots a yarn gets.
 11. Without `--top-up`, topping up affects neither the report nor its speed.
 12. No lot holds a fleece with no wool, which is one with no width from 5 to 90 µm.
+13. A yarn that wants no lots changes no other yarn's lots.
 
 ## Other rules
 - A sample is split only if its wool passes all of these. The report names the first that it fails:
@@ -61,8 +62,9 @@
 - An unknown column in the yarns' file is refused, since it may be a misspelled limit.
 - A fleece *may go in* a yarn if it has any wool, meets the limits on each fleece, weighs at most
   `max_kg`, and has a split where there's a blend limit on undercoat.
-- An unblended yarn prefers the fleeces that may go in the fewest later yarns, and then the earliest
-  in the file. Lots are filled one at a time, so another grouping might make more of them.
+- An unblended yarn prefers the fleeces that may go in the fewest later yarns that want any lots,
+  and then the earliest in the file. Lots are filled one at a time, so another grouping might make
+  more of them.
 - An unblended yarn whose `max_kg` is less than 0.05 above its `min_kg`, and at most 100, goes
   through its fleeces in that order too. Each one makes a lot with some that are waiting if it can,
   and otherwise waits. The lot is as light as it can be. Its other fleeces are of the weights that

@@ -140,7 +140,7 @@ fn put_least_wanted_last(edit pool: List<Size>, fleeces: [Fleece], later_yarns: 
 }
 
 pub inline fn wanted_by(fleece: Fleece, yarns: [Yarn]) -> Int {
-  yarns.count(yarn => can_go_in(fleece, yarn))
+  yarns.count(yarn => yarn.max_lots != 0 and can_go_in(fleece, yarn))
 }
 
 // The members of the lots that an unblended yarn with these weights would make from the pool.
