@@ -9,10 +9,9 @@ import subprocess
 MAX_SECONDS = 5
 
 
-def write_clip():
-    rng = random.Random(1)
+def write_clip(rng, mean, spread):
     with open("clip.csv", "w") as file:
-        file.writelines(f"F{at},{max(0.5, rng.gauss(2.2, 0.3)):.3f},20\n" for at in range(100_000))
+        file.writelines(f"F{at},{max(0.5, rng.gauss(mean, spread)):.3f},20\n" for at in range(100_000))
 
 
 def count_lots(min_kg, max_kg):
@@ -24,9 +23,22 @@ def count_lots(min_kg, max_kg):
 
 
 def main():
-    write_clip()
+    rng = random.Random(1)
+    write_clip(rng, 2.2, 0.3)
     for limits in [(5, 5.05), (5, 5.1), (6, 6.05)]:
         assert count_lots(*limits) >= 18_000, limits
+
+    for min_kg in [5, 6]:
+        for leeway in [0, 0.049, 0.07, 0.15, 0.25, 0.4, 0.6, 1, 1.5, 3, 94, 200]:
+            assert count_lots(min_kg, min_kg + leeway) >= 17_000, (min_kg, leeway)
+
+    # The same goes for any flock, and for a lot of any few fleeces with any leeway.
+    for _ in range(5):
+        mean = rng.uniform(1.5, 3)
+        write_clip(rng, mean, mean * rng.uniform(0.05, 0.25))
+        for _ in range(6):
+            min_kg = mean * rng.uniform(1.5, 6)
+            count_lots(min_kg, min_kg + 0.03 * 30 ** rng.random())
 
 
 main()
