@@ -69,6 +69,9 @@
   through its fleeces in that order too. Each one makes a lot with some that are waiting if it can,
   and otherwise waits. The lot is as light as it can be. Its other fleeces are of the weights that
   have been waiting longest without a break, and are the earliest of each weight.
+- An unblended yarn with more leeway, and a `max_kg` of at most 100, groups the rest of its fleeces
+  that way once its lots have passed over 500,000 in all. A lot passes over the free fleeces that
+  come between its own in that order.
 - A yarn that sets any blend limit is *blended*. A lot's blend figures are its fleeces' printed
   figures, averaged by weight. They're compared with the blend limits unrounded, and shown to two
   decimals with halves rounded up.

@@ -82,7 +82,7 @@ pub fn sort_into_lots(fleeces: [Fleece], yarns: [Yarn]) -> Plan {
       proposed = blending.propose(pool, fleeces, yarn, yarns[at + 1..])
       lots.append(take_proposed(edit pool, proposed, fleeces, yarn, at))
     } else {
-      put_matches_last(edit pool, fleeces, yarn)
+      put_matches_last(edit pool, fleeces, yarn, passed_over: 0)
       lots.append(fill_lots(edit pool, fleeces, yarn, at))
     }
 
@@ -146,21 +146,20 @@ pub inline fn wanted_by(fleece: Fleece, yarns: [Yarn]) -> Int {
 // The members of the lots that an unblended yarn with these weights would make from the pool.
 pub fn group_by_weight(take pool: List<Size>, fleeces: [Fleece], yarn: Yarn) -> List<List<Size>> {
   var suitable = take_suitable(edit pool, fleeces, yarn)
-  put_matches_last(edit suitable, fleeces, yarn)
+  put_matches_last(edit suitable, fleeces, yarn, passed_over: 0)
   fill_lots(edit suitable, fleeces, yarn, yarn_id: 0).map(lot => lot.members)
 }
 
-// For a yarn with almost no leeway, this puts the fleeces of each proposed lot side by side, where
-// the search finds them at once. It only changes the pool's order, so no rule about lots depends on
-// it.
-fn put_matches_last(edit pool: List<Size>, fleeces: [Fleece], yarn: Yarn) {
+// Where the search would be slow, this puts the fleeces of each proposed lot side by side, so that
+// it finds them at once. It only changes the pool's order, so no rule about lots depends on it.
+fn put_matches_last(edit pool: List<Size>, fleeces: [Fleece], yarn: Yarn, passed_over: Int) {
   require yarn.min_kg <= yarn.max_kg
   proved require all_suit(pool, fleeces, yarn)
   claim never panics
   claim is_permutation(pool, old pool)
 
   (low, high) = (yarn.min_kg.units, yarn.max_kg.units)
-  if not matching.is_worthwhile(low, high) { return }
+  if not matching.is_worthwhile(low, high, passed_over) { return }
 
   items = pool.map(id => matching.Item { id, weight: fleeces[id].weight.units })
   put_last(edit pool, matching.propose(items, low, high, yarn.max_lots))
@@ -236,8 +235,7 @@ fn fill_lots(edit pool: List<Size>, fleeces: [Fleece], yarn: Yarn, yarn_id: Size
   claim yarn.max_lots == result.size
     or not packing.has_choice(weights_of(pool, fleeces), yarn.min_kg.units, yarn.max_kg.units)
 
-  weights = pool.map(id => fleeces[id].weight.units)
-  var lots = List<Lot>(), packer = packing.Packer.new(weights, yarn.min_kg.units, yarn.max_kg.units)
+  var lots = List<Lot>(), packer = packer_for(pool, fleeces, yarn), passed_over = 0
   while yarn.max_lots != lots.size {
     invariant all_suit(pool, fleeces, yarn) and packer.weights == weights_of(pool, fleeces)
 
@@ -250,9 +248,29 @@ fn fill_lots(edit pool: List<Size>, fleeces: [Fleece], yarn: Yarn, yarn_id: Size
       yarn: yarn_id,
       members: take_positions(edit pool, positions, proof_only(fleeces)),
     })
+
+    // If the search turns out slow, the rest of the pool is lined up for it, just once.
+    if passed_over >= matching.max_passed_over { continue }
+
+    passed_over += packing.count_passed_over(positions)
+    if passed_over >= matching.max_passed_over {
+      put_matches_last(edit pool, fleeces, yarn, passed_over)
+      packer = packer_for(pool, fleeces, yarn)
+    }
   }
 
   lots
+}
+
+fn packer_for(pool: [Size], fleeces: [Fleece], yarn: Yarn) -> packing.Packer {
+  require yarn.min_kg <= yarn.max_kg
+  proved require all_suit(pool, fleeces, yarn)
+  claim never panics
+  claim result.weights == weights_of(pool, fleeces)
+  claim result.low == yarn.min_kg.units and result.high == yarn.max_kg.units
+
+  weights = pool.map(id => fleeces[id].weight.units)
+  packing.Packer.new(weights, yarn.min_kg.units, yarn.max_kg.units)
 }
 
 spec fn weights_of(ids: [Size], fleeces: [Fleece]) -> [Int] {

@@ -111,6 +111,22 @@ test "with 50 g of leeway or more, a yarn gets just the plain search's lots" (se
     == plain_lots(all_ids(fleeces.size), fleeces, yarn)
 }
 
+test "a yarn whose search turns out slow still leaves no lot, and makes no more than it wants" {
+  var rng = random.new(1)
+  grams = List.filled_by(8000, _ => 1400 + rng.below(800) + rng.below(800))
+  var packer = packing.Packer.new(grams.reversed(), 5000, 5050), passed_over = 0
+  while passed_over < matching.max_passed_over {
+    passed_over += packing.count_passed_over(packer.take_lot() else panic("it was never slow"))
+  }
+
+  (fleeces, yarn) = (grams.map(each => wool(Weight.units(each), 20_000)), with_leeway(5000, 50))
+  plan = sort_into_lots(fleeces, [yarn])
+  expect plain_lots(plan.left_over, fleeces, yarn).is_empty()
+
+  fewer = sort_into_lots(fleeces, [Yarn { ..yarn, max_lots: plan.lots.size - 1 }])
+  expect fewer.lots == plan.lots[..plan.lots.size - 1]
+}
+
 test "a yarn of an exact weight also leaves the fine fleeces for one that needs them" {
   var rng = random.new(1)
   fleeces = flock(edit rng, 100, 20_000) + flock(edit rng, 200, 35_000)

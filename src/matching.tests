@@ -10,10 +10,11 @@ fn can_make_lot(positions: [Size], weights: [Int], low: Int, high: Int) -> Bool 
 }
 
 test is_worthwhile {
-  5000, 5049       => true
-  5000, 5050       => false
-  100_000, 100_000 => true
-  100_000, 100_001 => false
+  5000, 5049, 0             => true
+  5000, 5050, 499_999       => false
+  5000, 5050, 500_000       => true
+  100_000, 100_000, 0       => true
+  100_000, 100_001, 500_000 => false
 }
 
 test "a lot is as light as can be, and has the weights that have waited longest" {

@@ -70,6 +70,23 @@ pub fn Packer.take_lot(edit self) -> List<Size>? {
   chosen
 }
 
+// The items that lie between a lot's own. The next search has to go through them again.
+pub fn count_passed_over(positions: [Size]) -> Size {
+  proved require are_falling(positions, Size.largest())
+  claim never panics
+
+  var passed: Size = 0
+  for at in 1..positions.size {
+    invariant positions.is_empty() or passed <= positions[0] - positions[at - 1]
+
+    passed += positions[at - 1] - positions[at] - 1
+  }
+
+  passed
+}
+
+expect count_passed_over([9, 8, 5, 3]) == 3
+
 pub spec fn without_each<T: Exact>(items: [T], positions: [Size]) -> [T] {
   last = positions.last() else return items
   rest = without_each(items, positions[..positions.size - 1])
