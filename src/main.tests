@@ -390,6 +390,10 @@ test "nor does a blended yarn spare one for it" with scenarios {
   )
 }
 
+test "the number of lots that are wanted has commas" with scenarios {
+  expect_report("many_wanted", "yarn,min_kg,max_kg,max_lots\nlopi,2,2,4000\nrug,2,2,999\n")
+}
+
 test "topping up needs yarns, and is in the help" with scenarios {
   with_tool(() => {
     refused = run_command("--top-up", input: "A,2,22\n")

@@ -46,7 +46,7 @@ pub fn proposal(plan: Plan, fleeces: [Fleece], names: Names, yarns: [Yarn]) -> T
       if lot.yarn == yarn_id { rows.push(lot_row(at + 1, lot, fleeces, names, yarn)) }
     }
 
-    wanted = yarn.max_lots.map(most => " of {most} wanted") else ""
+    wanted = yarn.max_lots.map(most => " of {most.with_commas()} wanted") else ""
     text.add("\n{yarn.name}: {rows.size.with_noun("lot", "lots")}{wanted}\n")
     heading: List<List<Text>> = [
       ["lot", "kg", "mean µm", "coarse %", "undercoat %"]

@@ -69,7 +69,7 @@ pub fn proposal(plan: Plan, clip: Clip, yarns: [Yarn], add: fn([u8]) fails io.Er
       if lot.yarn == yarn_id { made.push(at) }
     }
 
-    wanted = yarn.max_lots.map(most => " of {most} wanted") else ""
+    wanted = yarn.max_lots.map(most => " of {most.with_commas()} wanted") else ""
     add("\n{yarn.name}: {made.size.with_noun("lot", "lots")}{wanted}\n")
     columns.print(
       2 + made.size,

@@ -1,0 +1,1 @@
+Móra,2,20
