@@ -39,16 +39,17 @@ const read_bytes = 128 << 10
 // Few fleeces have a shorter line than this. It only sets how much room is made at the start.
 const short_line_bytes = 4096
 
-// Grades on every core as the input arrives, so only a few pieces are in memory at once.
+// Grades on every core as the input arrives, so only a few pieces are in memory at once. Even a
+// small file is read as a piece, since a Reader can't say whether its file shrank or was busy.
 fn read_clip(path: Path?, coarse_limit: WidthLimit) -> Clip {
   named = path else {
     file = io.open_stdin() else return read_stream(io.stdin(), coarse_limit)
-    if file.size() > piece_bytes { return read_file(file, coarse_limit) }
+    if file.size() > 0 { return read_file(file, coarse_limit) }
     return read_stream(file.into_reader(), coarse_limit)
   }
 
   reader = io.reader(named)
-  if (reader.size() else 0) > piece_bytes { return read_file(io.open(named), coarse_limit) }
+  if (reader.size() else 0) > 0 { return read_file(io.open(named), coarse_limit) }
   read_stream(reader, coarse_limit)
 }
 
@@ -115,6 +116,7 @@ fn main() -> u8 {
       clip.BadLine(bad) => complain(1, "fleeces: {bad.message()}")
       yarn.BadYarns(bad) => complain(1, "yarns: {bad.message}")
       io.Error(e) => complain(2, "{e}")
+      pieces.FileShrank(e) => complain(2, "{e}")
       streams.LineTooLong(_) => panic("lines have no limit")
     }
   }

@@ -135,7 +135,7 @@ test "a reader that goes away ends the tool with 141" with scenarios {
   })
 }
 
-// A small file is read as a stream, and a large one in pieces.
+// A small file is one piece, and a large one is several.
 test "a file that shrinks while it's read is refused" with scenarios {
   start = "a,1,20"
   whole = "{start}{" ".repeat(each(1, piece_bytes))},40\nb,1,20\n"
@@ -158,7 +158,7 @@ test "a file that shrinks while it's read is refused" with scenarios {
     outcomes.dedup()
     expect outcomes == [
       run_command("", input: start),
-      refusal(2, "\"clip.csv\": it's busy"),
+      refusal(2, "\"clip.csv\": it got shorter while it was being read"),
       run_command("", input: "a,1,20,40\nb,1,20\n"),
     ]
   })

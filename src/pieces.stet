@@ -30,6 +30,12 @@ pub fn cut(file_size: Size, piece_size: Size) -> List<Piece> {
   all
 }
 
+pub data FileShrank { name: Text }
+
+pub FileShrank is Shown {
+  fn text(self) -> LogLine { "{@name}: it got shorter while it was being read" }
+}
+
 // Grades each line that starts in the piece. It fails if the file has shrunk.
 pub fn grade(file: io.File, piece: Piece, buffer_size: Size, coarse_limit: WidthLimit) -> Batch {
   require buffer_size > 0
@@ -55,7 +61,7 @@ pub fn grade(file: io.File, piece: Piece, buffer_size: Size, coarse_limit: Width
 
     offset = place.offset
     size = min(buffer.size, piece.file_size - offset)
-    if file.read_at(offset, edit buffer[..size]) < size { fail file.error(:busy) }
+    if file.read_at(offset, edit buffer[..size]) < size { fail FileShrank { name: file.name } }
     add_lines(edit grader, edit place, buffer[..size], piece)
 
     // A line that was cut off is read again, with more room if it filled the buffer.

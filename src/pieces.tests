@@ -40,5 +40,5 @@ test "a piece is refused if the file has lost any of its last line" {
   text = "a,1,20,40\n"
   Fs.files["clip.csv"] = text.bytes[..each(0..text.size)]
   piece = Piece { start: 0, end: 1, file_size: text.size }
-  expect grade(io.open("clip.csv"), piece, each(1, 100), 30) fails io.Error { reason: :busy, .. }
+  expect grade(io.open("clip.csv"), piece, each(1, 100), 30) fails FileShrank { .. }
 }
