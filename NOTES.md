@@ -1,11 +1,5 @@
 # Notes
 
-## Open questions for the owner
-- **Should topping up pass over a blended lot whose blend the fleece would spoil?** The ticket asks
-  only that the fleece may go in the yarn and that there's room. But that could push a lot past its
-  blend limits, against rule 4, so I kept the rule. The blend is checked as each fleece joins, so
-  one is passed over even if a later fleece would have made up for it.
-
 ## Rules that must always hold
 1. A fleece's coarse count is exactly what I'd get by going through its fibers one at a time, with
    dust and kemp counted like any other width.
@@ -100,3 +94,5 @@
   fleeces once, in the file's order. Each joins the lowest-numbered lot that can take it, even if
   that yarn has reached `max_lots`. A lot can take a fleece that may go in its yarn if, with all that
   has joined it so far and with this fleece, it weighs at most `max_kg` and meets any blend limits.
+  The blend is checked as each fleece joins, so one is passed over even if a later fleece would have
+  made up for it.
