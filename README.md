@@ -55,12 +55,23 @@ No two fleeces may have the same name, and cells can't be quoted. Blank lines, e
 end of a line, and a heading that starts with `fleece,kg` are passed over. Lines end in LF or CR LF,
 and a file whose lines end in CR alone is refused.
 
+**Every number after the weight is read as a width,** whatever the heading says. So take out extra
+columns, such as a sheep's age, and don't use decimal commas: `Móra,2,15,21,4` is read as 2 kg with
+three fibers.
+
 ## Dust and kemp
 A width under 5 µm is dust, and one over 90 µm is kemp. The rest are wool, including exactly 5 and
 90. `--coarse` moves neither limit.
 
 A fleece is judged and fitted by its wool alone. Kemp then counts in the outer coat's share, and
-dust in neither. The fiber count, the mean and the coarse figures take in every width.
+dust in neither. The fiber count, the mean and the coarse figures take in every width. So **dust
+lowers the mean,** and can get a fleece under a yarn's `max_mean`.
+
+A few readings from 5 to 10 µm that stand out from the undercoat's own tail are specks. They count
+as wool, but are left out of the fit and the shares, so that they don't hide a split.
+
+A fleece with no wool at all, such as one that was entered in millimeters, is graded but goes in no
+yarn. One wool fiber is enough to let it in.
 
 Width alone can't tell kemp from wool. So outer-coat fibers over 90 µm are left out of that coat's
 mean and spread, and finer kemp can still hide a split.
@@ -74,7 +85,7 @@ column that's missing or blank sets no limit.
 |-|-|
 | `yarn` | The yarn's name |
 | `min_kg`, `max_kg` | The weight of each lot |
-| `max_lots` | How many lots are wanted |
+| `max_lots` | How many lots are wanted. With 0, the other yarns get the lots that they'd get without this row |
 | `min_mean`, `max_mean` | Each fleece's mean width, in microns |
 | `max_coarse` | Each fleece's percentage of fibers above the coarseness limit |
 | `min_undercoat`, `max_undercoat` | Each fleece's percentage of undercoat. A fleece with no split meets neither |
@@ -129,12 +140,18 @@ brings it to 7.710 kg, while lot 1 has no room for IS-008.
 ## Samples that can still be misjudged
 - **Lopsided coats** that overlap heavily get too little undercoat, by 5 to 12 points in made-up
   samples, since the curves are fitted to the widths and not to their logarithms.
-- **A small undercoat** can be called "coats not distinct", even with a clear gap between the coats.
-  That was seen in made-up samples with 3 to 12% undercoat.
+- **A small coat** is "coats not distinct" if the valley beside it could be chance, or if the
+  readings favor round numbers, since those leave valleys of their own.
+- **Close coats can be missed on a 5 µm scale,** where the valley may be less than one mark wide.
+  Of 300 made-up pairs from 13 to 20 µm apart, 3 were.
+- **Heavy debris can pass for an undercoat,** or hide a split. It's fitted like any other wool if
+  it's 5% of the wool or more, or reads 10 µm or more. A very few specks can be fitted too, and now
+  and then hide a small outer coat.
 - **Widths that thin out steadily** can be split, since no dip is required between coats. Ones
   spread evenly in their logarithm from 10 to 80 µm are split about half the time in a sample of
   10,000.
-- **Scales of about 10 µm or more** can split one coat, since two marks can pass for two coats.
+- **Scales of about 10 µm or more** can split one coat, since two marks can pass for two coats. So
+  can readings that favor round numbers, or that come from two coarse scales.
 - **Kemp of 90 µm or less** is fitted as wool. It can hide a split. If there's a lot, the split may
   fall between the wool and the kemp, which overstates the undercoat.
 - **A coat of exactly 20 fibers or 2%** may fall on either side of that limit.
@@ -144,11 +161,12 @@ brings it to 7.710 kg, while lot 1 has no room for IS-008.
 ## How it works
 A fleece's widths are gathered into narrow bins (src/histogram.stet). The fit (src/mixture.stet)
 repeatedly accumulates both curves' weighted moments with SIMD (src/moments.stet), and
-src/coats.stet decides whether the sample supports it, by the tests in NOTES.md. src/lots.stet then
-fills the lots, with a search (src/packing.stet). For a yarn with under 50 g of leeway,
-src/matching.stet first lines up the fleeces that go together, so that the search is quick. For a
-blended yarn, src/blending.stet proposes the lots, mostly by swapping fleeces (src/swapping.stet),
-and src/lots.stet checks each one. src/topping_up.stet adds leftover fleeces to the lots that
+src/coats.stet decides whether the sample supports it, by the tests in NOTES.md, with
+src/valley.stet for unequal coats. src/lots.stet then fills the lots, with a search
+(src/packing.stet). For a yarn with under 50 g of leeway, or once the search turns out slow,
+src/matching.stet lines up the fleeces that go together, so that the search is quick. For a blended
+yarn, src/blending.stet proposes the lots, mostly by swapping fleeces (src/swapping.stet), and
+src/lots.stet checks each one. src/topping_up.stet adds leftover fleeces to the lots that
 src/headroom.stet finds for them.
 
 That fit defines the answers, but most fleeces don't need it. The same rounds are first rehearsed in
@@ -167,9 +185,9 @@ and 20 MB of memory. With only AVX2 it takes about 0.9 seconds. A pipe is slower
 the cores have to take turns to read it.
 
 With 100,000 fleeces weighed to the gram, lots of exactly 5 kg take about 0.2 seconds, and lots of
-exactly 100 kg under 2. Other yarns use the search alone, which slows down if thousands of fleeces
-have to wait for partners. Lots of 6 to 6.05 kg took 12 seconds. An exact weight above 100 kg can
-take longer, if only a few of the fleeces can make up its last grams.
+exactly 100 kg under 2. Lots from 5 or 6 kg up to any `max_kg` take about a second at most. Above
+100 kg the search works alone, and an exact weight can take minutes, if only a few of the fleeces
+can make up its last grams.
 
 Blending adds about a second and a half for those 100,000 fleeces and five yarns
 (samples/five_blends.csv), and about the same where no blend is possible. A blended yarn may also
@@ -184,20 +202,20 @@ src/written.stet defines what the fleeces' file means, and src/proofs/ has the l
 
 ### Reading and counting
 **Proved:**
-- A large file is read in pieces, and each of its lines is in exactly one piece, if the file doesn't
-  change meanwhile.
+- A file is read in pieces, and each of its lines is in exactly one piece, if the file doesn't change
+  meanwhile.
 - A line's widths are each read once, and in order. The first cell that isn't a width is refused,
   and a valid width never is.
 - Unless a line is refused, each one that isn't blank or a heading gives exactly one fleece, with
   that line's name and weight. Its coarse count is a plain count of that line's widths above the
-  limit, including dust and kemp.
+  limit, including dust and kemp. It counts as having wool just if one of them is from 5 to 90 µm.
 - No line is accepted with cells after a carriage return, where other programs would start a row.
 - Lines are graded in batches. When a batch is added to the results, all of its fleeces are kept, in
   order and with their names. If one of its lines was refused, adding it fails.
 
-**Only tested:** that every batch is added, and in order; cutting a pipe or a small file into
-batches; reading the text of a name or a weight, and accepting a valid line; refusing a repeated
-name; the line numbers in messages; and reading the yarns' file.
+**Only tested:** that every batch is added, and in order; cutting a pipe into batches; reading the
+text of a name or a weight, and accepting a valid line; refusing a repeated name; the line numbers
+in messages; and reading the yarns' file.
 
 ### Splits
 These proofs are about when a split is allowed. None says that two real coats get a split, or that
@@ -211,12 +229,13 @@ its figures are close to the truth.
 - A sample of fewer than 100 wool fibers is never split.
 - A split's figures come from two curves that each have at least 20 fibers and 2% of those fitted,
   and whose means are at least two typical spreads apart.
-- The wool thins out between those curves, by exact counts in three bands of widths. That can be a
-  sag in a slope, and needn't be a dip between peaks.
+- The wool thins out between those curves, by exact counts in three bands of widths. That's either a
+  sag in a slope, or a valley: a band between the means with clearly fewer fibers than an equally
+  wide one at each mean.
 - For a split, two curves beat one by at least 10 on the score that NOTES.md names, or by over 14 if
   the score comes from the rehearsal.
 - No wool fiber is lost when the widths are gathered for the fit. Strays, which are far wider than
-  the rest, are left out after that.
+  the rest, and specks are left out after that.
 - A split's two shares add up to 100%.
 
 **Checked on every split:** once its figures are rounded, each share is still at least 2% and the
@@ -226,7 +245,8 @@ that check.
 **Only tested:**
 - The fit, against a plain fiber-by-fiber version and against samples from known curves.
 - How the rules above get their figures: the score, the step that the widths were rounded to, where
-  the bands lie, which widths are strays, and the rounding.
+  the bands lie, which widths are strays or specks, and the rounding.
+- That a valley isn't one that rounding made, and that specks hardly change a split.
 - How much kemp lowers a share, and that it changes nothing else.
 - That a rehearsal gives the real fit's answer, and isn't affected by other fleeces' rehearsals. In
   400,000 searches for borderline made-up samples, it never made, lost or changed a split. In 12 it
@@ -240,6 +260,7 @@ that check.
 - Every fleece is in exactly one place: in one lot, or left over.
 - Every lot's weight is within its yarn's limits. Every fleece in it meets the limits on the mean,
   the coarse share and the share of undercoat.
+- No lot holds a fleece with no wool.
 - No yarn gets more lots than it wants.
 - The blend figures that are worked out for a lot are its own fleeces' printed figures, averaged by
   weight, with halves rounded up. A lot has a blended share of undercoat only if all of its fleeces
@@ -249,17 +270,19 @@ that check.
 
 **Checked on every blended lot:** it meets the limits on its weight and on its blend, and its yarn
 wants it. If not, the program crashes before anything is printed. It's proved that no lot gets round
-that check, and that the check is exact. So the first three rules above hold for blended yarns too.
+that check, and that the check is exact. So the first four rules above hold for blended yarns too.
 
 **Only tested:** that the search is given every free fleece that suits the yarn, which fleeces it
 prefers, and how many lots it makes and how quickly. For a blended yarn, that includes that its lots
 pass the check, that it never stops too soon, and that it gets no fewer lots than an unblended one.
+That a yarn that wants no lots changes no other yarn's is only tested too.
 
 ### Topping up
 **Proved:**
 - No fleece leaves a lot, and every yarn keeps just the lots that it had.
 - Every fleece is still in exactly one place.
-- Every lot still meets the limits on its weight, on each fleece and on its blend.
+- Every lot still meets the limits on its weight, on each fleece and on its blend, and holds no
+  fleece with no wool.
 
 **Only tested,** against a plain version: that a fleece joins a lot whenever one can take it, that
 it's the lowest-numbered one, and that a lot's fleeces are in the file's order. The speed is only
