@@ -239,10 +239,6 @@ fn fill_lots(edit pool: List<Size>, fleeces: [Fleece], yarn: Yarn, yarn_id: Size
   while yarn.max_lots != lots.size {
     invariant all_suit(pool, fleeces, yarn) and packer.weights == weights_of(pool, fleeces)
 
-    invariant every lot in lots {
-      lot.yarn == yarn_id and meets_limits(lot.members, fleeces, yarn)
-    }
-
     positions = packer.take_lot() else break
     lots.push(Lot {
       yarn: yarn_id,

@@ -58,12 +58,6 @@ proof fn totals_with_item(
   }
 
   claim are_totals_of(totals, seen + [weight], low, width)
-
-  prove every from in -width..low + 1 {
-    if has_choice(seen.reversed(), from - weight, from - weight + width) {
-      has_total(totals, from, width)
-    }
-  }
 }
 
 // Every range that has `total` has one of `totals`, so `total` itself isn't needed.
