@@ -28,10 +28,10 @@
   - *coats not distinct:* the means are at least 12.0 µm apart as they would print, and two typical
     spreads apart (Ashman's D). Either clearly fewer fibers lie between them than a bell-shaped,
     flat or triangular hump would put there, or there's a valley between them.
-- A *valley* is a band of widths, from 2 to about 10 µm wide, with 5% fewer fibers than an equal band
-  at each coat's printed mean, and 4 standard errors to spare. Round numbers leave valleys too. So
-  if some other reading within 10 µm of the means, or between them, stands out from its neighbors by
-  2.5 standard errors, a valley needs 7. If it stands out by 3.5, no valley counts.
+- A *valley* is a band of widths, from 2 to about 10 µm wide, with 5% fewer fibers than an equal
+  band at each coat's printed mean, and 4 standard errors to spare. Round numbers leave valleys too.
+  So if some other width within 10 µm of the means, or between them, stands out from its neighbors
+  by 2.5 standard errors, a valley needs 7. If it stands out by 3.5, no valley counts.
 - The undercoat's share is its fitted fibers, divided by all the fitted fibers plus the kemp. If the
   wool passes every test, but that share prints as under 2.00%, it's *second coat too small*.
 - Wool that's more than twice the wool's 99th percentile is a stray, which is left out of the fit

@@ -1,5 +1,5 @@
 #!/usr/bin/env python3
-"""Times the built program on lots of a few fleeces, for which thousands have to wait for partners."""
+"""Times the built program on lots of a few fleeces, for which thousands wait for partners."""
 import os
 import random
 import re
@@ -11,7 +11,8 @@ MAX_SECONDS = 5
 
 def write_clip(rng, mean, spread):
     with open("clip.csv", "w") as file:
-        file.writelines(f"F{at},{max(0.5, rng.gauss(mean, spread)):.3f},20\n" for at in range(100_000))
+        for at in range(100_000):
+            file.write(f"F{at},{max(0.5, rng.gauss(mean, spread)):.3f},20\n")
 
 
 def count_lots(min_kg, max_kg):

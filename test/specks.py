@@ -16,7 +16,8 @@ DEBRIS = [(10, 5, 8), (20, 5, 8), (40, 5, 8), (120, 5, 8), (40, 5, 5), (40, 6, 6
 
 def undercoats(lines):
     """Returns each fleece's percentage of undercoat, or None if it has no split."""
-    report = subprocess.check_output(os.environ["PROGRAM"], input="\n".join(lines), encoding="utf-8")
+    clip = "\n".join(lines)
+    report = subprocess.check_output(os.environ["PROGRAM"], input=clip, encoding="utf-8")
     found = [re.search(r"([\d.]+)% at", row) for row in report.splitlines()[3:]]
     return [share and float(share[1]) for share in found]
 
@@ -28,9 +29,8 @@ def main():
     assert clean.count(None) == 60
     for debris in DEBRIS:
         count, least, most = debris
-        specked = undercoats(
-            line + "".join(f",{rng.uniform(least, most):.2f}" for _ in range(count)) for line in lines
-        )
+        specks = ("".join(f",{rng.uniform(least, most):.2f}" for _ in range(count)) for _ in lines)
+        specked = undercoats(line + cells for line, cells in zip(lines, specks))
         for line, before, after in zip(lines, clean, specked, strict=True):
             assert (before is None) == (after is None), (line[:6], debris, before, after)
             assert before is None or abs(after - before) <= 2, (line[:6], debris, before, after)
