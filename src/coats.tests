@@ -46,6 +46,12 @@ test "a small coat beyond a clear valley is split, however its widths were round
   expect_undercoat_near(rounded(widths, each(1, 100, 1000, 2000, 5000)), 3, within: 0.2)
 }
 
+test "a small coat whose mean lies between two marks is split" {
+  curves = [bell(0.05, 25.9, 2.1), bell(0.95, 50.1, 8.0)]
+  widths = made_up.shaped(4000, microns => height_of(curves, microns))
+  expect_undercoat_near(rounded(widths, 2500), 5, within: 0.5)
+}
+
 test "two coats with a deep valley of one mark are split" {
   marks = [(10, 2), (15, 198), (20, 1499), (25, 1202), (30, 165), (35, 500), (40, 401), (45, 33)]
   widths = marks.flat_map(((microns, fibers)) => List.filled(fibers, u32(1000 * microns)))

@@ -99,10 +99,10 @@ fn has_valley(widths: [Nanometers], bins: [Bin], fit: Fit, step_microns: F64) ->
 
   var deepest = 0.0
   for size in 2000.ceil_div(cell)..=10_000.ceil_div(cell) {
+    peaks = means.map(mean => (mean - (size - 1) * cell / 2 - origin).ceil_div(cell) - 1)
     for first in fine + 1..=coarse - size {
-      counts = [fine - size / 2, first, coarse - size / 2].map(
-        at => count_band(widths, origin + at * cell, size * cell)
-      )
+      counts =
+        [peaks[0], first, peaks[1]].map(at => count_band(widths, origin + at * cell, size * cell))
       deepest = max(deepest, errors_below(counts[1], min(counts[0], counts[2])))
     }
   }

@@ -53,7 +53,7 @@ pub fn find(sample: Sample, means: [Nanometers; 2]) -> Valley? {
 
   has_faint_spike = cells.has_spike(faint_spike_errors, past_specks, apart_from: [fine, coarse])
   for size in narrowest_band.ceil_div(cells.width)..=widest_band.ceil_div(cells.width) {
-    (finer, coarser) = (fine - size / 2, coarse - size / 2)
+    (finer, coarser) = (cells.centered_on(means[0], size), cells.centered_on(means[1], size))
     peak = min(cells.fibers_in(finer, size), cells.fibers_in(coarser, size))
     for first in fine + 1..=coarse - size {
       fibers = cells.fibers_in(first, size)
@@ -111,6 +111,11 @@ fn count_above(widths: [Nanometers], edge: Int) -> Size {
 fn Cells.edge(self, at: Int) -> Int { @start + at * @width }
 
 fn Cells.holding(self, fiber: Int) -> Int { (fiber - @start - 1).floor_div(@width) }
+
+// The first cell of the band that's most nearly centered on a width.
+fn Cells.centered_on(self, fiber: Int, size: Int) -> Int {
+  @holding(fiber - (size - 1) * @width / 2)
+}
 
 fn Cells.fibers_in(self, first: Int, size: Int) -> Int { @above[first] - @above[first + size] }
 
