@@ -203,7 +203,9 @@ test "a fleece gets the coats that it was drawn with, whatever its specks" (seed
   specks = List.filled_by(1 + rng.below(190), _ => u32(finest + rng.below(range)))
 
   two = made_up.shaped(4000, microns => height_of(curves, microns))
-  expect_undercoat_near(rounded(two + specks, step), Percent.units(100 * percent), within: 1)
+  if percent > 5 or coarse - fine > 30.0 {  // Otherwise the valley may be no deeper than chance.
+    expect_undercoat_near(rounded(two + specks, step), Percent.units(100 * percent), within: 1)
+  }
 
   one = made_up.shaped(4000, microns => curves[0].log_height(microns).exp())
   expect verdict(rounded(one + specks, step)) is :no_split(_)
