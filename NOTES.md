@@ -3,20 +3,18 @@
 ## Rules that must always hold
 1. A fleece's coarse count is exactly what I'd get by going through its fibers one at a time, with
    dust and kemp counted like any other width.
-2. A sample that doesn't support two distinct populations is reported without a split.
-3. No fleece goes into more than one lot.
-4. Every proposed lot meets the limits that are stated for it: on its weight, on each fleece and on
-   its blend. That goes for a topped-up lot too.
-5. No fleece goes missing: each is in a lot or is listed as left over, with blending too.
-6. A measurement or a limit that can't be read stops the run. It's never skipped or guessed at.
-7. Adding dust to a fleece never changes its coats, and adding kemp never raises its share of
+2. A sample that doesn't support two distinct populations is reported without a split, and no split
+   shows coats less than 12.0 µm apart.
+3. Adding dust to a fleece never changes its coats, and adding kemp never raises its share of
    undercoat.
-8. No split shows coats less than 12.0 µm apart.
-9. The blend figures that are shown for a lot are that lot's own.
-10. Topping up never takes a fleece out of a lot, and never changes how many lots a yarn gets.
-11. Without `--top-up`, topping up affects neither the report nor its speed.
-12. No lot holds a fleece with no wool, which is one with no width from 5 to 90 µm.
-13. A yarn that wants no lots changes no other yarn's lots.
+4. A measurement or a limit that can't be read stops the run. It's never skipped or guessed at.
+5. Every fleece is in exactly one place: in one lot, or listed as left over.
+6. Every proposed lot, topped up or not, meets the limits that are stated for it: on its weight, on
+   each fleece and on its blend. None holds a fleece with no wool, which is one with no width from
+   5 to 90 µm.
+7. The blend figures that are shown for a lot are that lot's own.
+8. Topping up never takes a fleece out of a lot, and never changes how many lots a yarn gets.
+9. A yarn that wants no lots changes no other yarn's lots.
 
 ## Other rules
 - A sample is split only if its wool passes all of these. The report names the first that it fails:
@@ -54,11 +52,8 @@
 - Names are the same if they differ only in case, in surrounding spaces, in a space's kind or in
   invisible characters.
 - An unknown column in the yarns' file is refused, since it may be a misspelled limit.
-- A fleece *may go in* a yarn if it has any wool, meets the limits on each fleece, weighs at most
-  `max_kg`, and has a split where there's a blend limit on undercoat.
-- An unblended yarn prefers the fleeces that may go in the fewest later yarns that want any lots,
-  and then the earliest in the file. Lots are filled one at a time, so another grouping might make
-  more of them.
+- An unblended yarn prefers the fleeces that suit the fewest later yarns that want any lots, and
+  then the earliest in the file.
 - An unblended yarn whose `max_kg` is less than 0.05 above its `min_kg`, and at most 100, goes
   through its fleeces in that order too. Each one makes a lot with some that are waiting if it can,
   and otherwise waits. The lot is as light as it can be. Its other fleeces are of the weights that
@@ -66,17 +61,7 @@
 - An unblended yarn with more leeway, and a `max_kg` of at most 100, groups the rest of its fleeces
   that way once its lots have passed over 500,000 in all. A lot passes over the free fleeces that
   come between its own in that order.
-- A yarn that sets any blend limit is *blended*. A lot's blend figures are its fleeces' printed
-  figures, averaged by weight. They're compared with the blend limits unrounded, and shown to two
-  decimals with halves rounded up.
-- A leftover fleece lists each yarn that it may go in, with "(in a blend)" if its printed figures
-  miss that yarn's blend limits.
-- While it wants more lots, a blended yarn never stops if a lot can be made from free fleeces that
-  each meet its blend limits alone, or if any lot can be made and at most 16 free fleeces may go in
-  it. It never gets fewer lots than an unblended yarn would in its place, starting from the same
-  free fleeces, with the blend limits added to its limits on each fleece. Its lots are the same on
-  every run.
-- A blended yarn chooses its lots like this:
+- A blended yarn's lots are the same on every run. It chooses them like this:
   1. It sets aside the fleeces that spoil the blend most, until the rest together just about meet
      the blend limits. Whenever those make no lot, it lets in as many again, best first.
   2. It draws a lot's weight of fleeces at random, from a fixed seed, and adds, swaps or drops one
@@ -89,10 +74,4 @@
   5. To spare fleeces for later yarns, it starts again with only those that are less wanted than the
      most wanted one it used, and lets in the others afterwards. It keeps that and repeats if it
      makes more lots, or as many from less wanted fleeces. It skips this step if it still wants lots
-     and more than 10,000 free fleeces may go in it.
-- `--top-up` needs `--yarns`. It starts once every yarn has its lots, and goes through the leftover
-  fleeces once, in the file's order. Each joins the lowest-numbered lot that can take it, even if
-  that yarn has reached `max_lots`. A lot can take a fleece that may go in its yarn if, with all that
-  has joined it so far and with this fleece, it weighs at most `max_kg` and meets any blend limits.
-  The blend is checked as each fleece joins, so one is passed over even if a later fleece would have
-  made up for it.
+     and more than 10,000 free fleeces suit it.

@@ -93,12 +93,16 @@ column that's missing or blank sets no limit.
 | `blend_max_coarse` | The lot's percentage of coarse fibers |
 | `blend_min_undercoat`, `blend_max_undercoat` | The lot's percentage of undercoat. Either one keeps out every fleece with no split |
 
+A fleece *suits* a yarn if it has any wool, meets the limits on each fleece, weighs at most
+`max_kg`, and has a split where there's a blend limit on undercoat. A leftover fleece is listed with
+every yarn that it suits. Lots are filled one at a time, so another grouping might make more.
+
 ## Blends
 A lot is carded together, so a coarser fleece can go in with finer ones. A yarn that sets any blend
 limit is *blended*. A lot's blend figures are its fleeces' printed figures, averaged by weight, so
-you can check them from the report. They're compared unrounded, so a blend that prints as 26.00 can
-miss a limit of 26. The limits on each fleece still apply, so `max_mean` can keep a very coarse one
-out.
+you can check them from the report. They're shown to two decimals, with halves rounded up, but
+compared unrounded, so a blend that prints as 26.00 can miss a limit of 26. The limits on each
+fleece still apply, so `max_mean` can keep a very coarse one out.
 
 ```text
 soft: 1 lot
@@ -110,11 +114,11 @@ limits  4.000 to 4.500  any             any            any          at most 26.0
 Surtla  suits soft (in a blend)
 ```
 
-"(in a blend)" means that the fleece may go in the yarn, but misses its blend limits alone.
+"(in a blend)" means that the fleece suits the yarn, but its printed figures miss the blend limits.
 
 A blended yarn never gets fewer lots than an unblended one would from the same free fleeces, with
 the blend limits on each fleece. While it wants more, it never stops if fleeces that each meet the
-blend limits alone could make a lot, or if any lot can be made and at most 16 free fleeces may go in
+blend limits alone could make a lot, or if any lot can be made and at most 16 free fleeces suit
 it. **Among more than 16, a lot can be missed.** That's likeliest where the limits leave almost no
 room, as with a blend of exactly 27 µm. NOTES.md says how the lots are chosen.
 
@@ -129,7 +133,7 @@ From the made-up clip at 300 fleeces of 4,000 fibers, a yarn with lots of 20 to 
 Lots come out near `min_kg`. With `--top-up`, which needs `--yarns`, every yarn's lots are first made
 as usual. Then each leftover fleece, in the file's order, joins the lowest-numbered lot that can take
 it, even if that yarn has reached `max_lots`. A lot can take a fleece if:
-- the fleece may go in the lot's yarn,
+- the fleece suits the lot's yarn,
 - the lot, with all that has joined it so far and with this fleece, weighs at most `max_kg`, and
 - the lot then still meets its blend limits, if it has any.
 
