@@ -51,6 +51,7 @@
 - A file that shrinks while it's read stops the run with exit code 2. What it gains is left out.
 - Names are the same if they differ only in case, in surrounding spaces, in a space's kind or in
   invisible characters.
+- If `--yarns` is given twice, only the last file is used.
 - An unknown column in the yarns' file is refused, since it may be a misspelled limit.
 - An unblended yarn prefers the fleeces that suit the fewest later yarns that want any lots, and
   then the earliest in the file.

@@ -59,6 +59,10 @@ and a file whose lines end in CR alone is refused.
 columns, such as a sheep's age, and don't use decimal commas: `Móra,2,15,21,4` is read as 2 kg with
 three fibers.
 
+A file that was cut short before the run is accepted if it ends in a width, and its last fleece is
+graded on the fibers that are left. If you join files, see that each one ends in a line end, or a
+name that's a number will be read as a width of the fleece before it.
+
 ## Dust and kemp
 A width under 5 µm is dust, and one over 90 µm is kemp. The rest are wool, including exactly 5 and
 90. `--coarse` moves neither limit.
@@ -74,7 +78,8 @@ A fleece with no wool at all, such as one that was entered in millimeters, is gr
 yarn. One wool fiber is enough to let it in.
 
 Width alone can't tell kemp from wool. So outer-coat fibers over 90 µm are left out of that coat's
-mean and spread, and finer kemp can still hide a split.
+mean and spread, and an outer coat that's wholly over 90 µm gets no split. Finer kemp can still hide
+a split.
 
 ## The yarns' file
 This is a CSV file with a heading, like [samples/yarns.csv](samples/yarns.csv). Yarns are served in
@@ -196,6 +201,9 @@ can make up its last grams.
 Blending adds about a second and a half for those 100,000 fleeces and five yarns
 (samples/five_blends.csv), and about the same where no blend is possible. A blended yarn may also
 have to find out what an unblended one would get, so the slow weights above can be as slow for it.
+
+Hundreds of yarns are slow. With 100,000 fleeces, 200 yarns that each wanted 20 lots took from 13
+seconds to over a minute.
 
 Topping up adds too little to measure to either of those runs. It added about half a second where
 50,000 leftover fleeces each had to be compared with 50,000 lots.
