@@ -164,27 +164,33 @@ test "a file that shrinks while it's read is refused" with scenarios {
   })
 }
 
-// Each case is a clip, NAME.csv, and the report that the owner expects for it, NAME.txt.
+// Each case is a clip, NAME.csv, and the report that the owner expects for it, NAME.txt. A case
+// that has lots also has its yarns, in NAME.yarns.csv.
 const cases = embed "cases/"
 
-fn case_file(name: Str) -> Text {
-  (_, bytes) = cases.first_where(((file, _)) => file == name) else panic("there's no such case")
+fn case_file(name: Str) -> Text? {
+  (_, bytes) = try cases.first_where(((file, _)) => file == name)
   bytes.utf8_lossy()
 }
 
-fn expect_report(name: Str, targets: Str? = none, flags: Str = "") {
+fn expect_report(name: Str, flags: Str = "") {
+  input = case_file("{name}.csv") else panic("the case has no clip")
+  expected = case_file("{name}.txt") else panic("the case has no report")
   with_tool(() => {
-    if targets is some(text) { write_file("yarns.csv", text) }
-    options = if targets is none { "" } else { "--yarns yarns.csv {flags}" }
-    expect run_command(options, input: case_file("{name}.csv"))
-      == CommandResult { stdout: case_file("{name}.txt") }
+    var options = "{flags}"
+    if case_file("{name}.yarns.csv") is some(targets) {
+      write_file("yarns.csv", targets)
+      options.add(" --yarns yarns.csv")
+    }
+
+    expect run_command(options, input: input) == CommandResult { stdout: expected }
   })
 }
 
 test "a little kemp doesn't hide two coats" with scenarios { expect_report("little_kemp") }
 
 test "kemp counts as outer coat, and a yarn goes by that share" with scenarios {
-  expect_report("much_kemp", "yarn,min_kg,max_kg,min_undercoat\nsoft,1,3,85\nlopi,1,3,65\n")
+  expect_report("much_kemp")
 }
 
 test "dust is no coat, and counts in neither share" with scenarios { expect_report("dust") }
@@ -202,7 +208,7 @@ test "one coat that was read from two scales isn't split" with scenarios {
 test "coats have to print at least 12.0 microns apart" with scenarios { expect_report("least_gap") }
 
 test "a small undercoat is split, and a yarn goes by its share" with scenarios {
-  expect_report("small_undercoat", "yarn,min_kg,max_kg,max_undercoat\nrug,2,3,10\n")
+  expect_report("small_undercoat")
 }
 
 test "a small outer coat is split" with scenarios { expect_report("small_outer_coat") }
@@ -210,189 +216,76 @@ test "a small outer coat is split" with scenarios { expect_report("small_outer_c
 test "single humps aren't split" with scenarios { expect_report("single_humps") }
 
 test "a lot of an exact weight passes over the fleeces that would block it" with scenarios {
-  expect_report("exact_lot", "yarn,min_kg,max_kg\nexact,5,5\n")
+  expect_report("exact_lot")
 }
 
 test "a blend goes by printed figures, and a half is rounded up" with scenarios {
-  expect_report(
-    "blend_printed",
-    """
-      yarn,min_kg,max_kg,max_mean,blend_min_mean,blend_max_mean
-      each,2,2,26,,
-      printed,2,2,,26,26
-      half,3,3,,20,
-      """,
-  )
+  expect_report("blend_printed")
 }
 
-test "a coarser fleece goes in a blend with a finer one" with scenarios {
-  expect_report(
-    "blend",
-    """
-      yarn,min_kg,max_kg,blend_max_mean
-      soft,4,4.5,26
-      """,
-  )
-}
+test "a coarser fleece goes in a blend with a finer one" with scenarios { expect_report("blend") }
 
 test "a blend that would print as its limit can miss it" with scenarios {
-  expect_report(
-    "blend_unrounded",
-    """
-      yarn,min_kg,max_kg,blend_max_mean
-      over,8.001,8.001,26
-      just,4,4,26
-      """,
-  )
+  expect_report("blend_unrounded")
 }
 
 test "the limits on each fleece still apply in a blend" with scenarios {
-  expect_report(
-    "blend_and_each",
-    """
-      yarn,min_kg,max_kg,max_lots,max_mean,blend_max_coarse
-      soft,4,4.2,2,30,15
-      """,
-  )
+  expect_report("blend_and_each")
 }
 
 test "a blend of undercoat takes only fleeces with a split" with scenarios {
-  expect_report(
-    "blend_undercoat",
-    """
-      yarn,min_kg,max_kg,blend_max_mean,blend_min_undercoat,blend_max_undercoat
-      lopi,5,5,,75,80
-      plain,3.5,3.5,28,,
-      """,
-  )
+  expect_report("blend_undercoat")
 }
 
 test "an earlier yarn spares the fleeces that may go in a blend" with scenarios {
-  expect_report(
-    "blend_spared",
-    """
-      yarn,min_kg,max_kg,max_lots,max_mean,blend_max_mean
-      rug,2,2,1,,
-      soft,4,4,,35,26
-      """,
-  )
+  expect_report("blend_spared")
 }
 
 test "the one blend among sixteen fleeces is found" with scenarios {
-  expect_report(
-    "blend_of_sixteen",
-    """
-      yarn,min_kg,max_kg,blend_min_mean,blend_max_mean,blend_max_coarse
-      narrow,9,10,27,27.02,22
-      """,
-  )
+  expect_report("blend_of_sixteen")
 }
 
 test "a leftover fleece tops up a lot as far as max_kg" with scenarios {
-  expect_report(
-    "top_up",
-    """
-      yarn,min_kg,max_kg,max_mean
-      soft,4,6,26
-      """,
-    "--top-up",
-  )
+  expect_report("top_up", "--top-up")
 }
 
 test "leftover fleeces join in the file's order, even after max_lots" with scenarios {
-  expect_report(
-    "top_up_in_order",
-    """
-      yarn,min_kg,max_kg,max_lots,max_mean
-      soft,4,6,1,26
-      """,
-    "--top-up",
-  )
+  expect_report("top_up_in_order", "--top-up")
 }
 
 test "a fleece joins the lowest-numbered lot that has room" with scenarios {
-  expect_report(
-    "top_up_lowest_lot",
-    """
-      yarn,min_kg,max_kg
-      plain,4,6
-      """,
-    "--top-up",
-  )
+  expect_report("top_up_lowest_lot", "--top-up")
 }
 
 test "a fleece that an earlier yarn has no room for tops up a later one" with scenarios {
-  expect_report(
-    "top_up_across_yarns",
-    """
-      yarn,min_kg,max_kg,max_lots,min_mean,max_mean
-      soft,4,5,1,,28
-      lopi,5,6.5,1,27,
-      rug,50,60,,,
-      """,
-    "--top-up",
-  )
+  expect_report("top_up_across_yarns", "--top-up")
 }
 
 test "a topped-up lot shows its new blend" with scenarios {
-  expect_report(
-    "top_up_blend",
-    """
-      yarn,min_kg,max_kg,blend_max_mean
-      soft,4,5,26
-      """,
-    "--top-up",
-  )
+  expect_report("top_up_blend", "--top-up")
 }
 
 test "topping up makes no lot, and lists a lot's fleeces in the file's order" with scenarios {
-  expect_report(
-    "top_up_without_lots",
-    """
-      yarn,min_kg,max_kg,max_lots,min_mean,max_mean
-      rug,5,8,,40,
-      none,1,8,0,,
-      soft,3.5,5.5,1,,26
-      """,
-    "--top-up",
-  )
+  expect_report("top_up_without_lots", "--top-up")
 }
 
 test "a fleece with no wool goes in no lot, but one wool fiber is enough" with scenarios {
-  expect_report("no_wool", "yarn,min_kg,max_kg\nany,4,12\n")
+  expect_report("no_wool")
 }
 
 test "a fleece with no wool neither joins a blend nor tops one up" with scenarios {
-  expect_report("no_wool_in_blend", "yarn,min_kg,max_kg,blend_max_mean\nsoft,4,8,26\n", "--top-up")
+  expect_report("no_wool_in_blend", "--top-up")
 }
 
 test "no fleece is spared for a yarn that wants no lots" with scenarios {
-  expect_report(
-    "no_lots_wanted",
-    """
-      yarn,min_kg,max_kg,max_lots,min_mean,max_mean
-      lopi,2,2,1,,
-      fine,2,2,,,25
-      rug,2,2,0,35,
-      """,
-  )
+  expect_report("no_lots_wanted")
 }
 
-test "nor does a blended yarn spare one for it" with scenarios {
-  expect_report(
-    "no_lots_wanted_after_blend",
-    """
-      yarn,min_kg,max_kg,max_lots,min_mean,max_mean,blend_max_mean
-      lopi,4,4,1,,,45
-      fine,4,4,,,25,
-      rug,2,2,0,35,,
-      """,
-  )
+test "a blended yarn spares no fleece for a yarn that wants no lots" with scenarios {
+  expect_report("no_lots_wanted_after_blend")
 }
 
-test "the number of lots that are wanted has commas" with scenarios {
-  expect_report("many_wanted", "yarn,min_kg,max_kg,max_lots\nlopi,2,2,4000\nrug,2,2,999\n")
-}
+test "the number of lots that are wanted has commas" with scenarios { expect_report("many_wanted") }
 
 test "topping up needs yarns, and is in the help" with scenarios {
   with_tool(() => {

@@ -1,0 +1,2 @@
+yarn,min_kg,max_kg
+exact,5,5

@@ -1,0 +1,2 @@
+yarn,min_kg,max_kg,max_undercoat
+rug,2,3,10

@@ -1,0 +1,2 @@
+yarn,min_kg,max_kg,max_mean
+soft,4,6,26

@@ -1,0 +1,2 @@
+yarn,min_kg,max_kg,blend_max_mean
+soft,4,5,26

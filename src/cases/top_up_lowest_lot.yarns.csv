@@ -1,0 +1,2 @@
+yarn,min_kg,max_kg
+plain,4,6
