@@ -106,8 +106,27 @@ test "a mistake stops the run before anything is printed" with scenarios {
       == refusal(1, "yarns: blend_min_mean is above blend_max_mean, on line 2")
     expect run_command("clip.csv -y x") == refusal(2, "\"x\": no such file or folder")
     expect run_command("x") == refusal(2, "\"x\": no such file or folder")
+    expect run_command("missing.csv") == refusal(2, "\"missing.csv\": no such file or folder")
     expect run_command("clip.csv --coarse=-1").exit_code == 2
     expect run_command("clip.csv --coarse 30.005").exit_code == 2
+  })
+}
+
+test "an empty cell between widths is refused" with scenarios {
+  with_tool(() => {
+    expect run_command("", input: "Móra,2,20\nSurtla,2,40,,41\n") == refusal(
+      1,
+      "fleeces: width 2 must be a number of microns, above 0 and at most 4294967.295, on line 2",
+    )
+  })
+}
+
+test "a misspelled limit is refused" with scenarios {
+  with_tool(() => {
+    write_file("yarns.csv", "yarn,min_kg,max_kg,max_corse\nsoft,2,4,10\n")
+    refused = run_command("--yarns yarns.csv", input: "Móra,2,40\n")
+    expect refused.exit_code == 1 and refused.stdout == ""
+    expect refused.stderr.contains("the column \"max_corse\" isn't one of")
   })
 }
 
@@ -116,6 +135,13 @@ test "a file whose lines end in carriage returns loses no fleece" with scenarios
   with_tool(() => {
     expect run_command("", input: input)
       == refusal(1, "fleeces: a line has to end in LF or CR LF, and not in CR alone, on line 1")
+  })
+}
+
+test "a name in capitals doesn't place one fleece twice" with scenarios {
+  with_tool(() => {
+    expect run_command("", input: "Móra,2,20\n\nSurtla,2,40\n MÓRA ,2,22\n")
+      == refusal(1, "fleeces: the name from line 1 is repeated, on line 4")
   })
 }
 
@@ -173,11 +199,13 @@ fn case_file(name: Str) -> Text? {
   bytes.utf8_lossy()
 }
 
-fn expect_report(name: Str, flags: Str = "") {
+// The clip is on standard input, unless the arguments name clip.csv.
+fn expect_report(name: Str, arguments: Str = "") {
   input = case_file("{name}.csv") else panic("the case has no clip")
   expected = case_file("{name}.txt") else panic("the case has no report")
   with_tool(() => {
-    var options = "{flags}"
+    write_file("clip.csv", input)
+    var options = "{arguments}"
     if case_file("{name}.yarns.csv") is some(targets) {
       write_file("yarns.csv", targets)
       options.add(" --yarns yarns.csv")
@@ -187,6 +215,10 @@ fn expect_report(name: Str, flags: Str = "") {
   })
 }
 
+test "a spreadsheet's file is graded with the chosen limit" with scenarios {
+  expect_report("spreadsheet", "clip.csv --coarse 25.5")
+}
+
 test "a little kemp doesn't hide two coats" with scenarios { expect_report("little_kemp") }
 
 test "kemp counts as outer coat, and a yarn goes by that share" with scenarios {
@@ -194,6 +226,10 @@ test "kemp counts as outer coat, and a yarn goes by that share" with scenarios {
 }
 
 test "dust is no coat, and counts in neither share" with scenarios { expect_report("dust") }
+
+test "specks count in the mean, and in neither share" with scenarios { expect_report("specks") }
+
+test "a stray counts as coarse, and in neither share" with scenarios { expect_report("stray") }
 
 test "a split takes 100 fibers of 5 to 90 microns" with scenarios { expect_report("wool_limits") }
 
@@ -263,6 +299,10 @@ test "a fleece that an earlier yarn has no room for tops up a later one" with sc
 
 test "a topped-up lot shows its new blend" with scenarios {
   expect_report("top_up_blend", "--top-up")
+}
+
+test "a blend is topped up by a fleece that misses its limits alone" with scenarios {
+  expect_report("top_up_blend_and_plain", "--top-up")
 }
 
 test "topping up makes no lot, and lists a lot's fleeces in the file's order" with scenarios {
