@@ -1,7 +1,7 @@
 import random
-import ./made_up_fleeces { split_wool, wool }
+import ./made_up_fleeces { flock, split_wool, wool }
 import ./plain_packing
-import ./units { Nanometers, Weight, WidthLimit }
+import ./units { Weight, WidthLimit }
 
 const lopi = Yarn { name: "lopi", min_kg: 4, max_kg: 5 }
 const lace = Yarn { name: "lace", min_kg: 4, max_kg: 5, max_mean: 22 }
@@ -86,17 +86,13 @@ fn plain_lots(ids: [Size], fleeces: [Fleece], yarn: Yarn) -> List<List<Size>> {
   lots
 }
 
-fn flock(edit rng: random.Rng, size: Size, width: Nanometers) -> List<Fleece> {
-  List.filled_by(size, _ => wool(Weight.units(1400 + rng.below(1601)), width))
-}
-
 fn with_leeway(grams: Int, leeway: Int) -> Yarn {
   Yarn { ..lopi, min_kg: Weight.units(grams), max_kg: Weight.units(grams + leeway) }
 }
 
 test "with under 50 g of leeway, a yarn gets about as many lots, and leaves none" (seed: u32) {
   var rng = random.new(seed)
-  fleeces = flock(edit rng, rng.below(150), 20_000)
+  fleeces = flock(rng.below(1 << 40), rng.below(150), wool(1, 20_000))
   yarn = with_leeway(3000 + rng.below(5000), [0, 1, 10, 49][rng.below(4)])
   plan = sort_into_lots(fleeces, [yarn])
   expect plan.lots.size + 4 >= plain_lots(all_ids(fleeces.size), fleeces, yarn).size
@@ -105,7 +101,7 @@ test "with under 50 g of leeway, a yarn gets about as many lots, and leaves none
 
 test "with 50 g of leeway or more, a yarn gets just the plain search's lots" (seed: u32) {
   var rng = random.new(seed)
-  fleeces = flock(edit rng, 150, 20_000)
+  fleeces = flock(rng.below(1 << 40), 150, wool(1, 20_000))
   yarn = with_leeway(3000 + rng.below(9000), [50, 51, 500][rng.below(3)])
   expect sort_into_lots(fleeces, [yarn]).lots.map(lot => lot.members)
     == plain_lots(all_ids(fleeces.size), fleeces, yarn)
@@ -128,8 +124,7 @@ test "a yarn whose search turns out slow still leaves no lot, and makes no more 
 }
 
 test "a yarn of an exact weight also leaves the fine fleeces for one that needs them" {
-  var rng = random.new(1)
-  fleeces = flock(edit rng, 100, 20_000) + flock(edit rng, 200, 35_000)
+  fleeces = flock(1, 100, wool(1, 20_000)) + flock(2, 200, wool(1, 35_000))
   plan = sort_into_lots(fleeces, [Yarn { ..with_leeway(5000, 0), max_lots: 10 }, lace])
   exact = plan.lots.filter(lot => lot.yarn == 0)
   expect exact.size == 10 and exact.all(lot => lot.members.all(id => id >= 100))

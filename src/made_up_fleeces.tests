@@ -5,7 +5,7 @@ import ./sample { Sample }
 import ./units { Nanometers, Percent, Weight, WidthLimit }
 import ./yarn { Yarn }
 
-fn graded(weight: Weight, widths: [Nanometers]) -> Fleece {
+pub fn graded(weight: Weight, widths: [Nanometers]) -> Fleece {
   fleece.grade(fleece.measure(weight, widths, 30), Sample.new(widths), :unknown)
 }
 
@@ -16,6 +16,12 @@ pub fn wool(weight: Weight, width: Nanometers) -> Fleece { graded(weight, [width
 pub fn split_wool(weight: Weight, percent_undercoat: Size) -> Fleece {
   undercoat = List.filled(3 * percent_undercoat, u32(20_000))
   graded(weight, undercoat + List.filled(300 - undercoat.size, u32(60_000)))
+}
+
+// Copies of a fleece, which weigh from 1.4 to 3 kg.
+pub fn flock(seed: Int, size: Size, like: Fleece) -> List<Fleece> {
+  var rng = random.new(seed)
+  List.filled_by(size, _ => Fleece { ..like, weight: Weight.units(rng.between(1400, 3000)) })
 }
 
 // Each width is within a rounding of a whole micron, so printed and exact means often disagree.

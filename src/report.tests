@@ -1,9 +1,9 @@
 import random
+import ./fleece { Fleece }
+import ./made_up_fleeces { graded }
 import ./names { Names }
 import ./plain_report
-import ./sample { Sample }
 import ./units { Weight }
-import ./fleece { Fleece }
 
 const odd_names: [Str] = ["a", "Móra", "羊毛", "e\u{301}", "❤\u{fe0f}", "a long name for a sheep"]
 
@@ -32,7 +32,7 @@ fn random_fleece(edit rng: random.Rng) -> Fleece {
   most = if rng.chance(0.2) { 300 } else { 3 }
   widths = List.filled(1 + rng.below(most), width) + List.filled(rng.below(most), 3 * width)
   weight = Weight.units(1 + rng.below(10.pow(rng.below(9))))
-  fleece.grade(fleece.measure(weight, widths, 30), Sample.new(widths), :unknown)
+  graded(weight, widths)
 }
 
 fn expect_same_as_plain(seed: Int, count: Size, yarns: [Yarn]) {

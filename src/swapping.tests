@@ -1,14 +1,8 @@
-import ./made_up_fleeces { split_wool, wool }
+import ./made_up_fleeces { flock, split_wool, wool }
 import ./plain_blend
 import ./units { Weight }
 
 const soft = Yarn { name: "soft", min_kg: 10, max_kg: 11, blend_min_mean: 25, blend_max_mean: 26 }
-
-// The fleeces weigh from 1.4 to 3 kg.
-fn flock(seed: Int, size: Size, like: Fleece) -> List<Fleece> {
-  var rng = random.new(seed)
-  List.filled_by(size, _ => Fleece { ..like, weight: Weight.units(rng.between(1400, 3000)) })
-}
 
 // It also checks the lots.
 fn count_lots(fleeces: [Fleece], yarn: Yarn) -> Size {

@@ -1,31 +1,25 @@
-import ./made_up_fleeces { split_wool, wool }
-import ./sample { Sample }
-import ./units { Nanometers }
+import ./made_up_fleeces { graded, split_wool, wool }
 
 const any_wool = Yarn { name: "lopi", min_kg: 1, max_kg: 2 }
 
-fn measured(widths: [Nanometers]) -> Fleece {
-  fleece.grade(fleece.measure(1, widths, 30), Sample.new(widths), :unknown)
-}
-
 test "the mean is compared exactly, and not as it's printed" {
   exactly_25 = Yarn { ..any_wool, min_mean: 25, max_mean: 25 }
-  expect exactly_25.suits(measured([20_000, 30_000]))
-  expect not exactly_25.suits(measured([20_000, each(29_999, 30_001)]))
+  expect exactly_25.suits(graded(1, [20_000, 30_000]))
+  expect not exactly_25.suits(graded(1, [20_000, each(29_999, 30_001)]))
 }
 
 test "the coarse share is compared exactly, and not as it's printed" {
-  expect Yarn { ..any_wool, max_coarse: 50 }.suits(measured([20_000, 40_000]))
-  expect not Yarn { ..any_wool, max_coarse: 33.33 }.suits(measured([20_000, 20_000, 40_000]))
+  expect Yarn { ..any_wool, max_coarse: 50 }.suits(graded(1, [20_000, 40_000]))
+  expect not Yarn { ..any_wool, max_coarse: 33.33 }.suits(graded(1, [20_000, 20_000, 40_000]))
 }
 
 test "a limit on the undercoat includes its ends, and takes a split" {
-  split = measured(List.filled(300, u32(20_000)) + List.filled(100, u32(60_000)))
+  split = graded(1, List.filled(300, u32(20_000)) + List.filled(100, u32(60_000)))
   expect Yarn { ..any_wool, min_undercoat: 75, max_undercoat: 75 }.suits(split)
   expect not Yarn { ..any_wool, min_undercoat: 75.01 }.suits(split)
   expect not Yarn { ..any_wool, max_undercoat: 74.99 }.suits(split)
 
-  unsplit = measured([20_000])
+  unsplit = graded(1, [20_000])
   expect any_wool.suits(unsplit)
   expect not Yarn { ..any_wool, min_undercoat: 0 }.suits(unsplit)
   expect not Yarn { ..any_wool, max_undercoat: 100 }.suits(unsplit)
