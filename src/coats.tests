@@ -1,5 +1,5 @@
 import random
-import ./made_up { bell, draw, icelandic, sample }
+import ./made_up { bell, draw, following, height_of, icelandic, rounded, sample }
 import ./plain_coats
 import ./sketch { Sketch }
 
@@ -19,10 +19,6 @@ fn verdict(widths: [Nanometers]) -> Coats {
 fn expect_undercoat_near(widths: [Nanometers], share: Percent, within: Percent) {
   expect verdict(widths) is :split(split)
     and share - within <= split.undercoat().share <= share + within
-}
-
-fn rounded(widths: [Nanometers], step: Nanometers) -> List<Nanometers> {
-  widths.map(width => (width + step / 2) / step * step)
 }
 
 test "a two-coated fleece is split, however its widths were rounded" {
@@ -48,7 +44,7 @@ test "a small coat beyond a clear valley is split, however its widths were round
 
 test "a small coat whose mean lies between two marks is split" {
   curves = [bell(0.05, 25.9, 2.1), bell(0.95, 50.1, 8.0)]
-  widths = made_up.shaped(4000, microns => height_of(curves, microns))
+  widths = following(4000, curves)
   expect_undercoat_near(rounded(widths, 2500), 5, within: 0.5)
 }
 
@@ -56,10 +52,6 @@ test "two coats with a deep valley of one mark are split" {
   marks = [(10, 2), (15, 198), (20, 1499), (25, 1202), (30, 165), (35, 500), (40, 401), (45, 33)]
   widths = marks.flat_map(((microns, fibers)) => List.filled(fibers, u32(1000 * microns)))
   expect_undercoat_near(widths, 75, within: 1)
-}
-
-fn height_of(curves: Pair, microns: F64) -> F64 {
-  curves[0].log_height(microns).exp() + curves[1].log_height(microns).exp()
 }
 
 // Draws until the valley is from 10 to 40% as high as the lower peak. Either coat can be tiny.
@@ -81,7 +73,7 @@ fn coats_with_valley(edit rng: random.Rng) -> Pair {
 test "two coats with a deep valley are split, however unequal they are" (seed: u32) {
   var rng = random.new(seed)
   curves = coats_with_valley(edit rng)
-  widths = made_up.shaped(12_000, microns => height_of(curves, microns))
+  widths = following(12_000, curves)
   truth = Percent.units((10_000.0 * curves[0].share).to_int_clamped(0, 10_000))
   expect_undercoat_near(rounded(widths, u32([10, 100, 500, 1000, 2000][rng.below(5)])), truth, 1)
 }
@@ -182,13 +174,13 @@ test "a stray reading neither hides a coat nor makes one" {
 
 test "a few specks don't take away a clear split" {
   curves = [bell(0.9, 23.0, 4.0), bell(0.1, 60.0, 12.0)]
-  widths = made_up.shaped(4000, microns => height_of(curves, microns))
+  widths = following(4000, curves)
   expect_undercoat_near(widths + List.filled(30, u32(6000)), 90, within: 0.5)
 }
 
 test "a spike of specks doesn't rule out a valley" {
   curves = [bell(0.05, 15.0, 1.5), bell(0.95, 50.0, 10.0)]
-  widths = made_up.shaped(3000, microns => height_of(curves, microns))
+  widths = following(3000, curves)
   expect_undercoat_near(widths + List.filled(each(0, 30), u32(6000)), 5, within: 0.5)
 }
 
@@ -202,12 +194,12 @@ test "a fleece gets the coats that it was drawn with, whatever its specks" (seed
   (finest, range) = (rng.between(5000, 7500), 1 + rng.below(1000))
   specks = List.filled_by(1 + rng.below(190), _ => u32(finest + rng.below(range)))
 
-  two = made_up.shaped(4000, microns => height_of(curves, microns))
+  two = following(4000, curves)
   if percent > 5 or coarse - fine > 30.0 {  // Otherwise the valley may be no deeper than chance.
     expect_undercoat_near(rounded(two + specks, step), Percent.units(100 * percent), within: 1)
   }
 
-  one = made_up.shaped(4000, microns => curves[0].log_height(microns).exp())
+  one = following(4000, [curves[0]])
   expect verdict(rounded(one + specks, step)) is :no_split(_)
 }
 
@@ -222,12 +214,13 @@ fn kemp(edit rng: random.Rng, fibers: Size) -> List<Nanometers> {
 
 test "a fleece gets the coats that it was drawn with, whatever its dust and kemp" (seed: u32) {
   var rng = random.new(seed)
-  (specks, hairs) = (dust(edit rng, rng.below(300)), kemp(edit rng, rng.below(300)))
-  truth = Percent.units(800 * 10_000 / (1000 + hairs.size))
-  expect_undercoat_near(specks + sample(seed, 1000, two_coats(0.2, 58.0, 6.0)) + hairs, truth, 0.5)
+  (some_dust, some_kemp) = (dust(edit rng, rng.below(300)), kemp(edit rng, rng.below(300)))
+  truth = Percent.units(800 * 10_000 / (1000 + some_kemp.size))
+  both_coats = sample(seed, 1000, two_coats(0.2, 58.0, 6.0))
+  expect_undercoat_near(some_dust + both_coats + some_kemp, truth, 0.5)
 
   one_coat = sample(seed, 1000, [bell(1.0, 22.0, 3.0)])
-  expect verdict(specks + one_coat + hairs) is :no_split(_)
+  expect verdict(some_dust + one_coat + some_kemp) is :no_split(_)
 }
 
 test "dust never changes a fleece's coats" (seed: u32) {

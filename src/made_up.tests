@@ -43,6 +43,25 @@ pub fn shaped(size: Size, height_at: fn(F64) -> F64) -> List<Nanometers> {
   widths
 }
 
+// The height of all the curves together.
+pub fn height_of(curves: [Curve], microns: F64) -> F64 {
+  curves.sum(curve => curve.log_height(microns).exp())
+}
+
+// Like `shaped`, for the shape of these curves.
+pub fn following(size: Size, curves: [Curve]) -> List<Nanometers> {
+  shaped(size, microns => height_of(curves, microns))
+}
+
+pub fn nearest_mark(width: Nanometers, step: Nanometers) -> Nanometers {
+  (width + step / 2) / step * step
+}
+
+// The widths as they'd be read from a scale with this step.
+pub fn rounded(widths: [Nanometers], step: Nanometers) -> List<Nanometers> {
+  widths.map(width => nearest_mark(width, step))
+}
+
 fn between(edit rng: random.Rng, low: F64, high: F64) -> F64 { low * (high / low).pow(rng.float()) }
 
 // One to four populations, of many shapes and sizes and often overlapping, rounded to some step.

@@ -1,4 +1,4 @@
-import ./made_up { any_sample }
+import ./made_up { any_sample, bell, following, rounded }
 
 test "the bins bound the wool above a limit" (seed: u32, picks: [u16; 4], has_debris: Bool) {
   var widths = any_sample(seed, 300.0), limits = [Nanometers(0); 4]
@@ -31,17 +31,14 @@ test "specks are under 10 microns, and under 5% of the wool" {
 }
 
 test "a coat's own tail isn't taken for specks, however its widths were rounded" {
-  coat = made_up.bell(1.0, each(14.0, 19.0, 25.0), each(2.0, 3.6, 6.0))
+  coat = bell(1.0, each(14.0, 19.0, 25.0), each(2.0, 3.6, 6.0))
   step = u32(each(10, 1000, 2000, 2500, 3000, 4000, 5000))
-  widths = made_up.shaped(5000, microns => coat.log_height(microns).exp())
-  prepared = Sample.new(widths.map(width => (width + step / 2) / step * step))
+  prepared = Sample.new(rounded(following(5000, [coat]), step))
   expect prepared.binned_fibers == prepared.wool.size
 }
 
 test "a very broad population's finest fibers aren't taken for specks" {
-  curves = [made_up.bell(0.8, each(17.0, 22.0), 3.0), made_up.bell(0.2, 35.0, each(15.0, 40.0))]
-  prepared = Sample.new(
-    made_up.shaped(5000, microns => curves.sum(curve => curve.log_height(microns).exp()))
-  )
+  curves = [bell(0.8, each(17.0, 22.0), 3.0), bell(0.2, 35.0, each(15.0, 40.0))]
+  prepared = Sample.new(following(5000, curves))
   expect prepared.binned_fibers == prepared.wool.size
 }

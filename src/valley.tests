@@ -1,5 +1,5 @@
 import random
-import ./made_up { bell, shaped }
+import ./made_up { bell, following, nearest_mark, shaped }
 
 // A flat, triangular or sloping hump, in which two curves can find coats that aren't there.
 fn any_hump(edit rng: random.Rng, from: F64, to: F64) -> List<Nanometers> {
@@ -19,8 +19,7 @@ test "rounding leaves no valley in a single hump, wherever the means are" (seed:
   (scale, favored) = (scales[rng.below(scales.size)], u32([5000, 10_000][rng.below(2)]))
   in_ten = if favored % scale == 0 { rng.below(10) } else { 0 }
   widths = List.filled_by(exact.size, at => {
-    step = if at % 10 < in_ten { favored } else { scale }
-    (exact[at] + step / 2) / step * step
+    nearest_mark(exact[at], if at % 10 < in_ten { favored } else { scale })
   })
 
   prepared = Sample.new(widths)
@@ -31,9 +30,7 @@ test "rounding leaves no valley in a single hump, wherever the means are" (seed:
 }
 
 fn unequal_coats(fibers: Size) -> List<Nanometers> {
-  shaped(fibers, microns => {
-    [bell(0.05, 20.0, 2.0), bell(0.95, 55.0, 10.0)].sum(coat => coat.log_height(microns).exp())
-  })
+  following(fibers, [bell(0.05, 20.0, 2.0), bell(0.95, 55.0, 10.0)])
 }
 
 fn has_valley(widths: [Nanometers]) -> Bool {
