@@ -2,12 +2,11 @@
 // anything, so a fit alone is no reason to report a split.
 part proofs/coats
 
-import math { tau }
 import ./curve { Curve, Pair, Range }
+import ./evidence { evidence_for, min_evidence }
 import ./fibers { count_above, count_above_each }
 import ./forecast { Forecast }
-import ./histogram { Bin, count_fibers }
-import ./mixture { sum_over_fibers }
+import ./mixture
 import ./sample { Sample, min_fibers }
 import ./units { Nanometers, Percent, RoughMicrons, nanometers_per_micron }
 import ./valley { Valley }
@@ -31,10 +30,6 @@ pub table Doubt  | message: Str {
 
 const min_coat_fibers = 20.0
 const min_coat_share = 0.02
-
-// How much the Bayesian information criterion has to favor two curves. 10 is "very strong
-// evidence".
-pub const min_evidence = 10.0
 
 // Ashman's D, which is the gap between the means in typical spreads. 2 is the usual threshold.
 const min_separation = 2.0
@@ -111,17 +106,6 @@ fn fit_and_judge(sample: Sample) -> Coats {
   if not evidence_for(fit, sample) >= min_evidence { return :no_split(:one_population) }
 
   judge_exact(sample, [fit.fine, fit.coarse])
-}
-
-fn evidence_for(fit: mixture.Fit, sample: Sample) -> F64 {
-  gain = fit.log_likelihood - one_population_log_likelihood(sample.bins, sample.min_spread())
-  evidence(gain, sample.binned_fibers)
-}
-
-// `gain` is how much the log-likelihood of two curves exceeds that of one population.
-pub fn evidence(gain: F64, fibers: Int) -> F64 {
-  extra_parameters = 3.0
-  2.0 * gain - extra_parameters * F64(fibers).ln()
 }
 
 fn judge_exact(sample: Sample, curves: Pair) -> Coats {
@@ -277,19 +261,6 @@ fn has_valley(sample: Sample, range: Range) -> Bool? {
 
 fn printed_means(curves: Pair) -> [Nanometers; 2] {
   [100 * to_tenths(curves[0].mean), 100 * to_tenths(curves[1].mean)]
-}
-
-// How well one population can explain the sample. A single coat is often lopsided, and two curves
-// fit that far better than one bell curve does, so they have to beat a log-normal curve too.
-fn one_population_log_likelihood(bins: [Bin], min_spread: F64) -> F64 {
-  bell = mixture.fit_one(bins, min_spread)
-  as_bell = sum_over_fibers(bins, width => bell.log_height(width))
-  max(as_bell, log_normal_log_likelihood(bins))
-}
-
-fn log_normal_log_likelihood(bins: [Bin]) -> F64 {
-  logs = mixture.fit_one(bins.map(bin => Bin { ..bin, width: bin.width.ln() }), min_spread: 0.0)
-  -F64(count_fibers(bins)) * (logs.mean + (logs.spread * tau.sqrt()).ln() + 0.5)
 }
 
 // The coats as they're printed. Their shares are tested last, since kemp can only take away a split

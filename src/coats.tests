@@ -1,7 +1,6 @@
 import random
 import ./made_up { bell, draw, following, height_of, icelandic, rounded, sample }
 import ./plain_coats
-import ./sketch { Sketch }
 
 // Every verdict in these tests is compared with the plain version's too.
 fn verdict(widths: [Nanometers]) -> Coats {
@@ -258,13 +257,6 @@ test "odd samples never give coats that can't be told apart" (heaps: List<(Nanom
   (fine, coarse) = (split.undercoat(), split.outer_coat())
   expect fine.mean + fine.spread <= coarse.mean - coarse.spread
   expect fine.share >= 2 and coarse.share >= 2
-}
-
-test "a sketch scores one population nearly as the plain version does" {
-  bins = histogram.gather(sample(1, 1000, each(icelandic, [bell(0.5, 22.0, 4.0); 2])))
-  min_spread = each(0.5, 4.1)
-  plain = one_population_log_likelihood(bins, min_spread) / 1000.0
-  expect Sketch.new(bins).one_population_score(min_spread).is_near(plain, 1e-5)
 }
 
 test "samples of many shapes get the plain version's verdict" (seed: u32) {

@@ -1,7 +1,7 @@
 // Says what fitting a sample would find, from a rehearsal of the fit. If it estimates that a
 // rounding error could change that, it leaves the sample to the real fit.
-import ./coats { evidence, min_evidence }
 import ./curve { Curve, Pair, Range }
+import ./evidence { evidence_from, min_evidence }
 import ./mixture { is_same_fit, starting_shares }
 import ./rehearsal { Ending, Start }
 import ./sample { Sample }
@@ -129,7 +129,7 @@ fn conclude(sample: Sample, sketch: Sketch, endings: [Ending]) -> Forecast {
   // No round lowers the likelihood, so a real run that stopped sooner would have less evidence.
   (fibers, baseline) = (sample.binned_fibers, sketch.one_population_score(sample.min_spread()))
   margin = 4.0 + 1e-4 * F64(fibers)
-  first = evidence(F64(fibers) * (sketch.score(endings[0].latest) - baseline), fibers)
+  first = evidence_from(F64(fibers) * (sketch.score(endings[0].latest) - baseline), fibers)
   prove margin >= 4.0 and identical(first, rehearsed_evidence(sample, sketch, endings[0]))
   prove min_evidence + margin >= 14.0
   if first > min_evidence + margin {
@@ -143,7 +143,7 @@ fn conclude(sample: Sample, sketch: Sketch, endings: [Ending]) -> Forecast {
       if most < 6.0 { rehearsed_evidence(sample, sketch, done) < 6.0 }
     }
 
-    most = max(most, evidence(F64(fibers) * (sketch.score(ending.latest) - baseline), fibers))
+    most = max(most, evidence_from(F64(fibers) * (sketch.score(ending.latest) - baseline), fibers))
   }
 
   if most < min_evidence - margin { :one_population } else { :unknown }
