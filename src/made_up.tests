@@ -1,11 +1,15 @@
 // Made-up samples, whose true populations are known.
 import random
-import ./curve { Curve }
+import ./curve { Curve, Pair }
 import ./units { Nanometers }
 
 pub fn bell(share: F64, mean: F64, spread: F64) -> Curve { Curve { share, mean, spread } }
 
 pub const icelandic = [bell(0.8, 22.0, 4.5), bell(0.2, 55.0, 12.0)]
+
+pub fn two_coats(outer_share: F64, outer_mean: F64, outer_spread: F64) -> Pair {
+  [bell(1.0 - outer_share, 22.0, 3.0), bell(outer_share, outer_mean, outer_spread)]
+}
 
 // Draws widths in microns until there are enough that are above 0.
 pub fn draw(seed: Int, size: Size, microns: fn(edit random.Rng) -> F64) -> List<Nanometers> {

@@ -1,4 +1,4 @@
-import ./made_up { bell, icelandic, sample }
+import ./made_up { bell, height_of, icelandic, sample }
 import ./mixture { fit_one, sum_over_fibers }
 
 test "a chance is right to a millionth of itself" {
@@ -20,8 +20,7 @@ test "even odds give a curve half of the moments, with any amount of padding" (s
 
 test "a score is near the plain one" {
   bins = histogram.gather(sample(1, 1000, icelandic))
-  [a, b] = each(icelandic, [bell(0.01, 70.0, 0.5), bell(0.99, 30.0, 15.0)])
-  plain =
-    sum_over_fibers(bins, width => (a.log_height(width).exp() + b.log_height(width).exp()).ln())
-  expect Sketch.new(bins).score([a, b]).is_near(plain / 1000.0, 1e-5)
+  curves = each(icelandic, [bell(0.01, 70.0, 0.5), bell(0.99, 30.0, 15.0)])
+  plain = sum_over_fibers(bins, width => height_of(curves, width).ln())
+  expect Sketch.new(bins).score(curves).is_near(plain / 1000.0, 1e-5)
 }
