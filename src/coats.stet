@@ -4,7 +4,7 @@ part proofs/coats
 
 import ./curve { Curve, Pair, Range }
 import ./evidence { evidence_for, min_evidence }
-import ./fibers { count_above, count_above_each }
+import ./fibers { count_above, count_wider_each }
 import ./forecast { Forecast }
 import ./mixture
 import ./sample { Sample, min_fibers }
@@ -181,7 +181,7 @@ fn has_hollow(sample: Sample, range: Range) -> Bool? {
   }
 
   judge_bands(sample.fewest_above_each(high), sample.most_above_each(low))
-    else judge_bands(count_above_each(sample.wool, high), count_above_each(sample.wool, low))
+    else judge_bands(count_wider_each(sample.wool, high), count_wider_each(sample.wool, low))
 }
 
 // Takes bounds on the number of fibers above each edge.

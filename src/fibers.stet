@@ -6,37 +6,37 @@ import ./units { Nanometers }
 const block_size = 1 << 16
 
 // Counts the fibers that are wider than the limit.
-pub simd fn count_coarse(widths: [Nanometers], limit: Nanometers) -> Size {
+pub simd fn count_wider(widths: [Nanometers], limit: Nanometers) -> Size {
   claim result == widths.count(width => width > limit)
 
-  var coarse: Size = 0, at: Size = 0
+  var wider: Size = 0, at: Size = 0
   while at < widths.size {
     end = min(at + block_size, widths.size)
-    coarse += count_block(widths[at..end], limit)
+    wider += count_block(widths[at..end], limit)
     at = end
   }
 
-  coarse
+  wider
 }
 
 inline fn count_block(block: [Nanometers], limit: Nanometers) -> u32 {
   require block.size <= block_size
   claim result == block.count(width => width > limit)
 
-  var coarse: u32 = 0
+  var wider: u32 = 0
   for width in block {
-    coarse += if width > limit { 1 } else { 0 }
+    wider += if width > limit { 1 } else { 0 }
   }
 
-  coarse
+  wider
 }
 
 pub spec fn count_above(widths: [Nanometers], limit: Nanometers) -> Int {
   widths.count(width => width > limit)
 }
 
-// Like `count_coarse` for each of several limits, in one pass.
-pub simd fn count_above_each(widths: [Nanometers], limits: [Nanometers; 4]) -> [Size; 4] {
+// Like `count_wider` for each of several limits, in one pass.
+pub simd fn count_wider_each(widths: [Nanometers], limits: [Nanometers; 4]) -> [Size; 4] {
   claim every which in 0..4 { result[which] == count_above(widths, limits[which]) }
 
   var counts = [Size(0); 4], at: Size = 0

@@ -33,7 +33,7 @@ pub fn measure(weight: Weight, widths: [Nanometers], coarse_limit: WidthLimit) -
   Measures {
     weight,
     fibers: widths.size,
-    coarse_fibers: fibers.count_coarse(widths, units.to_nanometers(coarse_limit)),
+    coarse_fibers: fibers.count_wider(widths, units.to_nanometers(coarse_limit)),
     total_width: fibers.total_width(widths),
     has_wool: widths.any(is_wool),
   }

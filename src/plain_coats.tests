@@ -2,7 +2,7 @@
 import math { tau }
 import ./coats { Coat, Doubt }
 import ./curve { Curve }
-import ./fibers { count_coarse }
+import ./fibers { count_wider }
 import ./histogram { Bin, count_fibers }
 import ./mixture { Fit, sum_over_fibers }
 import ./units { Nanometers, Percent, nanometers_per_micron }
@@ -123,7 +123,7 @@ fn errors_below(fewer: F64, more: F64) -> F64 {
 }
 
 fn count_above(widths: [Nanometers], microns: F64) -> Size {
-  count_coarse(
+  count_wider(
     widths,
     u32((microns * F64(nanometers_per_micron)).to_int_clamped(0, u32.max_value())),
   )

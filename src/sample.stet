@@ -2,7 +2,7 @@
 // so they can't depend on the fleece's dust, or on anything about its kemp but the number of
 // fibers.
 import masks
-import ./fibers { count_above, count_coarse }
+import ./fibers { count_above, count_wider }
 import ./histogram { Bin, bin_number, count_fibers, fibers_below, fibers_in, widths_below }
 import ./mixture
 import ./units { Nanometers, nanometers_per_micron }
@@ -35,7 +35,7 @@ pub spec fn Sample.is_from(self, widths: [Nanometers]) -> Bool {
 pub fn Sample.new(widths: [Nanometers]) -> Sample {
   claim result.is_from(widths)
 
-  Sample.of_wool(pick_wool(widths), kemp_fibers: count_coarse(widths, coarsest_wool))
+  Sample.of_wool(pick_wool(widths), kemp_fibers: count_wider(widths, coarsest_wool))
 }
 
 // Wherever dust is added, the sample stays the same.

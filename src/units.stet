@@ -25,6 +25,10 @@ pub fn to_nanometers(limit: WidthLimit) -> Nanometers { u32(limit.units * 10) }
 expect to_nanometers(30.25) == 30_250
 expect to_nanometers(4_294_967.29) == 4_294_967_290
 
+pub fn round_to_nanometers(microns: F64) -> Int {
+  (microns * F64(nanometers_per_micron)).round().to_int() else panic("a width is finite")
+}
+
 // Rounds to the nearest tenth, and a tie upward.
 pub fn round_microns(microns: F64) -> RoughMicrons {
   var tenths = (microns * 10.0).round()

@@ -1,8 +1,8 @@
 // Looks for a narrow valley between two coats. Beside a much larger coat, a small one can have a
 // clear valley that the wide bands of src/coats.stet miss, as they take in the large one's flank.
-import ./fibers { count_coarse }
+import ./fibers { count_wider }
 import ./sample { Sample }
-import ./units { Nanometers, nanometers_per_micron }
+import ./units { Nanometers, round_to_nanometers }
 
 // Three equally wide bands of widths: one at each coat's mean, and the valley between them. Like
 // all the widths here, these are in nanometers.
@@ -48,7 +48,7 @@ pub fn find(sample: Sample, means: [Nanometers; 2]) -> Valley? {
 
   cells = Cells.around(means, sample)
   (fine, coarse) = (cells.holding(means[0]), cells.holding(means[1]))
-  past_specks = cells.holding(to_nanometers(sample.bins[0].width))
+  past_specks = cells.holding(round_to_nanometers(sample.bins[0].width))
   if cells.has_spike(plain_spike_errors, past_specks, apart_from: [fine, coarse]) { return none }
 
   has_faint_spike = cells.has_spike(faint_spike_errors, past_specks, apart_from: [fine, coarse])
@@ -83,29 +83,26 @@ fn Cells.around(means: [Nanometers; 2], sample: Sample) -> Cells {
     count == sample.wool.count(fiber => fiber > result.start + at * result.width)
   }
 
-  step = max(to_nanometers(sample.step), 1)
+  step = max(round_to_nanometers(sample.step), 1)
   width = min_cell.round_up(step)
 
   // On a coarse scale the fullest bin is a mark, and no edge should be near one.
   fullest = sample.bins.max_by(bin => bin.fibers) else panic("a fitted sample has bins")
-  off_mark = to_nanometers(fullest.width) + step / 2
+  off_mark = round_to_nanometers(fullest.width) + step / 2
   start = off_mark + (Int(means[0]) - widest_band - width - off_mark).floor_div(width) * width
   edges = (Int(means[1]) + widest_band - start).ceil_div(width) + 2
   Cells {
     start,
     width,
-    above: List.filled_by(edges, at => count_above(sample.wool, start + at * width)),
+    above: List.filled_by(edges, at => count_past_edge(sample.wool, start + at * width)),
   }
 }
 
-fn to_nanometers(microns: F64) -> Int {
-  (microns * F64(nanometers_per_micron)).round().to_int() else panic("a width is finite")
-}
-
-fn count_above(widths: [Nanometers], edge: Int) -> Size {
+// The first cells may start below 0.
+fn count_past_edge(widths: [Nanometers], edge: Int) -> Size {
   claim result == widths.count(width => width > edge)
 
-  if edge < 0 { widths.size } else { count_coarse(widths, u32(edge)) }
+  if edge < 0 { widths.size } else { count_wider(widths, u32(edge)) }
 }
 
 fn Cells.edge(self, at: Int) -> Int { @start + at * @width }
