@@ -2,6 +2,7 @@
 // anything, so a fit alone is no reason to report a split.
 part proofs/coats
 
+import ./bounds
 import ./curve { Curve, Pair, Range }
 import ./evidence { evidence_for, min_evidence }
 import ./fibers { count_above, count_wider_each }
@@ -180,7 +181,7 @@ fn has_hollow(sample: Sample, range: Range) -> Bool? {
       <= count_above(sample.wool, low[at])
   }
 
-  judge_bands(sample.fewest_above_each(high), sample.most_above_each(low))
+  judge_bands(bounds.fewest_above_each(sample, high), bounds.most_above_each(sample, low))
     else judge_bands(count_wider_each(sample.wool, high), count_wider_each(sample.wool, low))
 }
 

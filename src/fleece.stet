@@ -3,8 +3,9 @@
 import ./coats { Coats }
 import ./fibers
 import ./forecast { Forecast }
-import ./sample { Sample, is_wool }
+import ./sample { Sample }
 import ./units { Microns, Nanometers, Percent, PercentPoints, Weight, WidthLimit }
+import ./wool { is_wool }
 
 pub data Fleece {
   weight: Weight,

@@ -1,17 +1,15 @@
 // One fleece's wool, made ready to have curves fitted to it. The coats are judged from this alone,
 // so they can't depend on the fleece's dust, or on anything about its kemp but the number of
 // fibers.
-import masks
-import ./fibers { count_above, count_wider }
-import ./histogram { Bin, bin_number, count_fibers, fibers_below, fibers_in, widths_below }
+import ./fibers { count_above }
+import ./histogram { Bin, count_fibers, fibers_below, fibers_in, widths_below }
 import ./mixture
+import ./scale { min_spread_for, rounding_step }
+import ./strays { without_strays }
 import ./units { Nanometers, nanometers_per_micron }
+import ./wool { count_kemp, finest_wool, is_wool, pick_wool }
 
 pub const min_fibers = 100
-
-// Anything finer than wool is dust, and anything coarser is kemp.
-const finest_wool: Nanometers = 5000
-const coarsest_wool: Nanometers = 90_000
 
 pub type Sample {
   pub readonly wool: List<Nanometers>,
@@ -35,7 +33,7 @@ pub spec fn Sample.is_from(self, widths: [Nanometers]) -> Bool {
 pub fn Sample.new(widths: [Nanometers]) -> Sample {
   claim result.is_from(widths)
 
-  Sample.of_wool(pick_wool(widths), kemp_fibers: count_wider(widths, coarsest_wool))
+  Sample.of_wool(pick_wool(widths), kemp_fibers: count_kemp(widths))
 }
 
 // Wherever dust is added, the sample stays the same.
@@ -56,39 +54,6 @@ proof fn dust_is_left_out(widths: [Nanometers]) {
   if widths.size > 0 { dust_is_left_out(widths[..widths.size - 1]) }
 }
 
-pub inline fn is_wool(width: Nanometers) -> Bool { finest_wool <= width <= coarsest_wool }
-
-// Most blocks are all wool, and those are tested and copied with vectors.
-simd fn pick_wool(widths: [Nanometers]) -> List<Nanometers> {
-  claim result == widths.filter(is_wool)
-
-  var wool = List<Nanometers>(), at: Size = 0
-  wool.reserve_exact(widths.size)
-  while at + 32 <= widths.size {
-    invariant wool == widths[..at].filter(is_wool)
-
-    block = widths[at..at + 32]
-    if masks.bitmask_x32(lane => not is_wool(block[lane])) == 0 {
-      wool.extend(block)
-    } else {
-      push_wool(edit wool, block)
-    }
-
-    at += 32
-  }
-
-  push_wool(edit wool, widths[at..])
-  wool
-}
-
-inline fn push_wool(edit wool: List<Nanometers>, widths: [Nanometers]) {
-  claim wool == old wool + widths.filter(is_wool)
-
-  for width in widths {
-    if is_wool(width) { wool.push(width) }
-  }
-}
-
 fn Sample.of_wool(take wool: List<Nanometers>, kemp_fibers: Size) -> Sample {
   var bins = if wool.size < min_fibers { List<Bin>() } else { histogram.gather(wool) }
   spec all = bins
@@ -105,87 +70,6 @@ fn Sample.of_wool(take wool: List<Nanometers>, kemp_fibers: Size) -> Sample {
 }
 
 pub fn Sample.min_spread(self) -> F64 { min_spread_for(@step) }
-
-// A curve much narrower than a step could sit on one reading, and take the rounding for a coat.
-fn min_spread_for(step: F64) -> F64 { max(0.6 * step, 0.5) }
-
-// These two bound the number of wool fibers above each limit. Only the bin that a limit falls in
-// can have fibers on both sides of it.
-pub fn Sample.fewest_above_each(self, limits: [Nanometers; 4]) -> [Size; 4] {
-  claim every at in 0..4 { result[at] <= count_above(@wool, limits[at]) } by {
-    bins_bound_count(@wool, limits[at])
-  }
-
-  var counts = @count_below_each(limits, extra_bins: 1)
-  for edit count in counts { count = @binned_fibers - count }
-  counts
-}
-
-pub fn Sample.most_above_each(self, limits: [Nanometers; 4]) -> [Size; 4] {
-  claim every at in 0..4 { result[at] >= count_above(@wool, limits[at]) } by {
-    bins_bound_count(@wool, limits[at])
-  }
-
-  var counts = @count_below_each(limits, extra_bins: 0)
-  for edit count in counts { count = @wool.size - count }
-  counts
-}
-
-proof fn bins_bound_count(widths: [Nanometers], limit: Nanometers) {
-  claim widths_below(widths, bin_number(limit))
-    <= widths.size - count_above(widths, limit)
-    <= widths_below(widths, bin_number(limit) + 1)
-
-  if widths.first() is some(width) {
-    histogram.numbers_rise(min(width, limit), max(width, limit))
-    bins_bound_count(widths[1..], limit)
-  }
-}
-
-// Counts the fibers in the bins before each limit's own, and in `extra_bins` more.
-fn Sample.count_below_each(self, limits: [Nanometers; 4], extra_bins: Int) -> [Size; 4] {
-  require limits.is_sorted()
-  claim every at in 0..4 {
-    result[at] == fibers_below(@bins, bin_number(limits[at]) + extra_bins)
-  }
-
-  var counts = [Size(0); 4], counted: Size = 0, below = 0
-  for at, limit in limits {
-    invariant counted <= @bins.size and below == fibers_in(@bins[..counted])
-
-    number = extra_bins + bin_number(limit)
-    end = @bins.partition_point(bin => bin.number < number)
-    proof cut_at_number(@bins, end, number)
-    below += count_fibers(@bins[counted..end])
-    (counts[at], counted) = (below, end)
-  }
-
-  counts
-}
-
-proof fn cut_at_number(bins: [Bin], end: Int, number: Int) {
-  require 0 <= end <= bins.size, every at, bin in bins { (at < end) == (bin.number < number) }
-  claim fibers_below(bins, number) == fibers_in(bins[..end])
-
-  if bins.size > 0 {
-    cut_at_number(bins[..bins.size - 1], min(end, bins.size - 1), number)
-  }
-}
-
-// Leaves out widths that are more than twice the 99th percentile. One bit of straw in a scan would
-// otherwise take a curve for itself, and hide a real second coat.
-fn without_strays(bins: [Bin]) -> [Bin] {
-  require not bins.is_empty()
-
-  var at = bins.size - 1, to_pass = count_fibers(bins) / 100
-  while bins[at].fibers <= to_pass {
-    to_pass -= bins[at].fibers
-    at -= 1
-  }
-
-  widest = 2.0 * bins[at].width
-  bins[..bins.partition_point(bin => bin.width <= widest)]
-}
 
 // Specks are under this many microns, and under this share of the wool. More may be a coat.
 const speck_limit = 10
@@ -233,58 +117,4 @@ fn are_specks(below: [Bin], above: [Bin], limit: F64, step: F64) -> Bool {
 
 fn fibers_under(bins: [Bin], microns: F64) -> F64 {
   F64(count_fibers(bins[..bins.partition_point(bin => bin.width < microns)]))
-}
-
-const max_step = 10.0
-
-// Estimates the step that the instrument rounded to.
-fn rounding_step(bins: [Bin], fibers: Int) -> F64 {
-  if is_crowded(bins, fibers) { least_gap(bins) } else { usual_gap(bins) }
-}
-
-// Whether a quarter of the fibers can be paired with one in the very next bin. Most samples are
-// measured that finely, and have no wide step to look for.
-fn is_crowded(bins: [Bin], fibers: Int) -> Bool {
-  var pairs = 0
-  for at in 1..bins.size {
-    (finer, coarser) = (bins[at - 1], bins[at])
-    pairs += if coarser.number - finer.number == 1 { min(finer.fibers, coarser.fibers) } else { 0 }
-  }
-
-  4 * pairs >= fibers
-}
-
-fn least_gap(bins: [Bin]) -> F64 {
-  var least = max_step
-  for at in 1..bins.size {
-    gap = bins[at].width - bins[at - 1].width
-    least = if gap < least { gap } else { least }
-  }
-
-  least
-}
-
-// The lower quartile, over the fibers, of the gap from their bin to one that's at least as full. So
-// a few readings between the marks of a scale don't hide its step.
-fn usual_gap(bins: [Bin]) -> F64 {
-  var gaps = List<(F64, Size)>()
-  for at, bin in bins {
-    if gap_to_fuller(bins, at) is some(gap) { gaps.push((gap, bin.fibers)) }
-  }
-
-  gaps.sort_by(((gap, _)) => gap)
-  var to_pass = gaps.sum(((_, fibers)) => fibers) / 4
-  for (gap, fibers) in gaps {
-    if fibers > to_pass { return min(gap, max_step) }
-    to_pass -= fibers
-  }
-
-  max_step
-}
-
-fn gap_to_fuller(bins: [Bin], at: Size) -> F64? {
-  Bin { width, fibers, .. } = bins[at]
-  down = bins[..at].last_where(bin => bin.fibers >= fibers).map(bin => width - bin.width)
-  up = bins[at + 1..].first_where(bin => bin.fibers >= fibers).map(bin => bin.width - width)
-  if down is some(below) and up is some(above) { min(below, above) } else { down else up }
 }
