@@ -1,5 +1,5 @@
 // Looks for a narrow valley between two coats. Beside a much larger coat, a small one can have a
-// clear valley that the wide bands of src/coats.stet miss, as they take in the large one's flank.
+// clear valley that the wide bands of src/hollow.stet miss, as they take in the large one's flank.
 import ./fibers { count_wider }
 import ./sample { Sample }
 import ./units { Nanometers, round_to_nanometers }
