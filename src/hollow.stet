@@ -3,6 +3,7 @@
 // mean in each outer one.
 part proofs/hollow
 
+import ./bands
 import ./bounds
 import ./curve { Pair, Range }
 import ./fibers { count_above, count_wider_each }
@@ -90,8 +91,7 @@ fn band_counts(above_start: [Size; 4], above_end: [Size; 4]) -> [F64; 3] {
 }
 
 fn band_width(curves: Pair, step: F64) -> F64 {
-  // Each band has to span the same number of steps. The usual small steps divide a micron.
-  unit = if step > 0.5 { step } else { 1.0 }
+  unit = bands.unit_for(step)
   max(((curves[1].mean - curves[0].mean) / 2.0 / unit).round(), 1.0) * unit
 }
 
@@ -112,9 +112,6 @@ fn band_edge(curves: Pair, from_center: F64) -> Nanometers {
   u32((microns * F64(nanometers_per_micron)).to_int_clamped(0, u32.max_value()))
 }
 
-// Takes the three bands' counts twice: for where more fibers favor a hollow, and where they don't.
 fn is_hollow(in_favor: [F64; 3], against: [F64; 3]) -> Bool {
-  shortfall = (1.0 - min_depth) * (in_favor[0] * in_favor[2]).sqrt() - against[1]
-  standard_error = (against[1] + (against[0] + against[2]) / 4.0).sqrt()
-  shortfall > min_errors * standard_error
+  bands.sag(in_favor, against, min_depth, min_errors)
 }

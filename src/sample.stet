@@ -3,11 +3,11 @@
 // fibers.
 import ./fibers { count_above }
 import ./histogram { Bin, count_fibers, fibers_below, fibers_in, widths_below }
-import ./mixture
 import ./scale { min_spread_for, rounding_step }
+import ./specks { count_speck_bins }
 import ./strays { without_strays }
-import ./units { Nanometers, nanometers_per_micron }
-import ./wool { count_kemp, finest_wool, is_wool, pick_wool }
+import ./units { Nanometers }
+import ./wool { count_kemp, is_wool, pick_wool }
 
 pub const min_fibers = 100
 
@@ -70,51 +70,3 @@ fn Sample.of_wool(take wool: List<Nanometers>, kemp_fibers: Size) -> Sample {
 }
 
 pub fn Sample.min_spread(self) -> F64 { min_spread_for(@step) }
-
-// Specks are under this many microns, and under this share of the wool. More may be a coat.
-const speck_limit = 10
-const max_speck_share = 0.05
-
-// There are more of them than a coat's tail would have, by this many standard errors.
-const min_speck_errors = 2.5
-
-// If the outer curve's spread is over this part of its mean, they also have to be this many times
-// as dense as the widths just above them would be with one more fiber.
-const broad_spread = 0.25
-const min_speck_drop = 3.0
-
-// How many of the first bins hold specks. The outer coat's curve would stretch to reach them, and
-// hide a split.
-fn count_speck_bins(bins: [Bin], step: F64) -> Size {
-  for limit in reverse 6..=speck_limit {
-    below = bins.partition_point(bin => bin.width < F64(limit))
-    if below == 0 { break }
-    if are_specks(bins[..below], bins[below..], F64(limit), step) { return below }
-  }
-
-  0
-}
-
-// Counts three equal bands, as src/coats.stet does for a hollow. The first ends at `limit`.
-fn are_specks(below: [Bin], above: [Bin], limit: F64, step: F64) -> Bool {
-  specks = F64(count_fibers(below))
-  if specks >= max_speck_share * (specks + F64(count_fibers(above))) { return false }
-
-  unit = if step > 0.5 { step } else { 1.0 }
-  size = ((limit - F64(finest_wool / nanometers_per_micron)) / unit).ceil()
-  next = fibers_under(above, limit + size * unit)
-
-  // Specks that lie far below the wool have an empty third band, and stand out all the same.
-  beyond = max(fibers_under(above, limit + 2.0 * size * unit) - next, specks)
-  shortfall = (specks * beyond).sqrt() - next
-  if shortfall <= min_speck_errors * (next + (specks + beyond) / 4.0).sqrt() { return false }
-
-  // A very broad population's own end stands out too. Without it, that would look more distinct.
-  specks > min_speck_drop * size * (fibers_under(above, limit + unit) + 1.0)
-    or not (mixture.fit_two(above, min_spread_for(step)) is some(fit)
-      and fit.coarse.spread > broad_spread * fit.coarse.mean)
-}
-
-fn fibers_under(bins: [Bin], microns: F64) -> F64 {
-  F64(count_fibers(bins[..bins.partition_point(bin => bin.width < microns)]))
-}
