@@ -1,5 +1,5 @@
 // What a lot comes to once it's carded together: its fleeces' printed figures, averaged by weight.
-import ./fleece { Fleece }
+import ./fleece { Fleece, Measures }
 import ./lots { grams_of }
 import ./units { Microns, PercentPoints }
 
@@ -19,11 +19,13 @@ pub spec fn is_rounded(hundredths: Int, total: Int, count: Int) -> Bool {
 
 // A fleece's printed figures, in hundredths.
 spec fn printed_mean(fleece: Fleece) -> Int {
-  (fleece.total_width + 5 * fleece.fibers).floor_div(10 * fleece.fibers)
+  Measures { fibers, total_width, .. } = fleece.measures
+  (total_width + 5 * fibers).floor_div(10 * fibers)
 }
 
 spec fn printed_coarse(fleece: Fleece) -> Int {
-  (20_000 * fleece.coarse_fibers + fleece.fibers).floor_div(2 * fleece.fibers)
+  Measures { fibers, coarse_fibers, .. } = fleece.measures
+  (20_000 * coarse_fibers + fibers).floor_div(2 * fibers)
 }
 
 spec fn printed_undercoat(fleece: Fleece) -> Int {
@@ -32,7 +34,7 @@ spec fn printed_undercoat(fleece: Fleece) -> Int {
 
 pub spec fn mean_total(ids: [Size], fleeces: [Fleece]) -> Int {
   ids.sum(id => if id < fleeces.size {
-    fleeces[id].weight.units * printed_mean(fleeces[id])
+    fleeces[id].weight().units * printed_mean(fleeces[id])
   } else {
     0
   })
@@ -40,7 +42,7 @@ pub spec fn mean_total(ids: [Size], fleeces: [Fleece]) -> Int {
 
 pub spec fn coarse_total(ids: [Size], fleeces: [Fleece]) -> Int {
   ids.sum(id => if id < fleeces.size {
-    fleeces[id].weight.units * printed_coarse(fleeces[id])
+    fleeces[id].weight().units * printed_coarse(fleeces[id])
   } else {
     0
   })
@@ -48,7 +50,7 @@ pub spec fn coarse_total(ids: [Size], fleeces: [Fleece]) -> Int {
 
 pub spec fn undercoat_total(ids: [Size], fleeces: [Fleece]) -> Int {
   ids.sum(id => if id < fleeces.size {
-    fleeces[id].weight.units * printed_undercoat(fleeces[id])
+    fleeces[id].weight().units * printed_undercoat(fleeces[id])
   } else {
     0
   })
@@ -78,15 +80,15 @@ pub fn of(members: [Size], fleeces: [Fleece]) -> Blend {
 }
 
 pub fn Blend.plus(self, fleece: Fleece) -> Blend {
-  claim result.grams == @grams + fleece.weight.units
-  claim result.mean == @mean + fleece.weight.units * printed_mean(fleece)
-  claim result.coarse == @coarse + fleece.weight.units * printed_coarse(fleece)
+  claim result.grams == @grams + fleece.weight().units
+  claim result.mean == @mean + fleece.weight().units * printed_mean(fleece)
+  claim result.coarse == @coarse + fleece.weight().units * printed_coarse(fleece)
   claim (result.undercoat is none) == (@undercoat is none or fleece.coats is :no_split(_))
   claim if result.undercoat is some(total) and @undercoat is some(before) {
-    total == before + fleece.weight.units * printed_undercoat(fleece)
+    total == before + fleece.weight().units * printed_undercoat(fleece)
   }
 
-  grams = i128(fleece.weight.units)
+  grams = i128(fleece.weight().units)
   Blend {
     grams: @grams + grams,
     mean: @mean + grams * fleece.rounded_mean().units,

@@ -49,10 +49,6 @@ pub spec fn has_weight(line: [u8], weight: Weight) -> Bool {
   cell_on(line, 1).size <= 1 << 48 and parse_weight(cell_on(line, 1)) == weight
 }
 
-pub spec fn is_graded_from(graded: Fleece, line: [u8], coarse_limit: WidthLimit) -> Bool {
-  are_measures_of(graded.measures(), line, coarse_limit)
-}
-
 pub spec fn are_measures_of(measures: Measures, line: [u8], coarse_limit: WidthLimit) -> Bool {
   measured = widths_on(line)
   has_weight(line, measures.weight)
@@ -89,8 +85,9 @@ pub type Batch {
   fleeces: List<Fleece>,
 }
   // Each listed line gives exactly one fleece, which has that line's weight and counts.
-  claim @fleeces.size == @listing.listed.size
-    and every at, graded in @fleeces { is_graded_from(graded, @listing.listed[at], @coarse_limit) }
+  claim @fleeces.size == @listing.listed.size and every at, graded in @fleeces {
+    are_measures_of(graded.measures, @listing.listed[at], @coarse_limit)
+  }
 
 // `text` has to be whole lines.
 pub fn grade_batch(text: [u8], coarse_limit: WidthLimit) -> Batch {
@@ -120,7 +117,9 @@ pub type Grader {
   samples: List<Sample> = [],
 }
   claim @measures.size == @samples.size and @fleeces.size + @samples.size == @listing.listed.size
-  claim every at, graded in @fleeces { is_graded_from(graded, @listing.listed[at], @coarse_limit) }
+  claim every at, graded in @fleeces {
+    are_measures_of(graded.measures, @listing.listed[at], @coarse_limit)
+  }
   claim every at, measures in @measures {
     are_measures_of(measures, @listing.listed[@fleeces.size + at], @coarse_limit)
   }

@@ -9,11 +9,13 @@ test "a line is a name, a weight and widths" {
   expect clip.names.of(0) == "Móra"
   expect clip.fleeces == [
     Fleece {
-      weight: 2.15,
-      fibers: 3,
-      coarse_fibers: 1,
-      total_width: 90_500,
-      has_wool: true,
+      measures: Measures {
+        weight: 2.15,
+        fibers: 3,
+        coarse_fibers: 1,
+        total_width: 90_500,
+        has_wool: true,
+      },
       coats: :no_split(:small_sample),
     },
   ]
@@ -96,6 +98,6 @@ test "a batch may have more fleeces than are graded at once" {
   clip = read_batches([lines.join("\n")])
   expect clip.fleeces.size == lines.size
   for id, graded in clip.fleeces {
-    expect clip.names.of(id) == "#{id}" and graded.total_width == 1000 * (id + 1)
+    expect clip.names.of(id) == "#{id}" and graded.measures.total_width == 1000 * (id + 1)
   }
 }

@@ -13,7 +13,7 @@ pub type Excess = [F64; limits]
 pub data Item { id: Size, excess: Excess }
 
 pub fn Item.new(id: Size, fleece: Fleece, yarn: Yarn) -> Item {
-  grams = F64(fleece.weight.units)
+  grams = F64(fleece.weight().units)
   (mean, coarse) = (fleece.rounded_mean().units, fleece.rounded_coarse_share().units)
   undercoat = fleece.undercoat_share()?.units
   Item {

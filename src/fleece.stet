@@ -7,23 +7,16 @@ import ./sample { Sample }
 import ./units { Microns, Nanometers, Percent, PercentPoints, Weight, WidthLimit }
 import ./wool { is_wool }
 
-pub data Fleece {
-  weight: Weight,
-  fibers: Size,
-  coarse_fibers: Size,
-  total_width: Int,  // This is in nanometers.
-  has_wool: Bool,    // It may be all dust and kemp, as when it was measured in the wrong unit.
-  coats: Coats,
-} where fibers > 0, coarse_fibers <= fibers, total_width >= 0
+pub data Fleece { measures: Measures, coats: Coats }
 
 // What's known of a fleece before its fit. These take in every width, even dust and kemp.
 pub data Measures {
   weight: Weight,
   fibers: Size,
   coarse_fibers: Size,
-  total_width: Int,
-  has_wool: Bool,
-}
+  total_width: Int,  // This is in nanometers.
+  has_wool: Bool,    // It may be all dust and kemp, as when it was measured in the wrong unit.
+} where fibers > 0, coarse_fibers <= fibers, total_width >= 0
 
 pub fn measure(weight: Weight, widths: [Nanometers], coarse_limit: WidthLimit) -> Measures {
   claim result.weight == weight
@@ -41,35 +34,21 @@ pub fn measure(weight: Weight, widths: [Nanometers], coarse_limit: WidthLimit) -
 }
 
 pub fn grade(measures: Measures, sample: Sample, forecast: Forecast) -> Fleece {
-  claim result.measures() == measures and result.coats == coats.separate(sample, forecast)
+  claim result.measures == measures and result.coats == coats.separate(sample, forecast)
 
-  Fleece {
-    weight: measures.weight,
-    fibers: measures.fibers,
-    coarse_fibers: measures.coarse_fibers,
-    total_width: measures.total_width,
-    has_wool: measures.has_wool,
-    coats: coats.separate(sample, forecast),
-  }
+  Fleece { measures, coats: coats.separate(sample, forecast) }
 }
 
-pub spec fn Fleece.measures(self) -> Measures {
-  Measures {
-    weight: @weight,
-    fibers: @fibers,
-    coarse_fibers: @coarse_fibers,
-    total_width: @total_width,
-    has_wool: @has_wool,
-  }
-}
+pub inline fn Fleece.weight(self) -> Weight { @measures.weight }
 
 pub fn Fleece.rounded_mean(self) -> Microns {
-  Microns.from_ratio(@total_width, @fibers * units.nanometers_per_micron, :half_up)
+  Measures { fibers: count, total_width, .. } = @measures
+  Microns.from_ratio(total_width, count * units.nanometers_per_micron, :half_up)
     else panic("a mean is no more than the widest fiber")
 }
 
 pub fn Fleece.rounded_coarse_share(self) -> Percent {
-  PercentPoints.from_ratio(100 * @coarse_fibers, @fibers, :half_up)
+  PercentPoints.from_ratio(100 * @measures.coarse_fibers, @measures.fibers, :half_up)
     else panic("a share is at most 100%")
 }
 
@@ -80,6 +59,6 @@ pub fn Fleece.undercoat_share(self) -> Percent? {
 test "a fleece's figures are rounded to the nearest hundredth" {
   widths: List<Nanometers> = [20_000, 30_010, 45_010]
   graded = grade(measure(2.1, widths, 30), Sample.new(widths), :unknown)
-  expect graded.coarse_fibers == 2 and graded.coats == :no_split(:small_sample)
+  expect graded.measures.coarse_fibers == 2 and graded.coats == :no_split(:small_sample)
   expect graded.rounded_mean() == 31.67 and graded.rounded_coarse_share() == 66.67
 }

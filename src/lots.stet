@@ -19,12 +19,12 @@ pub spec fn lots_for(lots: [Lot], yarn_id: Int) -> Int { lots.count(lot => lot.y
 // Whatever its limits, no yarn takes a fleece that has no wool.
 pub spec fn all_suit(ids: [Size], fleeces: [Fleece], yarn: Yarn) -> Bool {
   every id in ids {
-    id < fleeces.size and fleeces[id].has_wool and is_within_limits(fleeces[id], yarn)
+    id < fleeces.size and fleeces[id].measures.has_wool and is_within_limits(fleeces[id], yarn)
   }
 }
 
 pub spec fn grams_of(ids: [Size], fleeces: [Fleece]) -> Int {
-  ids.sum(id => if id < fleeces.size { fleeces[id].weight.units } else { 0 })
+  ids.sum(id => if id < fleeces.size { fleeces[id].weight().units } else { 0 })
 }
 
 pub spec fn meets_limits(members: [Size], fleeces: [Fleece], yarn: Yarn) -> Bool {
@@ -125,8 +125,8 @@ fn take_suitable(edit free: List<Size>, fleeces: [Fleece], yarn: Yarn) -> List<S
 }
 
 pub fn can_go_in(fleece: Fleece, yarn: Yarn) -> Bool {
-  fleece.has_wool
-    and fleece.weight <= yarn.max_kg
+  fleece.measures.has_wool
+    and fleece.weight() <= yarn.max_kg
     and yarn.suits(fleece)
     and (fleece.coats is :split(_) or not yarn.blends_undercoat())
 }
@@ -161,7 +161,7 @@ fn put_matches_last(edit pool: List<Size>, fleeces: [Fleece], yarn: Yarn, passed
   (low, high) = (yarn.min_kg.units, yarn.max_kg.units)
   if not matching.is_worthwhile(low, high, passed_over) { return }
 
-  items = pool.map(id => matching.Item { id, weight: fleeces[id].weight.units })
+  items = pool.map(id => matching.Item { id, weight: fleeces[id].weight().units })
   put_last(edit pool, matching.propose(items, low, high, yarn.max_lots))
 }
 
@@ -265,12 +265,12 @@ fn packer_for(pool: [Size], fleeces: [Fleece], yarn: Yarn) -> packing.Packer {
   claim result.weights == weights_of(pool, fleeces)
   claim result.low == yarn.min_kg.units and result.high == yarn.max_kg.units
 
-  weights = pool.map(id => fleeces[id].weight.units)
+  weights = pool.map(id => fleeces[id].weight().units)
   packing.Packer.new(weights, yarn.min_kg.units, yarn.max_kg.units)
 }
 
 spec fn weights_of(ids: [Size], fleeces: [Fleece]) -> [Int] {
-  ids.map(id => if id < fleeces.size { fleeces[id].weight.units } else { 0 })
+  ids.map(id => if id < fleeces.size { fleeces[id].weight().units } else { 0 })
 }
 
 fn take_positions(
@@ -304,5 +304,5 @@ fn take_positions(
 pub fn weigh(members: [Size], fleeces: [Fleece]) -> Kilograms {
   claim result.units == grams_of(members, fleeces)
 
-  members.sum(id => fleeces[id].weight)
+  members.sum(id => fleeces[id].weight())
 }

@@ -40,14 +40,15 @@ fn random_yarn(edit rng: random.Rng) -> Yarn {
 
 // These fleeces have one fiber each.
 fn is_fine_enough(fleece: Fleece, yarn: Yarn) -> Bool {
-  yarn.max_mean is some(mean) and fleece.total_width <= mean.units * 10
+  yarn.max_mean is some(mean) and fleece.measures.total_width <= mean.units * 10
 }
 
 // Tries every subset.
 fn could_fill_a_lot(fleeces: [Fleece], yarn: Yarn, weight: Kilograms = 0) -> Bool {
   first = fleeces.first() else return yarn.min_kg <= weight <= yarn.max_kg
   could_fill_a_lot(fleeces[1..], yarn, weight)
-    or (is_fine_enough(first, yarn) and could_fill_a_lot(fleeces[1..], yarn, weight + first.weight))
+    or (is_fine_enough(first, yarn)
+      and could_fill_a_lot(fleeces[1..], yarn, weight + first.weight()))
 }
 
 test "lots keep the rules, and no wanted lot can be made from what's left" (seed: u32) {
@@ -64,7 +65,7 @@ test "lots keep the rules, and no wanted lot can be made from what's left" (seed
   for lot in plan.lots {
     yarn = yarns[lot.yarn]
     expect lot.members.all(id => is_fine_enough(fleeces[id], yarn))
-    expect yarn.min_kg <= lot.members.sum(id => fleeces[id].weight) <= yarn.max_kg
+    expect yarn.min_kg <= lot.members.sum(id => fleeces[id].weight()) <= yarn.max_kg
   }
 
   left = plan.left_over.map(id => fleeces[id])
@@ -79,7 +80,7 @@ test "lots keep the rules, and no wanted lot can be made from what's left" (seed
 fn plain_lots(ids: [Size], fleeces: [Fleece], yarn: Yarn) -> List<List<Size>> {
   (low, high) = (yarn.min_kg.units, yarn.max_kg.units)
   var pool = ids.reversed(), lots = List<List<Size>>()
-  while plain_packing.choose(pool, id => fleeces[id].weight.units, low, high) is some(positions) {
+  while plain_packing.choose(pool, id => fleeces[id].weight().units, low, high) is some(positions) {
     lots.push(positions.map(at => pool.remove(at)).sorted())
   }
 

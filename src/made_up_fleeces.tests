@@ -1,6 +1,6 @@
 // Made-up fleeces and yarns, for the tests of lots and blends.
 import random
-import ./fleece { Fleece }
+import ./fleece { Fleece, Measures }
 import ./sample { Sample }
 import ./units { Nanometers, Percent, Weight, WidthLimit }
 import ./yarn { Yarn }
@@ -18,10 +18,14 @@ pub fn split_wool(weight: Weight, percent_undercoat: Size) -> Fleece {
   graded(weight, undercoat + List.filled(300 - undercoat.size, u32(60_000)))
 }
 
+fn reweighed(like: Fleece, grams: Int) -> Fleece {
+  Fleece { ..like, measures: Measures { ..like.measures, weight: Weight.units(grams) } }
+}
+
 // Copies of a fleece, which weigh from 1.4 to 3 kg.
 pub fn flock(seed: Int, size: Size, like: Fleece) -> List<Fleece> {
   var rng = random.new(seed)
-  List.filled_by(size, _ => Fleece { ..like, weight: Weight.units(rng.between(1400, 3000)) })
+  List.filled_by(size, _ => reweighed(like, rng.between(1400, 3000)))
 }
 
 // Each width is within a rounding of a whole micron, so printed and exact means often disagree.
@@ -32,9 +36,8 @@ pub fn random_flock(edit rng: random.Rng, size: Size) -> List<Fleece> {
   })
 
   step = [1, 100, 500][rng.below(3)]
-  List.filled_by(size, _ => Fleece {
-    ..kinds[rng.below(kinds.size)],
-    weight: Weight.units(500 + step * rng.below(2500 / step)),
+  List.filled_by(size, _ => {
+    reweighed(kinds[rng.below(kinds.size)], 500 + step * rng.below(2500 / step))
   })
 }
 

@@ -6,13 +6,13 @@ import ./yarn { Yarn }
 pub fn may_go_in(fleece: Fleece, yarn: Yarn) -> Bool {
   needs_split = yarn.blend_min_undercoat is not none or yarn.blend_max_undercoat is not none
   yarn.suits(fleece)
-    and fleece.has_wool
-    and fleece.weight <= yarn.max_kg
+    and fleece.measures.has_wool
+    and fleece.weight() <= yarn.max_kg
     and not (needs_split and fleece.undercoat_share() is none)
 }
 
 pub fn is_lot(members: [Fleece], yarn: Yarn) -> Bool {
-  yarn.min_kg.units <= members.sum(member => member.weight.units) <= yarn.max_kg.units
+  yarn.min_kg.units <= members.sum(member => member.weight().units) <= yarn.max_kg.units
     and members.all(member => may_go_in(member, yarn))
     and meets_blend_limits(members, yarn)
 }
@@ -21,7 +21,7 @@ pub fn is_lot(members: [Fleece], yarn: Yarn) -> Bool {
 pub fn may_stop(free: [Fleece], yarn: Yarn) -> Bool {
   pool = free.filter(fleece => may_go_in(fleece, yarn))
   alone = pool.filter(fleece => meets_blend_limits([fleece], yarn))
-  plain_packing.choose(alone, fleece => fleece.weight.units, yarn.min_kg.units, yarn.max_kg.units)
+  plain_packing.choose(alone, fleece => fleece.weight().units, yarn.min_kg.units, yarn.max_kg.units)
       is none
     and (pool.size > 16 or not has_lot([], pool, yarn))
 }
@@ -43,7 +43,7 @@ pub fn unblended(yarn: Yarn) -> Yarn {
 
 // Tries every subset that isn't too heavy.
 fn has_lot(chosen: [Fleece], others: [Fleece], yarn: Yarn) -> Bool {
-  if chosen.sum(fleece => fleece.weight.units) > yarn.max_kg.units { return false }
+  if chosen.sum(fleece => fleece.weight().units) > yarn.max_kg.units { return false }
 
   first = others.first() else return is_lot(chosen, yarn)
   has_lot(chosen, others[1..], yarn) or has_lot(chosen + [first], others[1..], yarn)
@@ -79,8 +79,8 @@ fn averages_within(
   var above_least = i128(0), below_most = i128(0)
   for member in members {
     figure = figure_of(member) else return least is none and most is none
-    if least is some(limit) { above_least += i128(figure - limit) * member.weight.units }
-    if most is some(limit) { below_most += i128(limit - figure) * member.weight.units }
+    if least is some(limit) { above_least += i128(figure - limit) * member.weight().units }
+    if most is some(limit) { below_most += i128(limit - figure) * member.weight().units }
   }
 
   above_least >= 0 and below_most >= 0

@@ -21,10 +21,10 @@ pub fn grades(fleeces: [Fleece], names: Names, coarse_limit: WidthLimit) -> Text
 fn grade_row(graded: Fleece, name: Str) -> List<Text> {
   figures: List<Text> = [
     name,
-    "{graded.weight}",
-    "{graded.fibers}",
+    "{graded.weight()}",
+    "{graded.measures.fibers}",
     "{graded.rounded_mean()}",
-    "{graded.coarse_fibers}",
+    "{graded.measures.coarse_fibers}",
     "{graded.rounded_coarse_share()}",
   ]
   match graded.coats {
@@ -112,8 +112,8 @@ fn describe_average(members: [Fleece], hundredths: fn(Fleece) -> Int?) -> Text {
   var total = i128(0), grams = i128(0)
   for member in members {
     figure = hundredths(member) else return "no split"
-    total += i128(figure) * member.weight.units
-    grams += member.weight.units
+    total += i128(figure) * member.weight().units
+    grams += member.weight().units
   }
 
   "{Microns.units(Int(total.div_round(grams, :half_up) else panic("a lot is never empty")))}"

@@ -33,10 +33,10 @@ fn grade_row(edit sheet: Sheet, clip: Clip, id: Size) {
   graded = clip.fleeces[id]
   sheet.add(clip.names.of(id))
   sheet.next_cell()
-  sheet.decimal_cell<Kilograms>(graded.weight)
-  sheet.number_cell(graded.fibers, places: 0)
+  sheet.decimal_cell<Kilograms>(graded.weight())
+  sheet.number_cell(graded.measures.fibers, places: 0)
   sheet.decimal_cell(graded.rounded_mean())
-  sheet.number_cell(graded.coarse_fibers, places: 0)
+  sheet.number_cell(graded.measures.coarse_fibers, places: 0)
   sheet.decimal_cell<PercentPoints>(graded.rounded_coarse_share())
   match graded.coats {
     :split(split) => {

@@ -1,7 +1,7 @@
 // A spinner's targets for one yarn, and the file that lists them.
 import csv
 import ./blend { Blend }
-import ./fleece { Fleece }
+import ./fleece { Fleece, Measures }
 import ./names { key_of }
 import ./units { Percent, Weight, WidthLimit }
 
@@ -35,16 +35,15 @@ Yarn is csv.Csv { name as "yarn" }
 pub fn Yarn.suits(self, fleece: Fleece) -> Bool {
   claim result == is_within_limits(fleece, self)
 
-  @allows_mean(fleece) and @allows_coarse(fleece) and @allows_coats(fleece)
+  @allows_mean(fleece.measures) and @allows_coarse(fleece.measures) and @allows_coats(fleece)
 }
 
 // What the limits mean. A limit's `units` are hundredths of a micron or of a percent.
 pub spec fn is_within_limits(fleece: Fleece, yarn: Yarn) -> Bool {
-  (if yarn.min_mean is some(mean) { fleece.total_width >= fleece.fibers * mean.units * 10 })
-    and (if yarn.max_mean is some(mean) { fleece.total_width <= fleece.fibers * mean.units * 10 })
-    and (if yarn.max_coarse is some(share) {
-      fleece.coarse_fibers * 10_000 <= fleece.fibers * share.units
-    })
+  Measures { fibers, coarse_fibers, total_width, .. } = fleece.measures
+  (if yarn.min_mean is some(mean) { total_width >= fibers * mean.units * 10 })
+    and (if yarn.max_mean is some(mean) { total_width <= fibers * mean.units * 10 })
+    and (if yarn.max_coarse is some(share) { coarse_fibers * 10_000 <= fibers * share.units })
     and (if yarn.min_undercoat is some(share) {
       fleece.coats is :split(split) and split.undercoat().share >= share
     })
@@ -53,17 +52,18 @@ pub spec fn is_within_limits(fleece: Fleece, yarn: Yarn) -> Bool {
     })
 }
 
-fn Yarn.allows_mean(self, fleece: Fleece) -> Bool {
-  if @min_mean is some(mean) and fleece.total_width < total_at(mean, fleece.fibers) { return false }
-  if @max_mean is some(mean) and fleece.total_width > total_at(mean, fleece.fibers) { return false }
+fn Yarn.allows_mean(self, measures: Measures) -> Bool {
+  Measures { fibers, total_width, .. } = measures
+  if @min_mean is some(mean) and total_width < total_at(mean, fibers) { return false }
+  if @max_mean is some(mean) and total_width > total_at(mean, fibers) { return false }
   true
 }
 
 fn total_at(mean: WidthLimit, fibers: Size) -> i128 { i128(units.to_nanometers(mean)) * fibers }
 
-fn Yarn.allows_coarse(self, fleece: Fleece) -> Bool {
+fn Yarn.allows_coarse(self, measures: Measures) -> Bool {
   share = @max_coarse else return true
-  i128(fleece.coarse_fibers) * 10_000 <= i128(fleece.fibers) * share.units
+  i128(measures.coarse_fibers) * 10_000 <= i128(measures.fibers) * share.units
 }
 
 // A fleece with no split has no known share of undercoat, so it meets no limit on one.
