@@ -11,7 +11,7 @@ const few_fleeces = 16
 // Among more than this, a yarn that's short of lots doesn't take the time to spare any.
 const many_fleeces = 10_000
 
-// The pool has the free fleeces that may go in the yarn, with the ones to use first at its end.
+// The pool has the free fleeces that suit the yarn, with the ones to use first at its end.
 // Returns each lot's members.
 pub fn propose(
   pool: [Size],
@@ -57,8 +57,8 @@ fn most_lots(pool: [Size], fleeces: [Fleece], yarn: Yarn) -> List<List<Size>> {
   start = lots.group_by_weight(suitable, fleeces, unblended)
   if start.is_empty() { return blended }
 
-  topped_up = blend_after(start, pool, fleeces, yarn)
-  if topped_up.size > blended.size { topped_up } else { blended }
+  after_unblended = blend_after(start, pool, fleeces, yarn)
+  if after_unblended.size > blended.size { after_unblended } else { blended }
 }
 
 // The yarn's own limits on each fleece are left out, since the pool already meets them.

@@ -7,7 +7,7 @@ import ./units { Weight }
 test "the lot that's found is the first that can take the fleece" (seed: u32) {
   var rng = random.new(seed)
   yarn = Yarn { ..random_blended_yarn(edit rng), min_kg: 0.5, max_kg: Weight.units(4000) }
-  flock = random_flock(edit rng, 300).filter(fleece => plain_blend.may_go_in(fleece, yarn))
+  flock = random_flock(edit rng, 300).filter(fleece => plain_blend.suits(fleece, yarn))
 
   // Each of these is a lot by itself.
   lots = flock.filter(fleece => plain_blend.is_lot([fleece], yarn))

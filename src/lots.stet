@@ -17,7 +17,7 @@ pub spec fn times_placed(lots: [Lot], id: Int) -> Int { lots.sum(lot => times_in
 pub spec fn lots_for(lots: [Lot], yarn_id: Int) -> Int { lots.count(lot => lot.yarn == yarn_id) }
 
 // Whatever its limits, no yarn takes a fleece that has no wool.
-pub spec fn all_suit(ids: [Size], fleeces: [Fleece], yarn: Yarn) -> Bool {
+pub spec fn meets_fleece_limits(ids: [Size], fleeces: [Fleece], yarn: Yarn) -> Bool {
   every id in ids {
     id < fleeces.size and fleeces[id].measures.has_wool and is_within_limits(fleeces[id], yarn)
   }
@@ -28,7 +28,7 @@ pub spec fn grams_of(ids: [Size], fleeces: [Fleece]) -> Int {
 }
 
 pub spec fn meets_limits(members: [Size], fleeces: [Fleece], yarn: Yarn) -> Bool {
-  all_suit(members, fleeces, yarn)
+  meets_fleece_limits(members, fleeces, yarn)
     and yarn.min_kg.units <= grams_of(members, fleeces) <= yarn.max_kg.units
 }
 
@@ -108,7 +108,7 @@ fn take_suitable(edit free: List<Size>, fleeces: [Fleece], yarn: Yarn) -> List<S
     times_in(result, id) + times_in(free, id) == times_in(old free, id)
   }
 
-  claim all_suit(result, fleeces, yarn)
+  claim meets_fleece_limits(result, fleeces, yarn)
 
   var suitable = List<Size>(), others = List<Size>()
   others.reserve_exact(free.size)
@@ -117,18 +117,11 @@ fn take_suitable(edit free: List<Size>, fleeces: [Fleece], yarn: Yarn) -> List<S
       times_in(suitable, id) + times_in(others, id) == times_in(free[..at], id)
     }
 
-    if can_go_in(fleeces[next], yarn) { suitable.push(next) } else { others.push(next) }
+    if yarn.suits(fleeces[next]) { suitable.push(next) } else { others.push(next) }
   }
 
   free = others
   suitable
-}
-
-pub fn can_go_in(fleece: Fleece, yarn: Yarn) -> Bool {
-  fleece.measures.has_wool
-    and fleece.weight() <= yarn.max_kg
-    and yarn.suits(fleece)
-    and (fleece.coats is :split(_) or not yarn.blends_undercoat())
 }
 
 // Lots are filled from the end of the pool, so this saves the fleeces that later yarns could use.
@@ -140,7 +133,7 @@ fn put_least_wanted_last(edit pool: List<Size>, fleeces: [Fleece], later_yarns: 
 }
 
 pub inline fn wanted_by(fleece: Fleece, yarns: [Yarn]) -> Int {
-  yarns.count(yarn => yarn.max_lots != 0 and can_go_in(fleece, yarn))
+  yarns.count(yarn => yarn.max_lots != 0 and yarn.suits(fleece))
 }
 
 // The members of the lots that an unblended yarn with these weights would make from the pool.
@@ -154,7 +147,7 @@ pub fn group_by_weight(take pool: List<Size>, fleeces: [Fleece], yarn: Yarn) -> 
 // it finds them at once. It only changes the pool's order, so no rule about lots depends on it.
 fn put_matches_last(edit pool: List<Size>, fleeces: [Fleece], yarn: Yarn, passed_over: Int) {
   require yarn.min_kg <= yarn.max_kg
-  proved require all_suit(pool, fleeces, yarn)
+  proved require meets_fleece_limits(pool, fleeces, yarn)
   claim never panics
   claim is_permutation(pool, old pool)
 
@@ -188,7 +181,7 @@ fn take_proposed(
   yarn_id: Size,
 ) -> List<Lot> {
   require proposed.size <= (yarn.max_lots else proposed.size)
-  proved require all_suit(pool, fleeces, yarn)
+  proved require meets_fleece_limits(pool, fleeces, yarn)
   claim every id: Int {
     times_placed(result, id) + times_in(pool, id) == times_in(old pool, id)
   }
@@ -203,7 +196,7 @@ fn take_proposed(
   put_last(edit pool, proposed)
   var lots = List<Lot>()
   for ids in proposed {
-    invariant all_suit(pool, fleeces, yarn)
+    invariant meets_fleece_limits(pool, fleeces, yarn)
     invariant every id: Int {
       times_placed(lots, id) + times_in(pool, id) == times_in(old pool, id)
     }
@@ -219,7 +212,7 @@ fn take_proposed(
 
 fn fill_lots(edit pool: List<Size>, fleeces: [Fleece], yarn: Yarn, yarn_id: Size) -> List<Lot> {
   require yarn.min_kg <= yarn.max_kg
-  proved require all_suit(pool, fleeces, yarn)
+  proved require meets_fleece_limits(pool, fleeces, yarn)
   claim never panics
   claim every id: Int {
     times_placed(result, id) + times_in(pool, id) == times_in(old pool, id)
@@ -237,7 +230,8 @@ fn fill_lots(edit pool: List<Size>, fleeces: [Fleece], yarn: Yarn, yarn_id: Size
 
   var lots = List<Lot>(), packer = packer_for(pool, fleeces, yarn), passed_over = 0
   while yarn.max_lots != lots.size {
-    invariant all_suit(pool, fleeces, yarn) and packer.weights == weights_of(pool, fleeces)
+    invariant meets_fleece_limits(pool, fleeces, yarn)
+      and packer.weights == weights_of(pool, fleeces)
 
     positions = packer.take_lot() else break
     lots.push(Lot {
@@ -260,7 +254,7 @@ fn fill_lots(edit pool: List<Size>, fleeces: [Fleece], yarn: Yarn, yarn_id: Size
 
 fn packer_for(pool: [Size], fleeces: [Fleece], yarn: Yarn) -> packing.Packer {
   require yarn.min_kg <= yarn.max_kg
-  proved require all_suit(pool, fleeces, yarn)
+  proved require meets_fleece_limits(pool, fleeces, yarn)
   claim never panics
   claim result.weights == weights_of(pool, fleeces)
   claim result.low == yarn.min_kg.units and result.high == yarn.max_kg.units

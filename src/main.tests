@@ -273,7 +273,7 @@ test "a blend of undercoat takes only fleeces with a split" with scenarios {
   expect_report("blend_undercoat")
 }
 
-test "an earlier yarn spares the fleeces that may go in a blend" with scenarios {
+test "an earlier yarn spares the fleeces that suit a blended yarn" with scenarios {
   expect_report("blend_spared")
 }
 

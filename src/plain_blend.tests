@@ -3,9 +3,9 @@ import ./fleece { Fleece }
 import ./plain_packing
 import ./yarn { Yarn }
 
-pub fn may_go_in(fleece: Fleece, yarn: Yarn) -> Bool {
+pub fn suits(fleece: Fleece, yarn: Yarn) -> Bool {
   needs_split = yarn.blend_min_undercoat is not none or yarn.blend_max_undercoat is not none
-  yarn.suits(fleece)
+  yarn.allows_figures(fleece)
     and fleece.measures.has_wool
     and fleece.weight() <= yarn.max_kg
     and not (needs_split and fleece.undercoat_share() is none)
@@ -13,13 +13,13 @@ pub fn may_go_in(fleece: Fleece, yarn: Yarn) -> Bool {
 
 pub fn is_lot(members: [Fleece], yarn: Yarn) -> Bool {
   yarn.min_kg.units <= members.sum(member => member.weight().units) <= yarn.max_kg.units
-    and members.all(member => may_go_in(member, yarn))
+    and members.all(member => suits(member, yarn))
     and meets_blend_limits(members, yarn)
 }
 
 // Whether a yarn that wants more lots may leave these fleeces free.
 pub fn may_stop(free: [Fleece], yarn: Yarn) -> Bool {
-  pool = free.filter(fleece => may_go_in(fleece, yarn))
+  pool = free.filter(fleece => suits(fleece, yarn))
   alone = pool.filter(fleece => meets_blend_limits([fleece], yarn))
   plain_packing.choose(alone, fleece => fleece.weight().units, yarn.min_kg.units, yarn.max_kg.units)
       is none

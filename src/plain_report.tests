@@ -135,7 +135,7 @@ fn describe_undercoats(members: [Fleece]) -> Text {
 fn left_over(ids: [Size], fleeces: [Fleece], names: Names, yarns: [Yarn]) -> Text {
   var rows = List<List<Text>>()
   for id in ids {
-    suited = yarns.filter(yarn => plain_blend.may_go_in(fleeces[id], yarn)).map(yarn => {
+    suited = yarns.filter(yarn => plain_blend.suits(fleeces[id], yarn)).map(yarn => {
       if plain_blend.meets_blend_limits([fleeces[id]], yarn) {
         yarn.name
       } else {

@@ -175,7 +175,7 @@ fn left_over_row(edit sheet: Sheet, clip: Clip, id: Size, yarns: [Yarn]) {
   sheet.add_simple("suits ")
   var suits_any = false
   for yarn in yarns {
-    if not lots.can_go_in(graded, yarn) { continue }
+    if not yarn.suits(graded) { continue }
     if suits_any { sheet.add_simple(", ") }
     sheet.add(yarn.name)
     if yarn.is_blended() and not yarn.allows_alone(graded) { sheet.add_simple(" (in a blend)") }

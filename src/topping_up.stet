@@ -2,7 +2,7 @@
 import ./blend { Blend }
 import ./fleece { Fleece }
 import ./headroom { Headroom }
-import ./lots { Lot, Plan, can_go_in, meets_blend_limits, meets_limits, times_in, times_placed }
+import ./lots { Lot, Plan, meets_blend_limits, meets_limits, times_in, times_placed }
 import ./yarn { Yarn }
 
 spec fn meets_all_limits(lot: Lot, fleeces: [Fleece], yarns: [Yarn]) -> Bool {
@@ -98,13 +98,13 @@ fn first_taker(
   claim if result is some(at) {
     at < lots.size
       and lots[at].yarn < yarns.size
-      and can_go_in(fleece, yarns[lots[at].yarn])
+      and yarns[lots[at].yarn].suits(fleece)
       and yarns[lots[at].yarn].allows_lot(blends[at].plus(fleece))
   }
 
   for run in runs {
     yarn = yarns[run.yarn]
-    if not can_go_in(fleece, yarn) { continue }
+    if not yarn.suits(fleece) { continue }
 
     needs = headroom.needs_of(fleece, yarn)
     var from = run.start

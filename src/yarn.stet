@@ -32,7 +32,17 @@ pub data Yarn {
 
 Yarn is csv.Csv { name as "yarn" }
 
+// Whether a fleece may go in a lot of this yarn. The report lists a leftover fleece's yarns by
+// this.
 pub fn Yarn.suits(self, fleece: Fleece) -> Bool {
+  fleece.measures.has_wool
+    and fleece.weight() <= @max_kg
+    and @allows_figures(fleece)
+    and (fleece.coats is :split(_) or not @blends_undercoat())
+}
+
+// Whether a fleece meets the limits on each fleece.
+pub fn Yarn.allows_figures(self, fleece: Fleece) -> Bool {
   claim result == is_within_limits(fleece, self)
 
   @allows_mean(fleece.measures) and @allows_coarse(fleece.measures) and @allows_coats(fleece)

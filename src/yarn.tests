@@ -4,25 +4,27 @@ const any_wool = Yarn { name: "lopi", min_kg: 1, max_kg: 2 }
 
 test "the mean is compared exactly, and not as it's printed" {
   exactly_25 = Yarn { ..any_wool, min_mean: 25, max_mean: 25 }
-  expect exactly_25.suits(graded(1, [20_000, 30_000]))
-  expect not exactly_25.suits(graded(1, [20_000, each(29_999, 30_001)]))
+  expect exactly_25.allows_figures(graded(1, [20_000, 30_000]))
+  expect not exactly_25.allows_figures(graded(1, [20_000, each(29_999, 30_001)]))
 }
 
 test "the coarse share is compared exactly, and not as it's printed" {
-  expect Yarn { ..any_wool, max_coarse: 50 }.suits(graded(1, [20_000, 40_000]))
-  expect not Yarn { ..any_wool, max_coarse: 33.33 }.suits(graded(1, [20_000, 20_000, 40_000]))
+  expect Yarn { ..any_wool, max_coarse: 50 }.allows_figures(graded(1, [20_000, 40_000]))
+  expect not Yarn { ..any_wool, max_coarse: 33.33 }.allows_figures(graded(1, [
+    20_000, 20_000, 40_000,
+  ]))
 }
 
 test "a limit on the undercoat includes its ends, and takes a split" {
   split = graded(1, List.filled(300, u32(20_000)) + List.filled(100, u32(60_000)))
-  expect Yarn { ..any_wool, min_undercoat: 75, max_undercoat: 75 }.suits(split)
-  expect not Yarn { ..any_wool, min_undercoat: 75.01 }.suits(split)
-  expect not Yarn { ..any_wool, max_undercoat: 74.99 }.suits(split)
+  expect Yarn { ..any_wool, min_undercoat: 75, max_undercoat: 75 }.allows_figures(split)
+  expect not Yarn { ..any_wool, min_undercoat: 75.01 }.allows_figures(split)
+  expect not Yarn { ..any_wool, max_undercoat: 74.99 }.allows_figures(split)
 
   unsplit = graded(1, [20_000])
-  expect any_wool.suits(unsplit)
-  expect not Yarn { ..any_wool, min_undercoat: 0 }.suits(unsplit)
-  expect not Yarn { ..any_wool, max_undercoat: 100 }.suits(unsplit)
+  expect any_wool.allows_figures(unsplit)
+  expect not Yarn { ..any_wool, min_undercoat: 0 }.allows_figures(unsplit)
+  expect not Yarn { ..any_wool, max_undercoat: 100 }.allows_figures(unsplit)
 }
 
 test "a blend is compared unrounded, and its limits include their ends" {
