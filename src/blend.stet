@@ -1,7 +1,6 @@
 // What a lot comes to once it's carded together: its fleeces' printed figures, averaged by weight.
 import ./fleece { Fleece, Measures }
-import ./lots { grams_of }
-import ./units { Microns, PercentPoints }
+import ./units { Kilograms, Microns, PercentPoints }
 
 // Each figure is in hundredths, times its fleece's grams, and added up. Nothing is divided until
 // it's printed, so a limit is compared with the exact average.
@@ -30,6 +29,10 @@ spec fn printed_coarse(fleece: Fleece) -> Int {
 
 spec fn printed_undercoat(fleece: Fleece) -> Int {
   if fleece.coats is :split(split) { split.undercoat().share.units } else { 0 }
+}
+
+pub spec fn grams_of(ids: [Size], fleeces: [Fleece]) -> Int {
+  ids.sum(id => if id < fleeces.size { fleeces[id].weight().units } else { 0 })
 }
 
 pub spec fn mean_total(ids: [Size], fleeces: [Fleece]) -> Int {
@@ -68,6 +71,12 @@ pub spec fn Blend.is_of(self, ids: [Size], fleeces: [Fleece]) -> Bool {
       some(total) => are_split(ids, fleeces) and total == undercoat_total(ids, fleeces)
       none => not are_split(ids, fleeces)
     }
+}
+
+pub fn weigh(members: [Size], fleeces: [Fleece]) -> Kilograms {
+  claim result.units == grams_of(members, fleeces)
+
+  members.sum(id => fleeces[id].weight())
 }
 
 pub fn of(members: [Size], fleeces: [Fleece]) -> Blend {

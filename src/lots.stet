@@ -1,11 +1,11 @@
 // Sorts fleeces into lots. Fleeces and yarns are known here by their positions in their lists.
-import ./blend
+import ./blend { grams_of }
 import ./blending
 import ./fleece { Fleece }
+import ./limits { meets_blend_limits, meets_fleece_limits, meets_limits }
 import ./matching
 import ./packing
-import ./units { Kilograms }
-import ./yarn { Yarn, is_within_limits }
+import ./yarn { Yarn }
 
 pub data Lot { yarn: Size, members: List<Size> }
 pub data Plan { lots: List<Lot>, left_over: List<Size> }
@@ -15,39 +15,6 @@ pub spec fn times_in(ids: [Size], id: Int) -> Int { ids.count(each => each == id
 pub spec fn times_placed(lots: [Lot], id: Int) -> Int { lots.sum(lot => times_in(lot.members, id)) }
 
 pub spec fn lots_for(lots: [Lot], yarn_id: Int) -> Int { lots.count(lot => lot.yarn == yarn_id) }
-
-// Whatever its limits, no yarn takes a fleece that has no wool.
-pub spec fn meets_fleece_limits(ids: [Size], fleeces: [Fleece], yarn: Yarn) -> Bool {
-  every id in ids {
-    id < fleeces.size and fleeces[id].measures.has_wool and is_within_limits(fleeces[id], yarn)
-  }
-}
-
-pub spec fn grams_of(ids: [Size], fleeces: [Fleece]) -> Int {
-  ids.sum(id => if id < fleeces.size { fleeces[id].weight().units } else { 0 })
-}
-
-pub spec fn meets_limits(members: [Size], fleeces: [Fleece], yarn: Yarn) -> Bool {
-  meets_fleece_limits(members, fleeces, yarn)
-    and yarn.min_kg.units <= grams_of(members, fleeces) <= yarn.max_kg.units
-}
-
-// What the blend limits mean. Each average is a total over the lot's grams, and isn't rounded.
-pub spec fn meets_blend_limits(members: [Size], fleeces: [Fleece], yarn: Yarn) -> Bool {
-  grams = grams_of(members, fleeces)
-  (mean, coarse) = (blend.mean_total(members, fleeces), blend.coarse_total(members, fleeces))
-  (undercoat, are_split) =
-    (blend.undercoat_total(members, fleeces), blend.are_split(members, fleeces))
-  (if yarn.blend_min_mean is some(least) { mean >= grams * least.units })
-    and (if yarn.blend_max_mean is some(most) { mean <= grams * most.units })
-    and (if yarn.blend_max_coarse is some(most) { coarse <= grams * most.units })
-    and (if yarn.blend_min_undercoat is some(least) {
-      are_split and undercoat >= grams * least.units
-    })
-    and (if yarn.blend_max_undercoat is some(most) {
-      are_split and undercoat <= grams * most.units
-    })
-}
 
 // Yarns are served in order, and each takes lots until it has enough or no more can be made.
 pub fn sort_into_lots(fleeces: [Fleece], yarns: [Yarn]) -> Plan {
@@ -293,10 +260,4 @@ fn take_positions(
 
   taken.sort()
   taken
-}
-
-pub fn weigh(members: [Size], fleeces: [Fleece]) -> Kilograms {
-  claim result.units == grams_of(members, fleeces)
-
-  members.sum(id => fleeces[id].weight())
 }

@@ -1,7 +1,7 @@
 import random
 import ./made_up_fleeces { flock, split_wool, wool }
 import ./plain_packing
-import ./units { Weight, WidthLimit }
+import ./units { Kilograms, Weight, WidthLimit }
 
 const lopi = Yarn { name: "lopi", min_kg: 4, max_kg: 5 }
 const lace = Yarn { name: "lace", min_kg: 4, max_kg: 5, max_mean: 22 }

@@ -1,5 +1,6 @@
 // The plain version of src/report.stet, which makes the whole text in memory.
 import unicode
+import ./blend
 import ./coats { Coat }
 import ./fleece { Fleece }
 import ./lots { Lot, Plan }
@@ -95,7 +96,7 @@ fn lot_row(number: Int, lot: Lot, fleeces: [Fleece], names: Names, yarn: Yarn) -
   members = lot.members.map(id => fleeces[id])
   [
     "{number}",
-    "{lots.weigh(lot.members, fleeces)}",
+    "{blend.weigh(lot.members, fleeces)}",
     describe_range(members.map(member => member.rounded_mean())),
     describe_range(members.map(member => member.rounded_coarse_share())),
     describe_undercoats(members),

@@ -123,7 +123,7 @@ fn describe_limits<T: Shown + Copy>(least: T?, most: T?) -> Text {
 fn lot_row(edit sheet: Sheet, number: Int, lot: Lot, clip: Clip, yarn: Yarn) {
   sheet.add_number(number, places: 0)
   sheet.next_cell()
-  sheet.add_decimal(lots.weigh(lot.members, clip.fleeces))
+  sheet.add_decimal(blend.weigh(lot.members, clip.fleeces))
   sheet.next_cell()
   describe_range(edit sheet, lot.members.map(id => clip.fleeces[id].rounded_mean()))
   sheet.next_cell()

@@ -2,7 +2,8 @@
 import ./blend { Blend }
 import ./fleece { Fleece }
 import ./headroom { Headroom }
-import ./lots { Lot, Plan, meets_blend_limits, meets_limits, times_in, times_placed }
+import ./limits { meets_blend_limits, meets_limits }
+import ./lots { Lot, Plan, times_in, times_placed }
 import ./yarn { Yarn }
 
 spec fn meets_all_limits(lot: Lot, fleeces: [Fleece], yarns: [Yarn]) -> Bool {
