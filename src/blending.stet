@@ -2,6 +2,7 @@
 import ./blend { Blend }
 import ./fleece { Fleece }
 import ./lots
+import ./pools { wanted_by }
 import ./swapping
 import ./yarn { Yarn }
 
@@ -26,8 +27,7 @@ pub fn propose(
   loop {
     demands = demands_on(best, fleeces, later_yarns)
     most = demands.max() else return best
-    start =
-      most_lots(pool.filter(id => lots.wanted_by(fleeces[id], later_yarns) < most), fleeces, yarn)
+    start = most_lots(pool.filter(id => wanted_by(fleeces[id], later_yarns) < most), fleeces, yarn)
     if start.is_empty() { return best }
 
     other = blend_after(start, pool, fleeces, yarn)
@@ -41,7 +41,7 @@ pub fn propose(
 
 // How many later yarns could use each fleece of these lots.
 fn demands_on(made: [List<Size>], fleeces: [Fleece], later_yarns: [Yarn]) -> List<Int> {
-  made.flat_map(members => members.map(id => lots.wanted_by(fleeces[id], later_yarns)))
+  made.flat_map(members => members.map(id => wanted_by(fleeces[id], later_yarns)))
 }
 
 // Blends from the start, or after an unblended yarn's lots if that makes more.

@@ -5,12 +5,11 @@ import ./fleece { Fleece }
 import ./limits { meets_blend_limits, meets_fleece_limits, meets_limits }
 import ./matching
 import ./packing
+import ./pools { all_ids, put_last, put_least_wanted_last, take_suitable, times_in }
 import ./yarn { Yarn }
 
 pub data Lot { yarn: Size, members: List<Size> }
 pub data Plan { lots: List<Lot>, left_over: List<Size> }
-
-pub spec fn times_in(ids: [Size], id: Int) -> Int { ids.count(each => each == id) }
 
 pub spec fn times_placed(lots: [Lot], id: Int) -> Int { lots.sum(lot => times_in(lot.members, id)) }
 
@@ -60,49 +59,6 @@ pub fn sort_into_lots(fleeces: [Fleece], yarns: [Yarn]) -> Plan {
   Plan { lots, left_over: free }
 }
 
-fn all_ids(count: Size) -> List<Size> {
-  claim every id in 0..count { times_in(result, id) == 1 }
-
-  var ids = List<Size>()
-  ids.reserve_exact(count)
-  for next in 0..count { ids.push(next) }
-
-  ids
-}
-
-fn take_suitable(edit free: List<Size>, fleeces: [Fleece], yarn: Yarn) -> List<Size> {
-  claim every id: Int {
-    times_in(result, id) + times_in(free, id) == times_in(old free, id)
-  }
-
-  claim meets_fleece_limits(result, fleeces, yarn)
-
-  var suitable = List<Size>(), others = List<Size>()
-  others.reserve_exact(free.size)
-  for at, next in free {
-    invariant every id: Int {
-      times_in(suitable, id) + times_in(others, id) == times_in(free[..at], id)
-    }
-
-    if yarn.suits(fleeces[next]) { suitable.push(next) } else { others.push(next) }
-  }
-
-  free = others
-  suitable
-}
-
-// Lots are filled from the end of the pool, so this saves the fleeces that later yarns could use.
-// Among equals, the one that's first in the file is used first.
-fn put_least_wanted_last(edit pool: List<Size>, fleeces: [Fleece], later_yarns: [Yarn]) {
-  claim is_permutation(pool, old pool)
-
-  pool.sort_by_int(id => -(wanted_by(fleeces[id], later_yarns) * fleeces.size + id))
-}
-
-pub inline fn wanted_by(fleece: Fleece, yarns: [Yarn]) -> Int {
-  yarns.count(yarn => yarn.max_lots != 0 and yarn.suits(fleece))
-}
-
 // The members of the lots that an unblended yarn with these weights would make from the pool.
 pub fn group_by_weight(take pool: List<Size>, fleeces: [Fleece], yarn: Yarn) -> List<List<Size>> {
   var suitable = take_suitable(edit pool, fleeces, yarn)
@@ -123,19 +79,6 @@ fn put_matches_last(edit pool: List<Size>, fleeces: [Fleece], yarn: Yarn, passed
 
   items = pool.map(id => matching.Item { id, weight: fleeces[id].weight().units })
   put_last(edit pool, matching.propose(items, low, high, yarn.max_lots))
-}
-
-// The first lot goes last, and the fleeces that are in none go first.
-fn put_last(edit pool: List<Size>, proposed: [List<Size>]) {
-  claim never panics
-  claim is_permutation(pool, old pool)
-
-  var lot_of = Map<Size, Size>()
-  for number, ids in proposed {
-    for id in ids { lot_of[id] = number }
-  }
-
-  pool.sort_by_int(id => -(lot_of.get(id) else proposed.size))
 }
 
 // Each lot is moved out of the pool and then checked, so no rule about lots depends on how they

@@ -3,7 +3,8 @@ import ./blend { Blend }
 import ./fleece { Fleece }
 import ./headroom { Headroom }
 import ./limits { meets_blend_limits, meets_limits }
-import ./lots { Lot, Plan, times_in, times_placed }
+import ./lots { Lot, Plan, times_placed }
+import ./pools { times_in }
 import ./yarn { Yarn }
 
 spec fn meets_all_limits(lot: Lot, fleeces: [Fleece], yarns: [Yarn]) -> Bool {
