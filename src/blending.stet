@@ -1,7 +1,7 @@
-// Chooses a blended yarn's lots. They're only proposals, which src/lots.stet checks.
+// Chooses a blended yarn's lots. They're only proposals, which src/vetting.stet checks.
 import ./blend { Blend }
+import ./filling
 import ./fleece { Fleece }
-import ./lots
 import ./pools { wanted_by }
 import ./swapping
 import ./yarn { Yarn }
@@ -54,7 +54,7 @@ fn most_lots(pool: [Size], fleeces: [Fleece], yarn: Yarn) -> List<List<Size>> {
   most = blend.of(suitable, fleeces).grams / yarn.min_kg.units
   if yarn.max_lots == blended.size or most <= blended.size { return blended }
 
-  start = lots.group_by_weight(suitable, fleeces, unblended)
+  start = filling.group_by_weight(suitable, fleeces, unblended)
   if start.is_empty() { return blended }
 
   after_unblended = blend_after(start, pool, fleeces, yarn)
@@ -103,7 +103,7 @@ fn Draft.add(edit self, take made: List<List<Size>>) {
 // Adds the lots that a blended yarn never stops short of.
 fn Draft.finish(edit self, fleeces: [Fleece]) {
   // If each fleece meets the blend limits, so does any lot of them.
-  @add(lots.group_by_weight(@pool.filter(id => @yarn.allows_alone(fleeces[id])), fleeces, @yarn))
+  @add(filling.group_by_weight(@pool.filter(id => @yarn.allows_alone(fleeces[id])), fleeces, @yarn))
 
   while @pool.size <= few_fleeces and @yarn.max_lots != 0 {
     members = complete(Blend {}, @pool, fleeces, @yarn) else break

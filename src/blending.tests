@@ -1,4 +1,5 @@
 import random
+import ./lots
 import ./made_up_fleeces { random_blended_yarn, random_flock, wool }
 import ./plain_blend
 import ./units { Weight }

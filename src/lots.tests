@@ -1,5 +1,7 @@
 import random
 import ./made_up_fleeces { flock, split_wool, wool }
+import ./matching
+import ./packing
 import ./plain_packing
 import ./units { Kilograms, Weight, WidthLimit }
 

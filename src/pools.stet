@@ -6,6 +6,10 @@ import ./yarn { Yarn }
 
 pub spec fn times_in(ids: [Size], id: Int) -> Int { ids.count(each => each == id) }
 
+pub spec fn times_in_any(lots: [List<Size>], id: Int) -> Int {
+  lots.sum(members => times_in(members, id))
+}
+
 pub fn all_ids(count: Size) -> List<Size> {
   claim every id in 0..count { times_in(result, id) == 1 }
 
