@@ -1,5 +1,4 @@
-// Fills an unblended yarn's lots. Every fleece in its pool meets its limits, so only weights
-// matter.
+// Fills an unblended yarn's lots. Every fleece in its pool suits it, so only weights matter.
 import ./blend { grams_of }
 import ./fleece { Fleece }
 import ./limits { meets_fleece_limits, meets_limits }
@@ -8,13 +7,20 @@ import ./packing
 import ./pools { put_last, take_suitable, times_in, times_in_any }
 import ./yarn { Yarn }
 
+// With this much leeway in grams, far fewer totals matter, and the search chooses by itself.
+const ample_leeway = 50
+
+// It's slow once its lots have passed over this many fleeces, which takes it about 0.1 s.
+const max_passed_over = 500_000
+
 // The members of the lots that an unblended yarn with these weights would make from the pool.
 pub fn group_by_weight(take pool: List<Size>, fleeces: [Fleece], yarn: Yarn) -> List<List<Size>> {
   var suitable = take_suitable(edit pool, fleeces, yarn)
   fill_lots(edit suitable, fleeces, yarn)
 }
 
-// Returns each lot's members.
+// Returns each lot's members. The pool is lined up for the search at the start if the weights are
+// narrow, and once more if the search turns out slow.
 pub fn fill_lots(edit pool: List<Size>, fleeces: [Fleece], yarn: Yarn) -> List<List<Size>> {
   require yarn.min_kg <= yarn.max_kg
   proved require meets_fleece_limits(pool, fleeces, yarn)
@@ -23,59 +29,94 @@ pub fn fill_lots(edit pool: List<Size>, fleeces: [Fleece], yarn: Yarn) -> List<L
     times_in_any(result, id) + times_in(pool, id) == times_in(old pool, id)
   }
 
-  claim every members in result { meets_limits(members, fleeces, yarn) }
-  claim if yarn.max_lots is some(most) { result.size <= most }
+  claim are_wanted_lots(result, fleeces, yarn)
 
   // It only stops short if no lot can be made from what's left.
-  claim yarn.max_lots == result.size
-    or not packing.has_choice(weights_of(pool, fleeces), yarn.min_kg.units, yarn.max_kg.units)
+  claim yarn.max_lots == result.size or has_no_lot(pool, fleeces, yarn)
 
-  put_matches_last(edit pool, fleeces, yarn, passed_over: 0)
-  var lots = List<List<Size>>(), packer = packer_for(pool, fleeces, yarn), passed_over = 0
+  if is_narrow(yarn.min_kg.units, yarn.max_kg.units) { put_matches_last(edit pool, fleeces, yarn) }
+
+  var lots = List<List<Size>>()
+  if search(edit lots, edit pool, fleeces, yarn, stop_if_slow: true) is :slow {
+    put_matches_last(edit pool, fleeces, yarn)
+    _ = search(edit lots, edit pool, fleeces, yarn, stop_if_slow: false)
+  }
+
+  lots
+}
+
+fn is_narrow(low: Int, high: Int) -> Bool { high - low < ample_leeway }
+
+expect is_narrow(5000, 5049) and is_narrow(100_000, 100_000) and not is_narrow(5000, 5050)
+
+pub fn is_slow(passed_over: Int) -> Bool { passed_over >= max_passed_over }
+
+expect is_slow(500_000) and not is_slow(499_999)
+
+type Outcome = finished | slow
+
+// Moves one lot after another out of the pool.
+fn search(
+  edit lots: List<List<Size>>,
+  edit pool: List<Size>,
+  fleeces: [Fleece],
+  yarn: Yarn,
+  stop_if_slow: Bool,
+) -> Outcome {
+  require yarn.min_kg <= yarn.max_kg
+  proved require meets_fleece_limits(pool, fleeces, yarn) and are_wanted_lots(lots, fleeces, yarn)
+  claim never panics
+  claim meets_fleece_limits(pool, fleeces, yarn) and are_wanted_lots(lots, fleeces, yarn)
+  claim every id: Int {
+    times_in_any(lots, id) + times_in(pool, id)
+      == times_in_any(old lots, id) + times_in(old pool, id)
+  }
+
+  claim if result is :slow {
+    stop_if_slow
+  } else {
+    yarn.max_lots == lots.size or has_no_lot(pool, fleeces, yarn)
+  }
+
+  weights = pool.map(id => fleeces[id].weight().units)
+  var packer = packing.Packer.new(weights, yarn.min_kg.units, yarn.max_kg.units), passed_over = 0
   while yarn.max_lots != lots.size {
     invariant meets_fleece_limits(pool, fleeces, yarn)
       and packer.weights == weights_of(pool, fleeces)
 
     positions = packer.take_lot() else break
     lots.push(take_positions(edit pool, positions, proof_only(fleeces)))
-
-    // If the search turns out slow, the rest of the pool is lined up for it, just once.
-    if passed_over >= matching.max_passed_over { continue }
-
-    passed_over += packing.count_passed_over(positions)
-    if passed_over >= matching.max_passed_over {
-      put_matches_last(edit pool, fleeces, yarn, passed_over)
-      packer = packer_for(pool, fleeces, yarn)
+    if stop_if_slow {
+      passed_over += packing.count_passed_over(positions)
+      if is_slow(passed_over) { return :slow }
     }
   }
 
-  lots
+  :finished
 }
 
-// Where the search would be slow, this puts the fleeces of each proposed lot side by side, so that
-// it finds them at once. It only changes the pool's order, so no rule about lots depends on it.
-fn put_matches_last(edit pool: List<Size>, fleeces: [Fleece], yarn: Yarn, passed_over: Int) {
+spec fn are_wanted_lots(lots: [List<Size>], fleeces: [Fleece], yarn: Yarn) -> Bool {
+  (every members in lots { meets_limits(members, fleeces, yarn) })
+    and (if yarn.max_lots is some(most) { lots.size <= most })
+}
+
+spec fn has_no_lot(pool: [Size], fleeces: [Fleece], yarn: Yarn) -> Bool {
+  not packing.has_choice(weights_of(pool, fleeces), yarn.min_kg.units, yarn.max_kg.units)
+}
+
+// Puts the fleeces of each lot that src/matching.stet proposes side by side, so that the search
+// finds them at once. It only changes the pool's order, so no rule about lots depends on it.
+fn put_matches_last(edit pool: List<Size>, fleeces: [Fleece], yarn: Yarn) {
   require yarn.min_kg <= yarn.max_kg
   proved require meets_fleece_limits(pool, fleeces, yarn)
   claim never panics
   claim is_permutation(pool, old pool)
 
   (low, high) = (yarn.min_kg.units, yarn.max_kg.units)
-  if not matching.is_worthwhile(low, high, passed_over) { return }
+  if not matching.is_light_enough(high) { return }
 
   items = pool.map(id => matching.Item { id, weight: fleeces[id].weight().units })
   put_last(edit pool, matching.propose(items, low, high, yarn.max_lots))
-}
-
-fn packer_for(pool: [Size], fleeces: [Fleece], yarn: Yarn) -> packing.Packer {
-  require yarn.min_kg <= yarn.max_kg
-  proved require meets_fleece_limits(pool, fleeces, yarn)
-  claim never panics
-  claim result.weights == weights_of(pool, fleeces)
-  claim result.low == yarn.min_kg.units and result.high == yarn.max_kg.units
-
-  weights = pool.map(id => fleeces[id].weight().units)
-  packing.Packer.new(weights, yarn.min_kg.units, yarn.max_kg.units)
 }
 
 spec fn weights_of(ids: [Size], fleeces: [Fleece]) -> [Int] {

@@ -1,6 +1,5 @@
 import random
 import ./made_up_fleeces { flock, split_wool, wool }
-import ./matching
 import ./packing
 import ./plain_packing
 import ./units { Kilograms, Weight, WidthLimit }
@@ -114,7 +113,7 @@ test "a yarn whose search turns out slow still leaves no lot, and makes no more 
   var rng = random.new(1)
   grams = List.filled_by(8000, _ => 1400 + rng.below(800) + rng.below(800))
   var packer = packing.Packer.new(grams.reversed(), 5000, 5050), passed_over = 0
-  while passed_over < matching.max_passed_over {
+  while not filling.is_slow(passed_over) {
     passed_over += packing.count_passed_over(packer.take_lot() else panic("it was never slow"))
   }
 

@@ -2,20 +2,12 @@
 // and src/packing.stet would go through them all again for each lot. This counts the ways to reach
 // each total instead, since an item can be taken out of a count without starting again.
 
-// With this much leeway in grams, far fewer totals matter, and the search chooses by itself.
-const ample_leeway = 50
-
-// But it's given up once its lots have passed over this many items, which takes it about 0.1 s.
-pub const max_passed_over = 500_000
-
 // The counts cost more the heavier a lot is, while the search costs less, as there are fewer lots.
 const max_grams = 100_000
 
 type Grams = Int where 0 < it <= max_grams
 
-pub fn is_worthwhile(low: Int, high: Int, passed_over: Int) -> Bool {
-  high <= max_grams and (high - low < ample_leeway or passed_over >= max_passed_over)
-}
+pub fn is_light_enough(high: Int) -> Bool { high <= max_grams }
 
 pub data Item { id: Size, weight: Int where it > 0 }
 

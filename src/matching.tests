@@ -9,12 +9,9 @@ fn can_make_lot(positions: [Size], weights: [Int], low: Int, high: Int) -> Bool 
   plain_packing.choose(positions, at => weights[at], low, high) is not none
 }
 
-test is_worthwhile {
-  5000, 5049, 0             => true
-  5000, 5050, 499_999       => false
-  5000, 5050, 500_000       => true
-  100_000, 100_000, 0       => true
-  100_000, 100_001, 500_000 => false
+test is_light_enough {
+  100_000 => true
+  100_001 => false
 }
 
 test "a lot is as light as can be, and has the weights that have waited longest" {
