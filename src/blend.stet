@@ -88,6 +88,15 @@ pub fn of(members: [Size], fleeces: [Fleece]) -> Blend {
   blend
 }
 
+pub fn one_gram_of(fleece: Fleece) -> Blend {
+  Blend {
+    grams: 1,
+    mean: fleece.rounded_mean().units,
+    coarse: fleece.rounded_coarse_share().units,
+    undercoat: fleece.undercoat_share().map(share => i128(share.units)),
+  }
+}
+
 pub fn Blend.plus(self, fleece: Fleece) -> Blend {
   claim result.grams == @grams + fleece.weight().units
   claim result.mean == @mean + fleece.weight().units * printed_mean(fleece)

@@ -1,53 +1,37 @@
-// Puts all of a lot's limits in one form, for the search in src/swapping.stet. A fleece adds a
-// fixed amount to the lot's excess over each limit, and the lot meets them when no excess is
-// above 0.
+// A lot's amounts as floats, for the search in src/swapping.stet. A fleece adds a fixed amount to
+// the lot's excess over each limit, and the lot meets them when no excess is above 0.
 import sorted
+import ./amounts { Limit, slots }
+import ./blend
 import ./fleece { Fleece }
 import ./yarn { Yarn }
 
-// The first two are for `max_kg` and `min_kg`, and the rest for the blend limits. They're whole
-// numbers, so their sums are exact for any real lot.
-const limits = 7
-pub type Excess = [F64; limits]
+// These are whole numbers, so their sums are exact for any real lot.
+pub type Excess = [F64; slots]
 
 pub data Item { id: Size, excess: Excess }
 
 pub fn Item.new(id: Size, fleece: Fleece, yarn: Yarn) -> Item {
-  grams = F64(fleece.weight().units)
-  (mean, coarse) = (fleece.rounded_mean().units, fleece.rounded_coarse_share().units)
-  undercoat = fleece.undercoat_share()?.units
-  Item {
-    id,
-    excess: [
-      grams,
-      -grams,
-      grams * gap(yarn.blend_min_mean?.units, mean),
-      grams * gap(mean, yarn.blend_max_mean?.units),
-      grams * gap(coarse, yarn.blend_max_coarse?.units),
-      grams * gap(yarn.blend_min_undercoat?.units, undercoat),
-      grams * gap(undercoat, yarn.blend_max_undercoat?.units),
-    ],
-  }
+  (grams, gram) = (F64(fleece.weight().units), blend.one_gram_of(fleece))
+  Item { id, excess: each_limit(limit => grams * F64(Int(limit.used_by(gram, yarn)))) }
 }
 
-// It's 0 for a limit that isn't set.
-fn gap(upper: Int?, lower: Int?) -> F64 {
-  if upper is some(high) and lower is some(low) { F64(high - low) } else { 0.0 }
-}
+pub fn of_empty_lot(yarn: Yarn) -> Excess { each_limit(limit => F64(-limit.allowed(yarn))) }
 
-pub fn of_empty_lot(yarn: Yarn) -> Excess {
-  [-F64(yarn.max_kg.units), F64(yarn.min_kg.units), 0.0, 0.0, 0.0, 0.0, 0.0]
-}
+pub fn is_too_light(lot: Excess) -> Bool { lot[Limit.min_kg.slot()] > 0.0 }
 
-pub fn is_too_light(lot: Excess) -> Bool { lot[1] > 0.0 }
+// What some fleeces add to the excess over `max_kg` is their weight.
+inline fn grams_in(added: Excess) -> F64 { added[Limit.max_kg.slot()] }
 
-pub inline fn plus(a: Excess, b: Excess) -> Excess { each_limit(at => a[at] + b[at]) }
+pub inline fn plus(a: Excess, b: Excess) -> Excess { each_slot(at => a[at] + b[at]) }
 
-pub inline fn minus(a: Excess, b: Excess) -> Excess { each_limit(at => a[at] - b[at]) }
+pub inline fn minus(a: Excess, b: Excess) -> Excess { each_slot(at => a[at] - b[at]) }
 
-inline fn each_limit(value: fn(Size) -> F64) -> Excess {
-  var excess = [0.0; limits]
-  for at in 0..limits { excess[at] = value(at) }
+inline fn each_limit(value: fn(Limit) -> F64) -> Excess { each_slot(at => value(Limit.all[at])) }
+
+inline fn each_slot(value: fn(Size) -> F64) -> Excess {
+  var excess = [0.0; slots]
+  for at in 0..slots { excess[at] = value(at) }
   excess
 }
 
@@ -57,21 +41,21 @@ pub type Pool { ids: List<Size>, amounts: List<List<F64>> }
 pub fn Pool.new(items: [Item]) -> Pool {
   Pool {
     ids: items.map(item => item.id),
-    amounts: List.filled_by(limits, limit => items.map(item => item.excess[limit])),
+    amounts: List.filled_by(slots, slot => items.map(item => item.excess[slot])),
   }
 }
 
 pub fn Pool.size(self) -> Size { @ids.size }
 
 pub fn Pool.item(self, at: Size) -> Item {
-  Item { id: @ids[at], excess: each_limit(limit => @amounts[limit][at]) }
+  Item { id: @ids[at], excess: each_slot(slot => @amounts[slot][at]) }
 }
 
 pub fn Pool.items(self) -> List<Item> { List.filled_by(@size(), at => @item(at)) }
 
 pub fn Pool.push(edit self, item: Item) {
   @ids.push(item.id)
-  for limit in 0..limits { @amounts[limit].push(item.excess[limit]) }
+  for slot in 0..slots { @amounts[slot].push(item.excess[slot]) }
 }
 
 pub fn Pool.swap_remove(edit self, at: Size) -> Item {
@@ -87,14 +71,14 @@ pub fn Pool.swap_remove(edit self, at: Size) -> Item {
 pub type Survey { total: Excess, scale: Excess }
 
 pub fn Survey.new(items: [Item]) -> Survey {
-  var total = [0.0; limits], squares = [0.0; limits]
+  var total = [0.0; slots], squares = [0.0; slots]
   for item in items {
     total = plus(total, item.excess)
-    squares = each_limit(at => squares[at] + item.excess[at] * item.excess[at])
+    squares = each_slot(at => squares[at] + item.excess[at] * item.excess[at])
   }
 
   scale =
-    each_limit(at => if squares[at] > 0.0 { (F64(items.size) / squares[at]).sqrt() } else { 0.0 })
+    each_slot(at => if squares[at] > 0.0 { (F64(items.size) / squares[at]).sqrt() } else { 0.0 })
   Survey { total, scale }
 }
 
@@ -105,11 +89,11 @@ pub inline fn Survey.miss(self, lot: Excess) -> F64 { @squared_size(over_limits(
 // here.
 pub simd fn Survey.miss_with_each(self, lot: Excess, pool: Pool, first: Size, edit misses: [F64]) {
   misses.fill(0.0)
-  for limit in 0..limits {
-    (so_far, scale) = (lot[limit], @scale[limit])
+  for slot in 0..slots {
+    (so_far, scale) = (lot[slot], @scale[slot])
     if scale == 0.0 { continue }
 
-    for at, amount in pool.amounts[limit][first..first + misses.size] {
+    for at, amount in pool.amounts[slot][first..first + misses.size] {
       over = if so_far + amount > 0.0 { (so_far + amount) * scale } else { 0.0 }
       misses[at] += over * over
     }
@@ -121,12 +105,12 @@ pub inline fn Survey.distance(self, lot: Excess, other: Excess) -> F64 {
 }
 
 inline fn over_limits(excess: Excess) -> Excess {
-  each_limit(at => if excess[at] > 0.0 { excess[at] } else { 0.0 })
+  each_slot(at => if excess[at] > 0.0 { excess[at] } else { 0.0 })
 }
 
 inline fn Survey.squared_size(self, excess: Excess) -> F64 {
   var sum = 0.0
-  for at in 0..limits {
+  for at in 0..slots {
     scaled = excess[at] * @scale[at]
     sum += scaled * scaled
   }
@@ -137,8 +121,8 @@ inline fn Survey.squared_size(self, excess: Excess) -> F64 {
 // A lot of the least weight, whose blend is that of all the fleeces, or as near as the limits
 // allow. Such a lot leaves the rest as easy to blend as they were.
 pub fn Survey.ideal_lot(self, yarn: Yarn) -> Excess {
-  share = F64(yarn.min_kg.units) / @total[0]
-  lot = plus(of_empty_lot(yarn), each_limit(at => share * @total[at]))
+  share = F64(yarn.min_kg.units) / grams_in(@total)
+  lot = plus(of_empty_lot(yarn), each_slot(at => share * @total[at]))
   minus(lot, over_limits(lot))
 }
 
@@ -154,14 +138,18 @@ pub fn put_worst_last(edit items: [Item]) -> Size {
   loop {
     survey = Survey(items[..kept])
     var over = over_limits(survey.total)
-    (over[0], over[1]) = (0.0, 0.0)  // All of them together needn't have one lot's weight.
+
+    // All of them together needn't have one lot's weight.
+    for limit in Limit.all {
+      if limit.is_on_weight { over[limit.slot()] = 0.0 }
+    }
 
     // One of the worst fleeces has about twice the excess of a typical one.
     too_many = (survey.squared_size(over).sqrt() / 2.0).to_int_clamped(0, kept)
     if too_many <= kept / smallest_cut { return kept }
 
     cut = min(too_many, kept.ceil_div(largest_cut))
-    pull = each_limit(at => over[at] * survey.scale[at] * survey.scale[at])
+    pull = each_slot(at => over[at] * survey.scale[at] * survey.scale[at])
     sorted.select_nth(edit items[..kept], kept - cut, (a, b) => harm(a, pull) < harm(b, pull))
     kept -= cut
   }
@@ -170,6 +158,6 @@ pub fn put_worst_last(edit items: [Item]) -> Size {
 // How much each gram of a fleece adds to the excesses, which count as much as `pull` says.
 inline fn harm(item: Item, pull: Excess) -> F64 {
   var sum = 0.0
-  for at in 0..limits { sum += item.excess[at] * pull[at] }
-  sum / item.excess[0]
+  for at in 0..slots { sum += item.excess[at] * pull[at] }
+  sum / grams_in(item.excess)
 }
