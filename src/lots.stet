@@ -3,7 +3,7 @@ import ./blending
 import ./filling
 import ./fleece { Fleece }
 import ./limits { meets_blend_limits, meets_limits }
-import ./pools { all_ids, put_least_wanted_last, take_suitable, times_in }
+import ./pools { all_ids, put_least_wanted_last, take_suitable, times_in, times_in_any }
 import ./vetting
 import ./yarn { Yarn }
 
@@ -50,10 +50,16 @@ pub fn sort_into_lots(fleeces: [Fleece], yarns: [Yarn]) -> Plan {
       filling.fill_lots(edit pool, fleeces, yarn)
     }
 
-    for members in take made { lots.push(Lot { yarn: at, members }) }
+    lots.append(lots_of_yarn(made, at))
     free.append(pool)
   }
 
   free.sort()
   Plan { lots, left_over: free }
+}
+
+fn lots_of_yarn(made: [List<Size>], yarn_id: Size) -> List<Lot> {
+  claim every id: Int { times_placed(result, id) == times_in_any(made, id) }
+
+  made.map(members => Lot { yarn: yarn_id, members })
 }
