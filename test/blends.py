@@ -1,15 +1,9 @@
-#!/usr/bin/env python3
+#!/usr/bin/env -S python3 -B
 """Runs the built program on blended yarns, and checks each report as a spinner would."""
-import os
 import random
-import re
-import subprocess
-import sys
 from collections import namedtuple
 
-sys.dont_write_bytecode = True
-sys.path.append(os.path.join(os.path.dirname(__file__), "..", "samples"))
-from make_clip import make_fleece
+from helpers import make_fleece, report_for, rows, write_clip
 
 # A run should take a few seconds at most. The rest is for a slow or busy machine.
 MAX_SECONDS = 30
@@ -21,22 +15,10 @@ Yarn = namedtuple("Yarn", ["min_kg", "max_kg", *LIMITS], defaults=[""] * len(LIM
 Fleece = namedtuple("Fleece", "grams mean coarse undercoat")
 
 
-def write_clip(lines):
-    with open("clip.csv", "w") as file:
-        file.writelines(line + "\n" for line in lines)
-
-
 def run(yarns, *flags):
-    with open("yarns.csv", "w") as file:
-        print("yarn,min_kg,max_kg", *(f"blend_{limit}" for limit in LIMITS), sep=",", file=file)
-        for at, yarn in enumerate(yarns):
-            print(f"Y{at}", *yarn, sep=",", file=file)
-    command = [os.environ["PROGRAM"], "clip.csv", "--yarns", "yarns.csv", *flags]
-    return subprocess.check_output(command, timeout=MAX_SECONDS, encoding="utf-8")
-
-
-def rows(section, skip):
-    return [re.split("  +", line) for line in section.splitlines()[skip:]]
+    columns = ["yarn", "min_kg", "max_kg", *(f"blend_{limit}" for limit in LIMITS)]
+    named = [(f"Y{at}", *yarn) for at, yarn in enumerate(yarns)]
+    return report_for(columns, named, *flags, max_seconds=MAX_SECONDS)
 
 
 def units(cell):

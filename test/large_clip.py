@@ -1,17 +1,13 @@
-#!/usr/bin/env python3
+#!/usr/bin/env -S python3 -B
 """Runs the built program on a clip of many pieces, as a file, as standard input and from a pipe."""
 import hashlib
 import os
 import resource
 import subprocess
-import sys
 
-SAMPLES = os.path.join(os.path.dirname(__file__), "..", "samples")
-sys.dont_write_bytecode = True
-sys.path.append(SAMPLES)
-from make_large_clip import make_lines
+from helpers import PROGRAM, SAMPLES, make_lines
 
-COMMAND = [os.environ["PROGRAM"], "--yarns", os.path.join(SAMPLES, "five_yarns.csv")]
+COMMAND = [PROGRAM, "--yarns", os.path.join(SAMPLES, "five_yarns.csv")]
 
 # This is of the report that the program prints when every fleece gets the real fit.
 PLAIN_REPORT_SHA256 = "46e6765af9c21aca5290ea026c9b6732afdde7a42d9c0abe826e78c3c00fb2c6"

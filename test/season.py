@@ -1,15 +1,10 @@
-#!/usr/bin/env python3
+#!/usr/bin/env -S python3 -B
 """Runs the built program on a whole season's clip, and checks its report against the raw widths."""
-import os
-import re
 import subprocess
-import sys
 from collections import namedtuple
 from fractions import Fraction
 
-sys.dont_write_bytecode = True
-sys.path.append(os.path.join(os.path.dirname(__file__), "..", "samples"))
-from make_clip import make_fleece
+from helpers import PROGRAM, make_fleece, rows, write_yarns
 
 FLEECES, FIBERS = 1000, 5000
 
@@ -32,12 +27,8 @@ def measure(line, true_undercoat):
 
 
 def run(lines):
-    command = [os.environ["PROGRAM"], "--yarns", "yarns.csv"]
+    command = [PROGRAM, "--yarns", "yarns.csv"]
     return subprocess.run(command, input="\n".join(lines), capture_output=True, encoding="utf-8")
-
-
-def rows(section, skip):
-    return [re.split("  +", line) for line in section.splitlines()[skip:]]
 
 
 def check_grades(section, fleeces):
@@ -71,8 +62,7 @@ def check_lots(section, yarn, fleeces, undercoats):
 
 
 def main():
-    with open("yarns.csv", "w") as file:
-        file.writelines(",".join(map(str, row)) + "\n" for row in [Yarn._fields, *YARNS])
+    write_yarns(Yarn._fields, YARNS)
     made = [make_fleece(number, FIBERS) for number in range(1, FLEECES + 1)]
     lines = [line for line, _ in made]
     fleeces = dict(measure(*fleece) for fleece in made)

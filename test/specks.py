@@ -1,14 +1,10 @@
-#!/usr/bin/env python3
+#!/usr/bin/env -S python3 -B
 """Adds specks to the made-up clip's fleeces, and checks that the built program sees past them."""
-import os
 import random
 import re
 import subprocess
-import sys
 
-sys.dont_write_bytecode = True
-sys.path.append(os.path.join(os.path.dirname(__file__), "..", "samples"))
-from make_clip import make_fleece
+from helpers import PROGRAM, make_fleece
 
 # How many specks each fleece gets, and the least and most microns that they read.
 DEBRIS = [(10, 5, 8), (20, 5, 8), (40, 5, 8), (120, 5, 8), (40, 5, 5), (40, 6, 6), (40, 5, 9.9)]
@@ -17,7 +13,7 @@ DEBRIS = [(10, 5, 8), (20, 5, 8), (40, 5, 8), (120, 5, 8), (40, 5, 5), (40, 6, 6
 def undercoats(lines):
     """Returns each fleece's percentage of undercoat, or None if it has no split."""
     clip = "\n".join(lines)
-    report = subprocess.check_output(os.environ["PROGRAM"], input=clip, encoding="utf-8")
+    report = subprocess.check_output(PROGRAM, input=clip, encoding="utf-8")
     found = [re.search(r"([\d.]+)% at", row) for row in report.splitlines()[3:]]
     return [share and float(share[1]) for share in found]
 

@@ -1,8 +1,8 @@
-#!/usr/bin/env python3
+#!/usr/bin/env -S python3 -B
 """Tops up 50,000 lots from 50,000 leftover fleeces, most of which have to be tried in every lot."""
-import os
 import re
-import subprocess
+
+from helpers import report_for, write_clip
 
 # A run should take about a second, and trying each lot in turn took over a minute. The rest is for
 # a slow or busy machine.
@@ -13,13 +13,10 @@ LOTS = 50_000
 
 def top_up(fleeces, blend_max_mean):
     """Each of the first LOTS fleeces makes a lot. Returns every lot's members."""
-    with open("clip.csv", "w") as file:
-        file.writelines(f"F{at},{kg},{width}\n" for at, (kg, width) in enumerate(fleeces))
-    with open("yarns.csv", "w") as file:
-        print("yarn,min_kg,max_kg,max_lots,blend_max_mean", file=file)
-        file.writelines(f"Y{at},2,5,{LOTS // 5},{blend_max_mean}\n" for at in range(5))
-    command = [os.environ["PROGRAM"], "clip.csv", "--yarns", "yarns.csv", "--top-up"]
-    report = subprocess.check_output(command, timeout=MAX_SECONDS, encoding="utf-8")
+    write_clip(f"F{at},{kg},{width}" for at, (kg, width) in enumerate(fleeces))
+    columns = ["yarn", "min_kg", "max_kg", "max_lots", "blend_max_mean"]
+    yarns = [(f"Y{at}", 2, 5, LOTS // 5, blend_max_mean) for at in range(5)]
+    report = report_for(columns, yarns, "--top-up", max_seconds=MAX_SECONDS)
     _, _, *tables, left_over = report.split("\n\n")
     lots = [members(row) for table in tables for row in table.splitlines()[3:]]
     listed = [at for lot in lots for at in lot] + members(left_over)
