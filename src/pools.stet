@@ -41,8 +41,8 @@ pub fn take_suitable(edit free: List<Size>, fleeces: [Fleece], yarn: Yarn) -> Li
   suitable
 }
 
-// This saves the fleeces that later yarns could use.
-// Among equals, the one that's first in the file is used first.
+// This saves the fleeces that later yarns could use. Among equals, the one that's first in the file
+// is used first.
 pub fn put_least_wanted_last(edit pool: List<Size>, fleeces: [Fleece], later_yarns: [Yarn]) {
   claim is_permutation(pool, old pool)
 
