@@ -220,8 +220,8 @@ SPEC.md makes four promises:
   up. A blended lot is checked on every run, and it's proved that none gets round that check.
 
 The proofs are about what the program works out. Printing it, and reading the yarns' file, are only
-tested. The rest of this section has the details.
-src/written.stet defines what the fleeces' file means, and src/proofs/ has the longer proofs.
+tested. The rest of this section has the details. src/written.stet defines what the fleeces' file
+means, and src/proofs/ has the longer proofs.
 
 ### Reading and counting
 **Proved:**
@@ -356,8 +356,8 @@ Blending adds about a second and a half for those 100,000 fleeces and five yarns
 (samples/five_blends.csv), and about the same where no blend is possible. A blended yarn may also
 have to find out what an unblended one would get, so the slow weights above can be as slow for it.
 
-Hundreds of yarns are slow. With 100,000 fleeces, 200 yarns that each wanted 20 lots took 13
-seconds, and blended ones can take over a minute.
-
 Topping up adds too little to measure to either of those runs. It added about half a second where
 50,000 leftover fleeces each had to be compared with 50,000 lots.
+
+Hundreds of yarns are slow. With 100,000 fleeces, 200 yarns that each wanted 20 lots took 13
+seconds, and blended ones can take over a minute.
