@@ -58,8 +58,13 @@ pub fn sort_into_lots(fleeces: [Fleece], yarns: [Yarn]) -> Plan {
   Plan { lots, left_over: free }
 }
 
-fn lots_of_yarn(made: [List<Size>], yarn_id: Size) -> List<Lot> {
-  claim every id: Int { times_placed(result, id) == times_in_any(made, id) }
+fn lots_of_yarn(take made: List<List<Size>>, yarn_id: Size) -> List<Lot> {
+  claim result == (old made).map(members => Lot { yarn: yarn_id, members })
+  claim every id: Int { times_placed(result, id) == times_in_any(old made, id) }
 
-  made.map(members => Lot { yarn: yarn_id, members })
+  var lots = List<Lot>()
+  lots.reserve_exact(made.size)
+  for members in take made { lots.push(Lot { yarn: yarn_id, members }) }
+
+  lots
 }
