@@ -88,7 +88,7 @@ pub fn of(members: [Size], fleeces: [Fleece]) -> Blend {
   blend
 }
 
-pub fn one_gram_of(fleece: Fleece) -> Blend {
+pub inline fn one_gram_of(fleece: Fleece) -> Blend {
   Blend {
     grams: 1,
     mean: fleece.rounded_mean().units,

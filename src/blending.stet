@@ -47,12 +47,13 @@ fn demands_on(made: [List<Size>], fleeces: [Fleece], later_yarns: [Yarn]) -> Lis
 // Blends from the start, or after an unblended yarn's lots if that makes more.
 fn most_lots(pool: [Size], fleeces: [Fleece], yarn: Yarn) -> List<List<Size>> {
   blended = blend_after([], pool, fleeces, yarn)
+  if yarn.max_lots == blended.size { return blended }
 
   // An unblended yarn's search can be slow, so it's skipped if it couldn't make more lots.
   unblended = with_blend_limits_on_each(yarn)
   suitable = pool.filter(id => unblended.suits(fleeces[id]))
   most = blend.of(suitable, fleeces).grams / yarn.min_kg.units
-  if yarn.max_lots == blended.size or most <= blended.size { return blended }
+  if most <= blended.size { return blended }
 
   start = filling.group_by_weight(suitable, fleeces, unblended)
   if start.is_empty() { return blended }
